@@ -28,6 +28,8 @@ pub fn Period.of(year: time.Year, month: time.Month? = none) -> Period {
 
 pub fn Period.is_before(self, other: Period) -> Bool { @last < other.first }
 
+pub fn Period.is_whole_years(self) -> Bool { @first % 12 == 0 and @last % 12 == 11 }
+
 pub fn Period.first_year(self) -> Int { @first / 12 }
 
 pub fn Period.last_year(self) -> Int { @last / 12 }
@@ -54,6 +56,10 @@ fn Numbering.is_followed_by(self, next: Numbering) -> Bool {
     some(issue) => next.volume == @volume and (next.issue else 1) - 1 == issue
     none => next.volume - 1 == @volume and (next.issue else 1) == 1
   }
+}
+
+pub fn Point.is_numbered_before(self, other: Point) -> Bool {
+  @numbering is some(mine) and other.numbering is some(theirs) and mine.is_before(theirs)
 }
 
 pub fn Point.is_dated_before(self, other: Point) -> Bool {
@@ -109,9 +115,8 @@ fn month_text(month: Month) -> Text {
 
 pub Period is Shown {
   fn text(self) -> Text {
-    is_whole_years = @first % 12 == 0 and @last % 12 == 11
-    from = if is_whole_years { "{@first_year()}" } else { month_text(@first) }
-    to = if is_whole_years { "{@last_year()}" } else { month_text(@last) }
+    from = if @is_whole_years() { "{@first_year()}" } else { month_text(@first) }
+    to = if @is_whole_years() { "{@last_year()}" } else { month_text(@last) }
     if from == to { from } else { "{from}/{to}" }
   }
 }
