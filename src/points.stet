@@ -93,6 +93,16 @@ fn Point.skips_a_year_to(self, next: Point) -> Bool {
     and theirs.first_year() > mine.last_year() + 1
 }
 
+// Whether a volume, an issue or a year is certainly left out between this point and a later one.
+pub fn Point.skips_to(self, next: Point) -> Bool {
+  if @skips_a_year_to(next) { return true }
+  (some(mine), some(theirs)) = (@numbering, next.numbering) else return false
+  whole_volume = Numbering { volume: mine.volume }
+  mine.is_before(theirs)
+    and not mine.is_followed_by(theirs)
+    and not whole_volume.is_followed_by(theirs)
+}
+
 // Whether no issue can lie after this point and before `next`.
 pub fn Point.reaches(self, next: Point) -> Bool {
   // Dates that don't suit the numbers are a sign that the numbering started again.

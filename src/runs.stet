@@ -14,3 +14,81 @@ pub Run is Shown {
 pub fn Run.is_backwards(self) -> Bool {
   @last is some(last) and (last.is_numbered_before(@first) or last.is_dated_before(@first))
 }
+
+fn Run.reaches(self, next: Run) -> Bool {
+  last = @last else return true
+  last.reaches(next.first)
+}
+
+fn Run.ends_by(self, other: Run) -> Bool {
+  limit = other.last else return true
+  @last is some(last) and last.ends_by(limit)
+}
+
+// Returns one run with the issues of both, or none if there may be a gap between them, or there's
+// no telling which starts or ends first.
+fn join(a: Run, b: Run) -> Run? {
+  if not a.reaches(b) or not b.reaches(a) { return none }
+  if not a.first.starts_by(b.first) and not b.first.starts_by(a.first) { return none }
+  if not a.ends_by(b) and not b.ends_by(a) { return none }
+
+  Run {
+    first: if a.first.starts_by(b.first) { a.first } else { b.first },
+    last: if b.ends_by(a) { a.last } else { b.last },
+  }
+}
+
+// Adds a run to a list, and joins it to each one there that it meets.
+fn with_run(runs: [Run], added: Run) -> List<Run> {
+  var apart = List<Run>(), grown = added
+  for run in runs {
+    if join(run, grown) is some(joined) { grown = joined } else { apart.push(run) }
+  }
+
+  apart.push(grown)
+  apart
+}
+
+// Dates give the order if every run has one, since numbering can start again.
+fn in_order(runs: [Run]) -> List<Run> {
+  is_dated = runs.all(run => run.first.period is not none)
+  runs.sorted_by(run => {
+    month = run.first.period?.first else 0
+    numbering = run.first.numbering else points.Numbering { volume: Int.max_value() }
+    (if is_dated { month } else { 0 }, numbering.volume, numbering.issue else 1, month)
+  })
+}
+
+// Joins the runs that overlap or follow each other, and puts them in order.
+pub fn merge(runs: [Run]) -> List<Run> {
+  var merged = List<Run>()
+  for run in in_order(runs) { merged = with_run(merged, run) }
+  in_order(merged)
+}
+
+// A stretch between two runs. It's only a possible gap if the runs may follow each other.
+pub data Gap { after: Point, before: Point }
+
+pub Gap is Shown {
+  fn text(self) -> Text {
+    kind = if @after.skips_to(@before) { "Gap" } else { "Possible gap" }
+    "{kind} between {@after} and {@before}"
+  }
+}
+
+fn Run.is_clear_of(self, gap: Gap) -> Bool {
+  gap.before.starts_by(@first) or (@last is some(last) and last.ends_by(gap.after))
+}
+
+// Returns the gaps between merged runs. It leaves out any that a third run may fill, as "1997-" may
+// fill the one in "v.1-5, v.7-9".
+pub fn gaps(merged: [Run]) -> List<Gap> {
+  var found = List<Gap>()
+  for index in 1..merged.size {
+    gap = Gap { after: merged[index - 1].last else continue, before: merged[index].first }
+    is_apart = gap.after.is_numbered_before(gap.before) or gap.after.is_dated_before(gap.before)
+    if is_apart and merged.all(run => run.is_clear_of(gap)) { found.push(gap) }
+  }
+
+  found
+}

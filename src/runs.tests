@@ -1,0 +1,67 @@
+import ./statements
+
+// Statements are separated by "|".
+fn merged(holdings: Str) -> List<Run> {
+  var runs = List<Run>()
+  for statement in holdings.split('|') { runs += statements.parse(statement) }
+  merge(runs)
+}
+
+fn merged_text(holdings: Str) -> Text { merged(holdings).map(run => "{run}").join("; ") }
+
+fn gap_text(holdings: Str) -> Text { gaps(merged(holdings)).map(gap => "{gap}").join("; ") }
+
+test "runs that overlap or follow each other are joined, in any order" {
+  expect merged_text("v.6-9 | v.1-5 | v.2-3") == "v.1 to v.9"
+  expect merged_text("v.5:no.3-v.9 | v.1-v.5:no.2") == "v.1 to v.9"
+  expect merged_text("1960- | 1950-1959") == "1950 onward"
+}
+
+test "print volumes join online years that overlap them" {
+  expect merged_text("v.1-50 (1950-1999) | 1997-2005") == "v.1 (1950) to 2005"
+  expect merged_text("v.1(1950)-v.3(1952), v.9(1958)- | 1951-1960") == "v.1 (1950) onward"
+}
+
+test "one missing volume, issue or year is a gap" {
+  expect gap_text("v.1-5 | v.7-9") == "Gap between v.5 and v.7"
+  expect gap_text("v.1-v.5:no.2 | v.5:no.4-v.9") == "Gap between v.5 no.2 and v.5 no.4"
+  expect gap_text("v.1-5 | v.6:no.2-v.9") == "Gap between v.5 and v.6 no.2"
+  expect gap_text("1950-1954 | 1956-") == "Gap between 1954 and 1956"
+}
+
+test "runs that only may follow each other stay apart" {
+  expect gap_text("v.1-v.5:no.11 | v.6-9") == "Possible gap between v.5 no.11 and v.6"
+  expect gap_text("v.1-5 (1950-1954) | 1955-") == "Possible gap between v.5 (1954) and 1955"
+}
+
+test "numbering that starts again doesn't close a gap" {
+  expect gap_text("v.1-20 (1980-1999) | v.1-10 (1950-1959)")
+    == "Gap between v.10 (1959) and v.1 (1980)"
+  expect gap_text("v.11-20 (1990-1999) | v.1-10 (1950-1959)")
+    == "Gap between v.10 (1959) and v.11 (1990)"
+}
+
+test "runs that can't be compared are all kept, and no gap is named that one may fill" {
+  expect merged_text("1997- | v.1-5, v.7-9") == "v.1 to v.5; v.7 to v.9; 1997 onward"
+  expect gap_text("1997- | v.1-5, v.7-9") == ""
+}
+
+type Small = Int where 0 <= it < 15
+
+// The model ticks off each volume that's held, and then reads the ticks in order.
+test "whole volumes merge as they would on a checklist" (ranges: List<(Small, Small)>) {
+  var is_held = List.filled(20, false), runs = List<Run>(), expected = List<Run>(), start = 0
+  for (first, length) in ranges {
+    last = first + length / 4
+    runs += statements.parse("v.{first}-{last}")
+    for volume in first..=last { is_held[volume] = true }
+  }
+
+  for volume, held in is_held {
+    if held { continue }
+    if start < volume { expected += statements.parse("v.{start}-{volume - 1}") }
+    start = volume + 1
+  }
+
+  expect merge(runs) == expected
+}
