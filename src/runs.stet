@@ -1,4 +1,5 @@
 // Unbroken runs of issues, and how they combine.
+import ./issues { Issue }
 import ./points { Point }
 
 // A run with no last point is still being received.
@@ -25,9 +26,26 @@ fn Run.ends_by(self, other: Run) -> Bool {
   @last is some(last) and last.ends_by(limit)
 }
 
+spec fn is_far_before(a: Run, b: Run) -> Bool {
+  last = a.last else return false
+  (last.numbering is some(from) and b.first.numbering is some(to) and to.volume > from.volume + 1)
+    or (last.period is some(end)
+      and b.first.period is some(start)
+      and start.first / 12 > end.last / 12 + 1)
+}
+
 // Returns one run with the issues of both, or none if there may be a gap between them, or there's
 // no telling which starts or ends first.
 fn join(a: Run, b: Run) -> Run? {
+  claim every issue: Issue {
+    if result is some(joined) and issue.agrees_with_ends(a) and issue.agrees_with_ends(b) {
+      issue.agrees_with_ends(joined) and issue.is_in(joined) == (issue.is_in(a) or issue.is_in(b))
+    }
+  }
+
+  // Even if the records contradict each other, no join crosses a missing volume or year.
+  claim if is_far_before(a, b) or is_far_before(b, a) { result is none }
+
   if not a.reaches(b) or not b.reaches(a) { return none }
   if not a.first.starts_by(b.first) and not b.first.starts_by(a.first) { return none }
   if not a.ends_by(b) and not b.ends_by(a) { return none }
@@ -40,8 +58,24 @@ fn join(a: Run, b: Run) -> Run? {
 
 // Adds a run to a list, and joins it to each one there that it meets.
 fn with_run(runs: [Run], added: Run) -> List<Run> {
+  claim every issue: Issue {
+    if issue.agrees_with_all(runs) and issue.agrees_with_ends(added) {
+      issue.agrees_with_all(result)
+        and issue.is_in_any(result) == (issue.is_in_any(runs) or issue.is_in(added))
+    }
+  }
+
   var apart = List<Run>(), grown = added
-  for run in runs {
+  for at, run in runs {
+    invariant every issue: Issue {
+      if issue.agrees_with_all(runs) and issue.agrees_with_ends(added) {
+        issue.agrees_with_all(apart)
+          and issue.agrees_with_ends(grown)
+          and (issue.is_in_any(apart) or issue.is_in(grown))
+            == (issue.is_in_any(runs[..at]) or issue.is_in(added))
+      }
+    }
+
     if join(run, grown) is some(joined) { grown = joined } else { apart.push(run) }
   }
 
@@ -61,8 +95,23 @@ fn in_order(runs: [Run]) -> List<Run> {
 
 // Joins the runs that overlap or follow each other, and puts them in order.
 pub fn merge(runs: [Run]) -> List<Run> {
+  // Merging never closes a real gap, and never loses an issue.
+  claim every issue: Issue {
+    if issue.agrees_with_all(runs) { issue.is_in_any(result) == issue.is_in_any(runs) }
+  }
+
+  ordered = in_order(runs)
   var merged = List<Run>()
-  for run in in_order(runs) { merged = with_run(merged, run) }
+  for at, run in ordered {
+    invariant every issue: Issue {
+      if issue.agrees_with_all(ordered) {
+        issue.agrees_with_all(merged) and issue.is_in_any(merged) == issue.is_in_any(ordered[..at])
+      }
+    }
+
+    merged = with_run(merged, run)
+  }
+
   in_order(merged)
 }
 
