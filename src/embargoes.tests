@@ -1,0 +1,53 @@
+test "the wordings of an embargo" {
+  expect parse(
+    each("12 months", "P12M", "12-month embargo", "Most recent 12 month(s) not available.")
+  ) == :months(12)
+  expect parse(each("1 year", "p1y")) == :years(1)
+  expect parse(each("90 days", "P90D")) == :days(90)
+  expect parse("3-year moving wall") == :moving_wall(3)
+}
+
+test "other wordings aren't guessed at" {
+  text = each(
+    "",
+    "P",
+    "Pé",
+    "12",
+    "-1 year",
+    "1.5 years",
+    "3-5 years",
+    "R2Y",
+    "R10Y;P30D",
+    "most recent 2 years available",
+    "6 month moving wall",
+    "99999999999999999999 days",
+  )
+  expect parse(text) is none
+}
+
+fn last_open(embargo: Embargo, today: Str) -> Month {
+  embargo.last_open_month(Date.parse(today) else panic("not a date"))
+}
+
+test "a month opens once all of it is older than the embargo" {
+  year = each(Embargo.years(1), Embargo.months(12), Embargo.days(365))
+  expect last_open(year, "2027-01-01") == points.month_of(2025, 12)
+  expect last_open(year, "2027-01-31") == points.month_of(2025, 12)
+  expect last_open(year, "2027-02-01") == points.month_of(2026, 1)
+}
+
+test "a moving wall stays put all year" {
+  expect last_open(:moving_wall(3), each("2027-01-01", "2027-12-31")) == points.month_of(2023, 12)
+}
+
+test "an embargo that's longer than the calendar leaves nothing open" {
+  expect last_open(each(Embargo.days(4_000_000_000), Embargo.years(4_000_000_000)), "2027-01-08")
+    < 0
+}
+
+test "the last day of an open month is past the embargo" (today: Date, days: u16) {
+  month = Embargo.days(days).last_open_month(today)
+  if month < 0 { return }
+  last_day = time.YearMonth { year: month / 12, month: month % 12 + 1 }.last_day()
+  expect time.days_between(last_day, today) > days
+}
