@@ -24,6 +24,16 @@ pub spec fn Issue.is_up_to(self, last: Point) -> Bool {
     and (if last.period is some(period) { @month <= period.last } else { true })
 }
 
+pub spec fn Issue.is_at(self, point: Point) -> Bool { @is_from(point) and @is_up_to(point) }
+
+pub spec fn Issue.is_cited_in_full(self, point: Point) -> Bool {
+  (some(numbering), some(period)) = (point.numbering, point.period) else return false
+  numbering.volume == @volume
+    and numbering.issue == @number
+    and period.first == @month
+    and period.last == @month
+}
+
 pub spec fn Issue.is_in(self, run: Run) -> Bool {
   @is_from(run.first) and (if run.last is some(last) { @is_up_to(last) } else { true })
 }

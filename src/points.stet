@@ -58,6 +58,10 @@ fn Numbering.is_followed_by(self, next: Numbering) -> Bool {
   }
 }
 
+pub fn Point.shares_volume(self, other: Point) -> Bool {
+  @numbering is some(mine) and other.numbering is some(theirs) and mine.volume == theirs.volume
+}
+
 pub fn Point.is_numbered_before(self, other: Point) -> Bool {
   @numbering is some(mine) and other.numbering is some(theirs) and mine.is_before(theirs)
 }

@@ -12,6 +12,8 @@ pub Run is Shown {
   }
 }
 
+pub fn list_text(runs: [Run]) -> Text { runs.map(run => "{run}").join("; ") }
+
 pub fn Run.is_backwards(self) -> Bool {
   @last is some(last) and (last.is_numbered_before(@first) or last.is_dated_before(@first))
 }

@@ -1,0 +1,134 @@
+// What the library has of one title in one place, and whether a cited issue can be read there.
+import time { Date }
+import ./embargoes { Embargo }
+import ./issues { Issue }
+import ./points { Month, Period, Point }
+import ./runs { Run }
+
+pub data Holding { place: Text, runs: List<Run>, embargo: Embargo? = none }
+
+pub type Verdict = available | uncertain | embargoed | absent
+
+pub spec fn Holding.offers(self, issue: Issue, today: Date) -> Bool {
+  issue.is_in_any(@runs)
+    and (if @embargo is some(embargo) {
+      issue.month <= embargo.last_open_month(today)
+    } else {
+      true
+    })
+}
+
+// Whether the holding offers every issue that the citation could mean.
+pub spec fn Holding.offers_all(self, cited: Point, today: Date) -> Bool {
+  every issue: Issue {
+    if issue.is_at(cited) and issue.agrees_with_all(@runs) { @offers(issue, today) }
+  }
+}
+
+fn includes(run: Run, cited: Point) -> Bool {
+  run.first.starts_by(cited) and (if run.last is some(last) { cited.ends_by(last) } else { true })
+}
+
+// If two points give one volume different years, one of them is wrong, and that settles nothing.
+fn is_before(a: Point, b: Point) -> Bool {
+  a.is_numbered_before(b) or (a.is_dated_before(b) and not a.shares_volume(b))
+}
+
+fn excludes(run: Run, cited: Point) -> Bool {
+  is_before(cited, run.first) or (run.last is some(last) and is_before(last, cited))
+}
+
+fn is_over_by(period: Period?, month: Month) -> Bool {
+  period is some(known) and known.last <= month
+}
+
+fn starts_after(period: Period?, month: Month) -> Bool {
+  period is some(known) and known.first > month
+}
+
+pub fn Holding.verdict(self, cited: Point, today: Date) -> Verdict {
+  claim if result is :available { @offers_all(cited, today) }
+
+  // Nobody is turned away from an issue that has come out and can be read here.
+  claim every issue: Issue {
+    if issue.is_at(cited)
+        and @offers(issue, today)
+        and issue.month <= points.month_of(today.year, today.month) {
+      result is :available | :uncertain
+    }
+  }
+
+  // A citation with the volume, issue and month is always enough.
+  claim every issue: Issue {
+    if issue.is_cited_in_full(cited)
+        and @offers(issue, today)
+        and issue.month <= points.month_of(today.year, today.month) {
+      result is :available
+    }
+  }
+
+  if starts_after(cited.period, points.month_of(today.year, today.month)) { return :absent }
+  if @runs.all(run => excludes(run, cited)) { return :absent }
+  embargo = @embargo else {
+    return if @runs.any(run => includes(run, cited)) { :available } else { :uncertain }
+  }
+
+  last_open = embargo.last_open_month(today)
+  if starts_after(cited.period, last_open) { return :embargoed }
+  is_open = @runs.any(run => {
+    includes(run, cited)
+      and (is_over_by(cited.period, last_open) or is_over_by(run.last?.period, last_open))
+  })
+
+  if is_open { :available } else { :uncertain }
+}
+
+// Returns the part of a run that certainly came out by the end of a month.
+fn part_through(run: Run, month: Month) -> Run? {
+  var end = month
+  if run.last is some(last) {
+    period = try last.period
+    if period.last <= month { return run }
+
+    // The last volume may stop anywhere in its year, so no month of that year is certain.
+    if last.numbering is not none { end = min(month, period.first - 1) }
+  }
+
+  if end < 0 or starts_after(run.first.period, end) { return none }
+  Run { first: run.first, last: Point { period: Period { first: end, last: end } } }
+}
+
+// Returns the runs without what's under embargo today.
+pub fn Holding.open_runs(self, today: Date) -> List<Run> {
+  claim every issue: Issue {
+    if issue.is_in_any(result) and issue.agrees_with_all(@runs) { @offers(issue, today) }
+  }
+
+  claim every issue: Issue {
+    if issue.agrees_with_all(@runs) { issue.agrees_with_all(result) }
+  }
+
+  claim if @embargo is none { result == @runs }
+
+  embargo = @embargo else return @runs
+  last_open = embargo.last_open_month(today)
+  @runs.filter_map(run => part_through(run, last_open))
+}
+
+// Returns all that can be read today, in any of the holdings.
+pub fn combine(holdings: [Holding], today: Date) -> List<Run> {
+  claim every issue: Issue {
+    if issue.is_in_any(result) and holdings.all(holding => issue.agrees_with_all(holding.runs)) {
+      any holding in holdings { holding.offers(issue, today) }
+    }
+  }
+
+  runs.merge(holdings.flat_map(holding => holding.open_runs(today)))
+}
+
+pub Holding is Shown {
+  fn text(self) -> Text {
+    exception = if @embargo is some(embargo) { ", except {embargo}" } else { "" }
+    "{@place}: {runs.list_text(@runs)}{exception}"
+  }
+}
