@@ -1,0 +1,90 @@
+// The map that a library supplies, to say where its records keep each fact.
+import json { Json }
+import ./marcxml { Field, Record }
+
+pub type Tag = Text where is_tag(it), "must be a tag such as 866"
+
+fn is_tag(text: Str) -> Bool { text.size == 3 and is_alphanumeric(text) }
+
+fn is_alphanumeric(text: Str) -> Bool { text.bytes.all(c => c.is_digit() or c.is_letter()) }
+
+// "245$anp" selects subfields a, n and p of field 245, and "001" selects a whole field.
+pub data Selector { tag: Tag, codes: Text }
+
+pub Selector is Shown {
+  fn text(self) -> Text {
+    if @codes.is_empty() { @tag } else { "{@tag}${@codes}" }
+  }
+}
+
+pub Selector is FromText {
+  misfit = "must be a tag and its subfields, such as 245$anp"
+
+  fn read(text: Str) -> Selector? {
+    (tag, codes) = text.cut('$')
+    if codes is some(given) and (given.is_empty() or not is_alphanumeric(given)) { return none }
+    Selector { tag: try Tag.of(tag), codes: codes else "" }
+  }
+}
+
+pub fn Selector.fields(self, record: Record) -> List<Field> {
+  record.fields.filter(field => field.tag == @tag)
+}
+
+// Returns the selected values that aren't blank, in the field's order.
+pub fn Selector.values(self, field: Field) -> List<Text> {
+  if field.tag != @tag { return [] }
+  field.subfields.filter_map(subfield => {
+    is_selected = @codes.is_empty() or (subfield.code.size == 1 and @codes.contains(subfield.code))
+    if is_selected and not subfield.value.is_empty() { subfield.value } else { none }
+  })
+}
+
+pub fn Selector.all_values(self, record: Record) -> List<Text> {
+  record.fields.flat_map(field => @values(field))
+}
+
+// The second indicators tell a plain change of title from a merger or a split.
+pub data TitleChangeFields {
+  issn: Selector,
+  title: Selector? = none,
+  second_indicators: List<Text>,
+}
+
+pub data HoldingFields {
+  format: Text,
+  statement: Selector,
+  place: Selector? = none,
+  embargo: Selector? = none,
+  notes: List<Selector> = [],
+}
+
+pub data FieldMap {
+  id: Selector? = none,
+  title: Selector,
+  issns: List<Selector>,
+  earlier_title: TitleChangeFields? = none,
+  later_title: TitleChangeFields? = none,
+  holdings: List<HoldingFields>,
+  other_holdings: List<Tag> = [],  // These are always quoted.
+}
+
+FieldMap is Json
+
+// Unknown names are refused, since a misspelled "embargo" would open issues that are closed.
+pub fn parse(source: [u8]) -> FieldMap { json.decode_strict<FieldMap>(source) }
+
+pub fn FieldMap.tags(self) -> List<Text> {
+  var selectors: List<Selector?> = [@id, @title]
+  for issn in @issns { selectors.push(issn) }
+  for change in [@earlier_title, @later_title] { selectors += [change?.issn, change?.title] }
+  for holding in @holdings {
+    selectors += [holding.statement, holding.place, holding.embargo]
+    for note in holding.notes { selectors.push(note) }
+  }
+
+  var tags = Set<Text>()
+  for selector in selectors { tags.add(selector?.tag else continue) }
+  for tag in @other_holdings { tags.add(tag) }
+  tags.keys()
+}

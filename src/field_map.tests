@@ -1,0 +1,25 @@
+import ./marcxml { Subfield }
+
+const sample: Str = embed "../sample/map.json"
+
+test "a map names every tag that has to be read" {
+  expect parse(sample.replace("856$e", "506$a").replace("856$z", "590$a")).tags().sorted().join(" ")
+    == "001 022 245 506 590 776 780 785 852 856 863 866 867 868"
+}
+
+test "a mistake in a map is refused" {
+  (right, wrong) = each(
+    ("embargo", "embargoes"),
+    ("866$a", "866a"),
+    ("866$a", "866$"),
+    ("245$anp", "245$a$n"),
+    ("863", "86"),
+  )
+  expect parse(sample.replace(right, wrong)) fails json.Error { .. }
+}
+
+test "a selector takes its subfields in the field's order, without blanks" {
+  parts = [("p", "Botany"), ("c", "A society"), ("a", "Annals"), ("n", ""), ("", "stray")]
+  field = Field { tag: "245", subfields: parts.map(((code, value)) => Subfield { code, value }) }
+  expect parse(sample).title.values(field) == ["Botany", "Annals"]
+}
