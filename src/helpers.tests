@@ -1,0 +1,22 @@
+// Lets tests write records as catalogers do.
+import ./field_map
+import ./marcxml { Field, Record, Subfield }
+import ./serials { Serial }
+
+const sample_map: Str = embed "../sample/map.json"
+
+// Reads a field such as "780 0 $t Shore notes $x 1111-1119", where 0 is the second indicator.
+fn field(text: Str) -> Field {
+  parts = text.trim().split('$').list()
+  Field {
+    tag: parts[0][..3],
+    second_indicator: parts[0][3..].trim(),
+    subfields: parts[1..].map(part => Subfield { code: part[..1], value: part[1..].trim() }),
+  }
+}
+
+// Reads a record whose fields are separated by "|", with the sample's map.
+pub fn serial(fields: Str) -> Serial {
+  record = Record { fields: fields.split('|').map(text => field(text)) }
+  Serial.of(record, field_map.parse(sample_map), "a record")
+}

@@ -1,0 +1,179 @@
+// Applies the map of fields to one record.
+import ./embargoes { Embargo }
+import ./field_map { FieldMap, HoldingFields, Selector, TitleChangeFields }
+import ./holdings { Holding }
+import ./issns { Issn }
+import ./marcxml { Field, Record }
+import ./statements
+
+// What a record says, in its own words, and why it couldn't be used.
+pub data Quote { text: Text, reason: Text }
+
+pub data UnreadHolding { place: Text, quote: Quote }
+
+// The title at the other end of a title change. Its name is only for showing and looking up.
+pub data TitleLink { issn: Issn, name: Text? }
+
+pub data Serial {
+  source: Text,  // Where a librarian can find the record.
+  name: Text?,
+  issns: List<Issn> = [],
+  earlier: List<TitleLink> = [],
+  later: List<TitleLink> = [],
+  holdings: List<Holding> = [],
+  unread_holdings: List<UnreadHolding> = [],
+  unused_links: List<Quote> = [],
+}
+
+type Unread { reason: Text }
+
+// A selector with the holding's own tag reads that field alone. Any other reads the whole record.
+fn fields_about(holding: Field, selector: Selector, record: Record) -> List<Field> {
+  if selector.tag == holding.tag { [holding] } else { selector.fields(record) }
+}
+
+fn values_about(holding: Field, selector: Selector, record: Record) -> List<Text> {
+  fields_about(holding, selector, record).flat_map(field => selector.values(field))
+}
+
+// Returns the fields that may give the place of the holding at `index`. It belongs to the one
+// before it, unless the record lists all its places together, which loses that connection.
+fn place_fields(record: Record, index: Size, place: Selector) -> List<Field> {
+  holding = record.fields[index]
+  candidates = fields_about(holding, place, record)
+  if candidates.size <= 1 { return candidates }
+
+  tags = record.fields.map(field => field.tag).filter(tag => tag == holding.tag or tag == place.tag)
+  is_alternating = tags[0] == place.tag
+    and every at in 1..tags.size { tags[at - 1] != place.tag or tags[at] != place.tag }
+  nearest = record.fields[..index].last_where(field => field.tag == place.tag)
+  if is_alternating and nearest is some(field) { [field] } else { candidates }
+}
+
+fn place_text(record: Record, index: Size, fields: HoldingFields) -> Text {
+  place = fields.place else return fields.format
+  names = place_fields(record, index, place).map(field => place.values(field).join(", "))
+  choices = names.filter(name => not name.is_empty()).join(" or ")
+  if choices.is_empty() { fields.format } else { "{fields.format} ({choices})" }
+}
+
+fn read_embargo(field: Field, fields: HoldingFields, record: Record) -> Embargo? {
+  match values_about(field, try fields.embargo, record) {
+    [] => none
+    [text] => embargoes.parse(text) else fail Unread { reason: "its embargo isn't understood" }
+    else => fail Unread { reason: "it has more than one embargo" }
+  }
+}
+
+fn read_holding(field: Field, place: Str, fields: HoldingFields, record: Record) -> Holding {
+  statement = fields.statement.values(field).join(", ")
+  if statement.is_empty() { fail Unread { reason: "it doesn't say what's held" } }
+  runs = statements.parse(statement) catch e { fail Unread { reason: e.reason } }
+  if fields.notes.any(note => not values_about(field, note, record).is_empty()) {
+    fail Unread { reason: "it has a note, which may leave out some issues" }
+  }
+
+  embargo = read_embargo(field, fields, record)
+  if embargo is not none and runs.any(run => run.last is some(last) and last.period is none) {
+    fail Unread { reason: "it has an embargo, but no year to apply it to" }
+  }
+
+  Holding { place, runs, embargo }
+}
+
+// Quotes a holding's field, with any others that have its embargo or notes.
+fn quote_holding(field: Field, fields: HoldingFields, record: Record) -> Text {
+  var qualifiers = copy fields.notes, quoted: List<Text> = ["{field}"]
+  if fields.embargo is some(embargo) { qualifiers.push(embargo) }
+  for selector in qualifiers {
+    for other in fields_about(field, selector, record) {
+      if not selector.values(other).is_empty() { _ = quoted.push_unique("{other}") }
+    }
+  }
+
+  quoted.join(" | ")
+}
+
+fn Serial.add_holding(edit self, record: Record, index: Size, fields: HoldingFields) {
+  field = record.fields[index]
+  place = place_text(record, index, fields)
+  @holdings.push(read_holding(field, place, fields, record)) catch e {
+    quote = Quote { text: quote_holding(field, fields, record), reason: e.reason }
+    @unread_holdings.push(UnreadHolding { place, quote })
+  }
+}
+
+fn Serial.add_holdings(edit self, record: Record, map: FieldMap) {
+  for index, field in record.fields {
+    for fields in map.holdings {
+      if field.tag == fields.statement.tag { @add_holding(record, index, fields) }
+    }
+
+    if map.other_holdings.any(tag => tag == field.tag) {
+      quote = Quote { text: "{field}", reason: "this kind of field isn't interpreted" }
+      @unread_holdings.push(UnreadHolding { place: "Other", quote })
+    }
+  }
+}
+
+// Returns a field's valid ISSNs, and quotes it if it has any others.
+fn valid_issns(field: Field, selector: Selector, edit unused: List<Quote>) -> List<Issn> {
+  values = selector.values(field)
+  issns = values.filter_map(value => Issn.parse(value.trim_suffix(".")))
+  if issns.size < values.size {
+    unused.push(Quote { text: "{field}", reason: "an ISSN isn't valid" })
+  }
+
+  issns
+}
+
+const closing_punctuation = ascii_set(" ./:;,=")
+
+fn title_name(parts: [Text]) -> Text? {
+  var name = parts.join(" ")
+  while name.bytes.last() is some(last) and closing_punctuation.has(last) { _ = name.pop() }
+  if name.is_empty() { none } else { name }
+}
+
+fn title_links(
+  record: Record,
+  mapped: TitleChangeFields?,
+  edit unused: List<Quote>,
+) -> List<TitleLink> {
+  fields = mapped else return []
+  var links = List<TitleLink>()
+  for field in fields.issn.fields(record) {
+    if not fields.second_indicators.has(field.second_indicator) {
+      unused.push(Quote { text: "{field}", reason: "it isn't a plain change of title" })
+    } else if fields.issn.values(field).is_empty() {
+      unused.push(Quote { text: "{field}", reason: "it names a title, but no ISSN" })
+    } else {
+      name = if fields.title is some(title) { title_name(title.values(field)) } else { none }
+      for issn in valid_issns(field, fields.issn, edit unused) {
+        links.push(TitleLink { issn, name })
+      }
+    }
+  }
+
+  links
+}
+
+// `position` says where the record is, as in "print.xml, record 3".
+pub fn Serial.of(record: Record, map: FieldMap, position: Str) -> Serial {
+  id = map.id.map(selector => selector.all_values(record).join(" ")) else ""
+  var serial = Serial {
+    source: if id.is_empty() { position } else { "{position} ({id})" },
+    name: title_name(map.title.all_values(record)),
+  }
+
+  for selector in map.issns {
+    for field in record.fields {
+      serial.issns += valid_issns(field, selector, edit serial.unused_links)
+    }
+  }
+
+  serial.earlier = title_links(record, map.earlier_title, edit serial.unused_links)
+  serial.later = title_links(record, map.later_title, edit serial.unused_links)
+  serial.add_holdings(record, map)
+  serial
+}

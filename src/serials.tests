@@ -1,0 +1,79 @@
+import ./helpers { serial }
+
+fn holding_lines(fields: Str) -> List<Text> { serial(fields).holdings.map(holding => "{holding}") }
+
+test "a record's id, title and ISSNs" {
+  annals = serial(
+    "001 $a b1 | 022 $a 1111-1119 $y 3333-3335 | 245 $a Annals. $p Botany / $c Anon. | 776 $x 2222-2227"
+  )
+  expect annals.source == "a record (b1)" and annals.name == "Annals. Botany"
+  expect annals.issns.map(issn => "{issn}") == ["1111-1119", "2222-2227"]
+}
+
+test "each online holding has its own place and embargo" {
+  expect holding_lines("856 $3 1997- $y Recent $e 1 year | 856 $3 1950-1996 $y Archive") == [
+    "Online (Recent): 1997 onward, except the most recent 1 year",
+    "Online (Archive): 1950 to 1996",
+  ]
+}
+
+test "a print holding is at the place that comes before it" {
+  expect holding_lines("852 $b Annex | 866 $a v.1 | 866 $a v.2 | 852 $b Main $h QH1 | 866 $a v.3")
+    == ["Print (Annex): v.1", "Print (Annex): v.2", "Print (Main, QH1): v.3"]
+  expect holding_lines("866 $a v.1") == ["Print: v.1"]
+}
+
+test "places that are listed together aren't guessed between" {
+  expect holding_lines("852 $b Annex | 852 $b Main | 866 $a v.1 | 866 $a v.3")
+    == ["Print (Annex or Main): v.1", "Print (Annex or Main): v.3"]
+}
+
+test "a holding that can't be interpreted is quoted, and not used" {
+  fields = each(
+    "866 $a Scattered issues",
+    "866 $a v.1-10 $z Lacks v.3",
+    "866 $a v.1-10 | 852 $b Main $z Lacks v.3",
+    "856 $u https://journals.example/",
+    "856 $3 1997- $e varies",
+    "856 $3 1997- $e 1 year $e 5 years",
+    "856 $3 v.1-50 $e 1 year",
+    "863 $8 1.1 $a 1-10",
+  )
+  read = serial(fields)
+  expect read.holdings.is_empty()
+  expect read.unread_holdings.map(holding => holding.quote.text) == [fields]
+}
+
+table SampleField | text: Str             | is_holding: Bool {
+  print           | "866 $a v.1-10"       | true
+  vague           | "866 $a Some"         | true
+  online          | "856 $3 1997- $e P1Y" | true
+  coded           | "863 $a 1"            | true
+  place           | "852 $b Main"         | false
+  noted_place     | "852 $b Annex $z Ask" | false
+}
+
+test "every holding is either read or quoted" (fields: List<SampleField>) {
+  read = serial("245 $a Annals" + fields.map(field => "|{field.text}").join(""))
+  expect read.holdings.size + read.unread_holdings.size == fields.count(field => field.is_holding)
+}
+
+test "a plain title change with an ISSN is a link" {
+  middle = serial("780 0 $t Old notes. $x 1111-1119 | 785 0 $x 2222-2227")
+  expect middle.earlier.map(link => link.name) == ["Old notes"]
+  expect middle.later.map(link => "{link.issn}") == ["2222-2227"]
+}
+
+test "mergers, links by title alone and bad ISSNs are quoted, and not followed" {
+  read = serial(
+    each(
+      "780 5 $x 1111-1119",
+      "785 6 $x 1111-1119",
+      "785 0 $t Annals",
+      "780 0 $x 1111-1111",
+      "022 $a 1111-1111",
+    )
+  )
+  expect read.earlier.is_empty() and read.later.is_empty() and read.issns.is_empty()
+  expect read.unused_links.size == 1
+}
