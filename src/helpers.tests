@@ -1,5 +1,6 @@
 // Lets tests write records as catalogers do.
 import ./field_map
+import ./journals { Journal }
 import ./marcxml { Field, Record, Subfield }
 import ./serials { Serial }
 
@@ -19,4 +20,8 @@ fn field(text: Str) -> Field {
 pub fn serial(fields: Str) -> Serial {
   record = Record { fields: fields.split('|').map(text => field(text)) }
   Serial.of(record, field_map.parse(sample_map), "a record")
+}
+
+pub fn catalog(records: [Str]) -> List<Journal> {
+  journals.link_records(records.map(fields => serial(fields)))
 }

@@ -1,0 +1,126 @@
+// Links records. Those that share an ISSN are one title, and titles that continue each other are
+// one journal. Names play no part in either.
+import graph { Graph }
+import text_search
+import ./holdings { Holding }
+import ./issns { Issn }
+import ./serials { Serial, TitleLink, UnreadHolding }
+
+// A title has no records if it's only known from another's title change.
+pub data Title { names: List<Text>, issns: List<Issn>, records: List<Serial> = [] }
+
+pub fn Title.name(self) -> Text { @names.first() else "[Untitled]" }
+
+pub fn Title.holdings(self) -> List<Holding> { @records.flat_map(record => record.holdings) }
+
+pub fn Title.unread_holdings(self) -> List<UnreadHolding> {
+  @records.flat_map(record => record.unread_holdings)
+}
+
+pub Title is Shown {
+  fn text(self) -> Text {
+    if @issns.is_empty() { return "{@name()} (no ISSN)" }
+    "{@name()} (ISSN {@issns.map(issn => "{issn}").join(", ")})"
+  }
+}
+
+// The titles are oldest first. Each change has the indexes of a title and the one that continues
+// it.
+pub type Journal { pub readonly titles: List<Title>, changes: List<(Int, Int)> }
+  where not titles.is_empty()
+
+pub fn Journal.name(self) -> Text { @titles[@titles.size - 1].name() }
+
+// Says for each title whether it's the given one, led to it or came from it. Any other title may
+// have been published alongside it.
+pub fn Journal.lineage(self, title: Size) -> List<Bool> {
+  successors = graph_of(@titles.size, @changes)
+  (is_later, is_earlier) = (successors.reached([title]), successors.reversed().reached([title]))
+  List.filled_by(@titles.size, index => is_later[index] or is_earlier[index])
+}
+
+pub fn Journal.is_superseded(self, title: Size) -> Bool {
+  @changes.any(((earlier, _)) => earlier == title)
+}
+
+// Whether each title is continued by the next, with no branches.
+pub fn Journal.is_one_line(self) -> Bool {
+  every index in 1..@titles.size { @changes.has((index - 1, index)) }
+}
+
+fn graph_of(node_count: Size, edges: [(Int, Int)]) -> Graph {
+  Graph.from_edges(node_count, edges) else panic("edges only join nodes that exist")
+}
+
+fn Title.of(take records: List<Serial>) -> Title {
+  Title {
+    names: records.filter_map(record => record.name),
+    issns: Set.of(records.flat_map(record => record.issns)).keys(),
+    records,
+  }
+}
+
+fn group_by_issn(records: [Serial]) -> List<Title> {
+  var first_with = Map<Issn, Int>(), pairs = List<(Int, Int)>()
+  for index, record in records {
+    for issn in record.issns { pairs.push((first_with.get_or_insert(issn, index), index)) }
+  }
+
+  groups = graph_of(records.size, pairs).connected_components().to_lists()
+  groups.map(group => Title.of(group.map(index => records[index])))
+}
+
+// Every title in the catalog, before they're divided into journals.
+type TitleIndex { titles: List<Title> = [], by_issn: Map<Issn, Int> = Map() }
+
+fn TitleIndex.add(edit self, take title: Title) -> Int {
+  index = @titles.size
+  for issn in title.issns { @by_issn[issn] = index }
+  @titles.push(title)
+  index
+}
+
+fn TitleIndex.find_or_add(edit self, link: TitleLink) -> Int {
+  if @by_issn.get(link.issn) is some(index) { return index }
+  @add(Title { names: if link.name is some(name) { [name] } else { [] }, issns: [link.issn] })
+}
+
+// Returns the title changes. Either of the two records is enough to state one.
+fn TitleIndex.resolve_changes(edit self) -> List<(Int, Int)> {
+  var changes = List<(Int, Int)>()
+  for index in 0..@titles.size {
+    earlier = @titles[index].records.flat_map(record => record.earlier)
+    later = @titles[index].records.flat_map(record => record.later)
+    for link in earlier { changes.push((@find_or_add(link), index)) }
+    for link in later { changes.push((index, @find_or_add(link))) }
+  }
+
+  changes.filter(((earlier, later)) => earlier != later)
+}
+
+fn Journal.of(members: [u32], titles: [Title], predecessors: Graph) -> Journal {
+  var changes = List<(Int, Int)>()
+  for later, member in members {
+    for predecessor in predecessors.successors(member) {
+      earlier = members.find(predecessor) else panic("linked titles are in one journal")
+      changes.push((earlier, later))
+    }
+  }
+
+  Journal { titles: members.map(member => titles[member]), changes }
+}
+
+// Returns the journals in the order of their latest names.
+pub fn link_records(records: [Serial]) -> List<Journal> {
+  var index = TitleIndex {}
+  for title in group_by_issn(records) { _ = index.add(title) }
+  changes = index.resolve_changes()
+
+  predecessors = graph_of(index.titles.size, changes).reversed()
+  oldest_first = predecessors.strongly_connected_components().order
+  journal_numbers = predecessors.connected_components().labels
+  groups = oldest_first.group_by(title => journal_numbers[title])
+  var journals = groups.map((_, members) => Journal.of(members, index.titles, predecessors))
+  journals.sort_by(journal => text_search.fold(journal.name()))
+  journals
+}
