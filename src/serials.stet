@@ -11,6 +11,10 @@ pub data Quote { text: Text, reason: Text }
 
 pub data UnreadHolding { place: Text, quote: Quote }
 
+pub UnreadHolding is Shown {
+  fn text(self) -> Text { "{@place}, not interpreted: \"{@quote.text}\"" }
+}
+
 // The title at the other end of a title change. Its name is only for showing and looking up.
 pub data TitleLink { issn: Issn, name: Text? }
 

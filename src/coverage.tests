@@ -1,0 +1,70 @@
+import ./helpers { catalog }
+
+fn described(records: [Str]) -> List<Text> {
+  catalog(records).flat_map(journal => statement(journal, Date { year: 2027, month: 1, day: 8 }))
+}
+
+fn summaries(lines: [Text]) -> List<Text> { lines.filter(line => line.contains("library has")) }
+
+fn after_title_change(earlier: Str, later: Str) -> List<Text> {
+  described([
+    "022 $a 2222-2227 | 245 $a Waves | 866 $a {later}",
+    "022 $a 1111-1119 | 245 $a Tides | 785 0 $x 2222-2227 | 866 $a {earlier}",
+  ])
+}
+
+test "print and online are combined, and a quoted holding fills no gap" {
+  expect described([
+    "022 $a 1111-1119 | 245 $a Tides | 866 $a v.1(1990)-v.3(1992), v.5(1994)-v.10(1999)",
+    "022 $a 1111-1119 | 856 $3 1997- $e 2 years | 866 $a v.4?",
+  ])
+    == [
+      "Tides (ISSN 1111-1119)",
+      "  The library has v.1 (1990) to v.3 (1992); v.5 (1994) to December 2024.",
+      "  Gap between v.3 (1992) and v.5 (1994).",
+      "  A librarian can check the holdings that are quoted below, which aren't counted.",
+      "  Print: v.1 (1990) to v.3 (1992); v.5 (1994) to v.10 (1999)",
+      "  Online: 1997 onward, except the most recent 2 years",
+      `  Print, not interpreted: "866 $a v.4?"`,
+    ]
+}
+
+test "one statement covers a title change if the numbering goes on" {
+  expect after_title_change("v.1-10 (1950-1959)", "v.11(1960)-") == [
+    "Waves",
+    "  The library has v.1 (1950) onward.",
+    "  As Tides (ISSN 1111-1119):",
+    "    Print: v.1 (1950) to v.10 (1959)",
+    "  As Waves (ISSN 2222-2227):",
+    "    Print: v.11 (1960) onward",
+  ]
+}
+
+test "a gap at a title change is kept" {
+  expect after_title_change("v.1-10 (1950-1959)", "v.12(1961)-")
+    .has("  Gap between v.10 (1959) and v.12 (1961).")
+}
+
+test "titles are stated apart if the numbering may have started again" {
+  (earlier, later) = each(
+    ("v.1-10 (1950-1959)", "v.2(1959)-"),
+    ("v.1-10", "v.11-20"),
+    ("1950-1959", "1960-"),
+    ("v.1(1950)-", "v.30(1979)-v.35(1984)"),
+  )
+  expect summaries(after_title_change(earlier, later)).size == 2
+}
+
+test "titles that ran side by side are stated apart" {
+  lines = described([
+    "022 $a 1111-1119 | 785 0 $x 3333-3335 | 866 $a v.1-10 (1950-1959)",
+    "022 $a 2222-2227 | 785 0 $x 3333-3335 | 866 $a v.11-20 (1960-1969)",
+  ])
+  expect summaries(lines).size == 2
+}
+
+test "a journal with nothing to read says why" {
+  expect described(["245 $a Tides"]) == ["Tides (no ISSN)", "  No holdings are recorded."]
+  expect described(["856 $3 2026- $e 5 years"])[1]
+    == "  Nothing is known to be past its embargo yet."
+}
