@@ -9,8 +9,11 @@ import ./runs { Run }
 fn continues_numbering(earlier: Run, later: Run) -> Bool {
   end = earlier.last else return false
   start = later.first
-  [end, start].all(point => point.numbering is not none and point.period is not none)
-    and (end.is_numbered_before(start) or start.is_dated_before(end))
+  if end.numbering is none or end.period is none or start.period is none { return false }
+
+  // A run of later years has no volumes to confuse with the earlier title's.
+  is_later_years = start.numbering is none and end.is_dated_before(start)
+  end.is_numbered_before(start) or start.is_dated_before(end) or is_later_years
 }
 
 // A new title may start again at v.1, and then one title's volumes would hide the other's gaps.

@@ -45,9 +45,15 @@ test "a gap at a title change is kept" {
     .has("  Gap between v.10 (1959) and v.12 (1961).")
 }
 
+test "years under a new title aren't assumed to follow the old title's last volume" {
+  lines = after_title_change("v.1-10 (1950-1959)", "1960-")
+  expect summaries(lines) == ["  The library has v.1 (1950) to v.10 (1959); 1960 onward."]
+}
+
 test "titles are stated apart if the numbering may have started again" {
   (earlier, later) = each(
     ("v.1-10 (1950-1959)", "v.2(1959)-"),
+    ("v.1-10 (1950-1959)", "1959-"),
     ("v.1-10", "v.11-20"),
     ("1950-1959", "1960-"),
     ("v.1(1950)-", "v.30(1979)-v.35(1984)"),
