@@ -38,6 +38,10 @@ fn excludes(run: Run, cited: Point) -> Bool {
   is_before(cited, run.first) or (run.last is some(last) and is_before(last, cited))
 }
 
+pub fn Holding.starts_after(self, cited: Point) -> Bool {
+  @runs.all(run => is_before(cited, run.first))
+}
+
 fn is_over_by(period: Period?, month: Month) -> Bool {
   period is some(known) and known.last <= month
 }

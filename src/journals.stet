@@ -31,16 +31,19 @@ pub type Journal { pub readonly titles: List<Title>, changes: List<(Int, Int)> }
 
 pub fn Journal.name(self) -> Text { @titles[@titles.size - 1].name() }
 
-// Says for each title whether it's the given one, led to it or came from it. Any other title may
-// have been published alongside it.
-pub fn Journal.lineage(self, title: Size) -> List<Bool> {
-  successors = graph_of(@titles.size, @changes)
-  (is_later, is_earlier) = (successors.reached([title]), successors.reversed().reached([title]))
-  List.filled_by(@titles.size, index => is_later[index] or is_earlier[index])
+pub spec fn Journal.has_holding(self, index: Size, holding: Holding) -> Bool {
+  @titles.get(index) is some(title) and any record in title.records { record.holdings.has(holding) }
 }
 
-pub fn Journal.is_superseded(self, title: Size) -> Bool {
-  @changes.any(((earlier, _)) => earlier == title)
+// Returns a title with those that led to it or came from it. Any other title may have been
+// published alongside it.
+pub fn Journal.lineage(self, title: Size) -> List<u32> {
+  earlier = graph_of(@titles.size, @changes).reversed().reachable([title])
+  Set.of(earlier + @later_titles(title)).keys().sorted()
+}
+
+pub fn Journal.later_titles(self, title: Size) -> List<u32> {
+  graph_of(@titles.size, @changes).reachable([title]).filter(other => other != title)
 }
 
 // Whether each title is continued by the next, with no branches.

@@ -37,7 +37,7 @@ test "a title that changed back is still one journal" {
     "022 $a 1111-1119 | 245 $a Tides | 785 0 $x 2222-2227",
     "022 $a 2222-2227 | 245 $a Waves | 785 8 $x 1111-1119",
   ])
-  expect found.map(journal => journal.lineage(0)) == [[true, true]]
+  expect found.map(journal => journal.lineage(0)) == [[0, 1]]
 }
 
 table Number | issn: Str {

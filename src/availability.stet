@@ -1,0 +1,78 @@
+// Finds the holdings that have a cited issue, under the cited title or one before or after it.
+import time { Date }
+import ./holdings { Holding, Verdict }
+import ./journals { Journal }
+import ./points { Point }
+import ./runs { Run }
+
+// Each `title` is an index into the journal's titles.
+pub data Citation { title: Size, point: Point }
+pub data Finding { title: Size, holding: Holding, verdict: Verdict }
+
+// Another title may use the same volume numbers for other issues, even in the year of the change.
+// So the citation needs a year that's clear of each end of the run, or else that end's own volume.
+fn is_placed_by_date(cited: Point, run: Run) -> Bool {
+  is_in_dated_order(run.first, cited)
+    and (if run.last is some(last) { is_in_dated_order(cited, last) } else { true })
+}
+
+fn is_in_dated_order(a: Point, b: Point) -> Bool {
+  a.is_dated_before(b) or (a.shares_volume(b) and a.period is not none and b.period is not none)
+}
+
+// Whether a run that's held under `title` can be taken at its word for this citation.
+fn is_reliable(journal: Journal, title: Size, run: Run, citation: Citation) -> Bool {
+  is_cited_title = title == citation.title
+  successors = journal.later_titles(title)
+
+  // A run that was left open can't go on into the title that replaced its own.
+  if run.last is none and not successors.is_empty() {
+    later_holdings = successors.flat_map(later => journal.titles[later].holdings())
+    return is_cited_title and later_holdings.all(holding => holding.starts_after(citation.point))
+  }
+
+  is_cited_title or is_placed_by_date(citation.point, run)
+}
+
+fn verdict(
+  journal: Journal,
+  title: Size,
+  holding: Holding,
+  citation: Citation,
+  today: Date,
+) -> Verdict {
+  claim if result is :available { holding.offers_all(citation.point, today) }
+
+  as_recorded = holding.verdict(citation.point, today)
+  if as_recorded is not :available { return as_recorded }
+
+  reliable = Holding {
+    ..holding,
+    runs: holding.runs.filter(run => is_reliable(journal, title, run, citation)),
+  }
+
+  if reliable.verdict(citation.point, today) is :available { :available } else { :uncertain }
+}
+
+// Returns a verdict for each holding of the titles that the citation may belong to.
+pub fn findings(journal: Journal, citation: Citation, today: Date) -> List<Finding> {
+  // An issue is shown as available only if some holding includes it.
+  claim every finding in result {
+    if finding.verdict is :available { finding.holding.offers_all(citation.point, today) }
+  }
+
+  claim every finding in result { journal.has_holding(finding.title, finding.holding) }
+
+  var found = List<Finding>()
+  for title in journal.lineage(citation.title) {
+    for holding in journal.titles[title].holdings() {
+      found.push(Finding {
+        title,
+        holding,
+        verdict: verdict(journal, title, holding, citation, today),
+      })
+    }
+  }
+
+  found
+}

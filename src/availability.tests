@@ -1,0 +1,50 @@
+import ./helpers { catalog }
+import ./statements
+
+const old_title = 0
+const new_title = 1
+
+fn renamed(earlier: Str, later: Str) -> Journal {
+  catalog([
+    "022 $a 1111-1119 | 785 0 $x 2222-2227 | 866 $a {earlier}",
+    "022 $a 2222-2227 | 866 $a {later}",
+  ])[0]
+}
+
+fn Journal.verdicts(self, title: Size, cited: Str) -> List<Verdict> {
+  citation = Citation { title, point: statements.parse(cited)[0].first }
+  findings(self, citation, Date { year: 2027, month: 1, day: 8 }).map(finding => finding.verdict)
+}
+
+test "an issue is found under an earlier or a later title" {
+  journal = renamed("v.1-20 (1950-1969)", "v.21(1970)-")
+  title = each(old_title, new_title)
+  expect journal.verdicts(title, each("v.1 (1950)", "v.5 (1954)", "1954")) == [:available, :absent]
+  expect journal.verdicts(title, "v.30 (1979)") == [:absent, :available]
+}
+
+test "another title's volume with the same number isn't the cited one" {
+  journal = renamed("v.1-20 (1950-1969)", "v.8(1976)-")
+  expect journal.verdicts(new_title, "v.5 (1973)") == [:absent, :absent]
+  expect journal.verdicts(new_title, each("v.5", "v.1 (1969)")) == [:uncertain, :absent]
+  expect journal.verdicts(old_title, "v.5") == [:available, :absent]
+}
+
+test "the year of a title change is shared by both titles" {
+  expect renamed("1950-1969", "1975-").verdicts(new_title, "v.1 (1969)") == [:uncertain, :absent]
+}
+
+test "an old title's open run doesn't cover the new title's gap" {
+  journal = renamed("v.1(1950)-", "v.21-25 (1970-1974)")
+  expect journal.verdicts(each(old_title, new_title), "v.30 (1979)") == [:uncertain, :absent]
+  expect journal.verdicts(old_title, "v.5 (1954)") == [:available, :absent]
+}
+
+test "a title that ran alongside isn't searched" {
+  journal = catalog([
+    "022 $a 1111-1119 | 245 $a Tides | 785 0 $x 3333-3335",
+    "022 $a 2222-2227 | 245 $a Waves | 785 0 $x 3333-3335 | 866 $a v.1-20 (1950-1969)",
+  ])[0]
+  tides = journal.titles.find_where(title => title.name() == "Tides") else panic("it has a record")
+  expect journal.verdicts(tides, "v.5 (1954)").is_empty()
+}
