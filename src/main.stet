@@ -6,8 +6,10 @@ import system
 import time
 import ./coverage
 import ./field_map { FieldMap }
-import ./journals
+import ./journals { Journal }
+import ./lookup
 import ./marcxml { Marcxml }
+import ./points { Numbering, Period, Point }
 import ./serials { Serial }
 
 // Combines print and online journal holdings from MARCXML records.
@@ -18,12 +20,36 @@ data Options {
 }
 
 type Command =
-  | coverage(files: Files)  // state what the library has of each journal
+  | coverage(files: Files)     // state what the library has of each journal
+  | find(files: Files, Cited)  // say where a cited issue is available
 
 type Files = List<cli.File> where it.size > 0
 
 Options is cli.Cli {
   map as "--map FILE", today as "--today YYYY-MM-DD", command as "COMMAND"
+}
+
+data Cited {
+  journal: Text,  // the journal's ISSN or title
+  volume: points.Volume?,
+  issue: points.IssueNumber?,
+  year: CitedYear?,
+  month: time.Month?,
+}
+  where not journal.is_blank(), "--journal can't be blank",
+    volume is not none or year is not none, "give --volume, --year or both",
+    issue is none or volume is not none, "--issue needs --volume",
+    month is none or year is not none, "--month needs --year"
+
+type CitedYear = Int where 1000 <= it <= 9999
+
+Cited is cli.Cli { journal as "--journal ISSN_OR_TITLE" }
+
+fn Cited.point(self) -> Point {
+  Point {
+    numbering: @volume.map(volume => Numbering { volume, issue: @issue }),
+    period: @year.map(year => Period.of(year, @month)),
+  }
 }
 
 type Failure { message: Text }
@@ -37,7 +63,7 @@ fn read_map(file: cli.File) -> FieldMap {
   field_map.parse(source) catch e { fail Failure { message: "{file.text()}: {e}" } }
 }
 
-fn read_records(files: [cli.File], map: FieldMap) -> List<Serial> {
+fn read_catalog(files: [cli.File], map: FieldMap) -> List<Journal> {
   var found = List<Serial>()
   for file in files {
     document = read_file(file)
@@ -50,7 +76,7 @@ fn read_records(files: [cli.File], map: FieldMap) -> List<Serial> {
     }
   }
 
-  found
+  journals.link_records(found)
 }
 
 // Prints each paragraph's lines, with a blank line between paragraphs.
@@ -66,9 +92,14 @@ fn run(options: Options) -> u8 {
   today = options.today else time.date(Clock.now())
   match options.command {
     :coverage(files) => {
-      catalog = journals.link_records(read_records(files, map))
+      catalog = read_catalog(files, map)
       print_paragraphs(catalog.map(journal => coverage.statement(journal, today)))
       0
+    }
+    :find(files, cited) => {
+      answer = lookup.answer(read_catalog(files, map), cited.journal, cited.point(), today)
+      print_paragraphs(answer.paragraphs)
+      if answer.is_available { 0 } else { 1 }
     }
   }
 }

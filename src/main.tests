@@ -56,3 +56,47 @@ test "nothing is stated if any input can't be read" with scenarios {
       == refusal(`map.json: "title": must be a tag and its subfields, such as 245$anp`)
   })
 }
+
+fn printed(exit_code: u8, lines: [Str]) -> CommandResult {
+  CommandResult { exit_code, stdout: lines.join("\n") + "\n" }
+}
+
+test "an issue is found under the title that it had then" with scenarios {
+  with_sample(() => {
+    expect ask("find --journal 3333-3335 --volume 5 --issue 2 --year 1954") == printed(0, [
+      "Available: Coastal ecology (ISSN 2222-2227, 3333-3335), v.5 no.2 (1954)",
+      "  Available: Print (Annex): v.1 (1950) to v.8 (1957); v.11 (1960) to v.20 (1969), under the title Bulletin of the Shore Society",
+    ])
+  })
+}
+
+test "an issue in a gap, under embargo or in a quoted holding isn't available" with scenarios {
+  with_sample(() => {
+    expect ask("find --journal 1111-1119 --volume 9 --year 1958")
+      == printed(1, ["Not held: Bulletin of the Shore Society (ISSN 1111-1119), v.9 (1958)"])
+    expect ask("find --journal 2222-2227 --year 2026 --month 1") == printed(1, [
+      "Under embargo: Coastal ecology (ISSN 2222-2227, 3333-3335), January 2026",
+      "  Under embargo: Online (Tidewater Press, https://press.example/ce): v.48 (1997) onward, except the most recent 12 months",
+      "  Under embargo: Online (Journal Archive, https://archive.example/ce): 1970 onward, except this year and the 5 years before",
+    ])
+    expect ask("find --journal 4444-4443 --volume 6") == printed(1, [
+      "Uncertain: Coastal ecology letters (ISSN 4444-4443), v.6",
+      `  Ask a librarian: Print (Annex), not interpreted: "866 $a v.5-9 (1992-1996) $z Some issues missing"`,
+    ])
+  })
+}
+
+test "a citation that makes no sense is refused" with scenarios {
+  options = each(
+    "",
+    "--issue 2 --year 1954",
+    "--volume 5 --month 2",
+    "--year 54",
+    "--year 1954 --month 13",
+    "--volume=-1",
+  )
+  with_sample(() => {
+    result = ask("find --journal 1111-1119 {options}")
+    expect result.exit_code == 2 and result.stdout == ""
+  })
+}
