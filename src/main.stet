@@ -6,10 +6,11 @@ import system
 import time
 import ./coverage
 import ./field_map { FieldMap }
-import ./journals { Journal }
+import ./journals
 import ./lookup
 import ./marcxml { Marcxml }
 import ./points { Numbering, Period, Point }
+import ./review
 import ./serials { Serial }
 
 // Combines print and online journal holdings from MARCXML records.
@@ -22,6 +23,7 @@ data Options {
 type Command =
   | coverage(files: Files)     // state what the library has of each journal
   | find(files: Files, Cited)  // say where a cited issue is available
+  | review(files: Files)       // quote what a librarian should check
 
 type Files = List<cli.File> where it.size > 0
 
@@ -63,7 +65,7 @@ fn read_map(file: cli.File) -> FieldMap {
   field_map.parse(source) catch e { fail Failure { message: "{file.text()}: {e}" } }
 }
 
-fn read_catalog(files: [cli.File], map: FieldMap) -> List<Journal> {
+fn read_records(files: [cli.File], map: FieldMap) -> List<Serial> {
   var found = List<Serial>()
   for file in files {
     document = read_file(file)
@@ -76,7 +78,7 @@ fn read_catalog(files: [cli.File], map: FieldMap) -> List<Journal> {
     }
   }
 
-  journals.link_records(found)
+  found
 }
 
 // Prints each paragraph's lines, with a blank line between paragraphs.
@@ -92,14 +94,19 @@ fn run(options: Options) -> u8 {
   today = options.today else time.date(Clock.now())
   match options.command {
     :coverage(files) => {
-      catalog = read_catalog(files, map)
+      catalog = journals.link_records(read_records(files, map))
       print_paragraphs(catalog.map(journal => coverage.statement(journal, today)))
       0
     }
     :find(files, cited) => {
-      answer = lookup.answer(read_catalog(files, map), cited.journal, cited.point(), today)
+      catalog = journals.link_records(read_records(files, map))
+      answer = lookup.answer(catalog, cited.journal, cited.point(), today)
       print_paragraphs(answer.paragraphs)
       if answer.is_available { 0 } else { 1 }
+    }
+    :review(files) => {
+      print_paragraphs(review.report(read_records(files, map)))
+      0
     }
   }
 }

@@ -100,3 +100,12 @@ test "a citation that makes no sense is refused" with scenarios {
     expect result.exit_code == 2 and result.stdout == ""
   })
 }
+
+test "the review says where each quoted holding is" with scenarios {
+  with_sample(() => {
+    expect ask("review") == printed(0, [
+      "print.xml, record 3 (p3): Coastal ecology letters",
+      `  Not interpreted, since it has a note, which may leave out some issues: "866 $a v.5-9 (1992-1996) $z Some issues missing"`,
+    ])
+  })
+}
