@@ -4,6 +4,7 @@ import ./field_map { FieldMap, HoldingFields, Selector, TitleChangeFields }
 import ./holdings { Holding }
 import ./issns { Issn }
 import ./marcxml { Field, Record }
+import ./runs { Run }
 import ./statements
 
 // What a record says, in its own words, and why it couldn't be used.
@@ -69,12 +70,37 @@ fn read_embargo(field: Field, fields: HoldingFields, record: Record) -> Embargo?
   }
 }
 
-fn read_holding(field: Field, place: Str, fields: HoldingFields, record: Record) -> Holding {
+fn read_runs(field: Field, fields: HoldingFields) -> List<Run> {
   statement = fields.statement.values(field).join(", ")
   if statement.is_empty() { fail Unread { reason: "it doesn't say what's held" } }
-  runs = statements.parse(statement) catch e { fail Unread { reason: e.reason } }
+  statements.parse(statement) catch e { fail Unread { reason: e.reason } }
+}
+
+fn has_own_range(field: Field, fields: HoldingFields) -> Bool {
+  _ = read_runs(field, fields) catch _ { return false }
+  true
+}
+
+const words_for_gaps = ["lack", "missing", "wanting", "incomplete", "except", "gaps", "not held"]
+
+// Catalogers may put "Lacks v.3" in a field of its own, beside the range that it corrects. But
+// fields that each name their own place, as links do, say nothing about each other.
+fn mentions_gaps(record: Record, fields: HoldingFields) -> Bool {
+  if fields.place?.tag == fields.statement.tag { return false }
+  fields.statement.fields(record).any(field => {
+    text = "{field}".lower_ascii()
+    words_for_gaps.any(word => text.contains(word)) and not has_own_range(field, fields)
+  })
+}
+
+fn read_holding(field: Field, place: Str, fields: HoldingFields, record: Record) -> Holding {
+  runs = read_runs(field, fields)
   if fields.notes.any(note => not values_about(field, note, record).is_empty()) {
     fail Unread { reason: "it has a note, which may leave out some issues" }
+  }
+
+  if mentions_gaps(record, fields) {
+    fail Unread { reason: "another field says that some issues are missing" }
   }
 
   embargo = read_embargo(field, fields, record)

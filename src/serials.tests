@@ -44,6 +44,12 @@ test "a holding that can't be interpreted is quoted, and not used" {
   expect read.unread_holdings.map(holding => holding.quote.text) == [fields]
 }
 
+test "a range isn't used if another field takes something out of it" {
+  read = serial("866 $a v.1-10 | " + each("866 $a Lacks v.3", "866 $z v.3 missing"))
+  expect read.holdings.is_empty() and read.unread_holdings.size == 2
+  expect holding_lines("856 $3 v.1-10 | 856 $3 Incomplete") == ["Online: v.1 to v.10"]
+}
+
 table SampleField | text: Str             | is_holding: Bool {
   print           | "866 $a v.1-10"       | true
   vague           | "866 $a Some"         | true
