@@ -9,7 +9,8 @@ import ./serials { Serial, TitleLink, UnreadHolding }
 // A title has no records if it's only known from another's title change.
 pub data Title { names: List<Text>, issns: List<Issn>, records: List<Serial> = [] }
 
-pub fn Title.name(self) -> Text { @names.first() else "[Untitled]" }
+// The shortest name is the one without an addition such as "(Online)".
+pub fn Title.name(self) -> Text { @names.min_by(name => name.size) else "[Untitled]" }
 
 pub fn Title.holdings(self) -> List<Holding> { @records.flat_map(record => record.holdings) }
 

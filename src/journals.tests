@@ -14,6 +14,11 @@ test "print and online records are one title if either gives the other's ISSN" {
   expect journal.titles[0].holdings().size == 3
 }
 
+test "a title goes by its plainest name, whichever record comes first" {
+  expect histories(["022 $a 1111-1119 | 245 $a Tides (Online)", "022 $a 1111-1119 | 245 $a Tides"])
+    == ["Tides"]
+}
+
 test "the same title doesn't join two records" {
   (first, second) = each(
     ("022 $a 1111-1119", "022 $a 2222-2227"),
