@@ -9,17 +9,6 @@ import ./runs { Run }
 pub data Citation { title: Size, point: Point }
 pub data Finding { title: Size, holding: Holding, verdict: Verdict }
 
-// Another title may use the same volume numbers for other issues, even in the year of the change.
-// So the citation needs a year that's clear of each end of the run, or else that end's own volume.
-fn is_placed_by_date(cited: Point, run: Run) -> Bool {
-  is_in_dated_order(run.first, cited)
-    and (if run.last is some(last) { is_in_dated_order(cited, last) } else { true })
-}
-
-fn is_in_dated_order(a: Point, b: Point) -> Bool {
-  a.is_dated_before(b) or (a.shares_volume(b) and a.period is not none and b.period is not none)
-}
-
 // Whether a run that's held under `title` can be taken at its word for this citation.
 fn is_reliable(journal: Journal, title: Size, run: Run, citation: Citation) -> Bool {
   is_cited_title = title == citation.title
@@ -31,7 +20,15 @@ fn is_reliable(journal: Journal, title: Size, run: Run, citation: Citation) -> B
     return is_cited_title and later_holdings.all(holding => holding.starts_after(citation.point))
   }
 
-  is_cited_title or is_placed_by_date(citation.point, run)
+  if is_cited_title { return true }
+
+  // Another title may use the same volume numbers for other issues, even in the year of the change.
+  // So the citation needs a date that's clear of the run's end on that side.
+  if successors.any(later => later == citation.title) {
+    run.last is some(last) and citation.point.is_dated_before(last)
+  } else {
+    run.first.is_dated_before(citation.point)
+  }
 }
 
 fn verdict(

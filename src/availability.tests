@@ -1,4 +1,5 @@
 import ./helpers { catalog }
+import ./model { History, Style }
 import ./statements
 
 const old_title = 0
@@ -31,6 +32,8 @@ test "another title's volume with the same number isn't the cited one" {
 }
 
 test "the year of a title change is shared by both titles" {
+  expect renamed("v.1 (2000)", "v.5 (2002)").verdicts(new_title, "v.1 (2000)")
+    == [:uncertain, :absent]
   expect renamed("1950-1969", "1975-").verdicts(new_title, "v.1 (1969)") == [:uncertain, :absent]
 }
 
@@ -47,4 +50,20 @@ test "a title that ran alongside isn't searched" {
   ])[0]
   tides = journal.titles.find_where(title => title.name() == "Tides") else panic("it has a record")
   expect journal.verdicts(tides, "v.5 (1954)").is_empty()
+}
+
+test "answers match a journal's true history" (history: History) {
+  journal = history.as_cataloged()
+  is_all_read = journal.titles.all(title => title.unread_holdings().is_empty())
+  for issue in 0..model.issue_count {
+    for style in Style.all {
+      point = statements.parse(history.cite(issue, style))[0].first
+      found = findings(journal, Citation { title: history.title_of(issue), point }, model.today)
+      if found.any(finding => finding.verdict is :available) {
+        expect history.can_read(issue)
+      } else if history.can_read(issue) and is_all_read {
+        expect style != :dated_issues and found.any(finding => finding.verdict is :uncertain)
+      }
+    }
+  }
 }

@@ -16,12 +16,20 @@ fn continues_numbering(earlier: Run, later: Run) -> Bool {
   end.is_numbered_before(start) or start.is_dated_before(end) or is_later_years
 }
 
+fn spans_three_years(held: [Run]) -> Bool {
+  first = held.filter_map(run => run.first.period?.first_year()).min() else return false
+  held.any(run => run.last?.period is some(period) and period.last_year() >= first + 2)
+}
+
 // A new title may start again at v.1, and then one title's volumes would hide the other's gaps.
-fn can_combine_titles(journal: Journal) -> Bool {
-  if not journal.is_one_line() { return false }
+fn has_one_numbering(journal: Journal) -> Bool {
+  // After a short-lived title, numbering that started again could catch up with it by chance.
+  if not spans_three_years(journal.titles[0].runs()) { return false }
+
   var earlier_runs = List<Run>()
   for title in journal.titles {
-    own_runs = title.holdings().flat_map(holding => holding.runs)
+    own_runs = title.runs()
+    if own_runs.is_empty() { return false }
     for earlier in earlier_runs {
       if not own_runs.all(later => continues_numbering(earlier, later)) { return false }
     }
@@ -30,6 +38,17 @@ fn can_combine_titles(journal: Journal) -> Bool {
   }
 
   true
+}
+
+fn can_combine_titles(journal: Journal, today: Date) -> Bool {
+  if not journal.is_one_line() or not has_one_numbering(journal) { return false }
+
+  // A later title's "1970 onward" mustn't seem to include an earlier title's issues of 1970.
+  oldest_ends = journal.titles[0].runs().filter_map(run => run.last)
+  merged = holdings.combine(journal.titles.flat_map(title => title.holdings()), today)
+  merged.all(
+    run => run.first.numbering is not none or oldest_ends.any(end => run.first.starts_by(end))
+  )
 }
 
 fn summary(titles: [Title], today: Date) -> List<Text> {
@@ -60,12 +79,11 @@ pub fn statement(journal: Journal, today: Date) -> List<Text> {
     return ["{title}"] + indented(summary([title], today) + holding_lines(title))
   }
 
-  is_combined = can_combine_titles(journal)
+  is_combined = can_combine_titles(journal, today)
   var body = if is_combined { summary(journal.titles, today) } else { [] }
   for title in journal.titles {
-    has_own_summary = not is_combined or holding_lines(title).is_empty()
     body.push("As {title}:")
-    if has_own_summary { body += indented(summary([title], today)) }
+    if not is_combined { body += indented(summary([title], today)) }
     body += indented(holding_lines(title))
   }
 

@@ -1,4 +1,5 @@
 import ./helpers { catalog }
+import ./model { History }
 
 fn described(records: [Str]) -> List<Text> {
   catalog(records).flat_map(journal => statement(journal, Date { year: 2027, month: 1, day: 8 }))
@@ -47,18 +48,32 @@ test "a gap at a title change is kept" {
 
 test "years under a new title aren't assumed to follow the old title's last volume" {
   lines = after_title_change("v.1-10 (1950-1959)", "1960-")
-  expect summaries(lines) == ["  The library has v.1 (1950) to v.10 (1959); 1960 onward."]
+  expect summaries(lines)
+    == ["    The library has v.1 (1950) to v.10 (1959).", "    The library has 1960 onward."]
 }
 
 test "titles are stated apart if the numbering may have started again" {
   (earlier, later) = each(
     ("v.1-10 (1950-1959)", "v.2(1959)-"),
     ("v.1-10 (1950-1959)", "1959-"),
+    ("v.1 (2000)", "v.2 (2001)"),
     ("v.1-10", "v.11-20"),
     ("1950-1959", "1960-"),
     ("v.1(1950)-", "v.30(1979)-v.35(1984)"),
   )
   expect summaries(after_title_change(earlier, later)).size == 2
+}
+
+test "an old title's open run isn't credited to a new title that isn't held" {
+  expect described(["022 $a 1111-1119 | 245 $a Tides | 785 0 $t Waves $x 2222-2227 | 866 $a 1950-"])
+    == [
+      "Waves",
+      "  As Tides (ISSN 1111-1119):",
+      "    The library has 1950 onward.",
+      "    Print: 1950 onward",
+      "  As Waves (ISSN 2222-2227):",
+      "    No holdings are recorded.",
+    ]
 }
 
 test "titles that ran side by side are stated apart" {
@@ -73,4 +88,14 @@ test "a journal with nothing to read says why" {
   expect described(["245 $a Tides"]) == ["Tides (no ISSN)", "  No holdings are recorded."]
   expect described(["856 $3 2026- $e 5 years"])[1]
     == "  Nothing is known to be past its embargo yet."
+}
+
+test "a statement for several titles includes no issue that can't be read" (history: History) {
+  journal = history.as_cataloged()
+  if not can_combine_titles(journal, model.today) { return }
+
+  merged = holdings.combine(journal.titles.flat_map(title => title.holdings()), model.today)
+  for run in merged {
+    for issue in history.issues_in(run) { expect history.can_read(issue) }
+  }
 }

@@ -4,6 +4,7 @@ import graph { Graph }
 import text_search
 import ./holdings { Holding }
 import ./issns { Issn }
+import ./runs { Run }
 import ./serials { Serial, TitleLink, UnreadHolding }
 
 // A title has no records if it's only known from another's title change.
@@ -13,6 +14,8 @@ pub data Title { names: List<Text>, issns: List<Issn>, records: List<Serial> = [
 pub fn Title.name(self) -> Text { @names.min_by(name => name.size) else "[Untitled]" }
 
 pub fn Title.holdings(self) -> List<Holding> { @records.flat_map(record => record.holdings) }
+
+pub fn Title.runs(self) -> List<Run> { @holdings().flat_map(holding => holding.runs) }
 
 pub fn Title.unread_holdings(self) -> List<UnreadHolding> {
   @records.flat_map(record => record.unread_holdings)
@@ -39,12 +42,12 @@ pub spec fn Journal.has_holding(self, index: Size, holding: Holding) -> Bool {
 // Returns a title with those that led to it or came from it. Any other title may have been
 // published alongside it.
 pub fn Journal.lineage(self, title: Size) -> List<u32> {
-  earlier = graph_of(@titles.size, @changes).reversed().reachable([title])
+  earlier = reachable(graph_of(@titles.size, @changes).reversed(), title)
   Set.of(earlier + @later_titles(title)).keys().sorted()
 }
 
 pub fn Journal.later_titles(self, title: Size) -> List<u32> {
-  graph_of(@titles.size, @changes).reachable([title]).filter(other => other != title)
+  reachable(graph_of(@titles.size, @changes), title).filter(other => other != title)
 }
 
 // Whether each title is continued by the next, with no branches.
@@ -54,6 +57,10 @@ pub fn Journal.is_one_line(self) -> Bool {
 
 fn graph_of(node_count: Size, edges: [(Int, Int)]) -> Graph {
   Graph.from_edges(node_count, edges) else panic("edges only join nodes that exist")
+}
+
+fn reachable(links: Graph, start: Size) -> List<u32> {
+  links.reachable([start])  // allow(slow-guard): it checks a list of one node.
 }
 
 fn Title.of(take records: List<Serial>) -> Title {
