@@ -57,6 +57,8 @@ fn eat_year(edit input: Scanner) -> time.Year? {
   year
 }
 
+fn starts_with_year(take input: Scanner) -> Bool { eat_year(edit input) is not none }
+
 fn eat_month(edit input: Scanner) -> time.Month? {
   for index, name in time.month_names {
     word = name.lower_ascii()
@@ -112,7 +114,11 @@ fn eat_issue(edit input: Scanner) -> IssueNumber? {
   var ahead = copy input
   has_colon = ahead.eat_token(":")
   if not has_colon { _ = ahead.eat_token(",") }
-  if not eat_caption(edit ahead, issue_captions) and not has_colon { return none }
+  if not eat_caption(edit ahead, issue_captions) {
+    if not has_colon { return none }
+    if starts_with_year(ahead) { fail Unreadable.ambiguous }
+  }
+
   input = ahead
   read_issue(edit input)
 }
@@ -124,6 +130,7 @@ fn read_last_numbering(edit input: Scanner, first: Numbering, follows_date: Bool
   }
 
   has_caption = eat_caption(edit input, volume_captions)
+  if not has_caption and starts_with_year(input) { fail Unreadable.ambiguous }
   number = read_number(edit input)
   issue = eat_issue(edit input)
   if has_caption or first.issue is none { return Numbering { volume: number, issue } }
@@ -180,7 +187,7 @@ fn read_volumes(edit input: Scanner) -> Run {
 
 fn starts_with_volume(take input: Scanner) -> Bool {
   eat_caption(edit input, volume_captions)
-    or (eat_year(edit input) is none and not input.eat_word(digits).is_empty())
+    or (not starts_with_year(input) and not input.eat_word(digits).is_empty())
 }
 
 fn read_next_volumes(edit input: Scanner, previous: Run?) -> Run {

@@ -80,6 +80,11 @@ test "a statement with two readings is refused" {
   expect parse(statement) fails :ambiguous
 }
 
+test "a year isn't taken for a volume or an issue" {
+  expect parse(each("v.1(1950)-1969", "v.1-1969", "v.1:1950-v.5:1954")) fails :ambiguous
+  expect reading("v.2010-v.2015") == "v.2010 to v.2015"
+}
+
 test "a range that runs backwards is refused" {
   expect parse(each("v.9-3", "1960-1950", "v.1(1960)-v.5(1950)", "v.5:no.4-2")) fails :backwards
 }
