@@ -1,8 +1,32 @@
 # Notes
 
+## Open questions
+- **What does the supplied map look like?** SPEC.md doesn't say, so it's the JSON file in README.md. MARC has no standard subfield for an embargo's length, and the sample's `856$e` is a local choice.
+- **Does an embargo of "1 year" or "P1Y" roll, or is it the calendar year?** Providers differ. It rolls here, which opens fewer issues than KBART's calendar year would.
+- **Do exports have coded holdings (853/863), or holdings records that only point to a journal by 004?** The first are quoted and not interpreted. The second have no ISSN, so they stand alone, and `review` lists them.
+- **Should mergers, splits and absorptions be followed?** They aren't in the sample's map, since such journals ran side by side. `review` quotes them.
+- **Which notes are harmless?** "Shelved downstairs" can't be told from "v.3 lost", so any note that the map names has its holding quoted.
+
 ## Rules that must always hold
 1. I'm told that an issue is available only if some holding includes it.
 2. Combining holdings never closes a real gap, and never loses an issue that the library has.
 3. I'm never sent to online access for an issue that's still under its embargo.
 4. Two journals are never joined because their titles are alike. Only ISSNs join records.
 5. A holding that can't be interpreted is never guessed at or dropped. It's quoted for a librarian.
+
+## Other rules
+- An ISSN links nothing if its check digit is wrong, or it's 0000-0000.
+- A title goes by the shortest name in its records, and a journal by its latest title's.
+- In a statement, a number from 1600 to 2999 with no caption is a year. Issues count from 1. A semicolon breaks a run, as a comma does.
+- Seasons, new series, issues with no volume, and a volume with a month but no issue are all quoted.
+- A field such as "Lacks v.3" has the record's other ranges of that tag quoted too, unless each field names its own place, as links do.
+- A holding is at the place field before it. If a record lists its places together, it's at "A or B".
+- "v.5 no.12" isn't known to be followed by v.6, nor "v.5 (1954)" by "1955". Each is a possible gap.
+- A gap isn't named if another run may fill it, as years may fill a gap in undated volumes.
+- A month is open once all of it is past the embargo. A summary leaves out a holding's last volume if the embargo falls in that volume's year, though `find` still finds its open months.
+- A holding with an embargo is quoted if it ends at a volume with no year.
+- An open run includes every later volume, but nothing dated after this month. Today's date is UTC's.
+- Titles share one summary only if each has holdings, the oldest's span three years, and their dated volumes show that the numbering went on. Otherwise each has its own.
+- An issue is available under another title only if the cited date is clear of that run's end nearest the change. Otherwise it's uncertain.
+- A superseded title's open run only counts for citations of that title, up to where a later title's holdings begin.
+- If any file can't be read, nothing is stated, since a partial catalog would show false gaps.
