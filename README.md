@@ -61,8 +61,8 @@ A holding with any other wording, or with a note, is quoted and not counted. [NO
 
 These are proved of holdings once they've been read. They suppose that the records' dates are right: if one says "v.5 (1954)", then v.5 came out in 1954, in order with the other volumes.
 
-- A holding is judged to have a cited issue only if it includes every issue that the citation could mean, none of them after its embargo's last open month. The overall verdict is Available just when one of the journal's holdings is.
+- A holding is judged to have a cited issue only if it includes every issue that the citation could mean, none of them after its embargo's last open month. The overall verdict is Available just when the verdict on one of the holdings searched is.
 - A holding that offers an issue which has come out is never judged to lack it, or to have it under embargo.
-- Merged runs have exactly the issues of the runs that went in, and combined holdings have no issue that none of them offers. Even if the dates are wrong, two runs aren't joined across a whole missing volume or year.
+- Merged runs have exactly the issues of the runs that went in, and combined holdings have no issue that none of them offers. Even if the dates are wrong, two runs aren't joined if their ends skip a whole volume or year.
 
 These are only tested: reading the XML, the map, statements and embargoes; working out an embargo's last open month; linking by ISSN alone; choosing which titles to search or combine; naming gaps; quoting; and the printed wording. Linking and merging are compared with plain models, and answers with the true history of a made-up journal, whose numbering may start again.

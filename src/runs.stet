@@ -69,6 +69,7 @@ fn with_run(runs: [Run], added: Run) -> List<Run> {
 
   var apart = List<Run>(), grown = added
   for at, run in runs {
+    // Each run so far has either been set apart or become part of `grown`.
     invariant every issue: Issue {
       if issue.agrees_with_all(runs) and issue.agrees_with_ends(added) {
         issue.agrees_with_all(apart)
