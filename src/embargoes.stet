@@ -5,9 +5,62 @@ import ./points { Month }
 // An embargo rolls forward each day, but a moving wall only moves on January 1.
 pub type Embargo = days(u32) | months(u32) | years(u32) | moving_wall(u32)
 
+// Whether an issue that came out on a given day is still closed. Claims judge an embargo by this,
+// so it works in days of the calendar, and shares nothing with `last_open_month`.
+spec fn Embargo.closes(self, published: Date, today: Date) -> Bool {
+  match self {
+    :days(count) => time.days_between(published, today) <= count
+    :months(count) => is_within_months(published, count, today)
+    :years(count) => is_within_months(published, 12 * count, today)
+    :moving_wall(years) => today.year - published.year <= years
+  }
+}
+
+spec fn is_within_months(published: Date, count: Int, today: Date) -> Bool {
+  age = 12 * (today.year - published.year) + today.month - published.month
+
+  // A month before March 31 is the last day of February.
+  same_day = min(Int(today.day), time.month_length(published.year, published.month))
+  age < count or (age == count and published.day >= same_day)
+}
+
+spec fn is_in_month(day: Date, month: Int) -> Bool {
+  day.year == month / 12 and day.month == month % 12 + 1
+}
+
+// Whether every day of a month is past the embargo.
+pub spec fn Embargo.has_opened(self, month: Int, today: Date) -> Bool {
+  every day: Date {
+    if is_in_month(day, month) { not @closes(day, today) }
+  }
+}
+
+proof fn days_count_in_calendar_order() {
+  claim every day: Date {
+    time.epoch_day(day) >= time.epoch_day(Date { year: 0, month: 1, day: 1 })
+  } by {
+    time.epoch_day_round_trip(day)
+  }
+
+  claim every a: Date {
+    every b: Date {
+      if 12 * a.year + a.month < 12 * b.year + b.month { time.epoch_day(a) < time.epoch_day(b) }
+    }
+  } by {
+    time.epoch_day_is_monotonic(a, b)
+  }
+}
+
 // Returns the last month whose issues are all open, whichever day they came out.
 pub fn Embargo.last_open_month(self, today: Date) -> Month {
   claim result < points.month_of(today.year, today.month)
+
+  // No month opens early, and none stays closed for longer than it has to.
+  claim every month in 0..10_000 * 12 { @has_opened(month, today) == (month <= result) } by {
+    spec last_day = time.YearMonth { year: month / 12, month: month % 12 + 1 }.last_day()
+    prove is_in_month(last_day, month)
+    prove if month > result { @closes(last_day, today) }
+  }
 
   this_month = points.month_of(today.year, today.month)
   first_closed_month = match self {
@@ -15,6 +68,8 @@ pub fn Embargo.last_open_month(self, today: Date) -> Month {
     :years(count) => this_month - 12 * Int(count)
     :moving_wall(years) => points.month_of(today.year, 1) - 12 * Int(years)
     :days(count) => {
+      proof days_count_in_calendar_order()
+      proof time.date_round_trip_from_day(time.epoch_day(today) - count)
       day = today.plus_days(-Int(count)) else return -1  // The whole calendar is closed.
       points.month_of(day.year, day.month)
     }

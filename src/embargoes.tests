@@ -51,3 +51,33 @@ test "the last day of an open month is past the embargo" (today: Date, days: u16
   last_day = time.YearMonth { year: month / 12, month: month % 12 + 1 }.last_day()
   expect time.days_between(last_day, today) > days
 }
+
+// This counts back with std's calendar, which neither the claims nor the code do for months.
+fn first_closed_day(embargo: Embargo, today: Date) -> Date? {
+  match embargo {
+    :days(count) => today.plus_days(-Int(count))
+    :months(count) => today.plus_months(-Int(count))
+    :years(count) => today.plus_months(-12 * Int(count))
+    :moving_wall(count) => Date.of(Int(today.year) - Int(count), 1, 1)
+  }
+}
+
+test "an embargo of any kind begins in the month after its last open one" (
+  today: Date,
+  count: u16,
+) {
+  for embargo in [Embargo.days(count), :months(count), :years(count), :moving_wall(count)] {
+    month = embargo.last_open_month(today)
+    match first_closed_day(embargo, today) {
+      some(day) => expect day.year_month()
+        == time.YearMonth { year: (month + 1) / 12, month: (month + 1) % 12 + 1 }
+      none => expect month < 0
+    }
+  }
+}
+
+test "a short month doesn't open early" {
+  expect last_open(:months(1), "2027-03-31") == points.month_of(2027, 1)
+  expect last_open(:years(1), "2028-02-29") == points.month_of(2027, 1)
+  expect last_open(:years(1), "2028-03-01") == points.month_of(2027, 2)
+}

@@ -11,11 +11,7 @@ pub type Verdict = available | uncertain | embargoed | absent
 
 pub spec fn Holding.offers(self, issue: Issue, today: Date) -> Bool {
   issue.is_in_any(@runs)
-    and (if @embargo is some(embargo) {
-      issue.month <= embargo.last_open_month(today)
-    } else {
-      true
-    })
+    and (if @embargo is some(embargo) { embargo.has_opened(issue.month, today) } else { true })
 }
 
 // Whether the holding offers every issue that the citation could mean.

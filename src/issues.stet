@@ -5,6 +5,7 @@ import ./runs { Run }
 
 // An issue as it was published. The program never has one, since it only sees records of them.
 pub data Issue { volume: points.Volume, number: points.IssueNumber, month: points.Month }
+  where month >= 0
 
 spec fn Issue.is_numbered_from(self, first: Numbering) -> Bool {
   @volume > first.volume or (@volume == first.volume and @number >= (first.issue else @number))
