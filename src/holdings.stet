@@ -6,6 +6,7 @@ import ./points { Month, Period, Point }
 import ./runs { Run }
 
 pub data Holding { place: Text, runs: List<Run>, embargo: Embargo? = none }
+  where embargo is none or runs.all(run => not run.has_undated_end())
 
 pub type Verdict = available | uncertain | embargoed | absent
 
@@ -18,6 +19,23 @@ pub spec fn Holding.offers(self, issue: Issue, today: Date) -> Bool {
 pub spec fn Holding.offers_all(self, cited: Point, today: Date) -> Bool {
   every issue: Issue {
     if issue.is_at(cited) and issue.agrees_with_all(@runs) { @offers(issue, today) }
+  }
+}
+
+// Whether the issue came out during a run's last volume, and the embargo still covers some of that
+// volume's dates. Then there's no telling how much of it is open.
+spec fn is_in_cut_volume(issue: Issue, run: Run, embargo: Embargo?, today: Date) -> Bool {
+  (some(last), some(limit)) = (run.last, embargo) else return false
+  last.numbering is not none
+    and last.period is some(period)
+    and issue.month >= period.first
+    and not limit.has_opened(period.last, today)
+}
+
+// What a summary has to include: all that's offered, except in a last volume that an embargo cuts.
+pub spec fn Holding.surely_offers(self, issue: Issue, today: Date) -> Bool {
+  @offers(issue, today) and any run in @runs {
+    issue.is_in(run) and not is_in_cut_volume(issue, run, @embargo, today)
   }
 }
 
@@ -108,6 +126,10 @@ pub fn Holding.open_runs(self, today: Date) -> List<Run> {
     if issue.agrees_with_all(@runs) { issue.agrees_with_all(result) }
   }
 
+  claim every issue: Issue {
+    if @surely_offers(issue, today) { issue.is_in_any(result) }
+  }
+
   claim if @embargo is none { result == @runs }
 
   embargo = @embargo else return @runs
@@ -120,6 +142,14 @@ pub fn combine(holdings: [Holding], today: Date) -> List<Run> {
   claim every issue: Issue {
     if issue.is_in_any(result) and holdings.all(holding => issue.agrees_with_all(holding.runs)) {
       any holding in holdings { holding.offers(issue, today) }
+    }
+  }
+
+  // Combining never loses an issue.
+  claim every issue: Issue {
+    if holdings.all(holding => issue.agrees_with_all(holding.runs))
+        and holdings.any(holding => holding.surely_offers(issue, today)) {
+      issue.is_in_any(result)
     }
   }
 

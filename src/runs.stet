@@ -18,6 +18,8 @@ pub fn Run.is_backwards(self) -> Bool {
   @last is some(last) and (last.is_numbered_before(@first) or last.is_dated_before(@first))
 }
 
+pub fn Run.has_undated_end(self) -> Bool { @last is some(last) and last.period is none }
+
 fn Run.reaches(self, next: Run) -> Bool {
   last = @last else return true
   last.reaches(next.first)

@@ -104,7 +104,7 @@ fn read_holding(field: Field, place: Str, fields: HoldingFields, record: Record)
   }
 
   embargo = read_embargo(field, fields, record)
-  if embargo is not none and runs.any(run => run.last is some(last) and last.period is none) {
+  if embargo is not none and runs.any(run => run.has_undated_end()) {
     fail Unread { reason: "it has an embargo, but no year to apply it to" }
   }
 
