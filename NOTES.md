@@ -13,6 +13,7 @@
 3. I'm never sent to online access for an issue that's still under its embargo.
 4. Two journals are never joined because their titles are alike. Only ISSNs join records.
 5. A holding that can't be interpreted is never guessed at or dropped. It's quoted for a librarian.
+6. I'm never turned away from an issue that can be read, whether by "Not held", by "Under embargo" or by a named gap.
 
 ## Other rules
 - An ISSN links nothing if its check digit is wrong, or it's 0000-0000.
@@ -23,7 +24,7 @@
 - A holding is at the place field before it. If a record lists its places together, it's at "A or B".
 - "v.5 no.12" isn't known to be followed by v.6, nor "v.5 (1954)" by "1955". Each is a possible gap.
 - A gap isn't named if another run may fill it, as years may fill a gap in undated volumes.
-- A month is open once all of it is past the embargo. A summary leaves out a holding's last volume if the embargo falls in that volume's year, though `find` still finds its open months.
+- A month is open once all of it is past the embargo. A summary leaves out a holding's last volume if the embargo falls in that volume's year, though `find` still finds its open months, and they aren't called a gap.
 - A holding with an embargo is quoted if it ends at a volume with no year.
 - An open run includes every later volume, but nothing dated after this month. Today's date is UTC's.
 - Titles share one summary only if each has holdings, the oldest's span three years, and their dated volumes show that the numbering went on. Otherwise each has its own.

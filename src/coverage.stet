@@ -56,7 +56,7 @@ fn summary(titles: [Title], today: Date) -> List<Text> {
   merged = holdings.combine(held, today)
   var lines = List<Text>()
   if not merged.is_empty() { lines.push("The library has {runs.list_text(merged)}.") }
-  for gap in runs.gaps(merged) { lines.push("{gap}.") }
+  for gap in holdings.gaps(held, today) { lines.push("{gap}.") }
   if merged.is_empty() and not held.is_empty() {
     lines.push("Nothing is known to be past its embargo yet.")
   }

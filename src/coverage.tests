@@ -46,6 +46,13 @@ test "a gap at a title change is kept" {
     .has("  Gap between v.10 (1959) and v.12 (1961).")
 }
 
+test "the open months of a volume that's partly under embargo aren't called a gap" {
+  expect described(["856 $3 v.48(1997)-v.77(2026) $e 6 months | 866 $a 2027-"])[1..3] == [
+    "  The library has v.48 (1997) to December 2025; 2027 onward.",
+    "  Possible gap between June 2026 and 2027.",
+  ]
+}
+
 test "years under a new title aren't assumed to follow the old title's last volume" {
   lines = after_title_change("v.1-10 (1950-1959)", "1960-")
   expect summaries(lines)

@@ -3,7 +3,7 @@ import time { Date }
 import ./embargoes { Embargo }
 import ./issues { Issue }
 import ./points { Month, Period, Point }
-import ./runs { Run }
+import ./runs { Gap, Run }
 
 pub data Holding { place: Text, runs: List<Run>, embargo: Embargo? = none }
   where embargo is none or runs.all(run => not run.has_undated_end())
@@ -101,19 +101,22 @@ pub fn Holding.verdict(self, cited: Point, today: Date) -> Verdict {
   if is_open { :available } else { :uncertain }
 }
 
+// Returns a run that has all of this one that came out by the end of a month, and perhaps more.
+fn cut_at(run: Run, month: Month) -> Run? {
+  if is_over_by(run.last?.period, month) { return run }
+  if month < 0 or starts_after(run.first.period, month) { return none }
+  Run { first: run.first, last: Point { period: Period { first: month, last: month } } }
+}
+
 // Returns the part of a run that certainly came out by the end of a month.
 fn part_through(run: Run, month: Month) -> Run? {
-  var end = month
-  if run.last is some(last) {
+  // The last volume may stop anywhere in its year, so no month of that year is certain.
+  if run.last is some(last) and last.numbering is not none {
     period = try last.period
-    if period.last <= month { return run }
-
-    // The last volume may stop anywhere in its year, so no month of that year is certain.
-    if last.numbering is not none { end = min(month, period.first - 1) }
+    if period.last > month { return cut_at(run, min(month, period.first - 1)) }
   }
 
-  if end < 0 or starts_after(run.first.period, end) { return none }
-  Run { first: run.first, last: Point { period: Period { first: end, last: end } } }
+  cut_at(run, month)
 }
 
 // Returns the runs without what's under embargo today.
@@ -154,6 +157,34 @@ pub fn combine(holdings: [Holding], today: Date) -> List<Run> {
   }
 
   runs.merge(holdings.flat_map(holding => holding.open_runs(today)))
+}
+
+// Unlike `open_runs`, this keeps the open months of a last volume that the embargo cuts.
+fn Holding.possibly_open_runs(self, today: Date) -> List<Run> {
+  claim every issue: Issue {
+    if @offers(issue, today) { issue.is_in_any(result) }
+  }
+
+  claim every issue: Issue {
+    if issue.agrees_with_all(@runs) { issue.agrees_with_all(result) }
+  }
+
+  embargo = @embargo else return @runs
+  last_open = embargo.last_open_month(today)
+  @runs.filter_map(run => cut_at(run, last_open))
+}
+
+// Returns the stretches in which nothing can be read today, in any of the holdings.
+pub fn gaps(holdings: [Holding], today: Date) -> List<Gap> {
+  // A gap that's named is really missing.
+  claim every issue: Issue {
+    if holdings.all(holding => issue.agrees_with_all(holding.runs))
+        and holdings.any(holding => holding.offers(issue, today)) {
+      every gap in result { not issue.is_in_gap(gap) }
+    }
+  }
+
+  runs.gaps(runs.merge(holdings.flat_map(holding => holding.possibly_open_runs(today))))
 }
 
 pub Holding is Shown {

@@ -1,7 +1,7 @@
 // What points and runs say about real issues. These are the terms that the claims are written in,
 // so they call none of the comparisons that they're used to judge.
 import ./points { Numbering, Period, Point }
-import ./runs { Run }
+import ./runs { Gap, Run }
 
 // An issue as it was published. The program never has one, since it only sees records of them.
 pub data Issue { volume: points.Volume, number: points.IssueNumber, month: points.Month }
@@ -37,6 +37,10 @@ pub spec fn Issue.is_cited_in_full(self, point: Point) -> Bool {
 
 pub spec fn Issue.is_in(self, run: Run) -> Bool {
   @is_from(run.first) and (if run.last is some(last) { @is_up_to(last) } else { true })
+}
+
+pub spec fn Issue.is_in_gap(self, gap: Gap) -> Bool {
+  not @is_up_to(gap.after) and not @is_from(gap.before)
 }
 
 // Whether the point's date is right, as far as this issue can show. If a record says "v.5 (1954)",

@@ -105,6 +105,10 @@ pub fn merge(runs: [Run]) -> List<Run> {
     if issue.agrees_with_all(runs) { issue.is_in_any(result) == issue.is_in_any(runs) }
   }
 
+  claim every issue: Issue {
+    if issue.agrees_with_all(runs) { issue.agrees_with_all(result) }
+  }
+
   ordered = in_order(runs)
   var merged = List<Run>()
   for at, run in ordered {
@@ -137,6 +141,12 @@ fn Run.is_clear_of(self, gap: Gap) -> Bool {
 // Returns the gaps between merged runs. It leaves out any that a third run may fill, as "1997-" may
 // fill the one in "v.1-5, v.7-9".
 pub fn gaps(merged: [Run]) -> List<Gap> {
+  claim every issue: Issue {
+    if issue.agrees_with_all(merged) and issue.is_in_any(merged) {
+      every gap in result { not issue.is_in_gap(gap) }
+    }
+  }
+
   var found = List<Gap>()
   for index in 1..merged.size {
     gap = Gap { after: merged[index - 1].last else continue, before: merged[index].first }
