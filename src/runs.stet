@@ -134,8 +134,73 @@ pub Gap is Shown {
   }
 }
 
-fn Run.is_clear_of(self, gap: Gap) -> Bool {
-  gap.before.starts_by(@first) or (@last is some(last) and last.ends_by(gap.after))
+fn all_start_from(runs: [Run], start: Point) -> Bool { runs.all(run => start.starts_by(run.first)) }
+
+fn all_end_by(runs: [Run], end: Point) -> Bool {
+  // The runs are in order, so one that ends later is found soonest from the back.
+  runs.last_where(run => not (run.last is some(last) and last.ends_by(end))) is none
+}
+
+// Returns the earliest of the runs' starts. There's no telling whether "v.48 (1997)" or "March
+// 1997" is earlier, and then it returns just a date, "1997".
+fn earliest_start(runs: [Run]) -> Point? {
+  if runs.first_where(run => all_start_from(runs, run.first)) is some(run) { return run.first }
+  date = Point {
+    period: try runs.filter_map(run => run.first.period).min_by(period => period.first),
+  }
+
+  if all_start_from(runs, date) { date } else { none }
+}
+
+// Returns the latest of the runs' ends, or just a date in the same way.
+fn latest_end(runs: [Run]) -> Point? {
+  if runs.last_where(run => run.last is some(last) and all_end_by(runs, last)) is some(run) {
+    return run.last
+  }
+
+  date = Point {
+    period: try runs.filter_map(run => run.last?.period).max_by(period => period.last),
+  }
+
+  if all_end_by(runs, date) { date } else { none }
+}
+
+spec fn is_before_year(point: Point?, year: Int) -> Bool {
+  point?.period is some(period) and period.last < 12 * year
+}
+
+spec fn is_after_year(point: Point, year: Int) -> Bool {
+  point.period is some(period) and period.first >= 12 * (year + 1)
+}
+
+spec fn is_year_between(earlier: [Run], year: Int, later: [Run]) -> Bool {
+  earlier.all(run => is_before_year(run.last, year))
+    and later.all(run => is_after_year(run.first, year))
+}
+
+spec fn Gap.has_year(self, year: Int) -> Bool {
+  is_before_year(@after, year) and is_after_year(@before, year)
+}
+
+fn gap_between(earlier: [Run], later: [Run]) -> Gap? {
+  claim every issue: Issue {
+    if result is some(gap)
+        and issue.is_in_gap(gap)
+        and issue.agrees_with_all(earlier)
+        and issue.agrees_with_all(later) {
+      not issue.is_in_any(earlier) and not issue.is_in_any(later)
+    }
+  }
+
+  claim every year: Int {
+    if not earlier.is_empty() and not later.is_empty() and is_year_between(earlier, year, later) {
+      result is some(gap) and gap.has_year(year)
+    }
+  }
+
+  (after, before) = (try latest_end(earlier), try earliest_start(later))
+  is_in_order = after.is_numbered_before(before) or after.is_dated_before(before)
+  if is_in_order and not after.reaches(before) { Gap { after, before } } else { none }
 }
 
 // Returns the gaps between merged runs. It leaves out any that a third run may fill, as "1997-" may
@@ -147,11 +212,18 @@ pub fn gaps(merged: [Run]) -> List<Gap> {
     }
   }
 
+  // Wherever the list passes over a whole year, a gap is named.
+  claim every year: Int {
+    every index in 1..merged.size {
+      if is_year_between(merged[..index], year, merged[index..]) {
+        any gap in result { gap.has_year(year) }
+      }
+    }
+  }
+
   var found = List<Gap>()
   for index in 1..merged.size {
-    gap = Gap { after: merged[index - 1].last else continue, before: merged[index].first }
-    is_apart = gap.after.is_numbered_before(gap.before) or gap.after.is_dated_before(gap.before)
-    if is_apart and merged.all(run => run.is_clear_of(gap)) { found.push(gap) }
+    if gap_between(merged[..index], merged[index..]) is some(gap) { found.push(gap) }
   }
 
   found

@@ -46,6 +46,26 @@ test "runs that can't be compared are all kept, and no gap is named that one may
   expect gap_text("1997- | v.1-5, v.7-9") == ""
 }
 
+test "a gap is named though the runs on one side of it can't be joined" {
+  expect gap_text("v.1-20 (1950-1969), v.48-50 (1997-1999) | Mar. 1997-")
+    == "Gap between v.20 (1969) and 1997"
+  expect gap_text("v.1-10 (1950-1959), v.20(1969)- | Mar. 1950-1955")
+    == "Gap between v.10 (1959) and v.20 (1969)"
+  expect gap_text("v.1-10 (1950-1959), v.20(1969)- | 1955-June 1959")
+    == "Gap between 1959 and v.20 (1969)"
+}
+
+test "a gap is named after the numbering has started again" {
+  expect gap_text("v.1-10 (1950-1959), v.1-3 (1980-1982), v.5 (1984)")
+    == "Gap between v.10 (1959) and v.1 (1980); Gap between 1982 and v.5 (1984)"
+}
+
+test "no gap is named between a volume and the next, though their runs can't be joined" {
+  cut = Run { first: merged("v.6(1955)-")[0].first, last: merged("June 2026")[0].last }
+  apart = merge(merged("v.1-5") + [cut])
+  expect apart.size == 2 and gaps(apart).is_empty()
+}
+
 type Small = Int where 0 <= it < 15
 
 // The model ticks off each volume that's held, and then reads the ticks in order.
@@ -64,4 +84,7 @@ test "whole volumes merge as they would on a checklist" (ranges: List<(Small, Sm
   }
 
   expect merge(runs) == expected
+  expect gaps(expected).map(gap => "{gap}") == List.filled_by(max(expected.size - 1, 0), index => {
+    "Gap between {expected[index].last else panic("it's closed")} and {expected[index + 1].first}"
+  })
 }
