@@ -89,13 +89,36 @@ fn with_run(runs: [Run], added: Run) -> List<Run> {
 }
 
 // Dates give the order if every run has one, since numbering can start again.
-fn in_order(runs: [Run]) -> List<Run> {
+fn sorted_by_start(runs: [Run]) -> List<Run> {
   is_dated = runs.all(run => run.first.period is not none)
   runs.sorted_by(run => {
     month = run.first.period?.first else 0
     numbering = run.first.numbering else points.Numbering { volume: Int.max_value() }
     (if is_dated { month } else { 0 }, numbering.volume, numbering.issue else 1, month)
   })
+}
+
+// A lower number doesn't come first if it has a later date.
+fn Run.comes_before(self, other: Run) -> Bool {
+  last = @last else return false
+  if other.first.is_dated_before(@first) or other.first.is_dated_before(last) { return false }
+  last.is_dated_before(other.first) or last.is_numbered_before(other.first)
+}
+
+// No one key sorts all runs: "no.8 (1954)" has an earlier date than "no.3 (March 1954)". So each
+// run also moves ahead of any that it certainly comes before.
+fn in_order(runs: [Run]) -> List<Run> {
+  claim is_permutation(result, runs)
+
+  sorted = sorted_by_start(runs)
+  var ordered = List<Run>()
+  for at, run in sorted {
+    invariant is_permutation(ordered, sorted[..at])
+
+    ordered.insert(ordered.find_where(other => run.comes_before(other)) else ordered.size, run)
+  }
+
+  ordered
 }
 
 // Joins the runs that overlap or follow each other, and puts them in order.
@@ -109,7 +132,7 @@ pub fn merge(runs: [Run]) -> List<Run> {
     if issue.agrees_with_all(runs) { issue.agrees_with_all(result) }
   }
 
-  ordered = in_order(runs)
+  ordered = sorted_by_start(runs)
   var merged = List<Run>()
   for at, run in ordered {
     invariant every issue: Issue {

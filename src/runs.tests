@@ -66,6 +66,15 @@ test "no gap is named between a volume and the next, though their runs can't be 
   expect apart.size == 2 and gaps(apart).is_empty()
 }
 
+test "runs that are dated in different ways are still in order, with their gaps" {
+  expect gap_text("v.1-v.5 (1954), v.30(1979)- | 1960-1965")
+    == "Gap between v.5 (1954) and 1960; Gap between 1965 and v.30 (1979)"
+  expect gap_text("v.5:no.3(1954:Mar.), v.5:no.8(1954)-")
+    == "Gap between v.5 no.3 (March 1954) and v.5 no.8 (1954)"
+  expect merged_text("v.1(1980)-v.3 | v.5-10 (1954-1959)")
+    == "v.5 (1954) to v.10 (1959); v.1 (1980) to v.3"
+}
+
 type Small = Int where 0 <= it < 15
 
 // The model ticks off each volume that's held, and then reads the ticks in order.
