@@ -39,6 +39,7 @@ fn verdict(
   today: Date,
 ) -> Verdict {
   claim if result is :available { holding.offers_all(citation.point, today) }
+  claim if holding.offers_any(citation.point, today) { result is :available | :uncertain }
 
   as_recorded = holding.verdict(citation.point, today)
   if as_recorded is not :available { return as_recorded }
@@ -51,6 +52,20 @@ fn verdict(
   if reliable.verdict(citation.point, today) is :available { :available } else { :uncertain }
 }
 
+fn findings_under(journal: Journal, title: Size, citation: Citation, today: Date) -> List<Finding> {
+  claim every holding: Holding {
+    if journal.has_holding(title, holding) {
+      any finding in result { finding.title == title and finding.holding == holding }
+    }
+  }
+
+  claim every finding in result { journal.has_holding(finding.title, finding.holding) }
+
+  journal.titles[title].holdings().map(holding => {
+    Finding { title, holding, verdict: verdict(journal, title, holding, citation, today) }
+  })
+}
+
 // Returns a verdict for each holding of the titles that the citation may belong to.
 pub fn findings(journal: Journal, citation: Citation, today: Date) -> List<Finding> {
   // An issue is shown as available only if some holding includes it.
@@ -60,16 +75,20 @@ pub fn findings(journal: Journal, citation: Citation, today: Date) -> List<Findi
 
   claim every finding in result { journal.has_holding(finding.title, finding.holding) }
 
-  var found = List<Finding>()
-  for title in journal.lineage(citation.title) {
-    for holding in journal.titles[title].holdings() {
-      found.push(Finding {
-        title,
-        holding,
-        verdict: verdict(journal, title, holding, citation, today),
-      })
+  // No holding is left out, under the cited title or any before or after it.
+  claim every title in 0..journal.titles.size {
+    every holding: Holding {
+      if journal.is_in_line(citation.title, title) and journal.has_holding(title, holding) {
+        any finding in result { finding.title == title and finding.holding == holding }
+      }
     }
   }
 
-  found
+  claim every finding in result {
+    if finding.holding.offers_any(citation.point, today) {
+      finding.verdict is :available | :uncertain
+    }
+  }
+
+  journal.lineage(citation.title).flat_map(title => findings_under(journal, title, citation, today))
 }

@@ -22,6 +22,15 @@ pub spec fn Holding.offers_all(self, cited: Point, today: Date) -> Bool {
   }
 }
 
+// Whether the holding offers an issue that has come out, and that the citation could mean.
+pub spec fn Holding.offers_any(self, cited: Point, today: Date) -> Bool {
+  any issue: Issue {
+    issue.is_at(cited)
+      and @offers(issue, today)
+      and issue.month <= points.month_of(today.year, today.month)
+  }
+}
+
 // Whether the issue came out during a run's last volume, and the embargo still covers some of that
 // volume's dates. Then there's no telling how much of it is open.
 spec fn is_in_cut_volume(issue: Issue, run: Run, embargo: Embargo?, today: Date) -> Bool {

@@ -4,6 +4,7 @@ import graph { Graph }
 import text_search
 import ./holdings { Holding }
 import ./issns { Issn }
+import ./reachability { graph_of, leads_to, reachable }
 import ./runs { Run }
 import ./serials { Serial, TitleLink, UnreadHolding }
 
@@ -39,28 +40,50 @@ pub spec fn Journal.has_holding(self, index: Size, holding: Holding) -> Bool {
   @titles.get(index) is some(title) and any record in title.records { record.holdings.has(holding) }
 }
 
+// Whether `other` is this title, or is reached from it by changes that all go forward or all go
+// back.
+pub spec fn Journal.is_in_line(self, title: Int, other: Int) -> Bool {
+  leads_to(@changes, title, other) or leads_to(@changes, other, title)
+}
+
 // Returns a title with those that led to it or came from it. Any other title may have been
 // published alongside it.
 pub fn Journal.lineage(self, title: Size) -> List<u32> {
-  earlier = reachable(graph_of(@titles.size, @changes).reversed(), title)
-  Set.of(earlier + @later_titles(title)).keys().sorted()
+  claim every other in 0..@titles.size {
+    if @is_in_line(title, other) { result.any(found => found == other) }
+  }
+
+  both = @titles_up_to(title) + @later_titles(title)
+  prove every other in 0..@titles.size {
+    if @is_in_line(title, other) { both.any(found => found == other) }
+  }
+
+  distinct = Set.of(both).keys()
+  prove every found in both { distinct.has(found) }
+  distinct.sorted()
+}
+
+fn Journal.titles_up_to(self, title: Size) -> List<u32> {
+  claim every other: Int {
+    if leads_to(@changes, other, title) { result.any(found => found == other) }
+  }
+
+  backwards = @changes.map(((earlier, later)) => (later, earlier))
+  proof reachability.paths_reverse(@changes, backwards)
+  reachable(@titles.size, backwards, title)
 }
 
 pub fn Journal.later_titles(self, title: Size) -> List<u32> {
-  reachable(graph_of(@titles.size, @changes), title).filter(other => other != title)
+  claim every other: Int {
+    if leads_to(@changes, title, other) and other != title { result.any(found => found == other) }
+  }
+
+  reachable(@titles.size, @changes, title).filter(other => other != title)
 }
 
 // Whether each title is continued by the next, with no branches.
 pub fn Journal.is_one_line(self) -> Bool {
   every index in 1..@titles.size { @changes.has((index - 1, index)) }
-}
-
-fn graph_of(node_count: Size, edges: [(Int, Int)]) -> Graph {
-  Graph.from_edges(node_count, edges) else panic("edges only join nodes that exist")
-}
-
-fn reachable(links: Graph, start: Size) -> List<u32> {
-  links.reachable([start])  // allow(slow-guard): it checks a list of one node.
 }
 
 fn Title.of(take records: List<Serial>) -> Title {
