@@ -2,7 +2,7 @@
 import text_search
 import time { Date }
 import ./availability { Citation, Finding }
-import ./holdings { Verdict }
+import ./holdings { Holding, Verdict }
 import ./issns { Issn }
 import ./journals { Journal, Title }
 import ./points { Point }
@@ -22,6 +22,10 @@ fn overall_verdict(findings: [Finding], has_unread_holdings: Bool) -> Verdict {
   claim (result is :absent)
     == (findings.all(finding => finding.verdict is :absent) and not has_unread_holdings)
 
+  claim if has_unread_holdings or findings.any(finding => finding.verdict is :uncertain) {
+    result is :available | :uncertain
+  }
+
   verdicts = findings.map(finding => finding.verdict)
   if verdicts.has(:available) { return :available }
   if verdicts.has(:uncertain) or has_unread_holdings { return :uncertain }
@@ -32,7 +36,56 @@ fn title_note(journal: Journal, title: Size, citation: Citation) -> Text {
   if title == citation.title { "" } else { ", under the title {journal.titles[title].name()}" }
 }
 
+// Whether one of the journal's holdings offers every issue that the citation could mean.
+spec fn is_offered_in(journal: Journal, cited: Point, today: Date) -> Bool {
+  any title in 0..journal.titles.size {
+    any holding: Holding {
+      journal.has_holding(title, holding) and holding.offers_all(cited, today)
+    }
+  }
+}
+
+// Whether an issue that the citation could mean is offered under its title, or one before or after.
+spec fn can_be_read(journal: Journal, citation: Citation, today: Date) -> Bool {
+  any title in 0..journal.titles.size {
+    journal.is_in_line(citation.title, title) and any holding: Holding {
+      journal.has_holding(title, holding) and holding.offers_any(citation.point, today)
+    }
+  }
+}
+
+spec fn can_be_read_by_issn(journal: Journal, issn: Issn?, cited: Point, today: Date) -> Bool {
+  number = issn else return false
+  any index, title in journal.titles {
+    title.issns.has(number) and can_be_read(journal, Citation { title: index, point: cited }, today)
+  }
+}
+
+spec fn Answer.has_heading(self, words: Str) -> Bool {
+  any paragraph in @paragraphs {
+    paragraph.first() is some(heading) and heading.starts_with(words)
+  }
+}
+
+spec fn Answer.says_available_or_uncertain(self) -> Bool {
+  @has_heading("Available: ") or @has_heading("Uncertain: ")
+}
+
 fn answer_in(journal: Journal, citation: Citation, today: Date) -> Answer {
+  claim result.is_available == result.has_heading("Available: ")
+  claim if result.is_available { is_offered_in(journal, citation.point, today) }
+
+  // Nobody is turned away from an issue that can be read.
+  claim if can_be_read(journal, citation, today) { result.says_available_or_uncertain() }
+
+  // Nor from one that a quoted holding may have.
+  claim every index, title in journal.titles {
+    if journal.is_in_line(citation.title, index)
+        and title.records.any(record => not record.unread_holdings.is_empty()) {
+      result.says_available_or_uncertain()
+    }
+  }
+
   findings = availability.findings(journal, citation, today)
   quotes = journal.lineage(citation.title).flat_map(title => {
     note = title_note(journal, title, citation)
@@ -80,24 +133,46 @@ fn not_found(catalog: [Journal], query: Str) -> Answer {
   Answer { paragraphs: [lines] }
 }
 
-// `query` is an ISSN or a whole title.
-pub fn answer(catalog: [Journal], query: Str, cited: Point, today: Date) -> Answer {
-  (issn, key) = (Issn.parse(query.trim()), name_key(query))
-  var answers = List<Answer>()
-  for journal in catalog {
-    for index, title in journal.titles {
-      is_match = if issn is some(number) {
-        title.issns.has(number)
-      } else {
-        has_name(title, name => name == key)
-      }
+// Answers for each title that has the ISSN, or the name if no ISSN was given.
+fn answers_in(journal: Journal, issn: Issn?, key: Str, cited: Point, today: Date) -> List<Answer> {
+  claim every found in result {
+    if found.is_available { is_offered_in(journal, cited, today) }
+  }
 
-      if is_match {
-        answers.push(answer_in(journal, Citation { title: index, point: cited }, today))
-      }
+  claim if can_be_read_by_issn(journal, issn, cited, today) {
+    any found in result { found.says_available_or_uncertain() }
+  }
+
+  var answers = List<Answer>()
+  for index, title in journal.titles {
+    is_match = if issn is some(number) {
+      title.issns.has(number)
+    } else {
+      has_name(title, name => name == key)
+    }
+
+    if is_match {
+      answers.push(answer_in(journal, Citation { title: index, point: cited }, today))
     }
   }
 
+  answers
+}
+
+// `query` is an ISSN or a whole title.
+pub fn answer(catalog: [Journal], query: Str, cited: Point, today: Date) -> Answer {
+  claim if result.is_available {
+    any journal in catalog { is_offered_in(journal, cited, today) }
+  }
+
+  claim every journal in catalog {
+    if can_be_read_by_issn(journal, Issn.parse(query.trim()), cited, today) {
+      result.says_available_or_uncertain()
+    }
+  }
+
+  (issn, key) = (Issn.parse(query.trim()), name_key(query))
+  answers = catalog.flat_map(journal => answers_in(journal, issn, key, cited, today))
   match answers {
     [] => not_found(catalog, query)
     [only] => only
