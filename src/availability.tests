@@ -54,15 +54,24 @@ test "a title that ran alongside isn't searched" {
 
 test "answers match a journal's true history" (history: History) {
   journal = history.as_cataloged()
-  is_all_read = journal.titles.all(title => title.unread_holdings().is_empty())
+  shelves = history.counted_shelves()
+  readable = shelves.flat_map(shelf => history.open_issues_on(shelf))
+
+  // An open run isn't always taken at its word once its title has been replaced.
+  certain = shelves
+    .filter(shelf => not shelf.is_open or history.title_of(shelf.a) == journal.titles.size - 1)
+    .flat_map(shelf => history.open_issues_on(shelf))
+
   for issue in 0..model.issue_count {
     for style in Style.all {
       point = statements.parse(history.cite(issue, style))[0].first
       found = findings(journal, Citation { title: history.title_of(issue), point }, model.today)
+      expect found.size == shelves.size
       if found.any(finding => finding.verdict is :available) {
-        expect history.can_read(issue)
-      } else if history.can_read(issue) and is_all_read {
-        expect style != :dated_issues and found.any(finding => finding.verdict is :uncertain)
+        expect readable.has(issue)
+      } else if readable.has(issue) {
+        expect found.any(finding => finding.verdict is :uncertain)
+        expect style != :dated_issues or not certain.has(issue)
       }
     }
   }

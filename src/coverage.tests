@@ -1,5 +1,8 @@
 import ./helpers { catalog }
-import ./model { History }
+import ./model { History, Shelf, Trim, year_of }
+import ./points { Point }
+import ./runs { Gap }
+import ./statements
 
 fn described(records: [Str]) -> List<Text> {
   catalog(records).flat_map(journal => statement(journal, Date { year: 2027, month: 1, day: 8 }))
@@ -97,12 +100,110 @@ test "a journal with nothing to read says why" {
     == "  Nothing is known to be past its embargo yet."
 }
 
-test "a statement for several titles includes no issue that can't be read" (history: History) {
-  journal = history.as_cataloged()
-  if not can_combine_titles(journal, model.today) { return }
+// What a reader takes from one summary, and the issues of the title or titles that it speaks for.
+data Reading { scope: List<Int>, listed: List<Int> = [], in_gaps: List<Int> = [] }
 
-  merged = holdings.combine(journal.titles.flat_map(title => title.holdings()), model.today)
-  for run in merged {
-    for issue in history.issues_in(run) { expect history.can_read(issue) }
+fn read_point(text: Str) -> Point { statements.parse(text)[0].first }
+
+fn read_run(text: Str) -> Run {
+  if text.strip_suffix(" onward") is some(start) {
+    return Run { first: read_point(start), last: none }
   }
+
+  (first, last) = text.cut_text(" to ")
+  Run { first: read_point(first), last: read_point(last else first) }
+}
+
+fn read_gap(ends: Str) -> Gap {
+  (after, some(before)) = ends.cut_text(" and ") else panic("a gap has two ends")
+  Gap { after: read_point(after), before: read_point(before) }
+}
+
+// Reads the printed statement, so that its wording is tested too.
+fn read_summaries(history: History) -> List<Reading> {
+  lines = statement(history.as_cataloged(), model.today).map(line => line.trim().trim_suffix("."))
+  is_combined = not lines[1].starts_with("As ")
+  var readings = List<Reading>()
+  if is_combined { readings.push(Reading { scope: model.all_issues() }) }
+  for line in lines {
+    if line.starts_with("As ") and not is_combined {
+      title = model.issns.find_where(issn => line.contains(issn))
+      readings.push(Reading {
+        scope: model.all_issues().filter(issue => history.title_of(issue) == title),
+      })
+    }
+
+    edit reading = readings.last() else continue
+    if line.strip_prefix("The library has ") is some(list) {
+      for run in list.split_text("; ") {
+        reading.listed += history.issues_in(read_run(run), reading.scope)
+      }
+    } else if (line.strip_prefix("Gap between ") else line.strip_prefix("Possible gap between "))
+        is some(ends) {
+      gap = read_gap(ends)
+      missing = history.issues_in_gap(gap, reading.scope)
+
+      // Records don't say when a title began, so an embargo may start a gap before that.
+      is_before_title = history.last_at(gap.after, reading.scope) == -1
+      expect line.starts_with("Possible") or is_before_title or not missing.is_empty()
+      reading.in_gaps += missing
+    }
+  }
+
+  readings
+}
+
+// A summary may leave out the year of a shelf's last volume, if the embargo falls in that year.
+fn issues_to_list(history: History, shelf: Shelf) -> List<Int> {
+  open = history.open_issues_on(shelf)
+  if shelf.is_open or shelf.style is not :dated_volumes | :issues_with_years { return open }
+  last_year = year_of(history.issues_on(shelf).last() else panic("a shelf has an issue"))
+  open.filter(
+    issue => year_of(issue) != last_year or (last_year, 12) <= shelf.access.last_open_month
+  )
+}
+
+fn is_amid(issue: Int, others: [Int]) -> Bool {
+  others.any(other => other < issue) and others.any(other => other > issue)
+}
+
+fn expect_true_summaries(history: History) {
+  readings = read_summaries(history)
+  expect readings.flat_map(reading => reading.scope) == model.all_issues()
+  for reading in readings {
+    shelves = history.counted_shelves().filter(shelf => reading.scope.has(shelf.a))
+    readable = shelves.flat_map(shelf => history.open_issues_on(shelf))
+    expect reading.listed.all(issue => readable.has(issue))
+    expect shelves
+      .flat_map(shelf => issues_to_list(history, shelf))
+      .all(issue => reading.listed.has(issue))
+    expect not reading.in_gaps.any(issue => readable.has(issue))
+
+    // Numbers show every missing issue, and dates every year that no shelf may have part of.
+    unnamed = reading.scope.filter(issue => {
+      is_amid(issue, readable) and not readable.has(issue) and not reading.in_gaps.has(issue)
+    })
+
+    if shelves.all(shelf => shelf.style.is_numbered and shelf.access is :full) {
+      expect unnamed == []
+    }
+
+    if shelves.all(shelf => shelf.style.is_dated) {
+      starts = shelves.map(shelf => history.issues_on(shelf)[0])
+      expect unnamed.all(
+        issue => (readable + starts).any(other => year_of(other) == year_of(issue))
+      )
+    }
+  }
+}
+
+test "summaries and their gaps match a journal's true history" (history: History) {
+  expect_true_summaries(history)
+}
+
+test "a summary of several titles matches their true history" (
+  history: History,
+  trims: [(Trim, Trim); 3],
+) {
+  expect_true_summaries(history.with_long_runs(trims))
 }
