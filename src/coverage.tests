@@ -56,6 +56,15 @@ test "the open months of a volume that's partly under embargo aren't called a ga
   ]
 }
 
+test "a first volume that may be under embargo isn't said to be held" {
+  (first, summary) = each(
+    ("v.19", "any issues from v.19 on that came out by June 2026"),
+    ("v.19(2026)", "any issues from v.19 (2026) on that came out by June 2026"),
+    ("v.19(2025)", "v.19 (2025) to June 2026"),
+  )
+  expect described(["856 $3 {first}- $e 6 months"])[1] == "  The library has {summary}."
+}
+
 test "years under a new title aren't assumed to follow the old title's last volume" {
   lines = after_title_change("v.1-10 (1950-1959)", "1960-")
   expect summaries(lines)
@@ -105,12 +114,14 @@ data Reading { scope: List<Int>, listed: List<Int> = [], in_gaps: List<Int> = []
 
 fn read_point(text: Str) -> Point { statements.parse(text)[0].first }
 
+const hedge = "any issues from "
+
 fn read_run(text: Str) -> Run {
   if text.strip_suffix(" onward") is some(start) {
     return Run { first: read_point(start), last: none }
   }
 
-  (first, last) = text.cut_text(" to ")
+  (first, last) = text.trim_prefix(hedge).replace(" on that came out by ", " to ").cut_text(" to ")
   Run { first: read_point(first), last: read_point(last else first) }
 }
 
@@ -136,7 +147,9 @@ fn read_summaries(history: History) -> List<Reading> {
     edit reading = readings.last() else continue
     if line.strip_prefix("The library has ") is some(list) {
       for run in list.split_text("; ") {
-        reading.listed += history.issues_in(read_run(run), reading.scope)
+        issues = history.issues_in(read_run(run), reading.scope)
+        if run.starts_with("v.") { expect not issues.is_empty() }
+        reading.listed += issues
       }
     } else if (line.strip_prefix("Gap between ") else line.strip_prefix("Possible gap between "))
         is some(ends) {

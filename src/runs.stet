@@ -8,6 +8,12 @@ pub data Run { first: Point, last: Point? }
 pub Run is Shown {
   fn text(self) -> Text {
     last = @last else return "{@first} onward"
+
+    // An embargo can end a run at a date when its first volume may not have come out yet.
+    if @first.numbering is not none and last.numbering is none and not @first.ends_by(last) {
+      return "any issues from {@first} on that came out by {last}"
+    }
+
     if last == @first { "{last}" } else { "{@first} to {last}" }
   }
 }
