@@ -99,3 +99,100 @@ test "any text is either refused or read as runs that go forwards" (choices: Lis
   found = parse(statement) catch _ { return }
   expect not found.is_empty() and found.all(run => not run.is_backwards())
 }
+
+// A range is written with these words for its ends: the first's volume, number, year and month are
+// V1, N1, Y1 and M1, and the last's are V2, N2, Y2 and M2.
+table Form            | closed: Str                     | open: Str             | single: Str {
+  volumes             | "v.V1-v.V2"                     | "v.V1-"               | "v.V1"
+  short_volumes       | "Vols. V1–V2"                   | "Vol. V1 to present"  | "Vol. V1"
+  bare_volumes        | "V1-V2"                         | "V1-"                 | "V1"
+  dated_volumes       | "v.V1(Y1)-v.V2(Y2)"             | "v.V1(Y1)-"           | "v.V1(Y1)"
+  bare_dated_volumes  | "V1(Y1)-V2(Y2)"                 | "V1(Y1)-"             | "V1(Y1)"
+  years_at_end        | "v.V1-V2 (Y1-Y2)"               | "v.V1- (Y1-)"         | "v.V1 (Y1)"
+  issues              | "v.V1:no.N1-v.V2:no.N2"         | "v.V1:no.N1-"         | "v.V1:no.N1"
+  issues_after_commas | "v.V1, no.N1 to v.V2, no.N2"    | "v.V1, no.N1-"        | "v.V1, no.N1"
+  dated_issues        | "v.V1:N1(Y1:M1)-v.V2:N2(Y2:M2)" | "v.V1 no.N1 (M1 Y1)-" | "v.V1:N1(M1 Y1)"
+  years               | "Y1-Y2"                         | "Y1-present"          | "Y1"
+  months              | "M1 Y1-Y2:M2"                   | "Y1:M1-"              | "M1 Y1"
+}
+
+type Step = Int where 0 <= it <= 30
+
+// Returns the point for a month since January 1950, of a monthly with a volume a year.
+fn Form.point(self, position: Int) -> Point {
+  (volume, number, year) = (position / 12 + 1, position % 12 + 1, 1950 + position / 12)
+  numbering = Numbering { volume, issue: if @open.contains("N1") { number } else { none } }
+  period = Period.of(year, if @open.contains("M1") { number } else { none })
+  Point {
+    numbering: if @open.contains("V1") { numbering } else { none },
+    period: if @open.contains("Y1") { period } else { none },
+  }
+}
+
+fn filled_in(pattern: Str, end: Int, position: Int) -> Text {
+  pattern
+    .replace("V{end}", "{position / 12 + 1}")
+    .replace("N{end}", "{position % 12 + 1}")
+    .replace("Y{end}", "{1950 + position / 12}")
+    .replace("M{end}", time.month_names[position % 12])
+}
+
+table Separator | text: Str {
+  comma         | ","
+  spaced_comma  | ", "
+  semicolon     | "; "
+}
+
+data Range { skipped: Step, length: Step?, separator: Separator }
+type Ranges = List<Range> where 1 <= it.size <= 6
+
+test "a statement is read as just the runs that were written" (ranges: Ranges, ends_open: Bool) {
+  for form in Form.all {
+    var statement = "", written = List<Run>(), position = 0
+    for index, range in ranges {
+      start = position + range.skipped
+      position = start + (range.length else 0)
+      is_open = ends_open and index == ranges.size - 1
+      pattern = if is_open {
+        form.open
+      } else if range.length is none {
+        form.single
+      } else {
+        form.closed
+      }
+
+      if index > 0 { statement.add(range.separator.text) }
+      statement.add(filled_in(filled_in(pattern, 1, start), 2, position))
+      written.push(Run {
+        first: form.point(start),
+        last: if is_open { none } else { form.point(position) },
+      })
+    }
+
+    expect parse(statement) == written
+  }
+}
+
+const items = [
+  "v.1", "3", "v.4-6", "8-9", "v.7:no.2", "no.5", "v.9:no.1-3", "v.12(1961)", "1970", "Mar. 1980",
+]
+
+// Only in "v.5, no.2" does a comma not end a run.
+test "whatever is listed, no comma or semicolon is swallowed" {
+  for a in items {
+    for b in items {
+      for c in items {
+        for separator in Separator.all {
+          found = parse([a, b, c].join(separator.text)) catch _ { continue }
+          issues_of_volumes = if separator is :semicolon {
+            0
+          } else {
+            [b, c].count(item => item == "no.5")
+          }
+
+          expect found.size == 3 - issues_of_volumes
+        }
+      }
+    }
+  }
+}
