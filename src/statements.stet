@@ -179,8 +179,18 @@ fn read_volumes(edit input: Scanner) -> Run {
     return Run { first: point(numbering, open.first.period), last: none }
   }
 
+  is_bare_issue = numbering.issue is not none and input.skip_to_token() is some('0'..='9')
   last = read_last_numbering(edit input, numbering, follows_date: dates is not none)
   last_dates = eat_bracketed_dates(edit input)
+
+  // In "v.1:no.2-20 (1950-1969)", the 20 is probably a volume.
+  if is_bare_issue
+      and last_dates is some(span)
+      and span.last is some(end)
+      and span.first.skips_to(end) {
+    fail Unreadable.ambiguous
+  }
+
   if dates is none { return run_with_dates(numbering, last, last_dates) }
   Run { first, last: point(last, single_period(last_dates)) }
 }

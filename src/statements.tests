@@ -85,6 +85,12 @@ test "a year isn't taken for a volume or an issue" {
   expect reading("v.2010-v.2015") == "v.2010 to v.2015"
 }
 
+test "a volume isn't taken for an issue" {
+  expect parse("v.1:no.2-20 (1950-1969)") fails :ambiguous
+  expect reading("v.1:no.2-20 (1950-1951)") == "v.1 no.2 (1950) to v.1 no.20 (1951)"
+  expect reading("v.1:no.2-no.20 (1950-1953)") == "v.1 no.2 (1950) to v.1 no.20 (1953)"
+}
+
 test "a range that runs backwards is refused" {
   expect parse(each("v.9-3", "1960-1950", "v.1(1960)-v.5(1950)", "v.5:no.4-2")) fails :backwards
 }
