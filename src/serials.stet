@@ -81,7 +81,9 @@ fn has_own_range(field: Field, fields: HoldingFields) -> Bool {
   true
 }
 
-const words_for_gaps = ["lack", "missing", "wanting", "incomplete", "except", "gaps", "not held"]
+const words_for_gaps = [
+  "lack", "missing", "wanting", "incomplete", "except", "gaps", "not held", "lost", "withdrawn",
+]
 
 // Catalogers may put "Lacks v.3" in a field of its own, beside the range that it corrects. But
 // fields that each name their own place, as links do, say nothing about each other.
@@ -89,7 +91,10 @@ fn mentions_gaps(record: Record, fields: HoldingFields) -> Bool {
   if fields.place?.tag == fields.statement.tag { return false }
   fields.statement.fields(record).any(field => {
     text = "{field}".lower_ascii()
-    words_for_gaps.any(word => text.contains(word)) and not has_own_range(field, fields)
+    is_only_a_note = fields.statement.values(field).is_empty()
+      and fields.notes.any(note => not note.values(field).is_empty())
+    is_only_a_note
+      or (words_for_gaps.any(word => text.contains(word)) and not has_own_range(field, fields))
   })
 }
 
@@ -100,7 +105,7 @@ fn read_holding(field: Field, place: Str, fields: HoldingFields, record: Record)
   }
 
   if mentions_gaps(record, fields) {
-    fail Unread { reason: "another field says that some issues are missing" }
+    fail Unread { reason: "another field may say that some issues are missing" }
   }
 
   embargo = read_embargo(field, fields, record)

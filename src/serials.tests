@@ -45,7 +45,10 @@ test "a holding that can't be interpreted is quoted, and not used" {
 }
 
 test "a range isn't used if another field takes something out of it" {
-  read = serial("866 $a v.1-10 | " + each("866 $a Lacks v.3", "866 $z v.3 missing"))
+  read = serial(
+    "866 $a v.1-10 | "
+      + each("866 $a Lacks v.3", "866 $z v.3 missing", "866 $a v.3 lost", "866 $z v.3 never came")
+  )
   expect read.holdings.is_empty() and read.unread_holdings.size == 2
   expect holding_lines("856 $3 v.1-10 | 856 $3 Incomplete") == ["Online: v.1 to v.10"]
 }
