@@ -51,38 +51,106 @@ table Number | issn: Str {
   c          | "3333-3335"
   d          | "4444-4443"
   e          | "5555-5551"
+  f          | "6666-666X"
+  g          | "7777-7778"
+  h          | "8888-8886"
 }
 
-data Sketch { is_named_alike: Bool, own: Number?, earlier: Number?, later: Number? }
+data Sketch {
+  is_named_alike: Bool,
+  own: Number?,
+  other_format: Number?,
+  earlier: Number?,
+  later: Number?,
+}
 
 fn Sketch.record(self, source: Int) -> Serial {
   var fields = "245 $a Tides {if @is_named_alike { 0 } else { source }}"
   if @own is some(number) { fields.add("| 022 $a {number.issn}") }
-  if @earlier is some(number) { fields.add("| 780 0 $x {number.issn}") }
+  if @other_format is some(number) { fields.add("| 776 $x {number.issn}") }
+  if @earlier is some(number) { fields.add("| 780 0 $t Tides 0 $x {number.issn}") }
   if @later is some(number) { fields.add("| 785 0 $x {number.issn}") }
   Serial { ..serial(fields), source: "{source}" }
 }
 
-fn Sketch.mentions(self, number: Number) -> Bool { [@own, @earlier, @later].has(number) }
+fn Sketch.has(self, number: Number) -> Bool { [@own, @other_format].has(number) }
 
-test "records are in one journal just when a chain of ISSNs connects them" (slots: [Sketch?; 6]) {
-  sketches = slots.filter_map(slot => slot)
+fn Sketch.mentions(self, number: Number) -> Bool { @has(number) or [@earlier, @later].has(number) }
+
+fn linked(sketches: [Sketch]) -> List<Journal> {
+  link_records(List.filled_by(sketches.size, index => sketches[index].record(index)))
+}
+
+fn Title.sources(self) -> List<Text> { @records.map(record => record.source) }
+
+// Returns the sources of the records, in groups that a chain of shared numbers connects.
+fn plain_groups(sketches: [Sketch], names: fn(Sketch, Number) -> Bool) -> List<List<Text>> {
   var labels = List.filled_by(sketches.size, index => index)
   for _ in sketches {
     for i, a in sketches {
       for j, b in sketches {
-        if Number.all.any(n => a.mentions(n) and b.mentions(n)) {
+        if Number.all.any(n => names(a, n) and names(b, n)) {
           labels[i] = min(labels[i], labels[j])
         }
       }
     }
   }
 
-  expected = List.filled_by(sketches.size, index => index).group_by(index => labels[index])
-  found = link_records(List.filled_by(sketches.size, index => sketches[index].record(index)))
-    .map(journal => {
-      journal.titles.flat_map(title => title.records.map(record => record.source)).sorted()
-    })
+  groups = List.filled_by(sketches.size, index => index).group_by(index => labels[index])
+  groups.map((_, group) => group.map(index => "{index}"))
+}
 
-  expect found.sorted() == expected.map((_, group) => group.map(index => "{index}"))
+test "records are in one journal just when a chain of ISSNs connects them" (slots: [Sketch?; 6]) {
+  sketches = slots.filter_map(slot => slot)
+  found =
+    linked(sketches).map(journal => journal.titles.flat_map(title => title.sources()).sorted())
+  expect found.sorted() == plain_groups(sketches, (sketch, number) => sketch.mentions(number))
+}
+
+test "records are one title just when a chain of their own ISSNs connects them" (
+  slots: [Sketch?; 6],
+) {
+  sketches = slots.filter_map(slot => slot)
+  titles = linked(sketches).flat_map(journal => journal.titles)
+  found = titles.map(title => title.sources().sorted()).filter(sources => not sources.is_empty())
+  expect found.sorted() == plain_groups(sketches, (sketch, number) => sketch.has(number))
+
+  // An ISSN that's only named in a title change has a title too.
+  for number in Number.all {
+    expect titles.count(title => title.has(number))
+      == Int(sketches.any(sketch => sketch.mentions(number)))
+  }
+}
+
+fn Title.has(self, number: Number?) -> Bool { @issns.any(issn => number?.issn == "{issn}") }
+
+fn is_continued_by(earlier: Title, later: Title, sketches: [Sketch]) -> Bool {
+  any index, sketch in sketches {
+    (earlier.sources().has("{index}") and later.has(sketch.later))
+      or (later.sources().has("{index}") and earlier.has(sketch.earlier))
+  }
+}
+
+test "a title's line is just what its changes lead to or from, oldest first" (slots: [Sketch?; 6]) {
+  sketches = slots.filter_map(slot => slot)
+  for journal in linked(sketches) {
+    all = List.filled_by(journal.titles.size, index => index)
+    var leads = all.map(
+      a => all.map(b => a == b or is_continued_by(journal.titles[a], journal.titles[b], sketches))
+    )
+    for via in all {
+      for a in all {
+        for b in all {
+          leads[a][b] = leads[a][b] or (leads[a][via] and leads[via][b])
+        }
+      }
+    }
+
+    for a in all {
+      expect journal.lineage(a).map(b => Int(b)) == all.filter(b => leads[a][b] or leads[b][a])
+      expect journal.later_titles(a).map(b => Int(b)).sorted()
+        == all.filter(b => b != a and leads[a][b])
+      expect all.all(b => a <= b or not leads[a][b] or leads[b][a])
+    }
+  }
 }
