@@ -43,6 +43,15 @@ test "an old title's open run doesn't cover the new title's gap" {
   expect journal.verdicts(old_title, "v.5 (1954)") == [:available, :absent]
 }
 
+test "an old title's open run stops at the first run of any later title" {
+  journal = catalog([
+    "022 $a 1111-1119 | 785 0 $x 2222-2227 | 866 $a 1950-",
+    "022 $a 3333-3335 | 780 0 $x 2222-2227 | 866 $a 1970, 1990 | 866 $a 1995",
+  ])[0]
+  expect journal.verdicts(old_title, "1969") == [:available, :absent, :absent]
+  expect journal.verdicts(old_title, "1980") == [:uncertain, :absent, :absent]
+}
+
 test "a title that ran alongside isn't searched" {
   journal = catalog([
     "022 $a 1111-1119 | 245 $a Tides | 785 0 $x 3333-3335",

@@ -75,12 +75,28 @@ test "titles are stated apart if the numbering may have started again" {
   (earlier, later) = each(
     ("v.1-10 (1950-1959)", "v.2(1959)-"),
     ("v.1-10 (1950-1959)", "1959-"),
+    ("v.1-10 (1950-1959)", "v.1-3 (1960-1962), v.11(1970)-"),
     ("v.1 (2000)", "v.2 (2001)"),
+    ("v.1-2 (2000-2001)", "v.3 (2002)"),
     ("v.1-10", "v.11-20"),
     ("1950-1959", "1960-"),
     ("v.1(1950)-", "v.30(1979)-v.35(1984)"),
   )
   expect summaries(after_title_change(earlier, later)).size == 2
+}
+
+test "three titles share a summary only if the last goes on from both of the others" {
+  (second, third, count) = each(
+    ("v.11-20 (1960-1969)", "v.21(1970)-", 1),
+    ("v.11-20 (1960-1969)", "v.15(1984)-", 3),
+    ("v.1-5 (1950-1954)", "v.6(1975)-", 3),
+  )
+  lines = described([
+    "022 $a 1111-1119 | 785 0 $x 2222-2227 | 866 $a v.1-10 (1950-1959)",
+    "022 $a 2222-2227 | 785 0 $x 3333-3335 | 866 $a {second}",
+    "022 $a 3333-3335 | 866 $a {third}",
+  ])
+  expect summaries(lines).size == count
 }
 
 test "an old title's open run isn't credited to a new title that isn't held" {

@@ -32,3 +32,10 @@ test "mistakes and placeholders aren't ISSNs" {
   text = each("", "0028-0837", "0082-0836", "0000-0000", "002-80836", "XXXX-XXXX", "éééé")
   expect Issn.parse(text) is none
 }
+
+test "any one wrong digit is noticed" {
+  right = "00280836"
+  (at, digit) = (each(0..8), each(0..10))
+  typed = "{right[..at]}{digit}{right[at + 1..]}"
+  expect (Issn.parse(typed) is not none) == (typed == right)
+}

@@ -86,6 +86,25 @@ test "an issue in a gap, under embargo or in a quoted holding isn't available" w
   })
 }
 
+test "an uncertain answer names the holdings that may have the issue" with scenarios {
+  with_sample(() => {
+    expect ask("find --journal 2222-2227 --volume 76") == printed(1, [
+      "Uncertain: Coastal ecology (ISSN 2222-2227, 3333-3335), v.76",
+      "  Uncertain: Online (Tidewater Press, https://press.example/ce): v.48 (1997) onward, except the most recent 12 months",
+      "  Uncertain: Online (Journal Archive, https://archive.example/ce): 1970 onward, except this year and the 5 years before",
+      "  If a full citation (volume, issue, year and month) doesn't settle it, ask a librarian.",
+    ])
+  })
+}
+
+// The simulated clock starts on March 1, 2027.
+test "embargoes count from the clock if no day is given" with scenarios {
+  with_sample(() => {
+    result = run_command("coverage --map map.json print.xml online.xml")
+    expect result.stdout.contains("v.11 (1960) to February 2026.")
+  })
+}
+
 test "a citation that makes no sense is refused" with scenarios {
   options = each(
     "",

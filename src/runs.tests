@@ -73,6 +73,8 @@ test "runs that are dated in different ways are still in order, with their gaps"
     == "Gap between v.5 no.3 (March 1954) and v.5 no.8 (1954)"
   expect merged_text("v.1(1980)-v.3 | v.5-10 (1954-1959)")
     == "v.5 (1954) to v.10 (1959); v.1 (1980) to v.3"
+  expect merged_text("v.1:no.1(1959:July)-v.3(1961) | v.10 (1959)")
+    == "v.10 (1959); v.1 no.1 (July 1959) to v.3 (1961)"
 }
 
 type Small = Int where 0 <= it < 15

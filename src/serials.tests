@@ -23,6 +23,10 @@ test "a print holding is at the place that comes before it" {
   expect holding_lines("866 $a v.1") == ["Print: v.1"]
 }
 
+test "a statement in several subfields keeps the gap between them" {
+  expect holding_lines("866 $a v.1 $a v.7") == ["Print: v.1; v.7"]
+}
+
 test "places that are listed together aren't guessed between" {
   expect holding_lines("852 $b Annex | 852 $b Main | 866 $a v.1 | 866 $a v.3")
     == ["Print (Annex or Main): v.1", "Print (Annex or Main): v.3"]

@@ -76,6 +76,7 @@ test "a statement with two readings is refused" {
     "v.1- (1950-1960)",
     "1950/51-1960",
     "v.1(1950/55)",
+    "v.1(1950-1951)-v.5(1955)",
   )
   expect parse(statement) fails :ambiguous
 }
@@ -92,7 +93,9 @@ test "a volume isn't taken for an issue" {
 }
 
 test "a range that runs backwards is refused" {
-  expect parse(each("v.9-3", "1960-1950", "v.1(1960)-v.5(1950)", "v.5:no.4-2")) fails :backwards
+  expect parse(
+    each("v.9-3", "1960-1950", "v.1(1960)-v.5(1950)", "v.5:no.4-2", "1950:Dec./Jan.")
+  ) fails :backwards
 }
 
 const pieces = [
