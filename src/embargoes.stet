@@ -38,16 +38,12 @@ pub spec fn Embargo.has_opened(self, month: Int, today: Date) -> Bool {
 proof fn days_count_in_calendar_order() {
   claim every day: Date {
     time.epoch_day(day) >= time.epoch_day(Date { year: 0, month: 1, day: 1 })
-  } by {
-    time.epoch_day_round_trip(day)
   }
 
   claim every a: Date {
     every b: Date {
       if 12 * a.year + a.month < 12 * b.year + b.month { time.epoch_day(a) < time.epoch_day(b) }
     }
-  } by {
-    time.epoch_day_is_monotonic(a, b)
   }
 }
 

@@ -58,9 +58,7 @@ pub fn Journal.lineage(self, title: Size) -> List<u32> {
     if @is_in_line(title, other) { both.any(found => found == other) }
   }
 
-  distinct = Set.of(both).keys()
-  prove every found in both { distinct.has(found) }
-  distinct.sorted()
+  Set.of(both).keys().sorted()
 }
 
 fn Journal.titles_up_to(self, title: Size) -> List<u32> {

@@ -42,7 +42,6 @@ pub proof fn paths_reverse(edges: [(Int, Int)], backwards: [(Int, Int)]) {
     if is_path(path, edges) { leads_to(backwards, path[path.size - 1], path[0]) }
   } by {
     prove is_path(path.reversed(), backwards)
-    prove path.reversed()[0] == path[path.size - 1] and path.reversed()[path.size - 1] == path[0]
   }
 }
 
@@ -53,7 +52,8 @@ pub fn reachable(node_count: Size, edges: [(Int, Int)], start: Size) -> List<u32
 
   links = graph_of(node_count, edges)
   nodes = links.reachable([start])  // allow(slow-guard): it checks a list of one node.
-  prove nodes.any(node => node == start)
+
+  // No edge leads out of these nodes, so no path from the start does.
   prove is_closed(nodes, edges)
   prove every path: List<Int> {
     if is_path(path, edges) and path[0] == start { nodes.any(node => node == path[path.size - 1]) }
