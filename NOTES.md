@@ -6,6 +6,8 @@
 - **Do exports have coded holdings (853/863), or holdings records that only point to a journal by 004?** The first are quoted and not interpreted. The second have no ISSN, so they stand alone, and `review` lists them.
 - **Should mergers, splits and absorptions be followed?** They aren't in the sample's map, since such journals ran side by side. `review` quotes them.
 - **Which notes are harmless?** "Shelved downstairs" can't be told from "v.3 lost", so any note that the map names has its holding quoted.
+- **Does "866 $a v.3 $z missing" correct a "v.1-10" beside it?** It may be about another copy, so only that field is quoted, and v.3 is still available.
+- **Is a suspension a gap?** "v.10 (1939), v.11 (1946)" can't be told from numbering that started again, so it's called one.
 
 ## Rules that must always hold
 1. I'm told that an issue is available only if some holding includes it.

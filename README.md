@@ -59,10 +59,22 @@ A holding with any other wording, or with a note, is quoted and not counted. [NO
 
 ## What's proved, and what's tested
 
-These are proved of holdings once they've been read. They suppose that the records' dates are right: if one says "v.5 (1954)", then v.5 came out in 1954, in order with the other volumes.
+The proofs begin once the records have been read and linked. They suppose that the records' dates are right: if a run starts or ends at "v.5 (1954)", then all of v.5 came out in 1954, in order with the other volumes. A holding *offers* an issue if one of its runs includes it, and its month is past any embargo.
 
-- A holding is judged to have a cited issue only if it includes every issue that the citation could mean, none of them after its embargo's last open month. The overall verdict is Available just when the verdict on one of the holdings searched is.
-- A holding that offers an issue which has come out is never judged to lack it, or to have it under embargo.
-- Merged runs have exactly the issues of the runs that went in, and combined holdings have no issue that none of them offers. Even if the dates are wrong, two runs aren't joined if their ends skip a whole volume or year.
+| Proved | Where the proof stops, and tests take over |
+|-|-|
+| A month is open just when every day of it is past the embargo, whether that's in days, months or years, or is a moving wall. | Reading an embargo's wording, and today's date. |
+| `find` heads its answer Available only if one of the journal's holdings offers every issue that the citation could mean. | Whether a volume under another title, or in a replaced title's open run, is the one that was cited. Leaving out titles that ran alongside. |
+| `find` searches every holding of the cited title, and of all that led to it or came from it. It says Available or Uncertain if one of them is quoted, or offers the issue and that has come out. | Finding a title by its name. That a full citation gets Available and not Uncertain, which is only proved of one holding's own verdict. The lines below the heading. |
+| A summary's runs have no issue that its holdings don't offer. They have every issue that's offered, except from the dates of a last volume that's partly or wholly under embargo. Even if the dates are wrong, two runs aren't joined if their ends skip a whole volume or year. | Which titles share a summary, and passing their holdings to it. |
+| No issue in a named gap is offered by any of the summary's holdings. | Whether it's called a gap or a possible gap. A quoted holding may still fill it. |
+| If merged runs pass over a whole year, with all on one side dated before it and all on the other after it, that year is in a named gap. | Putting the runs in order, and naming gaps of volumes or issues. |
 
-These are only tested: reading the XML, the map, statements and embargoes; working out an embargo's last open month; linking by ISSN alone; choosing which titles to search or combine; naming gaps; quoting; and the printed wording. Linking and merging are compared with plain models, and answers with the true history of a made-up journal, whose numbering may start again.
+These are only tested too: reading the XML, the map and statements; linking by ISSN alone; quoting; and the printed wording. That a holding with an embargo has a date at each run's end is checked when it's made.
+
+The tests draw these inputs:
+
+- A made-up journal with a known history, which has up to three titles, numbering that may start again, open runs and each kind of embargo. Its verdicts and its printed summaries and gaps are compared with the truth.
+- Lists of runs, which are written in eleven forms and have to read back the same, and lists of volumes, whose runs and gaps are compared with a checklist.
+- Records, whose titles, journals and lines of succession are compared with plain models.
+- Holdings that can't be interpreted, which all three commands have to quote.
