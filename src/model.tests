@@ -1,7 +1,6 @@
 // A made-up journal whose true history is known, to test the answers against. It has two issues in
 // a volume and two volumes in a year. It changes its title once or twice, perhaps in the middle of
 // a year, and each new title may start again at v.1.
-import arrays
 import time { Date }
 import ./helpers { catalog }
 import ./journals { Journal }
@@ -55,7 +54,7 @@ pub fn year_of(issue: Int) -> Int { 2000 + issue / 4 }
 fn month_of(issue: Int) -> Int { 2000 * 12 + 3 * issue }
 
 pub fn History.title_of(self, issue: Int) -> Size {
-  [a, b] = arrays.map(@changes, change => change.after_volumes)
+  (a, b) = (@changes[0].after_volumes, @changes[1].after_volumes)
   Int(a <= issue / 2) + Int(b != a and b <= issue / 2)
 }
 
