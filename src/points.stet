@@ -20,7 +20,12 @@ pub data Period { first: Month, last: Month } where 0 <= first <= last
 pub data Point { numbering: Numbering? = none, period: Period? = none }
   where numbering is not none or period is not none
 
-pub fn month_of(year: time.Year, month: time.Month) -> Month { Int(year) * 12 + Int(month) - 1 }
+pub fn month_of(year: time.Year, month: time.Month) -> Month {
+  // Other claims name this month by calling this, so it's pinned down here.
+  claim result / 12 == year and result % 12 + 1 == month
+
+  Int(year) * 12 + Int(month) - 1
+}
 
 pub fn Period.of(year: time.Year, month: time.Month? = none) -> Period {
   Period { first: month_of(year, month else 1), last: month_of(year, month else 12) }
