@@ -37,6 +37,11 @@ test "dates" {
   expect reading("v.1001-1200") == "v.1001 to v.1200"
 }
 
+test "the last issue's month isn't given to the first" {
+  expect reading(each("v.5:no.1-v.5:no.12 (1954:Dec.)", "v.5:no.1-12 (Dec. 1954)"))
+    == "v.5 no.1 to v.5 no.12 (December 1954)"
+}
+
 test "a volume that ends at a month isn't taken to be whole" {
   expect parse("v.1(1950)-v.5(1954:June)") fails :ambiguous
 }
