@@ -187,6 +187,24 @@ test "a statement is read as just the runs that were written" (ranges: Ranges, e
   }
 }
 
+// A cataloger may date either end, both or neither, and write each in its own way.
+test "however a range is written, neither end gets a date that isn't its own" (
+  start: Step,
+  length: Step,
+) {
+  end = start + length
+  first_dates = ["", "(Y1)", "(Y1:M1)"]
+  last_dates = ["", "(Y2)", "(Y2:M2)", "(Y1-Y2)", "(Y1:M1-Y2:M2)"]
+  firsts = ["v.V1", "v.V1:no.N1"].flat_map(numbers => first_dates.map(date => "{numbers}{date}"))
+  lasts = ["v.V2", "v.V2:no.N2"].flat_map(numbers => last_dates.map(date => "{numbers}{date}"))
+  for pattern in firsts.flat_map(first => lasts.map(last => "{first}-{last}")) {
+    found = parse(filled_in(filled_in(pattern, 1, start), 2, end)) catch :ambiguous { continue }
+    for (period, position) in [(found[0].first.period, start), (found[0].last?.period, end)] {
+      if period is some(given) { expect given.first <= 1950 * 12 + position <= given.last }
+    }
+  }
+}
+
 const items = [
   "v.1", "3", "v.4-6", "8-9", "v.7:no.2", "no.5", "v.9:no.1-3", "v.12(1961)", "1970", "Mar. 1980",
 ]
