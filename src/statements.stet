@@ -152,8 +152,10 @@ fn run_with_dates(first: Numbering, last: Numbering, dates: Run?) -> Run {
   given = dates else return Run { first: point(first, none), last: point(last, none) }
   end = given.last else fail Unreadable.ambiguous
 
-  // In "v.1-v.20 (1969)", the date is only that of v.20.
-  is_first_dated = end != given.first or first.volume == last.volume
+  // In "v.1-v.20 (1969)" and "v.5:no.1-12 (Dec. 1954)", the date is only that of the end.
+  shares_year =
+    first.volume == last.volume and end.period is some(period) and period.is_whole_years()
+  is_first_dated = end != given.first or first == last or shares_year
   Run {
     first: point(first, if is_first_dated { given.first.period } else { none }),
     last: point(last, end.period),
