@@ -28,6 +28,12 @@ test "an open run doesn't include the future" {
   expect holding("1997-").ask(each("Aug. 2027", "v.99 (2999)")) == :absent
 }
 
+test "an issue may arrive before its cover date" {
+  expect holding("v.1(1950)-v.78:no.8(2027:Aug.)").ask("v.78:no.8 (Aug. 2027)") == :available
+  expect holding(each("1997-", "1997-2030", "v.1(1950)-v.78(2027)")).ask("v.78:no.8 (Aug. 2027)")
+    == :uncertain
+}
+
 test "an embargo closes recent issues" {
   online = holding("v.48(1997)-", :months(12))
   expect online.ask(each("2025", "June 2026", "v.48 (1997)")) == :available
