@@ -22,13 +22,9 @@ pub spec fn Holding.offers_all(self, cited: Point, today: Date) -> Bool {
   }
 }
 
-// Whether the holding offers an issue that has come out, and that the citation could mean.
+// Whether the holding offers an issue that the citation could mean.
 pub spec fn Holding.offers_any(self, cited: Point, today: Date) -> Bool {
-  any issue: Issue {
-    issue.is_at(cited)
-      and @offers(issue, today)
-      and issue.month <= points.month_of(today.year, today.month)
-  }
+  any issue: Issue { issue.is_at(cited) and @offers(issue, today) }
 }
 
 // Whether the issue came out during a run's last volume, and the embargo still covers some of that
@@ -76,14 +72,8 @@ fn starts_after(period: Period?, month: Month) -> Bool {
 pub fn Holding.verdict(self, cited: Point, today: Date) -> Verdict {
   claim if result is :available { @offers_all(cited, today) }
 
-  // Nobody is turned away from an issue that has come out and can be read here.
-  claim every issue: Issue {
-    if issue.is_at(cited)
-        and @offers(issue, today)
-        and issue.month <= points.month_of(today.year, today.month) {
-      result is :available | :uncertain
-    }
-  }
+  // Nobody is turned away from an issue that can be read here, whatever date is on its cover.
+  claim if @offers_any(cited, today) { result is :available | :uncertain }
 
   // A citation with the volume, issue and month is always enough.
   claim every issue: Issue {
