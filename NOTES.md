@@ -29,7 +29,7 @@
 - A month is open once all of it is past the embargo. A summary leaves out a holding's last volume if the embargo falls in that volume's year, though `find` still finds its open months, and they aren't called a gap.
 - If a run's first volume may itself be under embargo, the summary says "any issues from v.19 on that came out by June 2026".
 - A holding with an embargo is quoted if it ends at a volume with no year.
-- An open run includes every later volume, but nothing dated after this month. Today's date is UTC's.
+- An open run includes every later volume. An issue dated after this month is available only in a run that ends at a dated issue, and is otherwise uncertain, since it may have come early. Today's date is UTC's.
 - Titles share one summary only if each has holdings, the oldest's span three years, and their dated volumes show that the numbering went on. Otherwise each has its own.
 - An issue is available under another title only if the cited date is clear of that run's end nearest the change. Otherwise it's uncertain.
 - A superseded title's open run only counts for citations of that title, up to where a later title's holdings begin.

@@ -65,7 +65,7 @@ The proofs begin once the records have been read and linked. They suppose that t
 |-|-|
 | A month is open just when every day of it is past the embargo, whether that's in days, months or years, or is a moving wall. | Reading an embargo's wording, and today's date. |
 | `find` heads its answer Available only if one of the journal's holdings offers every issue that the citation could mean. | Whether a volume under another title, or in a replaced title's open run, is the one that was cited. Leaving out titles that ran alongside. |
-| `find` searches every holding of the cited title, and of all that led to it or came from it. It says Available or Uncertain if one of them is quoted, or offers the issue and that has come out. | Reading an ISSN, and finding a title by its name. That a full citation gets Available and not Uncertain, which is only proved of one holding's own verdict. The lines below the heading. |
+| `find` searches every holding of the cited title, and of all that led to it or came from it. It says Available or Uncertain if one of them is quoted, or offers the issue. | Reading an ISSN, and finding a title by its name. That a full citation gets Available and not Uncertain, which is only proved of one holding's own verdict. The lines below the heading. |
 | A summary's runs have no issue that its holdings don't offer. They have every issue that's offered, except from the dates of a last volume that's partly or wholly under embargo. Even if the dates are wrong, two runs aren't joined if their ends skip a whole volume or year. | Which titles share a summary, and passing their holdings to it. |
 | No issue in a named gap is offered by any of the summary's holdings. | Whether it's called a gap or a possible gap. A quoted holding may still fill it. |
 | If merged runs pass over a whole year, with all on one side dated before it and all on the other after it, that year is in a named gap. | Putting the runs in order, and naming gaps of volumes or issues. |

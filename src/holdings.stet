@@ -69,13 +69,29 @@ fn starts_after(period: Period?, month: Month) -> Bool {
   period is some(known) and known.first > month
 }
 
+// Such a run lists what has arrived. One that ends at a volume or a year may be a subscription.
+fn ends_at_dated_issue(run: Run) -> Bool {
+  run.last?.numbering?.issue is not none and run.last?.period is not none
+}
+
 pub fn Holding.verdict(self, cited: Point, today: Date) -> Verdict {
   claim if result is :available { @offers_all(cited, today) }
+
+  // An issue that's dated after this month is available only if a run ends at one that's as late.
+  claim if result is :available
+      and cited.period is some(period)
+      and period.first > points.month_of(today.year, today.month) {
+    any run in @runs {
+      run.last?.numbering?.issue is not none
+        and run.last?.period is some(end)
+        and end.last >= period.first
+    }
+  }
 
   // Nobody is turned away from an issue that can be read here, whatever date is on its cover.
   claim if @offers_any(cited, today) { result is :available | :uncertain }
 
-  // A citation with the volume, issue and month is always enough.
+  // A citation with the volume, issue and month is always enough, once that month has come.
   claim every issue: Issue {
     if issue.is_cited_in_full(cited)
         and @offers(issue, today)
@@ -84,10 +100,12 @@ pub fn Holding.verdict(self, cited: Point, today: Date) -> Verdict {
     }
   }
 
-  if starts_after(cited.period, points.month_of(today.year, today.month)) { return :absent }
   if @runs.all(run => excludes(run, cited)) { return :absent }
   embargo = @embargo else {
-    return if @runs.any(run => includes(run, cited)) { :available } else { :uncertain }
+    is_ahead = starts_after(cited.period, points.month_of(today.year, today.month))
+    has_arrived =
+      @runs.any(run => includes(run, cited) and (not is_ahead or ends_at_dated_issue(run)))
+    return if has_arrived { :available } else { :uncertain }
   }
 
   last_open = embargo.last_open_month(today)

@@ -23,9 +23,10 @@ test "a citation that may lie on either side of a run's end is uncertain" {
   expect holding("v.1-").ask("1997") == :uncertain
 }
 
-test "an open run doesn't include the future" {
+test "an open run doesn't make the future available" {
   expect holding("1997-").ask("July 2027") == :available
-  expect holding("1997-").ask(each("Aug. 2027", "v.99 (2999)")) == :absent
+  expect holding("1997-").ask(each("Aug. 2027", "v.99 (2999)")) == :uncertain
+  expect holding("1997-2026").ask("Aug. 2027") == :absent
 }
 
 test "an issue may arrive before its cover date" {
