@@ -42,6 +42,12 @@ test "an embargo closes recent issues" {
   expect online.ask(each("2026", "v.60")) == :uncertain
 }
 
+test "a month that's partly past the embargo is uncertain" {
+  expect holding("1997-", :days(10)).ask("June 2027") == :uncertain
+  expect holding("1997-", :days(7)).ask("July 2027") == :embargoed
+  expect holding("1997-", :moving_wall(1)).ask("Jan. 2026") == :embargoed
+}
+
 test "an embargo doesn't touch a run that ended before it" {
   online = holding("v.1(1950)-v.20(1969)", :years(5))
   expect online.ask("v.20") == :available

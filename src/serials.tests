@@ -17,6 +17,11 @@ test "each online holding has its own place and embargo" {
   ]
 }
 
+test "an embargo of no length closes nothing" {
+  expect holding_lines("856 $3 1997- $e {each("0 days", "P0M", "0 years")}")
+    == ["Online: 1997 onward"]
+}
+
 test "a print holding is at the place that comes before it" {
   expect holding_lines("852 $b Annex | 866 $a v.1 | 866 $a v.2 | 852 $b Main $h QH1 | 866 $a v.3")
     == ["Print (Annex): v.1", "Print (Annex): v.2", "Print (Main, QH1): v.3"]
