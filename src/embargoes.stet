@@ -35,6 +35,13 @@ pub spec fn Embargo.has_opened(self, month: Int, today: Date) -> Bool {
   }
 }
 
+// Whether every day of a month, and of all those after it, is still under the embargo.
+pub spec fn Embargo.closes_all_from(self, month: Int, today: Date) -> Bool {
+  every day: Date {
+    if 12 * day.year + day.month - 1 >= month { @closes(day, today) }
+  }
+}
+
 proof fn days_count_in_calendar_order() {
   claim every day: Date {
     time.epoch_day(day) >= time.epoch_day(Date { year: 0, month: 1, day: 1 })

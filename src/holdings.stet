@@ -91,6 +91,13 @@ pub fn Holding.verdict(self, cited: Point, today: Date) -> Verdict {
   // Nobody is turned away from an issue that can be read here, whatever date is on its cover.
   claim if @offers_any(cited, today) { result is :available | :uncertain }
 
+  // An issue is said to be under embargo only if it is, whichever day it came out.
+  claim if result is :embargoed {
+    @embargo is some(limit)
+      and cited.period is some(period)
+      and limit.closes_all_from(period.first, today)
+  }
+
   // A citation with the volume, issue and month is always enough, once that month has come.
   claim every issue: Issue {
     if issue.is_cited_in_full(cited)
