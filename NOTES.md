@@ -26,7 +26,8 @@
 - A holding is at the place field before it. If a record lists its places together, it's at "A or B".
 - "v.5 no.12" isn't known to be followed by v.6, nor "v.5 (1954)" by "1955". Each is a possible gap.
 - A gap isn't named if another run may fill it, as years may fill a gap in undated volumes. If there's no telling which of two runs borders a gap, that side is given as a date.
-- A month is open once all of it is past the embargo. A summary leaves out a holding's last volume if the embargo falls in that volume's year, though `find` still finds its open months, and they aren't called a gap.
+- An embargo of 0 days, months or years is no embargo.
+- A month is open once all of it is past the embargo, and uncertain while only part of it is. A summary leaves out a holding's last volume if the embargo falls in that volume's year, though `find` still finds its open months, and they aren't called a gap.
 - If a run's first volume may itself be under embargo, the summary says "any issues from v.19 on that came out by June 2026".
 - A holding with an embargo is quoted if it ends at a volume with no year.
 - An open run includes every later volume. An issue dated after this month is available only in a run that ends at a dated issue, and is otherwise uncertain, since it may have come early. Today's date is UTC's.

@@ -81,6 +81,23 @@ pub fn Embargo.last_open_month(self, today: Date) -> Month {
   first_closed_month - 1
 }
 
+// Returns the last month that has a day past the embargo.
+pub fn Embargo.last_partly_open_month(self, today: Date) -> Month {
+  claim @closes_all_from(result + 1, today)
+
+  begins_with_a_month = match self {
+    :months(_) | :years(_) => today.day == 1
+    :moving_wall(_) => true
+    :days(count) => {
+      proof days_count_in_calendar_order()
+      proof time.date_round_trip_from_day(time.epoch_day(today) - count)
+      (today.plus_days(-Int(count))?.day else 1) == 1
+    }
+  }
+
+  @last_open_month(today) + if begins_with_a_month { 0 } else { 1 }
+}
+
 fn from_unit(count: u32, unit: Str) -> Embargo? {
   match unit {
     "d" | "day" | "days" => :days(count)

@@ -76,6 +76,17 @@ test "an embargo of any kind begins in the month after its last open one" (
   }
 }
 
+test "the last month that's partly open has the day before the embargo" (today: Date, count: u16) {
+  for embargo in [Embargo.days(count), :months(count), :years(count), :moving_wall(count)] {
+    month = embargo.last_partly_open_month(today)
+    first_closed = first_closed_day(embargo, today) else Date { year: 0, month: 1, day: 1 }
+    match first_closed.plus_days(-1) {
+      some(day) => expect month == points.month_of(day.year, day.month)
+      none => expect month < 0
+    }
+  }
+}
+
 test "a short month doesn't open early" {
   expect last_open(:months(1), "2027-03-31") == points.month_of(2027, 1)
   expect last_open(:years(1), "2028-02-29") == points.month_of(2027, 1)

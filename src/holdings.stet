@@ -115,8 +115,8 @@ pub fn Holding.verdict(self, cited: Point, today: Date) -> Verdict {
     return if has_arrived { :available } else { :uncertain }
   }
 
+  if starts_after(cited.period, embargo.last_partly_open_month(today)) { return :embargoed }
   last_open = embargo.last_open_month(today)
-  if starts_after(cited.period, last_open) { return :embargoed }
   is_open = @runs.any(run => {
     includes(run, cited)
       and (is_over_by(cited.period, last_open) or is_over_by(run.last?.period, last_open))

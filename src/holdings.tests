@@ -38,8 +38,8 @@ test "an issue may arrive before its cover date" {
 test "an embargo closes recent issues" {
   online = holding("v.48(1997)-", :months(12))
   expect online.ask(each("2025", "June 2026", "v.48 (1997)")) == :available
-  expect online.ask(each("July 2026", "v.78 (2027)")) == :embargoed
-  expect online.ask(each("2026", "v.60")) == :uncertain
+  expect online.ask(each("Aug. 2026", "v.78 (2027)")) == :embargoed
+  expect online.ask(each("2026", "July 2026", "v.60")) == :uncertain
 }
 
 test "a month that's partly past the embargo is uncertain" {

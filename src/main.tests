@@ -75,7 +75,13 @@ test "an issue in a gap, under embargo or in a quoted holding isn't available" w
     expect ask("find --journal 1111-1119 --volume 9 --year 1958")
       == printed(1, ["Not held: Bulletin of the Shore Society (ISSN 1111-1119), v.9 (1958)"])
     expect ask("find --journal 2222-2227 --year 2026 --month 1") == printed(1, [
-      "Under embargo: Coastal ecology (ISSN 2222-2227, 3333-3335), January 2026",
+      "Uncertain: Coastal ecology (ISSN 2222-2227, 3333-3335), January 2026",
+      "  Uncertain: Online (Tidewater Press, https://press.example/ce): v.48 (1997) onward, except the most recent 12 months",
+      "  Under embargo: Online (Journal Archive, https://archive.example/ce): 1970 onward, except this year and the 5 years before",
+      "  If a full citation (volume, issue, year and month) doesn't settle it, ask a librarian.",
+    ])
+    expect ask("find --journal 2222-2227 --year 2026 --month 2") == printed(1, [
+      "Under embargo: Coastal ecology (ISSN 2222-2227, 3333-3335), February 2026",
       "  Under embargo: Online (Tidewater Press, https://press.example/ce): v.48 (1997) onward, except the most recent 12 months",
       "  Under embargo: Online (Journal Archive, https://archive.example/ce): 1970 onward, except this year and the 5 years before",
     ])

@@ -65,7 +65,11 @@ fn place_text(record: Record, index: Size, fields: HoldingFields) -> Text {
 fn read_embargo(field: Field, fields: HoldingFields, record: Record) -> Embargo? {
   match values_about(field, try fields.embargo, record) {
     [] => none
-    [text] => embargoes.parse(text) else fail Unread { reason: "its embargo isn't understood" }
+    [text] => match embargoes.parse(text) {
+      none => fail Unread { reason: "its embargo isn't understood" }
+      some(:days(0) | :months(0) | :years(0)) => none
+      some(embargo) => embargo
+    }
     else => fail Unread { reason: "it has more than one embargo" }
   }
 }
