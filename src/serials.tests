@@ -37,6 +37,22 @@ test "places that are listed together aren't guessed between" {
     == ["Print (Annex or Main): v.1", "Print (Annex or Main): v.3"]
 }
 
+test "a place with no statement is quoted" {
+  place = "852 $b Main $h QH1 $z Library has v.1-40"
+  expect serial("{place} | 856 $3 1997-").unread_holdings.map(holding => "{holding}")
+    == ["Print (Main, QH1), not interpreted: \"{place}\""]
+}
+
+test "a place isn't quoted if each may have its statement" {
+  (fields, quoted) = each(
+    ("852 $b A | 866 $a v.1 | 852 $b B", "852 $b B"),
+    ("852 $b A | 852 $b B | 866 $a v.1", "852 $b A"),
+    ("852 $b A | 852 $b B | 866 $a v.1 | 866 $a v.3", ""),
+    ("866 $a v.1 | 852 $b A | 866 $a v.3 | 852 $b B", ""),
+  )
+  expect serial(fields).unread_holdings.map(holding => holding.quote.text).join(" | ") == quoted
+}
+
 test "a holding that can't be interpreted is quoted, and not used" {
   fields = each(
     "866 $a Scattered issues",
