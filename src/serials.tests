@@ -1,4 +1,5 @@
 import ./helpers { serial }
+import ./marcxml { Subfield }
 
 fn holding_lines(fields: Str) -> List<Text> { serial(fields).holdings.map(holding => "{holding}") }
 
@@ -90,6 +91,48 @@ table SampleField | text: Str             | is_holding: Bool {
 test "every holding is either read or quoted" (fields: List<SampleField>) {
   read = serial("245 $a Annals" + fields.map(field => "|{field.text}").join(""))
   expect read.holdings.size + read.unread_holdings.size == fields.count(field => field.is_holding)
+}
+
+type StatementCount = Int where 0 <= it <= 2
+
+test "each copy that a record lists without a statement is quoted" (copies: List<StatementCount>) {
+  var fields = "852 $b First | 866 $a v.1", expected = List<Text>()
+  for number, count in copies {
+    fields.add("| 852 $b Room {number}" + "| 866 $a v.1".repeat(count))
+    if count == 0 { expected.push("852 $b Room {number}") }
+  }
+
+  expect serial(fields).unread_holdings.map(holding => holding.quote.text) == expected
+}
+
+const map_with_shared_tags = """
+  \{"title": "245$a", "issns": [], "holdings": [
+    \{"format": "Print", "statement": "866$a", "place": "852$a", "notes": ["590$a"]},
+    \{"format": "Film", "statement": "843$a", "place": "852$a", "notes": ["591$a"]}
+  ]}
+  """
+
+table Part  | tag: Str {
+  print     | "866"
+  film      | "843"
+  place     | "852"
+  note      | "590"
+  film_note | "591"
+}
+
+test "every statement, place and note shows in a holding or a quote" (parts: List<Part>) {
+  var fields = List<Field>()
+  for index, part in parts {
+    fields.push(Field {
+      tag: part.tag,
+      subfields: [Subfield { code: "a", value: "v.{1000 + index}" }],
+    })
+  }
+
+  read = Serial.of(Record { fields }, field_map.parse(map_with_shared_tags), "a record")
+  lines =
+    read.holdings.map(holding => "{holding}") + read.unread_holdings.map(holding => "{holding}")
+  expect fields.all(field => lines.any(line => line.contains(field.subfields[0].value)))
 }
 
 test "a plain title change with an ISSN is a link" {
