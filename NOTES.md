@@ -23,7 +23,7 @@
 - In a statement, a number from 1600 to 2999 with no caption is a year. Issues count from 1. A semicolon breaks a run, as a comma does.
 - Seasons, new series, issues with no volume, and a volume with a month but no issue are all quoted. So is "v.1:no.2-20" if its dates span three years or more, since the 20 may be a volume.
 - A field such as "Lacks v.3", or one with a note and no statement, has the record's other ranges of that tag quoted too, unless each field names its own place, as links do.
-- A holding is at the place field before it. If a record lists its places together, it's at "A or B".
+- A holding is at the place field before it. If a record lists its places together, it's at "A or B". A place or a note with no statement is quoted, like a link with none.
 - "v.5 no.12" isn't known to be followed by v.6, nor "v.5 (1954)" by "1955". Each is a possible gap.
 - A gap isn't named if another run may fill it, as years may fill a gap in undated volumes. If there's no telling which of two runs borders a gap, that side is given as a date.
 - An embargo of 0 days, months or years is no embargo.

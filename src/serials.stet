@@ -32,6 +32,8 @@ pub data Serial {
 
 type Unread { reason: Text }
 
+const no_statement = "it doesn't say what's held"
+
 // A selector with the holding's own tag reads that field alone. Any other reads the whole record.
 fn fields_about(holding: Field, selector: Selector, record: Record) -> List<Field> {
   if selector.tag == holding.tag { [holding] } else { selector.fields(record) }
@@ -55,6 +57,22 @@ fn place_fields(record: Record, index: Size, place: Selector) -> List<Field> {
   if is_alternating and nearest is some(field) { [field] } else { candidates }
 }
 
+// Whether the place at `index` may have no statement of its own.
+fn is_bare_place(record: Record, index: Size, statement_tag: Str) -> Bool {
+  place_tag = record.fields[index].tag
+  next = record.fields[index + 1..].first_where(
+    field => field.tag == place_tag or field.tag == statement_tag
+  )
+  if next is some(field) and field.tag == statement_tag { return false }
+
+  // Places may also be listed together, or each after its statement.
+  tags =
+    record.fields.map(field => field.tag).filter(tag => tag == place_tag or tag == statement_tag)
+  place_count = tags.count(tag => tag == place_tag)
+  is_paired_otherwise = tags[0] != place_tag or tags[..place_count].all(tag => tag == place_tag)
+  not is_paired_otherwise or place_count > tags.size - place_count
+}
+
 fn place_text(record: Record, index: Size, fields: HoldingFields) -> Text {
   place = fields.place else return fields.format
   names = place_fields(record, index, place).map(field => place.values(field).join(", "))
@@ -76,7 +94,7 @@ fn read_embargo(field: Field, fields: HoldingFields, record: Record) -> Embargo?
 
 fn read_runs(field: Field, fields: HoldingFields) -> List<Run> {
   statement = fields.statement.values(field).join(", ")
-  if statement.is_empty() { fail Unread { reason: "it doesn't say what's held" } }
+  if statement.is_empty() { fail Unread { reason: no_statement } }
   statements.parse(statement) catch e { fail Unread { reason: e.reason } }
 }
 
@@ -95,8 +113,8 @@ fn mentions_gaps(record: Record, fields: HoldingFields) -> Bool {
   if fields.place?.tag == fields.statement.tag { return false }
   fields.statement.fields(record).any(field => {
     text = "{field}".lower_ascii()
-    is_only_a_note = fields.statement.values(field).is_empty()
-      and fields.notes.any(note => not note.values(field).is_empty())
+    is_only_a_note =
+      fields.statement.values(field).is_empty() and not notes_in(field, fields).is_empty()
     is_only_a_note
       or (words_for_gaps.any(word => text.contains(word)) and not has_own_range(field, fields))
   })
@@ -142,12 +160,40 @@ fn Serial.add_holding(edit self, record: Record, index: Size, fields: HoldingFie
   }
 }
 
+fn is_place(field: Field, fields: HoldingFields) -> Bool {
+  fields.place is some(place) and place.tag == field.tag
+}
+
+fn notes_in(field: Field, fields: HoldingFields) -> List<Text> {
+  fields.notes.flat_map(note => note.values(field))
+}
+
+// Whether the place or note at `index` goes with a statement of this kind.
+fn has_statement(record: Record, index: Size, fields: HoldingFields) -> Bool {
+  tag = fields.statement.tag
+  if is_place(record.fields[index], fields) { return not is_bare_place(record, index, tag) }
+  record.fields.any(field => field.tag == tag)
+}
+
+// A place or a note with no statement still says that the library has something.
+fn Serial.quote_if_bare(edit self, record: Record, index: Size, map: FieldMap) {
+  field = record.fields[index]
+  if map.holdings.any(fields => field.tag == fields.statement.tag) { return }
+  kinds =
+    map.holdings.filter(fields => is_place(field, fields) or not notes_in(field, fields).is_empty())
+  if kinds.is_empty() or kinds.any(fields => has_statement(record, index, fields)) { return }
+
+  quote = Quote { text: "{field}", reason: no_statement }
+  @unread_holdings.push(UnreadHolding { place: place_text(record, index, kinds[0]), quote })
+}
+
 fn Serial.add_holdings(edit self, record: Record, map: FieldMap) {
   for index, field in record.fields {
     for fields in map.holdings {
       if field.tag == fields.statement.tag { @add_holding(record, index, fields) }
     }
 
+    @quote_if_bare(record, index, map)
     if map.other_holdings.any(tag => tag == field.tag) {
       quote = Quote { text: "{field}", reason: "this kind of field isn't interpreted" }
       @unread_holdings.push(UnreadHolding { place: "Other", quote })

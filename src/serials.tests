@@ -90,7 +90,8 @@ table SampleField | text: Str             | is_holding: Bool {
 
 test "every holding is either read or quoted" (fields: List<SampleField>) {
   read = serial("245 $a Annals" + fields.map(field => "|{field.text}").join(""))
-  expect read.holdings.size + read.unread_holdings.size == fields.count(field => field.is_holding)
+  quoted = read.unread_holdings.count(holding => not holding.quote.text.starts_with("852"))
+  expect read.holdings.size + quoted == fields.count(field => field.is_holding)
 }
 
 type StatementCount = Int where 0 <= it <= 2
