@@ -79,6 +79,18 @@ test "a range isn't used if another field takes something out of it" {
   expect holding_lines("856 $3 v.1-10 | 856 $3 Incomplete") == ["Online: v.1 to v.10"]
 }
 
+test "a range isn't used if a quoted field at its place names one of its volumes" {
+  correction =
+    each("v.3 $z missing", "v.3 never received", "v.11-20 $z v.3 missing", "1952 discarded")
+  expect holding_lines("866 $a v.1-10 (1950-1959) | 866 $a {correction}") == []
+}
+
+test "a range is used beside a quoted field that's about other issues" {
+  other =
+    each("v.11:no.2(1960:spring)-", "v.11 pt.2", "Latest 2 years on display", "1960 discarded")
+  expect holding_lines("866 $a v.1-10 (1950-1959) | 866 $a {other}").size == 1
+}
+
 table SampleField | text: Str             | is_holding: Bool {
   print           | "866 $a v.1-10"       | true
   vague           | "866 $a Some"         | true
