@@ -91,6 +91,32 @@ test "a range is used beside a quoted field that's about other issues" {
   expect holding_lines("866 $a v.1-10 (1950-1959) | 866 $a {other}").size == 1
 }
 
+type SmallVolume = Int where 1 <= it <= 12
+type Letter = Int where 0 <= it < 26
+
+test "whatever a remark's words, it stops just the ranges at its place that share a volume" (
+  held: [SmallVolume; 2],
+  named: [SmallVolume; 2],
+  letters: [Letter; 9],
+  is_elsewhere: Bool,
+) {
+  (range, remarked) = (held.sorted(), named.sorted())
+  is_shared = any volume in range[0]..=range[1] { remarked[0] <= volume <= remarked[1] }
+  word = letters.map(letter => "{Char(u8(97 + letter))}").join("")
+  place = if is_elsewhere { "| 852 $b Annex" } else { "" }
+  (from, to) = (remarked[0], remarked[1])
+  for remark in [
+    "v.{from}-{to} $z {word}",
+    "{from}-{to} {word}",
+    "v.{from}:no.40-v.{to}:no.50 {word}",
+    "{word}: Vols. {from} to {to}",
+    "v.90 $z {word} v.{from}-v.{to}",
+  ] {
+    lines = holding_lines("852 $b Main | 866 $a v.{range[0]}-{range[1]} {place} | 866 $a {remark}")
+    expect lines.is_empty() == (is_shared and not is_elsewhere)
+  }
+}
+
 table SampleField | text: Str             | is_holding: Bool {
   print           | "866 $a v.1-10"       | true
   vague           | "866 $a Some"         | true
