@@ -111,6 +111,10 @@ fn Run.comes_before(self, other: Run) -> Bool {
   last.is_dated_before(other.first) or last.is_numbered_before(other.first)
 }
 
+pub fn Run.may_overlap(self, other: Run) -> Bool {
+  not @comes_before(other) and not other.comes_before(self)
+}
+
 // No one key sorts all runs: "no.8 (1954)" has an earlier date than "no.3 (March 1954)". So each
 // run also moves ahead of any that it certainly comes before.
 fn in_order(runs: [Run]) -> List<Run> {

@@ -98,35 +98,62 @@ fn read_runs(field: Field, fields: HoldingFields) -> List<Run> {
   statements.parse(statement) catch e { fail Unread { reason: e.reason } }
 }
 
-fn has_own_range(field: Field, fields: HoldingFields) -> Bool {
-  _ = read_runs(field, fields) catch _ { return false }
-  true
-}
-
 const words_for_gaps = [
   "lack", "missing", "wanting", "incomplete", "except", "gaps", "not held", "lost", "withdrawn",
 ]
 
-// Catalogers may put "Lacks v.3" in a field of its own, beside the range that it corrects. But
-// fields that each name their own place, as links do, say nothing about each other.
-fn mentions_gaps(record: Record, fields: HoldingFields) -> Bool {
-  if fields.place?.tag == fields.statement.tag { return false }
-  fields.statement.fields(record).any(field => {
-    text = "{field}".lower_ascii()
-    is_only_a_note =
-      fields.statement.values(field).is_empty() and not notes_in(field, fields).is_empty()
-    is_only_a_note
-      or (words_for_gaps.any(word => text.contains(word)) and not has_own_range(field, fields))
-  })
+// What one field may take out of the others. A field at another place is about another copy.
+type Correction = anything | at(place: Text, span: Run)
+
+fn Correction.may_change(self, place: Str, runs: [Run]) -> Bool {
+  match self {
+    :anything => true
+    :at(own_place, span) => own_place == place and runs.any(run => run.may_overlap(span))
+  }
 }
 
-fn read_holding(field: Field, place: Str, fields: HoldingFields, record: Record) -> Holding {
+fn corrections_in(record: Record, index: Size, fields: HoldingFields) -> List<Correction> {
+  field = record.fields[index]
+  (statement, notes) = (fields.statement.values(field), notes_in(field, fields))
+  own_runs: List<Run> = read_runs(field, fields) catch _ { [] }
+  remarks = if own_runs.is_empty() { statement + notes } else { copy notes }
+  text = "{field}".lower_ascii()
+  is_only_a_note = statement.is_empty() and not notes.is_empty()
+  if is_only_a_note or (own_runs.is_empty() and words_for_gaps.any(word => text.contains(word))) {
+    return [:anything]
+  }
+
+  if remarks.is_empty() { return [] }
+  place = place_text(record, index, fields)
+  spans = own_runs + remarks.filter_map(remark => statements.span_named_in(remark))
+  spans.map(span => Correction.at(place, span))
+}
+
+// Catalogers may put "Lacks v.3" in a field of its own, beside the range that it corrects. But
+// fields that each name their own place, as links do, say nothing about each other.
+fn find_corrections(record: Record, fields: HoldingFields) -> List<Correction> {
+  if fields.place?.tag == fields.statement.tag { return [] }
+  var found = List<Correction>()
+  for index, field in record.fields {
+    if field.tag == fields.statement.tag { found += corrections_in(record, index, fields) }
+  }
+
+  found
+}
+
+fn read_holding(
+  field: Field,
+  place: Str,
+  fields: HoldingFields,
+  record: Record,
+  corrections: [Correction],
+) -> Holding {
   runs = read_runs(field, fields)
   if fields.notes.any(note => not values_about(field, note, record).is_empty()) {
     fail Unread { reason: "it has a note, which may leave out some issues" }
   }
 
-  if mentions_gaps(record, fields) {
+  if corrections.any(correction => correction.may_change(place, runs)) {
     fail Unread { reason: "another field may say that some issues are missing" }
   }
 
@@ -151,10 +178,16 @@ fn quote_holding(field: Field, fields: HoldingFields, record: Record) -> Text {
   quoted.join(" | ")
 }
 
-fn Serial.add_holding(edit self, record: Record, index: Size, fields: HoldingFields) {
+fn Serial.add_holding(
+  edit self,
+  record: Record,
+  index: Size,
+  fields: HoldingFields,
+  corrections: [Correction],
+) {
   field = record.fields[index]
   place = place_text(record, index, fields)
-  @holdings.push(read_holding(field, place, fields, record)) catch e {
+  @holdings.push(read_holding(field, place, fields, record, corrections)) catch e {
     quote = Quote { text: quote_holding(field, fields, record), reason: e.reason }
     @unread_holdings.push(UnreadHolding { place, quote })
   }
@@ -188,9 +221,12 @@ fn Serial.quote_if_bare(edit self, record: Record, index: Size, map: FieldMap) {
 }
 
 fn Serial.add_holdings(edit self, record: Record, map: FieldMap) {
+  corrections = map.holdings.map(fields => find_corrections(record, fields))
   for index, field in record.fields {
-    for fields in map.holdings {
-      if field.tag == fields.statement.tag { @add_holding(record, index, fields) }
+    for kind, fields in map.holdings {
+      if field.tag == fields.statement.tag {
+        @add_holding(record, index, fields, corrections[kind])
+      }
     }
 
     @quote_if_bare(record, index, map)

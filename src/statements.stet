@@ -250,3 +250,40 @@ pub fn parse(statement: Str) -> List<Run> {
   if input.skip_to_token() is not none { fail Unreadable.wording }
   found
 }
+
+// Returns the span of the volumes that a remark names, or of its years if it names no volume. This
+// only shows what "v.3 never received" is about, and never what's held.
+pub fn span_named_in(remark: Str) -> Run? {
+  lower = remark.lower_ascii()
+  var input = scan.new(lower), volumes = List<Volume>(), years = List<time.Year>()
+  var is_among_volumes = true
+  while input.skip_to_token() is not none {
+    if eat_caption(edit input, volume_captions) {
+      is_among_volumes = true
+    } else if eat_year(edit input) is some(year) {
+      years.push(year)
+      is_among_volumes = false
+    } else if input.eat_word(digits).to_int() is some(number) {
+      if is_among_volumes { volumes.push(number) }
+    } else if not (eat_dash(edit input) or eat_list_separator(edit input)) {
+      if input.eat_word(letters).is_empty() { _ = input.next() }
+      is_among_volumes = false
+    }
+  }
+
+  named = if volumes.is_empty() {
+    years.sorted().map(year => Point { period: Period.of(year) })
+  } else {
+    volumes.sorted().map(volume => Point { numbering: Numbering { volume } })
+  }
+
+  Run { first: try named.first(), last: named.last() }
+}
+
+fn eat_list_separator(edit input: Scanner) -> Bool {
+  input.eat_token(",")
+    or input.eat_token(";")
+    or input.eat_token("/")
+    or input.eat_token("&")
+    or input.eat_keyword("and", letters)
+}
