@@ -49,6 +49,15 @@ test "a gap at a title change is kept" {
     .has("  Gap between v.10 (1959) and v.12 (1961).")
 }
 
+test "an online ISSN that outlasts a title change doesn't close the new title's gap" {
+  lines = described([
+    "022 $a 1111-1119 | 245 $a Tides | 776 $x 3333-3335 | 785 0 $x 2222-2227 | 866 $a v.1-10",
+    "022 $a 2222-2227 | 245 $a Waves | 776 $x 3333-3335 | 866 $a v.1-3, v.6-20",
+  ])
+  expect lines.has("    Gap between v.3 and v.6.")
+  expect lines.has("  As Waves (ISSN 2222-2227, 3333-3335):")
+}
+
 test "the open months of a volume that's partly under embargo aren't called a gap" {
   expect described(["856 $3 v.48(1997)-v.77(2026) $e 6 months | 866 $a 2027-"])[1..3] == [
     "  The library has v.48 (1997) to December 2025; 2027 onward.",
