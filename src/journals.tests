@@ -73,6 +73,8 @@ fn Sketch.record(self, source: Int) -> Serial {
   Serial { ..serial(fields), source: "{source}" }
 }
 
+fn Sketch.main_number(self) -> Number? { @own else @other_format }
+
 fn Sketch.has(self, number: Number) -> Bool { [@own, @other_format].has(number) }
 
 fn Sketch.mentions(self, number: Number) -> Bool { @has(number) or [@earlier, @later].has(number) }
@@ -105,6 +107,19 @@ test "records are in one journal just when a chain of ISSNs connects them" (slot
   found =
     linked(sketches).map(journal => journal.titles.flat_map(title => title.sources()).sorted())
   expect found.sorted() == plain_groups(sketches, (sketch, number) => sketch.mentions(number))
+}
+
+test "no title has both sides of a title change" (slots: [Sketch?; 6]) {
+  sketches = slots.filter_map(slot => slot)
+  for title in linked(sketches).flat_map(journal => journal.titles) {
+    for index, sketch in sketches {
+      for other in [sketch.earlier, sketch.later] {
+        if title.sources().has("{index}") and other != sketch.main_number() {
+          expect not title.has(other)
+        }
+      }
+    }
+  }
 }
 
 test "records are one title just when a chain of their own ISSNs connects them" (
