@@ -5,6 +5,7 @@
 - **Does an embargo of "1 year" or "P1Y" roll, or is it the calendar year?** Providers differ. It rolls here, which opens fewer issues than KBART's calendar year would.
 - **Do exports have coded holdings (853/863), or holdings records that only point to a journal by 004?** The first are quoted and not interpreted. The second have no ISSN, so they stand alone, and `review` lists them.
 - **Should mergers, splits and absorptions be followed?** They aren't in the sample's map, since such journals ran side by side. `review` quotes them.
+- **Do titles ever change and keep their ISSN, or start again at v.1 with no change of title?** Either is one title here, so its undated volumes are taken for one series, and could fill each other's gaps. `review` lists a title change that names the record's own ISSN.
 - **Which notes are harmless?** "Shelved downstairs" can't be told from "v.3 lost", so any note that the map names has its holding quoted.
 - **Is a suspension a gap?** "v.10 (1939), v.11 (1946)" can't be told from numbering that started again, so it's called one.
 
@@ -18,6 +19,7 @@
 
 ## Other rules
 - An ISSN links nothing if its check digit is wrong, or it's 0000-0000.
+- A record belongs to the title of its first ISSN. Two ISSNs with a title change between them are never one title, even if only the format changed, and a format that they share goes with the later one.
 - A title goes by the shortest name in its records, and a journal by its latest title's.
 - In a statement, a number from 1600 to 2999 with no caption is a year. Issues count from 1. A semicolon breaks a run, as a comma does.
 - Seasons, new series, issues with no volume, and a volume with a month but no issue are all quoted. So is "v.1:no.2-20" if its dates span three years or more, since the 20 may be a volume.

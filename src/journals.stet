@@ -1,7 +1,8 @@
-// Links records. Those that share an ISSN are one title, and titles that continue each other are
-// one journal. Names play no part in either.
+// Links records. Those that share an ISSN are one title, unless a title change lies between them,
+// and titles that continue each other are one journal. Names play no part in either.
 import graph { Graph }
 import text_search
+import ./formats
 import ./holdings { Holding }
 import ./issns { Issn }
 import ./reachability { graph_of, leads_to, reachable }
@@ -84,22 +85,38 @@ pub fn Journal.is_one_line(self) -> Bool {
   every index in 1..@titles.size { @changes.has((index - 1, index)) }
 }
 
-fn Title.of(take records: List<Serial>) -> Title {
-  Title {
-    names: records.filter_map(record => record.name),
-    issns: Set.of(records.flat_map(record => record.issns)).keys(),
-    records,
-  }
-}
-
+// A record belongs to the title of its first ISSN.
 fn group_by_issn(records: [Serial]) -> List<Title> {
-  var first_with = Map<Issn, Int>(), pairs = List<(Int, Int)>()
-  for index, record in records {
-    for issn in record.issns { pairs.push((first_with.get_or_insert(issn, index), index)) }
+  // Each ISSN gets a number after those of the records, which stand for the records that have none.
+  var numbers = Map<Issn, Size>()
+  for record in records {
+    for issn in record.issns + (record.earlier + record.later).map(link => link.issn) {
+      if not numbers.has(issn) { numbers[issn] = records.size + numbers.size }
+    }
   }
 
-  groups = graph_of(records.size, pairs).connected_components().to_lists()
-  groups.map(group => Title.of(group.map(index => records[index])))
+  var own_numbers = List<Size>(), changes = List<(Size, Size)>(), links = List<(Size, Size)>()
+  for index, record in records {
+    own = record.issns.first().map(issn => numbers[issn]) else index
+    own_numbers.push(own)
+    for issn in record.issns { links.push((own, numbers[issn])) }
+    for link in record.earlier { changes.push((numbers[link.issn], own)) }
+    for link in record.later { changes.push((own, numbers[link.issn])) }
+  }
+
+  labels = formats.title_labels(records.size + numbers.size, changes, links)
+  var titles = Map<Size, Title>()
+  for index, record in records {
+    label = labels[own_numbers[index]]
+    edit title = titles.get_or_insert(label, Title { names: [], issns: [] })
+    title.records.push(record)
+    if record.name is some(name) { title.names.push(name) }
+    for issn in record.issns {
+      if labels[numbers[issn]] == label { _ = title.issns.push_unique(issn) }
+    }
+  }
+
+  titles.values()
 }
 
 // Every title in the catalog, before they're divided into journals.

@@ -37,6 +37,24 @@ test "title changes are followed from either side, and through a title with no r
   ]) == ["Old > Middle > New"]
 }
 
+test "an online ISSN that three titles share goes with the latest, in any order" {
+  var records = [
+    "022 $a 1111-1119 | 776 $x 4444-4443 | 785 0 $x 2222-2227",
+    "022 $a 2222-2227 | 776 $x 4444-4443",
+    "022 $a 3333-3335 | 776 $x 4444-4443 | 780 0 $x 2222-2227",
+  ]
+  records.swap(0, each(0..3))
+  records.swap(1, each(1..3))
+  expect catalog(records)[0].titles.map(title => title.issns.size) == [1, 1, 2]
+}
+
+test "print and online may each state the same title change" {
+  expect histories([
+    "022 $a 1111-1119 | 245 $a Tides | 776 $x 3333-3335 | 785 0 $x 2222-2227",
+    "022 $a 4444-4443 | 245 $a Waves | 776 $x 2222-2227 | 780 0 $x 3333-3335",
+  ]) == ["Tides > Waves"]
+}
+
 test "a title that changed back is still one journal" {
   found = catalog([
     "022 $a 1111-1119 | 245 $a Tides | 785 0 $x 2222-2227",
@@ -122,13 +140,27 @@ test "no title has both sides of a title change" (slots: [Sketch?; 6]) {
   }
 }
 
-test "records are one title just when a chain of their own ISSNs connects them" (
+test "a chain of their own ISSNs makes records one title, unless a title change divides it" (
   slots: [Sketch?; 6],
 ) {
   sketches = slots.filter_map(slot => slot)
-  titles = linked(sketches).flat_map(journal => journal.titles)
+  journals = linked(sketches)
+  titles = journals.flat_map(journal => journal.titles)
   found = titles.map(title => title.sources().sorted()).filter(sources => not sources.is_empty())
-  expect found.sorted() == plain_groups(sketches, (sketch, number) => sketch.has(number))
+  chains = plain_groups(sketches, (sketch, number) => sketch.has(number))
+  expect found.all(sources => chains.any(chain => sources.all(source => chain.has(source))))
+  for journal in journals {
+    for index, sketch in sketches {
+      own = journal.titles.find_where(title => title.sources().has("{index}")) else continue
+      expect sketch.main_number() is none or journal.titles[own].has(sketch.main_number())
+      expect sketch.other_format is none
+        or journal.lineage(own).any(title => journal.titles[title].has(sketch.other_format))
+    }
+  }
+
+  unchanged = linked(sketches.map(sketch => Sketch { ..sketch, earlier: none, later: none }))
+  expect unchanged.flat_map(journal => journal.titles.map(title => title.sources())).sorted()
+    == chains
 
   // An ISSN that's only named in a title change has a title too.
   for number in Number.all {

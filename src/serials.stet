@@ -258,6 +258,7 @@ fn title_name(parts: [Text]) -> Text? {
 
 fn title_links(
   record: Record,
+  own_issn: Issn?,
   mapped: TitleChangeFields?,
   edit unused: List<Quote>,
 ) -> List<TitleLink> {
@@ -271,7 +272,11 @@ fn title_links(
     } else {
       name = if fields.title is some(title) { title_name(title.values(field)) } else { none }
       for issn in valid_issns(field, fields.issn, edit unused) {
-        links.push(TitleLink { issn, name })
+        if issn == own_issn {
+          unused.push(Quote { text: "{field}", reason: "it names the record's own ISSN" })
+        } else {
+          links.push(TitleLink { issn, name })
+        }
       }
     }
   }
@@ -293,8 +298,9 @@ pub fn Serial.of(record: Record, map: FieldMap, position: Str) -> Serial {
     }
   }
 
-  serial.earlier = title_links(record, map.earlier_title, edit serial.unused_links)
-  serial.later = title_links(record, map.later_title, edit serial.unused_links)
+  own_issn = serial.issns.first()
+  serial.earlier = title_links(record, own_issn, map.earlier_title, edit serial.unused_links)
+  serial.later = title_links(record, own_issn, map.later_title, edit serial.unused_links)
   serial.add_holdings(record, map)
   serial
 }
