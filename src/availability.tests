@@ -61,6 +61,19 @@ test "a title that ran alongside isn't searched" {
   expect journal.verdicts(tides, "v.5 (1954)").is_empty()
 }
 
+fn Journal.index_of(self, issn: Str) -> Size {
+  @titles.find_where(title => "{title}".contains(issn)) else panic("it has a record")
+}
+
+test "a title that changed back lies on both sides of the other" {
+  journal = catalog([
+    "022 $a 1111-1119 | 785 0 $x 2222-2227 | 866 $a 1970-1979 | 866 $a v.31(1980)-",
+    "022 $a 2222-2227 | 785 8 $x 1111-1119 | 866 $a v.11-15 (1960-1964)",
+  ])[0]
+  expect not journal.verdicts(journal.index_of("2222-2227"), "v.21 (1970)").has(:available)
+  expect journal.verdicts(journal.index_of("1111-1119"), "v.41 (1990)").has(:available)
+}
+
 test "answers match a journal's true history" (history: History) {
   journal = history.as_cataloged()
   shelves = history.counted_shelves()
