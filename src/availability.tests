@@ -98,3 +98,19 @@ test "answers match a journal's true history" (history: History) {
     }
   }
 }
+
+test "an issue between a change and a change back is available only if it can be read" (
+  history: History,
+) {
+  journal = history.as_cataloged(changes_back: true)
+  title = journal.index_of(model.issns[1])
+  readable = history.counted_shelves().flat_map(shelf => history.open_issues_on(shelf))
+  for issue in 0..model.issue_count {
+    if history.title_of(issue) != 1 or readable.has(issue) { continue }
+    for style in Style.all {
+      point = statements.parse(history.cite(issue, style))[0].first
+      found = findings(journal, Citation { title, point }, model.today)
+      expect not found.any(finding => finding.verdict is :available)
+    }
+  }
+}

@@ -166,9 +166,10 @@ pub fn History.with_long_runs(self, trims: [(Trim, Trim); 3]) -> History {
 
 pub const issns = ["1111-1119", "2222-2227", "3333-3335"]
 
-pub fn History.as_cataloged(self) -> Journal {
+pub fn History.as_cataloged(self, changes_back: Bool = false) -> Journal {
   var records: List<Text> = ["022 $a {issns[0]} | 785 0 $x {issns[1]}", "022 $a {issns[1]}"]
-  if @title_of(issue_count - 1) == 2 { records.push("022 $a {issns[2]} | 780 0 $x {issns[1]}") }
+  third = issns[if changes_back { 0 } else { 2 }]
+  if @title_of(issue_count - 1) == 2 { records.push("022 $a {third} | 780 0 $x {issns[1]}") }
   for shelf in @shelves {
     issues = @issues_on(shelf)
     end = if shelf.is_open { "" } else { @cite(issues[issues.size - 1], shelf.style) }
