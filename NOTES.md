@@ -20,7 +20,7 @@
 ## Other rules
 - An ISSN links nothing if its check digit is wrong, or it's 0000-0000.
 - A record belongs to the title of its first ISSN. Two ISSNs with a title change between them are never one title, even if only the format changed, and a format that they share goes with the later one.
-- A title goes by the shortest name in its records, and a journal by its latest title's.
+- A title goes by the shortest name in its records, and a journal by its latest title's. If a title changed back to its old ISSN, either may be taken for the latest.
 - In a statement, a number from 1600 to 2999 with no caption is a year. Issues count from 1. A semicolon breaks a run, as a comma does.
 - Seasons, new series, issues with no volume, and a volume with a month but no issue are all quoted. So is "v.1:no.2-20" if its dates span three years or more, since the 20 may be a volume.
 - A field such as "Lacks v.3", or one with a note and no statement, has the record's other ranges of that tag quoted too, unless each field names its own place, as links do. Any other quoted field does that to the ranges at its own place that may share a volume or year with it.

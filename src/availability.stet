@@ -14,21 +14,25 @@ fn is_reliable(journal: Journal, title: Size, run: Run, citation: Citation) -> B
   is_cited_title = title == citation.title
   successors = journal.later_titles(title)
 
-  // A run that was left open can't go on into the title that replaced its own.
+  // A run that was left open can't go on into the title that replaced its own. If the title
+  // changed back, the other's runs may be over before this one begins.
   if run.last is none and not successors.is_empty() {
     later_holdings = successors.flat_map(later => journal.titles[later].holdings())
-    return is_cited_title and later_holdings.all(holding => holding.starts_after(citation.point))
+    return is_cited_title
+      and later_holdings.all(
+        holding => holding.starts_after(citation.point) or holding.is_dated_before(run.first)
+      )
   }
 
   if is_cited_title { return true }
 
   // Another title may use the same volume numbers for other issues, even in the year of the change.
-  // So the citation needs a date that's clear of the run's end on that side.
-  if successors.any(later => later == citation.title) {
-    run.last is some(last) and citation.point.is_dated_before(last)
-  } else {
-    run.first.is_dated_before(citation.point)
-  }
+  // So the citation needs a date that's clear of the run's end on that side, or on both sides if
+  // the title changed back.
+  is_earlier = successors.any(later => later == citation.title)
+  is_later = journal.later_titles(citation.title).any(later => later == title)
+  (not is_earlier or (run.last is some(last) and citation.point.is_dated_before(last)))
+    and (not is_later or run.first.is_dated_before(citation.point))
 }
 
 fn verdict(

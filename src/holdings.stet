@@ -61,6 +61,10 @@ pub fn Holding.starts_after(self, cited: Point) -> Bool {
   @runs.all(run => is_before(cited, run.first))
 }
 
+pub fn Holding.is_dated_before(self, point: Point) -> Bool {
+  @runs.all(run => run.last is some(last) and last.is_dated_before(point))
+}
+
 fn is_over_by(period: Period?, month: Month) -> Bool {
   period is some(known) and known.last <= month
 }
