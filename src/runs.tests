@@ -34,6 +34,11 @@ test "runs that only may follow each other stay apart" {
   expect gap_text("v.1-5 (1950-1954) | 1955-") == "Possible gap between v.5 (1954) and 1955"
 }
 
+test "a pause between one volume and the next is only a possible gap" {
+  expect gap_text("v.1-10 (1930-1939), v.11-20 (1946-1955)")
+    == "Possible gap between v.10 (1939) and v.11 (1946)"
+}
+
 test "numbering that starts again doesn't close a gap" {
   expect gap_text("v.1-20 (1980-1999) | v.1-10 (1950-1959)")
     == "Gap between v.10 (1959) and v.1 (1980)"
