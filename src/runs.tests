@@ -104,3 +104,13 @@ test "whole volumes merge as they would on a checklist" (ranges: List<(Small, Sm
     "Gap between {expected[index].last else panic("it's closed")} and {expected[index + 1].first}"
   })
 }
+
+test "however long a journal paused, a gap is certain just when a volume is missing" (
+  skipped: Small,
+  years: Small,
+  ends_at_issue: Bool,
+) {
+  end = if ends_at_issue { "v.5:no.4" } else { "v.5" }
+  text = gap_text("v.1(1950)-{end}(1954) | v.{6 + skipped}({1954 + years})-")
+  expect text.starts_with("Gap") == (skipped > 0)
+}
