@@ -7,7 +7,6 @@
 - **Should mergers, splits and absorptions be followed?** They aren't in the sample's map, since such journals ran side by side. `review` quotes them.
 - **Do titles ever change and keep their ISSN, or start again at v.1 with no change of title?** Either is one title here, so its undated volumes are taken for one series, and could fill each other's gaps. `review` lists a title change that names the record's own ISSN.
 - **Which notes are harmless?** "Shelved downstairs" can't be told from "v.3 lost", so any note that the map names has its holding quoted.
-- **Is a suspension a gap?** "v.10 (1939), v.11 (1946)" can't be told from numbering that started again, so it's called one.
 
 ## Rules that must always hold
 1. I'm told that an issue is available only if some holding includes it.
@@ -25,7 +24,7 @@
 - Seasons, new series, issues with no volume, and a volume with a month but no issue are all quoted. So is "v.1:no.2-20" if its dates span three years or more, since the 20 may be a volume.
 - A field such as "Lacks v.3", or one with a note and no statement, has the record's other ranges of that tag quoted too, unless each field names its own place, as links do. Any other quoted field does that to the ranges at its own place that may share a volume or year with it.
 - A holding is at the place field before it. If a record lists its places together, it's at "A or B". A place or a note with no statement is quoted, like a link with none.
-- "v.5 no.12" isn't known to be followed by v.6, nor "v.5 (1954)" by "1955". Each is a possible gap.
+- "v.5 no.12" isn't known to be followed by v.6, nor "v.5 (1954)" by "1955", nor "v.10 (1939)" by "v.11 (1946)". Each is a possible gap.
 - A gap isn't named if another run may fill it, as years may fill a gap in undated volumes. If there's no telling which of two runs borders a gap, that side is given as a date.
 - An embargo of 0 days, months or years is no embargo.
 - A month is open once all of it is past the embargo, and uncertain while only part of it is. A summary leaves out a holding's last volume if the embargo falls in that volume's year, though `find` still finds its open months, and they aren't called a gap.

@@ -104,8 +104,10 @@ fn Point.skips_a_year_to(self, next: Point) -> Bool {
 
 // Whether a volume, an issue or a year is certainly left out between this point and a later one.
 pub fn Point.skips_to(self, next: Point) -> Bool {
-  if @skips_a_year_to(next) { return true }
-  (some(mine), some(theirs)) = (@numbering, next.numbering) else return false
+  (some(mine), some(theirs)) = (@numbering, next.numbering) else return @skips_a_year_to(next)
+  if theirs.is_before(mine) { return @skips_a_year_to(next) }
+
+  // Where the numbers go on, missing years may only be a pause in publication.
   whole_volume = Numbering { volume: mine.volume }
   mine.is_before(theirs)
     and not mine.is_followed_by(theirs)

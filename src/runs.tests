@@ -43,7 +43,7 @@ test "numbering that starts again doesn't close a gap" {
   expect gap_text("v.1-20 (1980-1999) | v.1-10 (1950-1959)")
     == "Gap between v.10 (1959) and v.1 (1980)"
   expect gap_text("v.11-20 (1990-1999) | v.1-10 (1950-1959)")
-    == "Gap between v.10 (1959) and v.11 (1990)"
+    == "Possible gap between v.10 (1959) and v.11 (1990)"
 }
 
 test "runs that can't be compared are all kept, and no gap is named that one may fill" {
