@@ -48,6 +48,16 @@ test "what isn't MARCXML is refused" {
   expect read(document) fails NotMarcxml { .. }
 }
 
+test "a record whose namespace is mistyped isn't skipped" {
+  document = """
+    <collection>
+      <record><controlfield tag="001">b1</controlfield></record>
+      <record xmlns="http://www.loc.gov/MARC21/slim/"><controlfield tag="001">b2</controlfield></record>
+    </collection>
+    """
+  expect read(document) fails NotMarcxml { .. }
+}
+
 test "an entity can't bring in another file" {
   expect read(
     `<!DOCTYPE record [<!ENTITY e SYSTEM "secret.txt">]><record>&e;</record>`
