@@ -58,6 +58,18 @@ test "a record whose namespace is mistyped isn't skipped" {
   expect read(document) fails NotMarcxml { .. }
 }
 
+test "wherever a field is, it's read or the file is refused" {
+  namespaces = ["", `xmlns="http://www.loc.gov/MARC21/slim"`, `xmlns="urn:other"`]
+  var nested = "<controlfield tag='001' {namespaces[each(0..3)]}>b2</controlfield>"
+  for _ in 0..each(0..3) {
+    name = each("record", "holdings")
+    nested = "<{name} {namespaces[each(0..3)]}>{nested}</{name}>"
+  }
+
+  found = read("<collection><record/>{nested}</collection>") catch _ { return }
+  expect found.has("001 b2")
+}
+
 test "an entity can't bring in another file" {
   expect read(
     `<!DOCTYPE record [<!ENTITY e SYSTEM "secret.txt">]><record>&e;</record>`
