@@ -34,4 +34,4 @@
 - Titles share one summary only if each has holdings, the oldest's span three years, and their dated volumes show that the numbering went on. Otherwise each has its own.
 - An issue is available under another title only if the cited date is clear of that run's end nearest the change. Otherwise it's uncertain.
 - A superseded title's open run only counts for citations of that title, up to where a later title's holdings begin.
-- If any file can't be read, nothing is stated, since a partial catalog would show false gaps.
+- If any file can't be read, or has a field that's misplaced or in another namespace, nothing is stated, since a partial catalog would show false gaps.

@@ -5,6 +5,7 @@ from xml.etree import ElementTree
 from stet import Field, NotMarcxml, Record, Subfield
 
 MARC_NAMESPACE = "{http://www.loc.gov/MARC21/slim}"
+FIELD_NAMES = ("controlfield", "datafield")
 
 
 def name_of(element):
@@ -21,8 +22,7 @@ def read_field(element):
     return Field(tag=element.get("tag"), second_indicator=element.get("ind2") or " ", subfields=subfields)
 
 
-def read_record(element, tags):
-    fields = [child for child in element if name_of(child) in ("controlfield", "datafield")]
+def read_record(fields, tags):
     if any(field.get("tag") is None for field in fields):
         raise NotMarcxml("a field has no tag")
     return Record([read_field(field) for field in fields if field.get("tag") in tags])
@@ -39,13 +39,20 @@ def finished_elements(document):
 
 def read_records(document: bytes, tags: list[str]) -> list[Record]:
     records = []
+    unread_fields = 0
     for element in finished_elements(document):
         if name_of(element) == "record":
-            records.append(read_record(element, tags))
+            fields = [child for child in element if name_of(child) in FIELD_NAMES]
+            records.append(read_record(fields, tags))
+            unread_fields -= len(fields)
             element.clear()  # A whole catalog's tree would take many times the file's size.
+        elif element.tag.rpartition("}")[2] in FIELD_NAMES:
+            unread_fields += 1
 
     root = element  # It finishes last.
     is_empty_collection = name_of(root) == "collection" and len(root) == 0
     if not records and not is_empty_collection:
         raise NotMarcxml("it has no MARC records")
+    if unread_fields:
+        raise NotMarcxml("a field is in another namespace, or isn't directly inside a MARC record")
     return records
