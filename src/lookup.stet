@@ -61,6 +61,12 @@ spec fn can_be_read_by_issn(journal: Journal, issn: Issn?, cited: Point, today: 
   }
 }
 
+// A query by name may be for any journal.
+spec fn may_be_asked_for(journal: Journal, issn: Issn?) -> Bool {
+  number = issn else return true
+  any title in journal.titles { title.issns.has(number) }
+}
+
 spec fn Answer.has_heading(self, words: Str) -> Bool {
   any paragraph in @paragraphs {
     paragraph.first() is some(heading) and heading.starts_with(words)
@@ -136,7 +142,9 @@ fn not_found(catalog: [Journal], query: Str) -> Answer {
 // Answers for each title that has the ISSN, or the name if no ISSN was given.
 fn answers_in(journal: Journal, issn: Issn?, key: Str, cited: Point, today: Date) -> List<Answer> {
   claim every found in result {
-    if found.is_available { is_offered_in(journal, cited, today) }
+    if found.is_available or found.has_heading("Available: ") {
+      may_be_asked_for(journal, issn) and is_offered_in(journal, cited, today)
+    }
   }
 
   claim if can_be_read_by_issn(journal, issn, cited, today) {
@@ -161,8 +169,10 @@ fn answers_in(journal: Journal, issn: Issn?, key: Str, cited: Point, today: Date
 
 // `query` is an ISSN or a whole title.
 pub fn answer(catalog: [Journal], query: Str, cited: Point, today: Date) -> Answer {
-  claim if result.is_available {
-    any journal in catalog { is_offered_in(journal, cited, today) }
+  claim if result.is_available or result.has_heading("Available: ") {
+    any journal in catalog {
+      may_be_asked_for(journal, Issn.parse(query.trim())) and is_offered_in(journal, cited, today)
+    }
   }
 
   claim every journal in catalog {
