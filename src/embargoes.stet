@@ -88,11 +88,7 @@ pub fn Embargo.last_partly_open_month(self, today: Date) -> Month {
   begins_with_a_month = match self {
     :months(_) | :years(_) => today.day == 1
     :moving_wall(_) => true
-    :days(count) => {
-      proof days_count_in_calendar_order()
-      proof time.date_round_trip_from_day(time.epoch_day(today) - count)
-      (today.plus_days(-Int(count))?.day else 1) == 1
-    }
+    :days(count) => today.plus_days(-Int(count))?.day is none | some(1)
   }
 
   @last_open_month(today) + if begins_with_a_month { 0 } else { 1 }
