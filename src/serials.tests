@@ -38,6 +38,11 @@ test "places that are listed together aren't guessed between" {
     == ["Print (Annex or Main): v.1", "Print (Annex or Main): v.3"]
 }
 
+test "a place that's listed twice is named once" {
+  expect holding_lines("852 $b Main | 852 $b Main | 866 $a v.1 | 866 $a v.3")[0]
+    == "Print (Main): v.1"
+}
+
 test "a place with no statement is quoted" {
   place = "852 $b Main $h QH1 $z Library has v.1-40"
   expect serial("{place} | 856 $3 1997-").unread_holdings.map(holding => "{holding}")
