@@ -76,7 +76,7 @@ fn is_bare_place(record: Record, index: Size, statement_tag: Str) -> Bool {
 fn place_text(record: Record, index: Size, fields: HoldingFields) -> Text {
   place = fields.place else return fields.format
   names = place_fields(record, index, place).map(field => place.values(field).join(", "))
-  choices = names.filter(name => not name.is_empty()).join(" or ")
+  choices = Set.of(names).keys().filter(name => not name.is_empty()).join(" or ")
   if choices.is_empty() { fields.format } else { "{fields.format} ({choices})" }
 }
 
