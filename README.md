@@ -55,26 +55,26 @@ The exit code is 2 for a bad option, map or file, and 1 if `find` doesn't show t
 - **Statements** look like `v.1(1950)-v.8(1957), v.11(1960)-`, `v.1-20 (1950-1969)`, `v.5:no.1-3`, `Mar. 1997-2003` or `1997 to present`.
 - **Embargoes** look like `12 months`, `90 days`, `P1Y`, `Most recent 2 years not available` or `5-year moving wall`, which leaves out this year and the five before.
 
-A holding with any other wording, or with a note, is quoted and not counted. [NOTES.md](NOTES.md) has the finer rules.
+A holding with any other wording, or with a note, is quoted and not counted. So is a place with no statement. [NOTES.md](NOTES.md) has the finer rules.
 
 ## What's proved, and what's tested
 
-The proofs begin once the records have been read and linked. They suppose that the records' dates are right: if a run starts or ends at "v.5 (1954)", then all of v.5 came out in 1954, in order with the other volumes. A holding *offers* an issue if one of its runs includes it, and its month is past any embargo.
+The proofs begin once the records have been read and linked. They suppose that the records' dates are right: if a run starts or ends at "v.5 (1954)", then all of v.5 came out in 1954, in order with the other volumes. So most say nothing of numbering that starts again, of "v.5 (1950-1953)", or of a citation whose volume and year contradict the records. A holding *offers* an issue if one of its runs includes it, and its month is past any embargo.
 
 | Proved | Where the proof stops, and tests take over |
 |-|-|
-| A month is open just when every day of it is past the embargo, whether that's in days, months or years, or is a moving wall. | Reading an embargo's wording, and today's date. |
-| `find` heads its answer Available only if one of the journal's holdings offers every issue that the citation could mean. | Whether a volume under another title, or in a replaced title's open run, is the one that was cited. Leaving out titles that ran alongside. |
-| `find` searches every holding of the cited title, and of all that led to it or came from it. It says Available or Uncertain if one of them is quoted, or offers the issue. | Reading an ISSN, and finding a title by its name. That a full citation gets Available and not Uncertain, which is only proved of one holding's own verdict. The lines below the heading. |
+| A month is open just when every day of it is past the embargo, whether that's in days, months or years, or is a moving wall. A holding's verdict is Under embargo only if every day of the cited date is. | Reading an embargo's wording, and today's date. That such a date gets Under embargo, and not Uncertain or Not held. |
+| `find` heads its answer Available only if a holding of the journal with that ISSN offers every issue that the citation could mean. A holding's verdict on a future date is Available only if it has a run that ends at an issue as late. | Which journal a name finds. Whether a volume under another title, or in a replaced title's open run, is the one that was cited. Leaving out titles that ran alongside. |
+| `find` searches every holding of the cited title, and of all that led to it or came from it. It says Available or Uncertain if one of them is quoted, or offers the issue. | Reading an ISSN, finding a title by its name, and passing on an answer that rests on a quoted holding alone. That a full citation gets Available and not Uncertain, which is only proved of one holding's own verdict. The lines below the heading. |
 | A summary's runs have no issue that its holdings don't offer. They have every issue that's offered, except from the dates of a last volume that's partly or wholly under embargo. Even if the dates are wrong, two runs aren't joined if their ends skip a whole volume or year. | Which titles share a summary, and passing their holdings to it. |
 | No issue in a named gap is offered by any of the summary's holdings. | Whether it's called a gap or a possible gap. A quoted holding may still fill it. |
-| If merged runs pass over a whole year, with all on one side dated before it and all on the other after it, that year is in a named gap. | Putting the runs in order, and naming gaps of volumes or issues. |
+| If merged runs pass over a whole year, with all on one side dated before it and all on the other after it, that year is in a named gap. | Putting the runs in order, passing these gaps to the summary, and naming gaps of volumes or issues. |
 
 These are only tested too: reading the XML, the map and statements; linking by ISSN alone; quoting; and the printed wording. That a holding with an embargo has a date at each run's end is checked when it's made.
 
 The tests draw these inputs:
 
-- A made-up journal with a known history, which has up to three titles, numbering that may start again, open runs and each kind of embargo. Its verdicts and its printed summaries and gaps are compared with the truth.
+- A made-up journal with a known history, which has up to three titles, numbering that may start again, a title that may change back, open runs and each kind of embargo. Its verdicts and its printed summaries and gaps are compared with the truth.
 - Lists of runs, which are written in eleven forms and have to read back the same, and lists of volumes, whose runs and gaps are compared with a checklist.
 - Records, whose titles, journals and lines of succession are compared with plain models.
-- Holdings that can't be interpreted, which all three commands have to quote.
+- Holdings that can't be interpreted, which all three commands have to quote, places and notes that have to show, and remarks that have to stop the ranges that they name.
