@@ -96,6 +96,12 @@ test "a range is used beside a quoted field that's about other issues" {
   expect holding_lines("866 $a v.1-10 (1950-1959) | 866 $a {other}").size == 1
 }
 
+test "a word for a gap isn't found inside another word" {
+  other = each("Later volumes from Blackwell", "1-1 aaalackaa")
+  expect holding_lines("866 $a v.2 | 866 $a {other}") == ["Print: v.2"]
+  expect holding_lines("866 $a v.2 | 866 $a {each("(Lacking some)", "Some not held")}") == []
+}
+
 type SmallVolume = Int where 1 <= it <= 12
 type Letter = Int where 0 <= it < 26
 
