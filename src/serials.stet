@@ -102,6 +102,13 @@ const words_for_gaps = [
   "lack", "missing", "wanting", "incomplete", "except", "gaps", "not held", "lost", "withdrawn",
 ]
 
+const not_letters = ascii_set_where(c => c is not 'a'..='z')
+
+fn has_word_for_gaps(field: Field) -> Bool {
+  spaced = "{field}".lower_ascii().split_in(not_letters).list().join(" ")
+  words_for_gaps.any(word => spaced.contains(" {word}"))
+}
+
 // What one field may take out of the others. A field at another place is about another copy.
 type Correction = anything | at(place: Text, span: Run)
 
@@ -117,11 +124,8 @@ fn corrections_in(record: Record, index: Size, fields: HoldingFields) -> List<Co
   (statement, notes) = (fields.statement.values(field), notes_in(field, fields))
   own_runs: List<Run> = read_runs(field, fields) catch _ { [] }
   remarks = if own_runs.is_empty() { statement + notes } else { copy notes }
-  text = "{field}".lower_ascii()
   is_only_a_note = statement.is_empty() and not notes.is_empty()
-  if is_only_a_note or (own_runs.is_empty() and words_for_gaps.any(word => text.contains(word))) {
-    return [:anything]
-  }
+  if is_only_a_note or (own_runs.is_empty() and has_word_for_gaps(field)) { return [:anything] }
 
   if remarks.is_empty() { return [] }
   place = place_text(record, index, fields)

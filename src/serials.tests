@@ -124,7 +124,10 @@ test "whatever a remark's words, it stops just the ranges at its place that shar
     "v.90 $z {word} v.{from}-v.{to}",
   ] {
     lines = holding_lines("852 $b Main | 866 $a v.{range[0]}-{range[1]} {place} | 866 $a {remark}")
-    expect lines.is_empty() == (is_shared and not is_elsewhere)
+
+    // A statement such as "Lacking v.3" stops all of the record's ranges.
+    stops_all = not remark.contains("$z") and words_for_gaps.any(stem => word.starts_with(stem))
+    expect lines.is_empty() == (stops_all or (is_shared and not is_elsewhere))
   }
 }
 
