@@ -25,3 +25,17 @@ pub fn serial(fields: Str) -> Serial {
 pub fn catalog(records: [Str]) -> List<Journal> {
   journals.link_records(records.map(fields => serial(fields)))
 }
+
+fn element(text: Str) -> Text {
+  if text.trim_start().strip_prefix("LDR ") is some(leader) { return "<leader>{leader}</leader>" }
+  Field { tag, second_indicator, subfields } = field(text)
+  parts = subfields.map(part => "<subfield code='{part.code}'>{part.value}</subfield>")
+  "<datafield tag='{tag}' ind2='{second_indicator}'>{parts.join("")}</datafield>"
+}
+
+// Writes such records as a MARCXML file. A leader is written as "LDR 00000nas".
+pub fn marcxml_file(records: [Text]) -> Text {
+  contents = records.map(fields => fields.split('|').map(text => element(text)).join(""))
+  elements = contents.map(content => "<record>{content}</record>")
+  "<collection xmlns='http://www.loc.gov/MARC21/slim'>{elements.join("")}</collection>"
+}

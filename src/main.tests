@@ -1,5 +1,6 @@
-// These tests run the real main, and the real Python, on the files in sample/.
+// These tests run the real main, and the real Python, on the files in sample/ and on others.
 import server/scenarios { CommandResult, run_command, write_file }
+import ./helpers { marcxml_file }
 
 const sample_map: Str = embed "../sample/map.json"
 const print_records: Str = embed "../sample/print.xml"
@@ -131,6 +132,39 @@ test "the review says where each quoted holding is" with scenarios {
     expect ask("review") == printed(0, [
       "print.xml, record 3 (p3): Coastal ecology letters",
       `  Not interpreted, since it has a note, which may leave out some issues: "866 $a v.5-9 (1992-1996) $z Some issues missing"`,
+    ])
+  })
+}
+
+fn ask_about(records: [Text], command: Str) -> CommandResult {
+  write_file("r.xml", marcxml_file(records))
+  run_command("{command} --map map.json --today 2027-01-08 r.xml")
+}
+
+const tides = "022 $a 1111-1119 | 245 $a Tides"
+const tides_with_gap = "{tides} | 852 $b Main | 866 $a v.1(1950)-v.8(1957), v.11(1960)-v.20(1969)"
+
+const statement_with_gap = [
+  "Tides (ISSN 1111-1119)",
+  "  The library has v.1 (1950) to v.8 (1957); v.11 (1960) to v.20 (1969).",
+  "  Gap between v.8 (1957) and v.11 (1960).",
+  "  Print (Main): v.1 (1950) to v.8 (1957); v.11 (1960) to v.20 (1969)",
+]
+
+test "a deleted record closes no gap, and is only listed for a librarian" with scenarios {
+  records: List<Text> = [
+    "LDR      das a22     7a 4500| 001 $a p1 | {tides} | 852 $b Annex | 866 $a v.9(1958)-v.10(1959)",
+    "LDR 00000nas a2200000 a 4500| 001 $a p2 | {tides_with_gap}",
+    "LDR 00000das a2200000 a 4500| 001 $a p2 | 245 $a Tides | 780 0 $t Waves | 866 $a Some",
+  ]
+  with_sample(() => {
+    expect ask_about(records, "coverage") == printed(0, statement_with_gap)
+    expect ask_about(records, "review") == printed(0, [
+      "r.xml, record 1 (p1): Tides",
+      "  Not used, since it's marked as deleted.",
+      "",
+      "r.xml, record 3 (p2): Tides",
+      "  Not used, since it's marked as deleted.",
     ])
   })
 }
