@@ -168,3 +168,45 @@ test "a deleted record closes no gap, and is only listed for a librarian" with s
     ])
   })
 }
+
+// Each of these could change what's said of `tides_with_gap`.
+table Detail   | field: Str {
+  same_issn    | "022 $a 1111-1119"
+  other_issn   | "022 $a 2222-2227"
+  other_format | "776 $x 1111-1119"
+  name         | "245 $a Tide"
+  earlier      | "780 0 $x 1111-1119"
+  later        | "785 0 $t Waves $x 2222-2227"
+  place        | "852 $b Annex"
+  print        | "866 $a v.1-30"
+  vague        | "866 $a Lacks v.3"
+  online       | "856 0 $3 1950-"
+  coded        | "863 $a 9"
+}
+
+fn record_with(details: [Detail]) -> Text { details.map(detail => detail.field).join("|") }
+
+fn told_to_students(records: [Text]) -> List<CommandResult> {
+  ["coverage", "find --journal Tides --volume 9 --year 1958"].map(
+    command => ask_about(records, command)
+  )
+}
+
+table LeaderChar | text: Str {
+  blank          | " "
+  d              | "d"
+  n              | "n"
+  accented       | "é"
+}
+
+test "students are told the same as if the deleted records weren't in the file" (
+  drawn: [([LeaderChar; 7], [Detail; 4]); 3],
+) with scenarios {
+  var all: List<Text> = [tides_with_gap], kept: List<Text> = [tides_with_gap]
+  for (leader, details) in drawn {
+    all.push("LDR {leader.map(char => char.text).join("")}| {record_with(details)}")
+    if leader[5] is not :d { kept.push(record_with(details)) }
+  }
+
+  with_sample(() => { expect told_to_students(all) == told_to_students(kept) })
+}
