@@ -107,6 +107,7 @@ fn group_by_issn(records: [Serial]) -> List<Title> {
   labels = formats.title_labels(records.size + numbers.size, changes, links)
   var titles = Map<Size, Title>()
   for index, record in records {
+    if record.is_deleted { continue }
     label = labels[own_numbers[index]]
     edit title = titles.get_or_insert(label, Title { names: [], issns: [] })
     title.records.push(record)

@@ -13,6 +13,10 @@ def name_of(element):
     return element.tag.removeprefix(MARC_NAMESPACE)
 
 
+def local_name_of(element):
+    return element.tag.rpartition("}")[2]
+
+
 def text_of(element):
     return " ".join("".join(element.itertext()).split())
 
@@ -22,10 +26,15 @@ def read_field(element):
     return Field(tag=element.get("tag"), second_indicator=element.get("ind2") or " ", subfields=subfields)
 
 
-def read_record(fields, tags):
+def read_leader(record):
+    """Its blanks are kept, since each character's meaning depends on its position."""
+    return next((child.text or "" for child in record if local_name_of(child) == "leader"), "")
+
+
+def read_record(leader, fields, tags):
     if any(field.get("tag") is None for field in fields):
         raise NotMarcxml("a field has no tag")
-    return Record([read_field(field) for field in fields if field.get("tag") in tags])
+    return Record(leader=leader, fields=[read_field(field) for field in fields if field.get("tag") in tags])
 
 
 def finished_elements(document):
@@ -43,10 +52,10 @@ def read_records(document: bytes, tags: list[str]) -> list[Record]:
     for element in finished_elements(document):
         if name_of(element) == "record":
             fields = [child for child in element if name_of(child) in FIELD_NAMES]
-            records.append(read_record(fields, tags))
+            records.append(read_record(read_leader(element), fields, tags))
             unread_fields -= len(fields)
             element.clear()  # A whole catalog's tree would take many times the file's size.
-        elif element.tag.rpartition("}")[2] in FIELD_NAMES:
+        elif local_name_of(element) in FIELD_NAMES:
             unread_fields += 1
 
     root = element  # It finishes last.

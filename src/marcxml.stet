@@ -6,7 +6,7 @@ pub data Subfield { code: Text, value: Text }
 // A control field, such as 001, has one subfield, whose code is empty.
 pub data Field { tag: Text, second_indicator: Text = " ", subfields: List<Subfield> }
 
-pub data Record { fields: List<Field> }
+pub data Record { leader: Text = "", fields: List<Field> }
 
 pub data NotMarcxml { reason: Text }
 

@@ -24,6 +24,13 @@ test "only the fields that are asked for are read, with their spaces tidied" {
   expect read(document) == ["001 b1 | 245 $a Mers & marées. $n A", "001 b2"]
 }
 
+test "a leader is read as it's written, in any namespace" {
+  namespace = each("", `xmlns="urn:other"`)
+  document =
+    "<collection><record><leader {namespace}>  0  d </leader></record><record/></collection>"
+  expect Marcxml.read_records(document, []).map(record => record.leader) == ["  0  d ", ""]
+}
+
 test "records can have no namespace, or a prefix and a wrapper" {
   harvest = """
     <record xmlns="http://www.openarchives.org/OAI/2.0/" xmlns:m="http://www.loc.gov/MARC21/slim">

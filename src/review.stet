@@ -2,6 +2,8 @@
 import ./serials { Serial }
 
 fn problems(record: Serial) -> List<Text> {
+  if record.is_deleted { return ["Not used, since it's marked as deleted."] }
+
   var lines = List<Text>()
   for holding in record.unread_holdings {
     lines.push("Not interpreted, since {holding.quote.reason}: \"{holding.quote.text}\"")

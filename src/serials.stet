@@ -19,9 +19,11 @@ pub UnreadHolding is Shown {
 // The title at the other end of a title change. Its name is only for showing and looking up.
 pub data TitleLink { issn: Issn, name: Text? }
 
+// A deleted record has only its source and its name.
 pub data Serial {
   source: Text,  // Where a librarian can find the record.
   name: Text?,
+  is_deleted: Bool = false,
   issns: List<Issn> = [],
   earlier: List<TitleLink> = [],
   later: List<TitleLink> = [],
@@ -288,13 +290,19 @@ fn title_links(
   links
 }
 
+// Where a leader gives the record's status, counting from 0.
+const status_position = 5
+
 // `position` says where the record is, as in "print.xml, record 3".
 pub fn Serial.of(record: Record, map: FieldMap, position: Str) -> Serial {
   id = map.id.map(selector => selector.all_values(record).join(" ")) else ""
   var serial = Serial {
     source: if id.is_empty() { position } else { "{position} ({id})" },
     name: title_name(map.title.all_values(record)),
+    is_deleted: record.leader.chars.get(status_position) == 'd',
   }
+
+  if serial.is_deleted { return serial }
 
   for selector in map.issns {
     for field in record.fields {
