@@ -210,3 +210,18 @@ test "students are told the same as if the deleted records weren't in the file" 
 
   with_sample(() => { expect told_to_students(all) == told_to_students(kept) })
 }
+
+test "a link to contents pages closes no gap, and is listed after the quoted holdings"
+    with scenarios {
+  contents = "856 2 $3 v.1(1950)-v.20(1969) $y Contents"
+  with_sample(() => {
+    expect ask_about(["{tides_with_gap} | {contents}"], "coverage")
+      == printed(0, statement_with_gap)
+    expect ask_about(["{tides} | 780 0 $t Waves | {contents} | 863 $a 9"], "review") == printed(0, [
+      "r.xml, record 1: Tides",
+      `  Not interpreted, since this kind of field isn't interpreted: "863 $a 9"`,
+      `  Not counted, since it links to a related resource: "856 $3 v.1(1950)-v.20(1969) $y Contents"`,
+      `  Not linked, since it names a title, but no ISSN: "780 $t Waves"`,
+    ])
+  })
+}
