@@ -225,3 +225,46 @@ test "a link to contents pages closes no gap, and is listed after the quoted hol
     ])
   })
 }
+
+// Each of these has the sample's map read 856 for one more purpose.
+table LinkUse | old_text: Str | new_text: Str {
+  holding     | "856$3"       | "856$3"
+  title       | "245$anp"     | "856$y"
+  issn        | "776$x"       | "856$x"
+  later       | "785$x"       | "856$x"
+  statement   | "866$a"       | "856$3"
+  place       | "852$bh"      | "856$y"
+  note        | "852$z"       | "856$y"
+  other       | "867"         | "856"
+}
+
+table Link  | subfields: Str {
+  range     | "$3 v.1(1950)-v.20(1969) $y Contents"
+  embargoed | "$3 1950- $e 1 year"
+  noted     | "$3 v.9 $z Abstracts only"
+  bare      | "$y Publisher $x 2222-2227"
+}
+
+type Indicator = Int where 0 <= it <= 3
+
+test "whatever the map, a related link is listed for a librarian and changes nothing else" (
+  use: LinkUse,
+  drawn: [(Indicator, Link, Detail); 3],
+) with scenarios {
+  var all: Text = tides_with_gap, kept: Text = tides_with_gap, related = List<Text>()
+  for (indicator, link, detail) in drawn {
+    field = "| 856 {indicator} {link.subfields}"
+    all.add("{field} | {detail.field}")
+    if indicator == 2 { related.push("\"856 {link.subfields}\"") } else { kept.add(field) }
+    kept.add("| {detail.field}")
+  }
+
+  with_sample(() => {
+    write_file("map.json", sample_map.replace(use.old_text, use.new_text))
+    expect told_to_students([all]) == told_to_students([kept])
+    report = ask_about([all], "review").stdout
+    start = "  Not counted, since it links to a related resource: "
+    expect report.lines().filter_map(line => line.strip_prefix(start).map(quote => "{quote}"))
+      == related
+  })
+}
