@@ -6,7 +6,6 @@
 - **Do exports have coded holdings (853/863), or holdings records that only point to a journal by 004?** The first are quoted and not interpreted. The second have no ISSN, so they stand alone, and `review` lists them.
 - **Should mergers, splits and absorptions be followed?** They aren't in the sample's map, since such journals ran side by side. `review` quotes them.
 - **Do titles ever change and keep their ISSN, or start again at v.1 with no change of title?** Either is one title here, so its undated volumes are taken for one series, and could fill each other's gaps. `review` lists a title change that names the record's own ISSN.
-- **Do exports have links to related resources (856 with second indicator 2)?** The map can't name them, so their statements are counted like any other. They could be skipped or quoted.
 - **Should a volume with no year be available in an open run?** It is, so `--volume 9999` is found in "v.1-". The alternative is Uncertain for every such citation.
 - **Do online records have an 852, such as "$b Internet"?** With no 866 it's quoted as a print holding, which turns that journal's Not held and Under embargo into Uncertain.
 - **Which notes are harmless?** "Shelved downstairs" can't be told from "v.3 lost", so any note that the map names has its holding quoted.
@@ -18,11 +17,12 @@
 4. Two journals are never joined because their titles are alike. Only ISSNs join records.
 5. A holding that can't be interpreted is never guessed at or dropped. It's quoted for a librarian.
 6. I'm never turned away from an issue that can be read, whether by "Not held", by "Under embargo" or by a named gap.
-7. A deleted record never makes an issue Available, and never closes a gap.
+7. A deleted record or a related link never makes an issue Available, and never closes a gap.
 
 ## Other rules
 - An ISSN links nothing if its check digit is wrong, or it's 0000-0000, or it has words after it, as in "1111-1119 (Print)".
 - A record is deleted if its leader's sixth character, counting blanks, is `d`. `coverage` and `find` ignore all of it, even its ISSNs and title changes. It cancels no other record, and keeps its number in the file. `review` only says that it's deleted.
+- An 856 with second indicator 2 is a related link. Whatever the map, `coverage` and `find` ignore it. `review` lists it after the record's quoted holdings, unless the map doesn't name 856 at all, since then no 856 is read.
 - A record belongs to the title of its first ISSN. Two ISSNs with a title change between them are never one title, even if only the format changed, and a format that they share goes with the later one.
 - A title goes by the shortest name in its records, and a journal by its latest title's. If a title changed back to its old ISSN, either may be taken for the latest.
 - In a statement, a number from 1600 to 2999 with no caption is a year. Issues count from 1. A semicolon breaks a run, as a comma does, even in "v.1,200".

@@ -31,7 +31,7 @@ Combines a library's print and online journal holdings, from MARCXML records, in
     Available: Coastal ecology (ISSN 2222-2227, 3333-3335), v.5 (1954)
       Available: Print (Annex): v.1 (1950) to v.8 (1957); v.11 (1960) to v.20 (1969), under the title Bulletin of the Shore Society
 
-**`review`** quotes, for a librarian, the holdings and links that couldn't be used. It also lists the records that are marked as deleted, which the other commands ignore.
+**`review`** quotes, for a librarian, the holdings and links that couldn't be used. It also lists the records that are marked as deleted, and links to related resources (856 with second indicator 2), which the other commands ignore.
 
     $ tmp/main review --map sample/map.json sample/print.xml sample/online.xml
     sample/print.xml, record 3 (p3): Coastal ecology letters
@@ -77,5 +77,5 @@ The tests draw these inputs:
 - A made-up journal with a known history, which has up to three titles, numbering that may start again, a title that may change back, open runs and each kind of embargo. Its verdicts and its printed summaries and gaps are compared with the truth.
 - Lists of runs, which are written in eleven forms and have to read back the same, and lists of volumes, whose runs and gaps are compared with a checklist.
 - Records, whose titles, journals and lines of succession are compared with plain models.
-- Deleted records, which mustn't change what `coverage` and `find` print.
+- Deleted records, and related links under several maps, which mustn't change what `coverage` and `find` print.
 - Holdings that can't be interpreted, which all three commands have to quote, places and notes that have to show, and remarks that have to stop the ranges that they name.

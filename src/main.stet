@@ -73,7 +73,7 @@ fn read_records(files: [cli.File], map: FieldMap) -> List<Serial> {
       fail Failure { message: "{file.text()} isn't MARCXML: {e.reason}" }
     }
 
-    for index, record in records {
+    for index, record in take records {
       found.push(Serial.of(record, map, "{file.text()}, record {index + 1}"))
     }
   }

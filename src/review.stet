@@ -9,6 +9,10 @@ fn problems(record: Serial) -> List<Text> {
     lines.push("Not interpreted, since {holding.quote.reason}: \"{holding.quote.text}\"")
   }
 
+  for link in record.related_links {
+    lines.push("Not counted, since it links to a related resource: \"{link}\"")
+  }
+
   for link in record.unused_links {
     lines.push("Not linked, since {link.reason}: \"{link.text}\"")
   }

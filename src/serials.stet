@@ -29,6 +29,7 @@ pub data Serial {
   later: List<TitleLink> = [],
   holdings: List<Holding> = [],
   unread_holdings: List<UnreadHolding> = [],
+  related_links: List<Field> = [],
   unused_links: List<Quote> = [],
 }
 
@@ -290,11 +291,20 @@ fn title_links(
   links
 }
 
+const link_tag = "856"
+
+// Such a link leads to something about the journal, such as its contents pages.
+fn is_related_link(field: Field) -> Bool { field.tag == link_tag and field.second_indicator == "2" }
+
 // Where a leader gives the record's status, counting from 0.
 const status_position = 5
 
 // `position` says where the record is, as in "print.xml, record 3".
-pub fn Serial.of(record: Record, map: FieldMap, position: Str) -> Serial {
+pub fn Serial.of(take record: Record, map: FieldMap, position: Str) -> Serial {
+  // These are set aside first, so that no part of the map can read them.
+  related_links = record.fields.filter(field => is_related_link(field))
+  record.fields.retain(field => not is_related_link(field))
+
   id = map.id.map(selector => selector.all_values(record).join(" ")) else ""
   var serial = Serial {
     source: if id.is_empty() { position } else { "{position} ({id})" },
@@ -304,6 +314,7 @@ pub fn Serial.of(record: Record, map: FieldMap, position: Str) -> Serial {
 
   if serial.is_deleted { return serial }
 
+  serial.related_links = related_links
   for selector in map.issns {
     for field in record.fields {
       serial.issns += valid_issns(field, selector, edit serial.unused_links)
