@@ -268,3 +268,24 @@ test "whatever the map, a related link is listed for a librarian and changes not
       == related
   })
 }
+
+test "an old title's undated volumes don't fill the gap of a new one with its ISSN" with scenarios {
+  records: List<Text> = [
+    "{tides} | 852 $b Main | 866 $a v.1-10",
+    "022 $a 1111-1119 | 245 $a New tides | 780 0 $t Tides $x 1111-1119"
+      + "| 852 $b Annex | 866 $a v.1(1970)-v.3(1972), v.5(1974)-v.10(1979)",
+  ]
+  with_sample(() => {
+    expect ask_about(records, "find --journal 1111-1119 --volume 4 --year 1973") == printed(1, [
+      "Uncertain: Tides (ISSN 1111-1119), v.4 (1973)",
+      `  Ask a librarian: Print (Main), not interpreted: "866 $a v.1-10"`,
+    ])
+    expect ask_about(records, "review") == printed(0, [
+      "r.xml, record 1: Tides",
+      `  Not interpreted, since it has no year, and its title changed without a new ISSN: "866 $a v.1-10"`,
+      "",
+      "r.xml, record 2: New tides",
+      `  Not linked, since it names the record's own ISSN: "780 $t Tides $x 1111-1119"`,
+    ])
+  })
+}
