@@ -114,3 +114,21 @@ test "an issue between a change and a change back is available only if it can be
     }
   }
 }
+
+// README.md lists what's left out here: open runs, undated citations and the year of a change.
+test "under one ISSN, an issue is available only if it can be read" (drawn: History) {
+  var history = drawn
+  for edit shelf in history.shelves { shelf.is_open = false }
+  journal = history.under_one_issn()
+  readable = history.shelves.flat_map(shelf => history.open_issues_on(shelf))
+  for issue in 0..model.issue_count {
+    year = model.all_issues().filter(other => model.year_of(other) == model.year_of(issue))
+    if year.any(other => history.title_of(other) != history.title_of(issue)) { continue }
+    for style in Style.all {
+      if readable.has(issue) or not style.is_dated { continue }
+      point = statements.parse(history.cite(issue, style))[0].first
+      found = findings(journal, Citation { title: 0, point }, model.today)
+      expect not found.any(finding => finding.verdict is :available)
+    }
+  }
+}

@@ -170,6 +170,17 @@ pub fn History.as_cataloged(self, changes_back: Bool = false) -> Journal {
   var records: List<Text> = ["022 $a {issns[0]} | 785 0 $x {issns[1]}", "022 $a {issns[1]}"]
   third = issns[if changes_back { 0 } else { 2 }]
   if @title_of(issue_count - 1) == 2 { records.push("022 $a {third} | 780 0 $x {issns[1]}") }
+  @shelved_in(records)
+}
+
+// Here each title keeps the first one's ISSN, and only the second's record says so.
+pub fn History.under_one_issn(self) -> Journal {
+  own = "022 $a {issns[0]}"
+  @shelved_in([own, "{own} | 780 0 $x {issns[0]}", own])
+}
+
+// Adds each shelf to its title's record.
+fn History.shelved_in(self, take records: List<Text>) -> Journal {
   for shelf in @shelves {
     issues = @issues_on(shelf)
     end = if shelf.is_open { "" } else { @cite(issues[issues.size - 1], shelf.style) }

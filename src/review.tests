@@ -64,3 +64,53 @@ test "all three commands quote each holding that can't be interpreted" (
     expect quotes.sorted() == expected.sorted()
   }
 }
+
+table Dating  | field: Str                   | lacks_year: Bool {
+  neither_end | "866 $a v.#-99"              | true
+  last_end    | "856 $3 v.#-v.99 (1999)"     | true
+  first_end   | "856 $3 v.#(1950)-v.99"      | true
+  open        | "856 $3 v.#- $e P1Y"         | true
+  one_of_two  | "866 $a v.#(1950), v.99"     | true
+  both_ends   | "866 $a v.#-99 (1950-1999)"  | false
+  dated_open  | "856 $3 v.#(1950)-"          | false
+  years       | "856 $3 1950-1999 $y Site #" | false
+  coded       | "863 $a #"                   | false
+}
+
+table Change | start: Str | is_plain: Bool {
+  continues  | "780 0"    | true
+  continued  | "785 0"    | true
+  merger     | "780 4"    | false
+}
+
+test "a title that kept its ISSN has just its undated holdings quoted, in all of its records" (
+  entries: [(RecordIndex, Dating); 8],
+  changed: RecordIndex,
+  change: Change,
+) {
+  // The first three are one title, in two formats, and the last continues it.
+  issns = ["1111-1119", "1111-1119", "2222-2227", "3333-3335"]
+  var texts: List<Text> = issns.map(issn => "022 $a {issn}")
+  texts[2].add("| 776 $x 1111-1119")
+  texts[3].add("| 780 0 $x 1111-1119")
+  texts[changed].add("| {change.start} $x {issns[changed]}")
+  var expected = List.filled(4, List<Text>())
+  for number, (index, dating) in entries {
+    field = dating.field.replace("#", "{number}")
+    texts[index].add("| {field}")
+    may_restart = change.is_plain and (index == 3) == (changed == 3)
+    if dating is :coded or (dating.lacks_year and may_restart) { expected[index].push(field) }
+  }
+
+  records = texts.map(text => serial(text))
+  catalog = journals.link_records(records)
+  counted = catalog[0].titles.flat_map(title => title.holdings())
+  expect counted.size + expected.sum(fields => fields.size) == entries.size
+
+  today = Date { year: 2027, month: 1, day: 8 }
+  answer = lookup.answer(catalog, issns[0], Point { numbering: Numbering { volume: 1 } }, today)
+  for paragraphs in [report(records), [coverage.statement(catalog[0], today)], answer.paragraphs] {
+    lines = paragraphs.flat_map(lines => lines.filter(line => line.contains("ot interpreted")))
+    expect lines.map(line => "{line.split('"').list()[1]}") == expected.flat_map(fields => fields)
+  }
+}
