@@ -5,7 +5,6 @@
 - **Does an embargo of "1 year" or "P1Y" roll, or is it the calendar year?** Providers differ. It rolls here, which opens fewer issues than KBART's calendar year would.
 - **Do exports have coded holdings (853/863), or holdings records that only point to a journal by 004?** The first are quoted and not interpreted. The second have no ISSN, so they stand alone, and `review` lists them.
 - **Should mergers, splits and absorptions be followed?** They aren't in the sample's map, since such journals ran side by side. `review` quotes them.
-- **Do titles ever change and keep their ISSN, or start again at v.1 with no change of title?** Either is one title here, so its undated volumes are taken for one series, and could fill each other's gaps. `review` lists a title change that names the record's own ISSN.
 - **Should a volume with no year be available in an open run?** It is, so `--volume 9999` is found in "v.1-". The alternative is Uncertain for every such citation.
 - **Do online records have an 852, such as "$b Internet"?** With no 866 it's quoted as a print holding, which turns that journal's Not held and Under embargo into Uncertain.
 - **Which notes are harmless?** "Shelved downstairs" can't be told from "v.3 lost", so any note that the map names has its holding quoted.
@@ -24,10 +23,11 @@
 - A record is deleted if its leader's sixth character, counting blanks, is `d`. `coverage` and `find` ignore all of it, even its ISSNs and title changes. It cancels no other record, and keeps its number in the file. `review` only says that it's deleted.
 - An 856 with second indicator 2 is a related link. Whatever the map, `coverage` and `find` ignore it. `review` lists it after the record's quoted holdings, unless the map doesn't name 856 at all, since then no 856 is read.
 - A record belongs to the title of its first ISSN. Two ISSNs with a title change between them are never one title, even if only the format changed, and a format that they share goes with the later one.
+- If a record has a plain title change that names its own (first) ISSN, the old and new titles are one title, which may have started again at v.1. So each holding in that title's records is quoted if one of its runs starts or ends at a volume with no year. `review` lists the change too.
 - A title goes by the shortest name in its records, and a journal by its latest title's. If a title changed back to its old ISSN, either may be taken for the latest.
 - In a statement, a number from 1600 to 2999 with no caption is a year. Issues count from 1. A semicolon breaks a run, as a comma does, even in "v.1,200".
 - Seasons, new series, issues with no volume, and a volume with a month but no issue are all quoted. So is "v.1:no.2-20" if its dates span three years or more, since the 20 may be a volume.
-- A field such as "Lacks v.3", or one with a note and no statement, has the record's other ranges of that tag quoted too, unless each field names its own place, as links do. Any other quoted field does that to the ranges at its own place that may share a volume or year with it.
+- A field such as "Lacks v.3", or one with a note and no statement, has the record's other ranges of that tag quoted too, unless each field names its own place, as links do. Any other field with a note or an unreadable statement does that to the ranges at its own place that may share a volume or year with it.
 - A holding is at the place field before it. If a record lists its places together, it's at "A or B". A place or a note with no statement is quoted, like a link with none.
 - "v.5 no.12" isn't known to be followed by v.6, nor "v.5 (1954)" by "1955", nor "v.10 (1939)" by "v.11 (1946)". Each is a possible gap.
 - A gap isn't named if another run may fill it, as years may fill a gap in undated volumes. If there's no telling which of two runs borders a gap, that side is given as a date.

@@ -57,6 +57,16 @@ The exit code is 2 for a bad option, map or file, and 1 if `find` doesn't show t
 
 A holding with any other wording, or with a note, is quoted and not counted. So is a place with no statement. [NOTES.md](NOTES.md) has the finer rules.
 
+## Numbering that starts again
+
+A title with a new ISSN may start again at v.1, and its volumes are kept apart from the old title's. If a plain title change keeps its ISSN, that title's holdings are quoted unless each volume that starts or ends a run has a year.
+
+These restarts still go unseen, so a volume from one side may be taken for the other's, and fill its gap:
+
+- The numbering starts again with no change of title, or when a title changes back to its old ISSN.
+- The ISSN is kept, and no record has a plain title change that names it. The change may not be recorded, may have no valid ISSN, may be in a field or have an indicator that the map doesn't list, or may only be in a deleted record.
+- The ISSN is kept and the change is recorded, but the years don't settle it: the citation has no year, both sides have that volume in the year of the change, the old title's run was left open, or one run spans the restart.
+
 ## What's proved, and what's tested
 
 The proofs begin once the records have been read and linked. They suppose that the records' dates are right: if a run starts or ends at "v.5 (1954)", then all of v.5 came out in 1954, in order with the other volumes. So most say nothing of numbering that starts again, of "v.5 (1950-1953)", or of a citation whose volume and year contradict the records. A holding *offers* an issue if one of its runs includes it, and its month is past any embargo.
@@ -74,7 +84,7 @@ These are only tested too: reading the XML, the map and statements; linking by I
 
 The tests draw these inputs:
 
-- A made-up journal with a known history, which has up to three titles, numbering that may start again, a title that may change back, open runs and each kind of embargo. Its verdicts and its printed summaries and gaps are compared with the truth.
+- A made-up journal with a known history, which has up to three titles, numbering that may start again, a title that may change back or keep its ISSN, open runs and each kind of embargo. Its verdicts and its printed summaries and gaps are compared with the truth.
 - Lists of runs, which are written in eleven forms and have to read back the same, and lists of volumes, whose runs and gaps are compared with a checklist.
 - Records, whose titles, journals and lines of succession are compared with plain models.
 - Deleted records, and related links under several maps, which mustn't change what `coverage` and `find` print.

@@ -61,6 +61,8 @@ pub fn Holding.starts_after(self, cited: Point) -> Bool {
   @runs.all(run => is_before(cited, run.first))
 }
 
+pub fn Holding.has_undated_volume(self) -> Bool { @runs.any(run => run.has_undated_volume()) }
+
 pub fn Holding.is_dated_before(self, point: Point) -> Bool {
   @runs.all(run => run.last is some(last) and last.is_dated_before(point))
 }

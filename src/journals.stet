@@ -85,8 +85,11 @@ pub fn Journal.is_one_line(self) -> Bool {
   every index in 1..@titles.size { @changes.has((index - 1, index)) }
 }
 
+// The records and ISSNs of one title share a label.
+type Labels { of_records: List<Size>, of_issns: Map<Issn, Size> }
+
 // A record belongs to the title of its first ISSN.
-fn group_by_issn(records: [Serial]) -> List<Title> {
+fn label_titles(records: [Serial]) -> Labels {
   // Each ISSN gets a number after those of the records, which stand for the records that have none.
   var numbers = Map<Issn, Size>()
   for record in records {
@@ -105,15 +108,39 @@ fn group_by_issn(records: [Serial]) -> List<Title> {
   }
 
   labels = formats.title_labels(records.size + numbers.size, changes, links)
+  for _, edit number in numbers { number = labels[number] }
+  Labels { of_records: own_numbers.map(own => labels[own]), of_issns: numbers }
+}
+
+// A title that changed and kept its ISSN may have started again at v.1, and then only a year tells
+// its volumes apart. Returns the records, with that title's undated holdings quoted.
+pub fn allow_for_restarts(take records: List<Serial>) -> List<Serial> {
+  if not records.any(record => record.changed_under_own_issn) { return records }
+
+  labels = label_titles(records).of_records
+  var changed = Set<Size>()
+  for index, record in records {
+    if record.changed_under_own_issn { changed.add(labels[index]) }
+  }
+
+  for index, edit record in records {
+    if changed.has(labels[index]) { record.quote_undated_holdings() }
+  }
+
+  records
+}
+
+fn group_by_issn(records: [Serial]) -> List<Title> {
+  labels = label_titles(records)
   var titles = Map<Size, Title>()
   for index, record in records {
     if record.is_deleted { continue }
-    label = labels[own_numbers[index]]
+    label = labels.of_records[index]
     edit title = titles.get_or_insert(label, Title { names: [], issns: [] })
     title.records.push(record)
     if record.name is some(name) { title.names.push(name) }
     for issn in record.issns {
-      if labels[numbers[issn]] == label { _ = title.issns.push_unique(issn) }
+      if labels.of_issns[issn] == label { _ = title.issns.push_unique(issn) }
     }
   }
 
@@ -161,9 +188,9 @@ fn Journal.of(members: [u32], titles: [Title], predecessors: Graph) -> Journal {
 }
 
 // Returns the journals in the order of their latest names.
-pub fn link_records(records: [Serial]) -> List<Journal> {
+pub fn link_records(take records: List<Serial>) -> List<Journal> {
   var index = TitleIndex {}
-  for title in group_by_issn(records) { _ = index.add(title) }
+  for title in group_by_issn(allow_for_restarts(records)) { _ = index.add(title) }
   changes = index.resolve_changes()
 
   predecessors = graph_of(index.titles.size, changes).reversed()

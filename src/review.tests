@@ -20,8 +20,13 @@ test "a record that can't be linked is listed, and a sound one isn't" {
 }
 
 test "a title change that keeps its ISSN is listed, since it can't be followed" {
-  expect report([serial("022 $a 1111-1119 | 785 0 $x 1111-1119 | 866 $a v.1")])
-    == [["a record", `  Not linked, since it names the record's own ISSN: "785 $x 1111-1119"`]]
+  expect report([serial("022 $a 1111-1119 | 785 0 $x 1111-1119 | 866 $a v.1")]) == [
+    [
+      "a record",
+      `  Not interpreted, since it has no year, and its title changed without a new ISSN: "866 $a v.1"`,
+      `  Not linked, since it names the record's own ISSN: "785 $x 1111-1119"`,
+    ],
+  ]
 }
 
 // Each # becomes a number that no other field has.

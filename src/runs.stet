@@ -26,6 +26,8 @@ pub fn Run.is_backwards(self) -> Bool {
 
 pub fn Run.has_undated_end(self) -> Bool { @last is some(last) and last.period is none }
 
+pub fn Run.has_undated_volume(self) -> Bool { @first.period is none or @has_undated_end() }
+
 fn Run.reaches(self, next: Run) -> Bool {
   last = @last else return true
   last.reaches(next.first)

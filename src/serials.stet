@@ -10,7 +10,7 @@ import ./statements
 // What a record says, in its own words, and why it couldn't be used.
 pub data Quote { text: Text, reason: Text }
 
-pub data UnreadHolding { place: Text, quote: Quote }
+pub data UnreadHolding { field_index: Size, place: Text, quote: Quote }
 
 pub UnreadHolding is Shown {
   fn text(self) -> Text { "{@place}, not interpreted: \"{@quote.text}\"" }
@@ -27,8 +27,10 @@ pub data Serial {
   issns: List<Issn> = [],
   earlier: List<TitleLink> = [],
   later: List<TitleLink> = [],
+  changed_under_own_issn: Bool = false,
   holdings: List<Holding> = [],
   unread_holdings: List<UnreadHolding> = [],
+  undated_quotes: List<UnreadHolding> = [],  // These wait for `quote_undated_holdings`.
   related_links: List<Field> = [],
   unused_links: List<Quote> = [],
 }
@@ -36,6 +38,7 @@ pub data Serial {
 type Unread { reason: Text }
 
 const no_statement = "it doesn't say what's held"
+const may_have_restarted = "it has no year, and its title changed without a new ISSN"
 
 // A selector with the holding's own tag reads that field alone. Any other reads the whole record.
 fn fields_about(holding: Field, selector: Selector, record: Record) -> List<Field> {
@@ -194,10 +197,25 @@ fn Serial.add_holding(
 ) {
   field = record.fields[index]
   place = place_text(record, index, fields)
-  @holdings.push(read_holding(field, place, fields, record, corrections)) catch e {
+  holding = read_holding(field, place, fields, record, corrections) catch e {
     quote = Quote { text: quote_holding(field, fields, record), reason: e.reason }
-    @unread_holdings.push(UnreadHolding { place, quote })
+    @unread_holdings.push(UnreadHolding { field_index: index, place, quote })
+    return
   }
+
+  if holding.has_undated_volume() {
+    quote = Quote { text: quote_holding(field, fields, record), reason: may_have_restarted }
+    @undated_quotes.push(UnreadHolding { field_index: index, place, quote })
+  }
+
+  @holdings.push(holding)
+}
+
+// Whether these can be counted depends on the title's other records, so it's decided later.
+pub fn Serial.quote_undated_holdings(edit self) {
+  @holdings.retain(holding => not holding.has_undated_volume())
+  @unread_holdings += replace(edit @undated_quotes, [])
+  @unread_holdings.sort_by(holding => holding.field_index)
 }
 
 fn is_place(field: Field, fields: HoldingFields) -> Bool {
@@ -224,7 +242,8 @@ fn Serial.quote_if_bare(edit self, record: Record, index: Size, map: FieldMap) {
   if kinds.is_empty() or kinds.any(fields => has_statement(record, index, fields)) { return }
 
   quote = Quote { text: "{field}", reason: no_statement }
-  @unread_holdings.push(UnreadHolding { place: place_text(record, index, kinds[0]), quote })
+  place = place_text(record, index, kinds[0])
+  @unread_holdings.push(UnreadHolding { field_index: index, place, quote })
 }
 
 fn Serial.add_holdings(edit self, record: Record, map: FieldMap) {
@@ -239,7 +258,7 @@ fn Serial.add_holdings(edit self, record: Record, map: FieldMap) {
     @quote_if_bare(record, index, map)
     if map.other_holdings.any(tag => tag == field.tag) {
       quote = Quote { text: "{field}", reason: "this kind of field isn't interpreted" }
-      @unread_holdings.push(UnreadHolding { place: "Other", quote })
+      @unread_holdings.push(UnreadHolding { field_index: index, place: "Other", quote })
     }
   }
 }
@@ -263,24 +282,20 @@ fn title_name(parts: [Text]) -> Text? {
   if name.is_empty() { none } else { name }
 }
 
-fn title_links(
-  record: Record,
-  own_issn: Issn?,
-  mapped: TitleChangeFields?,
-  edit unused: List<Quote>,
-) -> List<TitleLink> {
+fn Serial.read_changes(edit self, record: Record, mapped: TitleChangeFields?) -> List<TitleLink> {
   fields = mapped else return []
   var links = List<TitleLink>()
   for field in fields.issn.fields(record) {
     if not fields.second_indicators.has(field.second_indicator) {
-      unused.push(Quote { text: "{field}", reason: "it isn't a plain change of title" })
+      @unused_links.push(Quote { text: "{field}", reason: "it isn't a plain change of title" })
     } else if fields.issn.values(field).is_empty() {
-      unused.push(Quote { text: "{field}", reason: "it names a title, but no ISSN" })
+      @unused_links.push(Quote { text: "{field}", reason: "it names a title, but no ISSN" })
     } else {
       name = if fields.title is some(title) { title_name(title.values(field)) } else { none }
-      for issn in valid_issns(field, fields.issn, edit unused) {
-        if issn == own_issn {
-          unused.push(Quote { text: "{field}", reason: "it names the record's own ISSN" })
+      for issn in valid_issns(field, fields.issn, edit @unused_links) {
+        if issn == @issns.first() {
+          @changed_under_own_issn = true
+          @unused_links.push(Quote { text: "{field}", reason: "it names the record's own ISSN" })
         } else {
           links.push(TitleLink { issn, name })
         }
@@ -321,9 +336,8 @@ pub fn Serial.of(take record: Record, map: FieldMap, position: Str) -> Serial {
     }
   }
 
-  own_issn = serial.issns.first()
-  serial.earlier = title_links(record, own_issn, map.earlier_title, edit serial.unused_links)
-  serial.later = title_links(record, own_issn, map.later_title, edit serial.unused_links)
+  serial.earlier = serial.read_changes(record, map.earlier_title)
+  serial.later = serial.read_changes(record, map.later_title)
   serial.add_holdings(record, map)
   serial
 }
