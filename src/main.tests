@@ -289,3 +289,14 @@ test "an old title's undated volumes don't fill the gap of a new one with its IS
     ])
   })
 }
+
+test "an online record's place isn't taken for a print holding" with scenarios {
+  record = "{tides} | 852 $b INTERNET $h E-journal | 856 0 $3 v.48(1997)- $e 12 months $y Press"
+  with_sample(() => {
+    expect ask_about([record], "find --journal Tides --volume 77 --year 2026 --month 9")
+      == printed(1, [
+        "Under embargo: Tides (ISSN 1111-1119), v.77 (September 2026)",
+        "  Under embargo: Online (Press): v.48 (1997) onward, except the most recent 12 months",
+      ])
+  })
+}
