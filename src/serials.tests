@@ -207,3 +207,34 @@ test "mergers, links by title alone and bad ISSNs are quoted, and not followed" 
   expect read.earlier.is_empty() and read.later.is_empty() and read.issns.is_empty()
   expect read.unused_links.size == 1
 }
+
+table Place      | field: Str                              | says_only_online: Bool {
+  online         | "852 $b Internet"                       | true
+  capitals       | "852 $b INTERNET $h E-journal"          | true
+  after_unmapped | "852 $a Campus $b $h internet"          | true
+  noted          | "852 $b Internet $z Print in the annex" | false
+  second_value   | "852 $b Main $h Internet"               | false
+  longer         | "852 $b Internet room"                  | false
+  blank          | "852 $a Internet"                       | false
+}
+
+table Neighbor | field: Str                           | is_online_holding: Bool {
+  counted      | "856 0 $3 1997-"                     | true
+  quoted       | "856 1 $u https://journals.example/" | true
+  related      | "856 2 $3 1997-"                     | false
+  coded        | "863 $a 1"                           | false
+}
+
+test "a bare place is quoted unless it only says that the record's link is online" (
+  drawn: [(Place, Neighbor?); 3],
+) {
+  has_link = drawn.any(((_, neighbor)) => neighbor?.is_online_holding else false)
+  var fields = "245 $a Annals", expected = List<Text>()
+  for (place, neighbor) in drawn {
+    fields.add("| {place.field} | {neighbor?.field else "500 $a Unmapped"}")
+    if not (place.says_only_online and has_link) { expected.push(place.field) }
+  }
+
+  quotes = serial(fields).unread_holdings.map(holding => holding.quote.text.replace("  ", " "))
+  expect quotes.filter(quote => quote.starts_with("852")) == expected
+}
