@@ -6,7 +6,6 @@
 - **Do exports have coded holdings (853/863), or holdings records that only point to a journal by 004?** The first are quoted and not interpreted. The second have no ISSN, so they stand alone, and `review` lists them.
 - **Should mergers, splits and absorptions be followed?** They aren't in the sample's map, since such journals ran side by side. `review` quotes them.
 - **Should a volume with no year be available in an open run?** It is, so `--volume 9999` is found in "v.1-". The alternative is Uncertain for every such citation.
-- **Do online records have an 852, such as "$b Internet"?** With no 866 it's quoted as a print holding, which turns that journal's Not held and Under embargo into Uncertain.
 - **Which notes are harmless?** "Shelved downstairs" can't be told from "v.3 lost", so any note that the map names has its holding quoted.
 
 ## Rules that must always hold
@@ -17,6 +16,7 @@
 5. A holding that can't be interpreted is never guessed at or dropped. It's quoted for a librarian.
 6. I'm never turned away from an issue that can be read, whether by "Not held", by "Under embargo" or by a named gap.
 7. A deleted record or a related link never makes an issue Available, and never closes a gap.
+8. Whatever is left out of the count is shown to a librarian, except an online place that says nothing more.
 
 ## Other rules
 - An ISSN links nothing if its check digit is wrong, or it's 0000-0000, or it has words after it, as in "1111-1119 (Print)".
@@ -29,6 +29,7 @@
 - Seasons, new series, issues with no volume, and a volume with a month but no issue are all quoted. So is "v.1:no.2-20" if its dates span three years or more, since the 20 may be a volume.
 - A field such as "Lacks v.3", or one with a note and no statement, has the record's other ranges of that tag quoted too, unless each field names its own place, as links do. Any other field with a note or an unreadable statement does that to the ranges at its own place that may share a volume or year with it.
 - A holding is at the place field before it. If a record lists its places together, it's at "A or B". A place or a note with no statement is quoted, like a link with none.
+- But a place with no statement isn't quoted if its first mapped value is one of the map's `online_places`, whatever the case, it has no note, and its record has an 856 that's counted or quoted as a holding.
 - "v.5 no.12" isn't known to be followed by v.6, nor "v.5 (1954)" by "1955", nor "v.10 (1939)" by "v.11 (1946)". Each is a possible gap.
 - A gap isn't named if another run may fill it, as years may fill a gap in undated volumes. If there's no telling which of two runs borders a gap, that side is given as a date.
 - An embargo of 0 days, months or years is no embargo.

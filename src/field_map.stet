@@ -67,6 +67,7 @@ pub data FieldMap {
   later_title: TitleChangeFields? = none,
   holdings: List<HoldingFields>,
   other_holdings: List<Tag> = [],  // These are always quoted.
+  online_places: List<Text> = [],
 }
 
 FieldMap is Json

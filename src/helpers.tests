@@ -16,10 +16,14 @@ fn field(text: Str) -> Field {
   }
 }
 
-// Reads a record whose fields are separated by "|", with the sample's map.
+// Reads a record whose fields are separated by "|".
+pub fn record(fields: Str) -> Record {
+  Record { fields: fields.split('|').map(text => field(text)) }
+}
+
+// Applies the sample's map to such a record.
 pub fn serial(fields: Str) -> Serial {
-  record = Record { fields: fields.split('|').map(text => field(text)) }
-  Serial.of(record, field_map.parse(sample_map), "a record")
+  Serial.of(record(fields), field_map.parse(sample_map), "a record")
 }
 
 pub fn catalog(records: [Str]) -> List<Journal> {

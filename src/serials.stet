@@ -1,4 +1,5 @@
 // Applies the map of fields to one record.
+import unicode
 import ./embargoes { Embargo }
 import ./field_map { FieldMap, HoldingFields, Selector, TitleChangeFields }
 import ./holdings { Holding }
@@ -37,6 +38,7 @@ pub data Serial {
 
 type Unread { reason: Text }
 
+const link_tag = "856"
 const no_statement = "it doesn't say what's held"
 const may_have_restarted = "it has no year, and its title changed without a new ISSN"
 
@@ -233,16 +235,44 @@ fn has_statement(record: Record, index: Size, fields: HoldingFields) -> Bool {
   record.fields.any(field => field.tag == tag)
 }
 
-// A place or a note with no statement still says that the library has something.
-fn Serial.quote_if_bare(edit self, record: Record, index: Size, map: FieldMap) {
+fn is_statement(field: Field, map: FieldMap) -> Bool {
+  map.holdings.any(fields => field.tag == fields.statement.tag)
+}
+
+// Returns the kind of holding whose place or note is at `index`, if that has no statement.
+fn bare_kind(record: Record, index: Size, map: FieldMap) -> HoldingFields? {
   field = record.fields[index]
-  if map.holdings.any(fields => field.tag == fields.statement.tag) { return }
+  if is_statement(field, map) { return none }
   kinds =
     map.holdings.filter(fields => is_place(field, fields) or not notes_in(field, fields).is_empty())
-  if kinds.is_empty() or kinds.any(fields => has_statement(record, index, fields)) { return }
+  if kinds.any(fields => has_statement(record, index, fields)) { none } else { kinds.first() }
+}
+
+fn only_says_online(field: Field, map: FieldMap) -> Bool {
+  names = map.holdings.filter_map(fields => (try fields.place).values(field).first())
+  names.any(name => map.online_places.any(online => unicode.equals_no_case(name, online)))
+    and map.holdings.all(fields => notes_in(field, fields).is_empty())
+}
+
+// Whether one of the record's links is counted or quoted as a holding.
+fn has_online_holding(record: Record, map: FieldMap) -> Bool {
+  any index, field in record.fields {
+    field.tag == link_tag
+      and (is_statement(field, map)
+        or map.other_holdings.has(link_tag)
+        or (bare_kind(record, index, map) is not none and not only_says_online(field, map)))
+  }
+}
+
+// A place or a note with no statement still says that the library has something, unless it only
+// says what the record's link does.
+fn Serial.quote_if_bare(edit self, record: Record, index: Size, map: FieldMap) {
+  field = record.fields[index]
+  kind = bare_kind(record, index, map) else return
+  if only_says_online(field, map) and has_online_holding(record, map) { return }
 
   quote = Quote { text: "{field}", reason: no_statement }
-  place = place_text(record, index, kinds[0])
+  place = place_text(record, index, kind)
   @unread_holdings.push(UnreadHolding { field_index: index, place, quote })
 }
 
@@ -305,8 +335,6 @@ fn Serial.read_changes(edit self, record: Record, mapped: TitleChangeFields?) ->
 
   links
 }
-
-const link_tag = "856"
 
 // Such a link leads to something about the journal, such as its contents pages.
 fn is_related_link(field: Field) -> Bool { field.tag == link_tag and field.second_indicator == "2" }

@@ -238,3 +238,19 @@ test "a bare place is quoted unless it only says that the record's link is onlin
   quotes = serial(fields).unread_holdings.map(holding => holding.quote.text.replace("  ", " "))
   expect quotes.filter(quote => quote.starts_with("852")) == expected
 }
+
+test "an online place is quoted unless the map names it, and has the link shown" {
+  (holdings, places, quoted) = each(
+    (`{"format": "Online", "statement": "856$3"}`, `[]`, "852"),
+    (`{"format": "Online", "statement": "956$3"}`, `["réseau"]`, "852"),
+    (`{"format": "Online", "statement": "856$3"}`, `["Web", "réseau"]`, ""),
+    (`{"format": "Online", "statement": "956$3", "place": "856$3"}`, `["réseau"]`, "856"),
+    (`{"format": "Online", "statement": "956$3", "place": "856$y"}`, `["réseau"]`, "852 856"),
+  )
+  map = field_map.parse("""
+    \{"title": "245$a", "issns": [], "online_places": {places},
+      "holdings": [\{"format": "Print", "statement": "866$a", "place": "852$b"}, {holdings}]}
+    """)
+  read = Serial.of(helpers.record("852 $b RÉSEAU | 856 $3 1997- $y Réseau"), map, "a record")
+  expect read.unread_holdings.map(holding => holding.quote.text[..3]).join(" ") == quoted
+}
