@@ -300,3 +300,19 @@ test "an online record's place isn't taken for a print holding" with scenarios {
       ])
   })
 }
+
+test "print that's continued online under the same name gets one answer" with scenarios {
+  records: List<Text> = [
+    "{tides} | 776 $x 2222-2227 | 785 0 $t Tides (Online) $x 2222-2227"
+      + "| 852 $b Main | 866 $a v.1(1950)-v.55(2004)",
+    "022 $a 2222-2227 | 245 $a Tides | 776 $x 1111-1119 | 780 0 $t Tides $x 1111-1119"
+      + "| 856 0 $3 v.48(1997)- $y Press",
+  ]
+  with_sample(() => {
+    expect ask_about(records, "find --journal Tides --volume 50 --year 1999") == printed(0, [
+      "Available: Tides (ISSN 2222-2227), v.50 (1999)",
+      "  Available: Print (Main): v.1 (1950) to v.55 (2004), under the title Tides",
+      "  Available: Online (Press): v.48 (1997) onward",
+    ])
+  })
+}
