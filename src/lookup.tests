@@ -1,5 +1,7 @@
 import ./helpers { catalog }
+import ./model
 import ./points { Numbering }
+import ./statements
 
 fn ask_for_volume_5(query: Str) -> Answer {
   journals = catalog([
@@ -38,5 +40,71 @@ test "journals with the same name are answered separately" {
       ["Available: Bulletin (ISSN 1111-1119), v.5", "  Available: Print: v.1 to v.9"],
       ["Not held: Bulletin (ISSN 2222-2227), v.5"],
     ],
+  }
+}
+
+// Each pair has the numbers of an earlier and a later title, even with others between them.
+table Family | changes: List<(Int, Int)> {
+  line       | [(0, 1), (0, 2), (1, 2)]
+  split      | [(0, 1), (0, 2)]
+  joined     | [(0, 2), (1, 2)]
+  pair       | [(0, 1)]
+  unrelated  | []
+}
+
+table Shelf | field: Str {
+  empty     | "500 $a None"
+  early     | "856 $3 v.1-20 (1950-1969)"
+  late      | "856 $3 v.21(1970)-"
+  open      | "856 $3 v.1(1950)-"
+  undated   | "856 $3 v.1-30"
+  embargoed | "856 $3 1950- $e 60 years"
+  quoted    | "856 $3 Some"
+}
+
+data Member { is_named_tides: Bool, shelf: Shelf }
+
+fn family_catalog(family: Family, members: [Member]) -> List<Journal> {
+  var records = List<Text>()
+  for number, member in members {
+    name = if member.is_named_tides { "Tides" } else { "Waves" }
+    var fields =
+      "022 $a {model.issns[number]} | 245 $a {name} | {member.shelf.field} $y Site {number}"
+    for (earlier, later) in family.changes {
+      if earlier == number { fields.add("| 785 0 $x {model.issns[later]}") }
+    }
+
+    records.push(fields)
+  }
+
+  catalog(records.map(fields => fields[..]))
+}
+
+const today = Date { year: 2027, month: 1, day: 8 }
+const citations = ["v.5 (1954)", "v.25 (1974)", "v.5", "v.60 (2009)"]
+
+// Returns what an answer prints of each holding, without the title that it's under.
+fn said_of_holdings(given: Answer) -> List<Text> {
+  given.paragraphs[0][1..].map(line => "{line.cut_text(", under the title").0}")
+}
+
+test "a name gets one answer just when its titles are in one line and their ISSNs' answers agree" (
+  family: Family,
+  members: [Member; 3],
+) {
+  journals = family_catalog(family, members)
+  named = [0, 1, 2].filter(number => members[number].is_named_tides)
+  if named.size < 2 { return }
+  is_one_line = named.all(a => named.all(b => a >= b or family.changes.has((a, b))))
+  for citation in citations {
+    cited = statements.parse(citation)[0].first
+    own = named.map(number => answer(journals, model.issns[number], cited, today))
+    found = answer(journals, "Tides", cited, today)
+    if is_one_line and own.all(given => said_of_holdings(given) == said_of_holdings(own[0])) {
+      expect found == own[own.size - 1]
+    } else {
+      expect not found.is_available and found.paragraphs[0][0].starts_with("{named.size} separate")
+      expect found.paragraphs[1..].sorted() == own.flat_map(given => given.paragraphs).sorted()
+    }
   }
 }
