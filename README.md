@@ -37,7 +37,7 @@ Combines a library's print and online journal holdings, from MARCXML records, in
     sample/print.xml, record 3 (p3): Coastal ecology letters
       Not interpreted, since it has a note, which may leave out some issues: "866 $a v.5-9 (1992-1996) $z Some issues missing"
 
-The exit code is 2 for a bad option, map or file, and 1 if `find` doesn't show the issue as available, or several titles have that name. Each run reads all the files: 500,000 short records (158 MB) took about half a minute.
+The exit code is 2 for a bad option, map or file, and 1 if `find` doesn't show the issue as available, or answers for several titles with that name. Earlier and later titles of one name share the latest one's answer if theirs agree. Each run reads all the files: 500,000 short records (158 MB) took about half a minute.
 
 ## The map
 
@@ -88,5 +88,6 @@ The tests draw these inputs:
 - A made-up journal with a known history, which has up to three titles, numbering that may start again, a title that may change back or keep its ISSN, open runs and each kind of embargo. Its verdicts and its printed summaries and gaps are compared with the truth.
 - Lists of runs, which are written in eleven forms and have to read back the same, and lists of volumes, whose runs and gaps are compared with a checklist.
 - Records, whose titles, journals and lines of succession are compared with plain models.
+- Titles that share a name, whose answer is compared with those for their ISSNs.
 - Deleted records, and related links under several maps, which mustn't change what `coverage` and `find` print.
 - Holdings that can't be interpreted, which all three commands have to quote, places and notes that have to show, and remarks that have to stop the ranges that they name.

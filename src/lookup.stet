@@ -77,6 +77,18 @@ spec fn Answer.says_available_or_uncertain(self) -> Bool {
   @has_heading("Available: ") or @has_heading("Uncertain: ")
 }
 
+// What an answer names: the holdings that may have the issue, and the titles that have quoted ones.
+data Evidence { findings: List<Finding>, quoted_titles: List<u32> }
+
+fn evidence(journal: Journal, citation: Citation, today: Date) -> Evidence {
+  findings = availability.findings(journal, citation, today)
+  lineage = journal.lineage(citation.title)
+  Evidence {
+    findings: findings.filter(finding => finding.verdict is not :absent),
+    quoted_titles: lineage.filter(title => not journal.titles[title].unread_holdings().is_empty()),
+  }
+}
+
 fn answer_in(journal: Journal, citation: Citation, today: Date) -> Answer {
   claim result.is_available == result.has_heading("Available: ")
   claim if result.is_available { is_offered_in(journal, citation.point, today) }
@@ -92,8 +104,8 @@ fn answer_in(journal: Journal, citation: Citation, today: Date) -> Answer {
     }
   }
 
-  findings = availability.findings(journal, citation, today)
-  quotes = journal.lineage(citation.title).flat_map(title => {
+  Evidence { findings, quoted_titles } = evidence(journal, citation, today)
+  quotes = quoted_titles.flat_map(title => {
     note = title_note(journal, title, citation)
     journal.titles[title].unread_holdings().map(holding => "  Ask a librarian: {holding}{note}")
   })
@@ -103,7 +115,6 @@ fn answer_in(journal: Journal, citation: Citation, today: Date) -> Answer {
     "{verdict_label(verdict)}: {journal.titles[citation.title]}, {citation.point}",
   ]
   for finding in findings.sorted_by(finding => Int(finding.verdict)) {
-    if finding.verdict is :absent { continue }
     note = title_note(journal, finding.title, citation)
     lines.push("  {verdict_label(finding.verdict)}: {finding.holding}{note}")
   }
@@ -167,6 +178,29 @@ fn answers_in(journal: Journal, issn: Issn?, key: Str, cited: Point, today: Date
   answers
 }
 
+fn titles_named(journal: Journal, key: Str) -> List<Int> {
+  List
+    .filled_by(journal.titles.size, index => index)
+    .filter(index => has_name(journal.titles[index], name => name == key))
+}
+
+// Returns the latest title's answer, if all the titles with this name are earlier or later titles
+// of one another, and their answers would say the same of every holding.
+fn shared_answer(catalog: [Journal], key: Str, cited: Point, today: Date) -> Answer? {
+  if catalog.count(journal => not titles_named(journal, key).is_empty()) > 1 { return none }
+  journal = try catalog.first_where(journal => not titles_named(journal, key).is_empty())
+  named = titles_named(journal, key)
+  latest = Citation { title: try named.last(), point: cited }
+  latest_evidence = evidence(journal, latest, today)
+  for title in named {
+    lineage = journal.lineage(title)
+    if not named.all(other => lineage.any(found => found == other)) { return none }
+    if evidence(journal, Citation { title, point: cited }, today) != latest_evidence { return none }
+  }
+
+  answer_in(journal, latest, today)
+}
+
 // `query` is an ISSN or a whole title.
 pub fn answer(catalog: [Journal], query: Str, cited: Point, today: Date) -> Answer {
   claim if result.is_available or result.has_heading("Available: ") {
@@ -187,6 +221,7 @@ pub fn answer(catalog: [Journal], query: Str, cited: Point, today: Date) -> Answ
     [] => not_found(catalog, query)
     [only] => only
     else => {
+      if issn is none and shared_answer(catalog, key, cited, today) is some(one) { return one }
       warning = "{answers.size} separate titles have this name. Check the ISSN of the one you want."
       Answer { paragraphs: [[warning]] + answers.flat_map(each => each.paragraphs) }
     }
