@@ -245,3 +245,20 @@ test "a summary of several titles matches their true history" (
 ) {
   expect_true_summaries(history.with_long_runs(trims))
 }
+
+test "the years under another name aren't called a gap in a title that changed back" {
+  expect described([
+    "022 $a 1111-1119 | 245 $a Tides | 785 0 $x 2222-2227 | 852 $b Main | 866 $a 1950-1959, 1970-",
+    "022 $a 2222-2227 | 245 $a Waves | 780 0 $x 1111-1119 | 785 8 $x 1111-1119 | 852 $b Main | 866 $a 1960-1969",
+  ])
+    == [
+      "Tides",
+      "  As Waves (ISSN 2222-2227):",
+      "    The library has 1960 to 1969.",
+      "    Print (Main): 1960 to 1969",
+      "  As Tides (ISSN 1111-1119):",
+      "    The library has 1950 to 1959; 1970 onward.",
+      "    Possible gap between 1959 and 1970.",
+      "    Print (Main): 1950 to 1959; 1970 onward",
+    ]
+}
