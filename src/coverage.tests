@@ -262,3 +262,41 @@ test "the years under another name aren't called a gap in a title that changed b
       "    Print (Main): 1950 to 1959; 1970 onward",
     ]
 }
+
+type TitleNumber = Int where 0 <= it < 3
+
+// From 1950 on, the journal has one title in each decade, whose middle year may be missing.
+test "a gap is certain just when it's missing, in a title outside any change and change back" (
+  titles: [TitleNumber; 5],
+  lacks_a_year: [Bool; 5],
+) {
+  var records = List<Text>(), certain = List<Text>(), possible = List<Text>()
+  for decade, title in titles {
+    start = 1950 + 10 * decade
+    held = if lacks_a_year[decade] { "{start}-{start + 4}, {start + 6}" } else { "{start}" }
+    records.push("022 $a {model.issns[title]} | 866 $a {held}-{start + 9}")
+    if decade > 0 and titles[decade - 1] != title {
+      records[decade].add("| 780 0 $x {model.issns[titles[decade - 1]]}")
+    }
+
+    is_in_a_loop = any left in 0..5 {
+      any back in left..5 {
+        between = titles[left..=back]
+        titles[left] == titles[back] and between.has(title) and between.any(other => other != title)
+      }
+    }
+
+    edit named = if is_in_a_loop { possible } else { certain }
+    if lacks_a_year[decade] { named.push("{start + 4} and {start + 6}.") }
+    if titles[..decade].find_last_where(other => other == title) is some(last)
+        and last < decade - 1 {
+      possible.push("{1959 + 10 * last} and {start}.")
+    }
+  }
+
+  lines = described(records.map(record => record[..])).map(line => "{line.trim()}")
+  for (kind, ends) in [("Gap between ", certain), ("Possible gap between ", possible)] {
+    expect lines.filter(line => line.starts_with(kind)).sorted()
+      == ends.map(pair => "{kind}{pair}").sorted()
+  }
+}
