@@ -88,6 +88,7 @@ The tests draw these inputs:
 - A made-up journal with a known history, which has up to three titles, numbering that may start again, a title that may change back or keep its ISSN, open runs and each kind of embargo. Its verdicts and its printed summaries and gaps are compared with the truth.
 - Lists of runs, which are written in eleven forms and have to read back the same, and lists of volumes, whose runs and gaps are compared with a checklist.
 - Records, whose titles, journals and lines of succession are compared with plain models.
+- A title for each decade, whose gaps are compared with the years that are missing.
 - Titles that share a name, whose answer is compared with those for their ISSNs.
 - Deleted records, and related links under several maps, which mustn't change what `coverage` and `find` print.
 - Holdings that can't be interpreted, which all three commands have to quote, places and notes that have to show, and remarks that have to stop the ranges that they name.

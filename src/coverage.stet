@@ -51,12 +51,13 @@ fn can_combine_titles(journal: Journal, today: Date) -> Bool {
   )
 }
 
-fn summary(titles: [Title], today: Date) -> List<Text> {
+// A title that's in a loop may have had another name during any of its gaps.
+fn summary(titles: [Title], today: Date, is_in_a_loop: Bool = false) -> List<Text> {
   held = titles.flat_map(title => title.holdings())
   merged = holdings.combine(held, today)
   var lines = List<Text>()
   if not merged.is_empty() { lines.push("The library has {runs.list_text(merged)}.") }
-  for gap in holdings.gaps(held, today) { lines.push("{gap}.") }
+  for gap in holdings.gaps(held, today) { lines.push("{gap.wording(is_in_doubt: is_in_a_loop)}.") }
   if merged.is_empty() and not held.is_empty() {
     lines.push("Nothing is known to be past its embargo yet.")
   }
@@ -81,9 +82,12 @@ pub fn statement(journal: Journal, today: Date) -> List<Text> {
 
   is_combined = can_combine_titles(journal, today)
   var body = if is_combined { summary(journal.titles, today) } else { [] }
-  for title in journal.titles {
+  for index, title in journal.titles {
     body.push("As {title}:")
-    if not is_combined { body += indented(summary([title], today)) }
+    if not is_combined {
+      body += indented(summary([title], today, journal.is_in_a_loop(index)))
+    }
+
     body += indented(holding_lines(title))
   }
 

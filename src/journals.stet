@@ -80,6 +80,12 @@ pub fn Journal.later_titles(self, title: Size) -> List<u32> {
   reachable(@titles.size, @changes, title).filter(other => other != title)
 }
 
+// Whether the title is both earlier and later than another, as when it changed and changed back.
+pub fn Journal.is_in_a_loop(self, title: Size) -> Bool {
+  successors = @later_titles(title)
+  @changes.any(((earlier, later)) => later == title and successors.any(other => other == earlier))
+}
+
 // Whether each title is continued by the next, with no branches.
 pub fn Journal.is_one_line(self) -> Bool {
   every index in 1..@titles.size { @changes.has((index - 1, index)) }

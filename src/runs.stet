@@ -162,11 +162,9 @@ pub fn merge(runs: [Run]) -> List<Run> {
 // A stretch between two runs. It's only a possible gap if the runs may follow each other.
 pub data Gap { after: Point, before: Point }
 
-pub Gap is Shown {
-  fn text(self) -> Text {
-    kind = if @after.skips_to(@before) { "Gap" } else { "Possible gap" }
-    "{kind} between {@after} and {@before}"
-  }
+pub fn Gap.wording(self, is_in_doubt: Bool = false) -> Text {
+  kind = if @after.skips_to(@before) and not is_in_doubt { "Gap" } else { "Possible gap" }
+  "{kind} between {@after} and {@before}"
 }
 
 fn all_start_from(runs: [Run], start: Point) -> Bool { runs.all(run => start.starts_by(run.first)) }

@@ -9,7 +9,7 @@ fn merged(holdings: Str) -> List<Run> {
 
 fn merged_text(holdings: Str) -> Text { merged(holdings).map(run => "{run}").join("; ") }
 
-fn gap_text(holdings: Str) -> Text { gaps(merged(holdings)).map(gap => "{gap}").join("; ") }
+fn gap_text(holdings: Str) -> Text { gaps(merged(holdings)).map(gap => gap.wording()).join("; ") }
 
 test "runs that overlap or follow each other are joined, in any order" {
   expect merged_text("v.6-9 | v.1-5 | v.2-3") == "v.1 to v.9"
@@ -100,9 +100,10 @@ test "whole volumes merge as they would on a checklist" (ranges: List<(Small, Sm
   }
 
   expect merge(runs) == expected
-  expect gaps(expected).map(gap => "{gap}") == List.filled_by(max(expected.size - 1, 0), index => {
-    "Gap between {expected[index].last else panic("it's closed")} and {expected[index + 1].first}"
-  })
+  expect gaps(expected).map(gap => gap.wording())
+    == List.filled_by(max(expected.size - 1, 0), index => {
+      "Gap between {expected[index].last else panic("it's closed")} and {expected[index + 1].first}"
+    })
 }
 
 test "however long a journal paused, a gap is certain just when a volume is missing" (
