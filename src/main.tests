@@ -316,3 +316,16 @@ test "print that's continued online under the same name gets one answer" with sc
     ])
   })
 }
+
+test "a comma that may mark a thousand is quoted" with scenarios {
+  records: List<Text> = [
+    "022 $a 1111-1119 | 245 $a Lecture notes | 852 $b Main | 866 $a v.1-1,200",
+    "022 $a 2222-2227 | 245 $a Waves | 852 $b Main | 866 $a v.98,100-105 | 852 $b Annex | 866 $a v.1, 200",
+  ]
+  with_sample(() => {
+    expect ask_about(records, "review") == printed(0, [
+      "r.xml, record 1: Lecture notes",
+      `  Not interpreted, since it can be read in more than one way: "866 $a v.1-1,200"`,
+    ])
+  })
+}

@@ -90,6 +90,11 @@ test "a range isn't used if a quoted field at its place names one of its volumes
   expect holding_lines("866 $a v.1-10 (1950-1959) | 866 $a {correction}") == []
 }
 
+test "a remark about v.1,200 may be about v.1200" {
+  expect holding_lines("866 $a v.1000-1300 | 866 $a v.1,200 never received") == []
+  expect holding_lines("866 $a v.1000-1300 | 866 $a v.3 rebound, 1,200 pages").size == 1
+}
+
 test "a range is used beside a quoted field that's about other issues" {
   other =
     each("v.11:no.2(1960:spring)-", "v.11 pt.2", "Latest 2 years on display", "1960 discarded")
