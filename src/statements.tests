@@ -228,3 +228,28 @@ test "whatever is listed, no comma or semicolon is swallowed" {
     }
   }
 }
+
+type Thousands = Int where 1 <= it <= 9
+type Units = Int where 0 <= it <= 999
+
+test "a number that's written with a comma is never taken for just its two parts" (
+  thousands: Thousands,
+  units: Units,
+) {
+  number = "{thousands},{units.zero_pad(3)}"
+  for form in ["v.#", "#-", "v.1-#", "v.900-#", "v.#-#", "v.1; #(1990)", "v.1-5,#", "v.2:no.1-#"] {
+    expect parse(form.replace("#", number)) fails :ambiguous
+  }
+
+  span = span_named_in("v.{number} never received") else panic("it names a volume")
+  for volume in [thousands, units, 1000 * thousands + units] {
+    expect span.may_overlap(parse("v.{volume}")[0])
+  }
+}
+
+test "any other two numbers with a comma between them are two volumes" {
+  (first, second) = (each(1, 9, 10, 98, 100), each(9, 99, 100, 999, 1000))
+  separator = each(",", ", ", " ,", ";")
+  if first < 10 and separator == "," and 100 <= second <= 999 { return }
+  expect reading("v.{first}{separator}{second}") == "v.{first}; v.{second}"
+}
