@@ -25,7 +25,8 @@
 - A record belongs to the title of its first ISSN. Two ISSNs with a title change between them are never one title, even if only the format changed, and a format that they share goes with the later one.
 - If a record has a plain title change that names its own (first) ISSN, the old and new titles are one title, which may have started again at v.1. So each holding in that title's records is quoted if one of its runs starts or ends at a volume with no year. `review` lists the change too.
 - A title goes by the shortest name in its records, and a journal by its latest title's. If a title changed back to its old ISSN, either may be taken for the latest.
-- In a statement, a number from 1600 to 2999 with no caption is a year. Issues count from 1. A semicolon breaks a run, as a comma does, even in "v.1,200".
+- In a statement, a number from 1600 to 2999 with no caption is a year. Issues count from 1. A semicolon breaks a run, as a comma does.
+- A statement is quoted if it has a one-digit number, a comma and a three-digit number with no space between, as in "v.1-1,200". In a remark, "v.1,200" may be about any volume from v.1 to v.1200. "v.98,100-105" and "v.1, 200" are lists.
 - Seasons, new series, issues with no volume, and a volume with a month but no issue are all quoted. So is "v.1:no.2-20" if its dates span three years or more, since the 20 may be a volume.
 - A field such as "Lacks v.3", or one with a note and no statement, has the record's other ranges of that tag quoted too, unless each field names its own place, as links do. Any other field with a note or an unreadable statement does that to the ranges at its own place that may share a volume or year with it.
 - A holding is at the place field before it. If a record lists its places together, it's at "A or B". A place or a note with no statement is quoted, like a link with none.

@@ -12,6 +12,7 @@ pub table Unreadable | reason: Str {
 }
 
 const digits = ascii_set("0123456789")
+const not_digits = ascii_set_where(c => c is not '0'..='9')
 const letters = ascii_set_where(c => c is 'a'..='z')
 const volume_captions = ["v", "vol", "vols", "volume", "volumes"]
 const issue_captions = ["no", "nos", "iss", "issue", "issues"]
@@ -228,8 +229,25 @@ fn read_dates_alone(edit input: Scanner) -> Run {
   run
 }
 
+// Returns 1200 for each "1,200" in the text, though it may also be two numbers.
+fn possible_thousands(text: Str) -> List<Volume> {
+  var found = List<Volume>(), digits_before: Str = ""
+  for part in text.split(',') {
+    digits_after = part[..part.skip(0, digits)]
+    if digits_before.size == 1 and digits_after.size == 3 {
+      found.push("{digits_before}{digits_after}".to_int() else panic("four digits are a number"))
+    }
+
+    digits_before = part.split_in(not_digits).last() else ""
+  }
+
+  found
+}
+
 // Returns the runs in a statement, which has to be all volumes or all dates.
 pub fn parse(statement: Str) -> List<Run> {
+  if not possible_thousands(statement).is_empty() { fail Unreadable.ambiguous }
+
   lower = statement.lower_ascii()
   var input = scan.new(lower), found = List<Run>()
   has_volumes = starts_with_volume(input)
@@ -271,6 +289,8 @@ pub fn span_named_in(remark: Str) -> Run? {
     }
   }
 
+  // What was taken for v.1 and v.200 may be v.1200.
+  volumes += possible_thousands(remark).filter(number => volumes.has(number % 1000))
   named = if volumes.is_empty() {
     years.sorted().map(year => Point { period: Period.of(year) })
   } else {
