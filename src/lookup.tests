@@ -108,3 +108,28 @@ test "a name gets one answer just when its titles are in one line and their ISSN
     }
   }
 }
+
+test "every title is found by its ISSN or name, with each quoted holding in its line" (
+  family: Family,
+  members: [Member; 3],
+) {
+  journals = family_catalog(family, members)
+  cited = statements.parse("v.5 (1954)")[0].first
+  for number, member in members {
+    quoted = [0, 1, 2].filter(other => {
+      members[other].shelf is :quoted
+        and (other == number or family.changes.has((min(number, other), max(number, other))))
+    })
+
+    name: Str = if member.is_named_tides { "Tides" } else { "Waves" }
+    for query in [model.issns[number], name] {
+      lines = answer(journals, query, cited, today).paragraphs.flat_map(paragraph => paragraph)
+      headings = lines.filter(line => line.contains(": {name} (ISSN") and not line.starts_with(" "))
+      expect not headings.is_empty()
+      for other in quoted {
+        expect headings.any(line => line.starts_with("Available") or line.starts_with("Uncertain"))
+        expect lines.any(line => line.contains("856 $3 Some $y Site {other}"))
+      }
+    }
+  }
+}

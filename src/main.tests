@@ -329,3 +329,14 @@ test "a comma that may mark a thousand is quoted" with scenarios {
     ])
   })
 }
+
+test "a journal whose only holding is quoted is found, and is uncertain" with scenarios {
+  record = "{tides} | 852 $b Main | 866 $a About ten volumes"
+  journal = each("1111-1119", "Tides")
+  with_sample(() => {
+    expect ask_about([record], "find --journal {journal} --volume 5 --year 1954") == printed(1, [
+      "Uncertain: Tides (ISSN 1111-1119), v.5 (1954)",
+      `  Ask a librarian: Print (Main), not interpreted: "866 $a About ten volumes"`,
+    ])
+  })
+}
