@@ -76,12 +76,12 @@ The proofs begin once the records have been read and linked. They suppose that t
 |-|-|
 | A month is open just when every day of it is past the embargo, whether that's in days, months or years, or is a moving wall. A holding's verdict is Under embargo only if every day of the cited date is. | Reading an embargo's wording, and today's date. That such a date gets Under embargo, and not Uncertain or Not held. |
 | `find` heads its answer Available only if a holding of the journal with that ISSN offers every issue that the citation could mean. A holding's verdict on a future date is Available only if it has a run that ends at an issue as late. | Which journal a name finds. Whether a volume under another title, or in a replaced title's open run, is the one that was cited. Leaving out titles that ran alongside. |
-| `find` searches every holding of the cited title, and of all that led to it or came from it. It says Available or Uncertain if one of them is quoted, or offers the issue. | Reading an ISSN, finding a title by its name, and passing on an answer that rests on a quoted holding alone. That a full citation gets Available and not Uncertain, which is only proved of one holding's own verdict. The lines below the heading. |
+| For each title with the ISSN or name that was asked for, `find` searches every holding of that title, and of all that led to it or came from it. If one of them is quoted, or offers the issue, an answer is headed Available or Uncertain, and each quoted one has a line. That holds when several titles share one answer, too. | Reading an ISSN, and which names count as the same. When titles share an answer, and that it's the latest's. That a full citation gets Available and not Uncertain, which is only proved of one holding's own verdict. A quote's wording, and the other lines below the heading. |
 | A summary's runs have no issue that its holdings don't offer. They have every issue that's offered, except from the dates of a last volume that's partly or wholly under embargo. Even if the dates are wrong, two runs aren't joined if their ends skip a whole volume or year. | Which titles share a summary, and passing their holdings to it. |
 | No issue in a named gap is offered by any of the summary's holdings. | Whether it's called a gap or a possible gap. A quoted holding may still fill it. |
 | If merged runs pass over a whole year, with all on one side dated before it and all on the other after it, that year is in a named gap. | Putting the runs in order, passing these gaps to the summary, and naming gaps of volumes or issues. |
 
-These are only tested too: reading the XML, the map and statements; linking by ISSN alone; quoting; and the printed wording. That a holding with an embargo has a date at each run's end is checked when it's made.
+These are only tested too: reading the XML, the map and statements; leaving out deleted records, related links and online places; linking by ISSN alone; quoting; and the printed wording. That a holding with an embargo has a date at each run's end is checked when it's made.
 
 The tests draw these inputs:
 

@@ -6,6 +6,7 @@ import ./holdings { Holding, Verdict }
 import ./issns { Issn }
 import ./journals { Journal, Title }
 import ./points { Point }
+import ./serials { UnreadHolding }
 
 pub data Answer { is_available: Bool = false, paragraphs: List<List<Text>> }
 
@@ -36,6 +37,8 @@ fn title_note(journal: Journal, title: Size, citation: Citation) -> Text {
   if title == citation.title { "" } else { ", under the title {journal.titles[title].name()}" }
 }
 
+fn quote_line(holding: UnreadHolding) -> Text { "  Ask a librarian: {holding}" }
+
 // Whether one of the journal's holdings offers every issue that the citation could mean.
 spec fn is_offered_in(journal: Journal, cited: Point, today: Date) -> Bool {
   any title in 0..journal.titles.size {
@@ -54,11 +57,17 @@ spec fn can_be_read(journal: Journal, citation: Citation, today: Date) -> Bool {
   }
 }
 
-spec fn can_be_read_by_issn(journal: Journal, issn: Issn?, cited: Point, today: Date) -> Bool {
-  number = issn else return false
+// Whether the holding is quoted under the cited title, or one before or after.
+spec fn is_quoted_in_line(journal: Journal, cited_title: Int, holding: UnreadHolding) -> Bool {
   any index, title in journal.titles {
-    title.issns.has(number) and can_be_read(journal, Citation { title: index, point: cited }, today)
+    journal.is_in_line(cited_title, index)
+      and any record in title.records { record.unread_holdings.has(holding) }
   }
+}
+
+spec fn is_asked_for(title: Title, issn: Issn?, key: Str) -> Bool {
+  number = issn else return any name in title.names { name_key(name) == key }
+  title.issns.has(number)
 }
 
 // A query by name may be for any journal.
@@ -77,39 +86,65 @@ spec fn Answer.says_available_or_uncertain(self) -> Bool {
   @has_heading("Available: ") or @has_heading("Uncertain: ")
 }
 
-// What an answer names: the holdings that may have the issue, and the titles that have quoted ones.
-data Evidence { findings: List<Finding>, quoted_titles: List<u32> }
+spec fn Answer.quotes(self, holding: UnreadHolding) -> Bool {
+  any paragraph in @paragraphs {
+    any line in paragraph { line.starts_with(quote_line(holding)) }
+  }
+}
+
+// Nobody is turned away from an issue that can be read, nor from one that a quoted holding may
+// have, and each such holding is shown.
+spec fn Answer.turns_nobody_away(self, journal: Journal, citation: Citation, today: Date) -> Bool {
+  opaque
+  (not can_be_read(journal, citation, today) or @says_available_or_uncertain())
+    and every holding: UnreadHolding {
+      if is_quoted_in_line(journal, citation.title, holding) {
+        @says_available_or_uncertain() and @quotes(holding)
+      }
+    }
+}
+
+// What an answer names: the holdings that may have the issue, and those that are quoted.
+data Evidence { findings: List<Finding>, quoted: List<Quoted> }
+data Quoted { title: Size, holding: UnreadHolding }
+
+spec fn Answer.shows(self, found: Evidence) -> Bool {
+  (not found.findings.any(finding => finding.verdict is :available | :uncertain)
+      or @says_available_or_uncertain())
+    and every each in found.quoted { @says_available_or_uncertain() and @quotes(each.holding) }
+}
 
 fn evidence(journal: Journal, citation: Citation, today: Date) -> Evidence {
-  findings = availability.findings(journal, citation, today)
-  lineage = journal.lineage(citation.title)
-  Evidence {
-    findings: findings.filter(finding => finding.verdict is not :absent),
-    quoted_titles: lineage.filter(title => not journal.titles[title].unread_holdings().is_empty()),
+  claim if result.findings.any(finding => finding.verdict is :available) {
+    is_offered_in(journal, citation.point, today)
   }
+
+  claim if can_be_read(journal, citation, today) {
+    result.findings.any(finding => finding.verdict is :available | :uncertain)
+  }
+
+  claim every holding: UnreadHolding {
+    if is_quoted_in_line(journal, citation.title, holding) {
+      result.quoted.any(each => each.holding == holding)
+    }
+  }
+
+  findings = availability.findings(journal, citation, today)
+  quoted = journal.lineage(citation.title).flat_map(title => {
+    journal.titles[title].unread_holdings().map(holding => Quoted { title, holding })
+  })
+
+  Evidence { findings: findings.filter(finding => finding.verdict is not :absent), quoted }
 }
 
 fn answer_in(journal: Journal, citation: Citation, today: Date) -> Answer {
   claim result.is_available == result.has_heading("Available: ")
   claim if result.is_available { is_offered_in(journal, citation.point, today) }
+  claim result.shows(evidence(journal, citation, today))
+  claim result.turns_nobody_away(journal, citation, today)
 
-  // Nobody is turned away from an issue that can be read.
-  claim if can_be_read(journal, citation, today) { result.says_available_or_uncertain() }
-
-  // Nor from one that a quoted holding may have.
-  claim every index, title in journal.titles {
-    if journal.is_in_line(citation.title, index)
-        and title.records.any(record => not record.unread_holdings.is_empty()) {
-      result.says_available_or_uncertain()
-    }
-  }
-
-  Evidence { findings, quoted_titles } = evidence(journal, citation, today)
-  quotes = quoted_titles.flat_map(title => {
-    note = title_note(journal, title, citation)
-    journal.titles[title].unread_holdings().map(holding => "  Ask a librarian: {holding}{note}")
-  })
-
+  Evidence { findings, quoted } = evidence(journal, citation, today)
+  quotes = quoted.map(each => quote_line(each.holding) + title_note(journal, each.title, citation))
   verdict = overall_verdict(findings, has_unread_holdings: not quotes.is_empty())
   var lines: List<Text> = [
     "{verdict_label(verdict)}: {journal.titles[citation.title]}, {citation.point}",
@@ -139,6 +174,8 @@ fn has_name(title: Title, matches: fn(Str) -> Bool) -> Bool {
 
 // Similar titles are only listed, for the student to choose from.
 fn not_found(catalog: [Journal], query: Str) -> Answer {
+  claim not result.is_available and not result.has_heading("Available: ")
+
   key = name_key(query)
   var lines: List<Text> = ["No journal has the ISSN or title \"{query}\"."]
   for journal in catalog {
@@ -158,8 +195,12 @@ fn answers_in(journal: Journal, issn: Issn?, key: Str, cited: Point, today: Date
     }
   }
 
-  claim if can_be_read_by_issn(journal, issn, cited, today) {
-    any found in result { found.says_available_or_uncertain() }
+  claim every index, title in journal.titles {
+    if is_asked_for(title, issn, key) {
+      any found in result {
+        found.turns_nobody_away(journal, Citation { title: index, point: cited }, today)
+      }
+    }
   }
 
   var answers = List<Answer>()
@@ -179,26 +220,72 @@ fn answers_in(journal: Journal, issn: Issn?, key: Str, cited: Point, today: Date
 }
 
 fn titles_named(journal: Journal, key: Str) -> List<Int> {
+  claim every index, title in journal.titles { result.has(index) == is_asked_for(title, none, key) }
+
   List
     .filled_by(journal.titles.size, index => index)
     .filter(index => has_name(journal.titles[index], name => name == key))
 }
 
-// Returns the latest title's answer, if all the titles with this name are earlier or later titles
-// of one another, and their answers would say the same of every holding.
-fn shared_answer(catalog: [Journal], key: Str, cited: Point, today: Date) -> Answer? {
-  if catalog.count(journal => not titles_named(journal, key).is_empty()) > 1 { return none }
-  journal = try catalog.first_where(journal => not titles_named(journal, key).is_empty())
-  named = titles_named(journal, key)
-  latest = Citation { title: try named.last(), point: cited }
-  latest_evidence = evidence(journal, latest, today)
-  for title in named {
-    lineage = journal.lineage(title)
-    if not named.all(other => lineage.any(found => found == other)) { return none }
-    if evidence(journal, Citation { title, point: cited }, today) != latest_evidence { return none }
+// Returns the index of the journal that has this name, if just one does.
+fn only_journal_named(catalog: [Journal], key: Str) -> Size? {
+  claim if result is some(only) {
+    only < catalog.size and every index, journal in catalog {
+      index == only or not journal.titles.any(title => is_asked_for(title, none, key))
+    }
   }
 
-  answer_in(journal, latest, today)
+  is_named =
+    catalog.map(journal => journal.titles.any(title => has_name(title, name => name == key)))
+  first = try is_named.find(true)
+  if is_named.find_last_where(named => named) == first { first } else { none }
+}
+
+// Returns the latest title's answer, if all the titles with this name are earlier or later titles
+// of one another, and their answers would say the same of every holding.
+fn shared_answer(journal: Journal, key: Str, cited: Point, today: Date) -> Answer? {
+  claim if result is some(one) and (one.is_available or one.has_heading("Available: ")) {
+    is_offered_in(journal, cited, today)
+  }
+
+  claim every index, title in journal.titles {
+    if result is some(one) and is_asked_for(title, none, key) {
+      one.turns_nobody_away(journal, Citation { title: index, point: cited }, today)
+    }
+  }
+
+  named = titles_named(journal, key)
+  latest = Citation { title: try named.last(), point: cited }
+  shared = evidence(journal, latest, today)
+  is_in_line = named.all(title => {
+    lineage = journal.lineage(title)
+    named.all(other => lineage.any(found => found == other))
+  })
+
+  agrees = named.all(title => evidence(journal, Citation { title, point: cited }, today) == shared)
+  if is_in_line and agrees { answer_in(journal, latest, today) } else { none }
+}
+
+fn separate_answers(answers: [Answer]) -> Answer {
+  claim not result.is_available
+  claim if result.has_heading("Available: ") {
+    any found in answers { found.has_heading("Available: ") }
+  }
+
+  claim every found in answers {
+    every journal: Journal {
+      every citation: Citation {
+        every today: Date {
+          if found.turns_nobody_away(journal, citation, today) {
+            result.turns_nobody_away(journal, citation, today)
+          }
+        }
+      }
+    }
+  }
+
+  warning = "{answers.size} separate titles have this name. Check the ISSN of the one you want."
+  Answer { paragraphs: [[warning]] + answers.flat_map(each => each.paragraphs) }
 }
 
 // `query` is an ISSN or a whole title.
@@ -210,8 +297,10 @@ pub fn answer(catalog: [Journal], query: Str, cited: Point, today: Date) -> Answ
   }
 
   claim every journal in catalog {
-    if can_be_read_by_issn(journal, Issn.parse(query.trim()), cited, today) {
-      result.says_available_or_uncertain()
+    every index, title in journal.titles {
+      if is_asked_for(title, Issn.parse(query.trim()), name_key(query)) {
+        result.turns_nobody_away(journal, Citation { title: index, point: cited }, today)
+      }
     }
   }
 
@@ -221,9 +310,13 @@ pub fn answer(catalog: [Journal], query: Str, cited: Point, today: Date) -> Answ
     [] => not_found(catalog, query)
     [only] => only
     else => {
-      if issn is none and shared_answer(catalog, key, cited, today) is some(one) { return one }
-      warning = "{answers.size} separate titles have this name. Check the ISSN of the one you want."
-      Answer { paragraphs: [[warning]] + answers.flat_map(each => each.paragraphs) }
+      if issn is none
+          and only_journal_named(catalog, key) is some(index)
+          and shared_answer(catalog[index], key, cited, today) is some(one) {
+        return one
+      }
+
+      separate_answers(answers)
     }
   }
 }
