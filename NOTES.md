@@ -1,12 +1,7 @@
 # Notes
 
 ## Open questions
-- **What does the supplied map look like?** SPEC.md doesn't say, so it's the JSON file in README.md. MARC has no standard subfield for an embargo's length, and the sample's `856$e` is a local choice.
-- **Does an embargo of "1 year" or "P1Y" roll, or is it the calendar year?** Providers differ. It rolls here, which opens fewer issues than KBART's calendar year would.
 - **Do exports have coded holdings (853/863), or holdings records that only point to a journal by 004?** The first are quoted and not interpreted. The second have no ISSN, so they stand alone, and `review` lists them.
-- **Should mergers, splits and absorptions be followed?** They aren't in the sample's map, since such journals ran side by side. `review` quotes them.
-- **Should a volume with no year be available in an open run?** It is, so `--volume 9999` is found in "v.1-". The alternative is Uncertain for every such citation.
-- **Which notes are harmless?** "Shelved downstairs" can't be told from "v.3 lost", so any note that the map names has its holding quoted.
 
 ## Rules that must always hold
 1. I'm told that an issue is available only if some holding includes it.
@@ -19,26 +14,30 @@
 8. Whatever is left out of the count is shown to a librarian, except an online place that says nothing more.
 
 ## Other rules
+- The map is the JSON file in README.md, and one without `online_places` names no such place. MARC has no standard subfield for an embargo's length, so the sample's `856$e` is a local choice.
 - An ISSN links nothing if its check digit is wrong, or it's 0000-0000, or it has words after it, as in "1111-1119 (Print)".
 - A record is deleted if its leader's sixth character, counting blanks, is `d`. `coverage` and `find` ignore all of it, even its ISSNs and title changes. It cancels no other record, and keeps its number in the file. `review` only says that it's deleted.
 - An 856 with second indicator 2 is a related link. Whatever the map, `coverage` and `find` ignore it. `review` lists it after the record's quoted holdings, unless the map doesn't name 856 at all, since then no 856 is read.
 - A record belongs to the title of its first ISSN. Two ISSNs with a title change between them are never one title, even if only the format changed, and a format that they share goes with the later one.
 - If a record has a plain title change that names its own (first) ISSN, the old and new titles are one title, which may have started again at v.1. So each holding in that title's records is quoted if one of its runs starts or ends at a volume with no year. `review` lists the change too.
+- Mergers, splits and absorptions aren't followed, since such journals ran side by side. The sample's map leaves out their indicators, and `review` quotes them.
 - A title goes by the shortest name in its records, and a journal by its latest title's. If a title changed back to its old ISSN, either may be taken for the latest.
 - In a statement, a number from 1600 to 2999 with no caption is a year. Issues count from 1. A semicolon breaks a run, as a comma does.
 - A statement is quoted if it has a one-digit number, a comma and a three-digit number with no space between, as in "v.1-1,200". In a remark, "v.1,200" may be about any volume from v.1 to v.1200. "v.98,100-105" and "v.1, 200" are lists.
 - Seasons, new series, issues with no volume, and a volume with a month but no issue are all quoted. So is "v.1:no.2-20" if its dates span three years or more, since the 20 may be a volume.
+- No note is harmless, since "Shelved downstairs" can't be told from "v.3 lost". Any note that the map names has its holding quoted.
 - A field such as "Lacks v.3", or one with a note and no statement, has the record's other ranges of that tag quoted too, unless each field names its own place, as links do. Any other field with a note or an unreadable statement does that to the ranges at its own place that may share a volume or year with it.
 - A holding is at the place field before it. If a record lists its places together, it's at "A or B". A place or a note with no statement is quoted, like a link with none.
 - But a place with no statement isn't quoted if its first mapped value is one of the map's `online_places`, whatever the case, it has no note, and its record has an 856 that's counted or quoted as a holding.
 - "v.5 no.12" isn't known to be followed by v.6, nor "v.5 (1954)" by "1955", nor "v.10 (1939)" by "v.11 (1946)". Each is a possible gap.
 - Where titles are stated apart, one that's both earlier and later than another calls each of its gaps a possible gap, since the other may fill it.
 - A gap isn't named if another run may fill it, as years may fill a gap in undated volumes. If there's no telling which of two runs borders a gap, that side is given as a date.
+- An embargo in years, such as "1 year" or "P1Y", rolls. It isn't counted in calendar years.
 - An embargo of 0 days, months or years is no embargo.
 - A month is open once all of it is past the embargo, and uncertain while only part of it is. A summary leaves out a holding's last volume if the embargo falls in that volume's year, though `find` still finds its open months, and they aren't called a gap.
 - If a run's first volume may itself be under embargo, the summary says "any issues from v.19 on that came out by June 2026".
 - A holding with an embargo is quoted if it ends at a volume with no year.
-- An open run includes every later volume. An issue dated after this month is available only in a run that ends at a dated issue, and is otherwise uncertain, since it may have come early. Today's date is UTC's.
+- An open run includes every later volume, even one that's cited with no year, so `--volume 9999` is available in "v.1-". An issue dated after this month is available only in a run that ends at a dated issue, and is otherwise uncertain, since it may have come early. Today's date is UTC's.
 - Titles share one summary only if each has holdings, the oldest's span three years, and their dated volumes show that the numbering went on. Otherwise each has its own.
 - If the titles with the name asked for are all earlier or later titles of one another, and their answers give every holding the same verdict and quote the same ones, `find` prints only the latest title's answer. A holding that an answer doesn't name counts as Not held there. Otherwise it prints a warning and each answer, and exits with 1.
 - An issue is available under another title only if the cited date is clear of that run's end nearest the change. Otherwise it's uncertain.
