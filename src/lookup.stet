@@ -227,6 +227,10 @@ fn titles_named(journal: Journal, key: Str) -> List<Int> {
     .filter(index => has_name(journal.titles[index], name => name == key))
 }
 
+fn has_title_named(journal: Journal, key: Str) -> Bool {
+  journal.titles.any(title => has_name(title, name => name == key))
+}
+
 // Returns the index of the journal that has this name, if just one does.
 fn only_journal_named(catalog: [Journal], key: Str) -> Size? {
   claim if result is some(only) {
@@ -235,10 +239,9 @@ fn only_journal_named(catalog: [Journal], key: Str) -> Size? {
     }
   }
 
-  is_named =
-    catalog.map(journal => journal.titles.any(title => has_name(title, name => name == key)))
-  first = try is_named.find(true)
-  if is_named.find_last_where(named => named) == first { first } else { none }
+  first = try catalog.find_where(journal => has_title_named(journal, key))
+  last = catalog.find_last_where(journal => has_title_named(journal, key))
+  if last == first { first } else { none }
 }
 
 // Returns the latest title's answer, if all the titles with this name are earlier or later titles
