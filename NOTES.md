@@ -1,17 +1,20 @@
 # Notes
 
 ## Open questions
-- **Do exports have coded holdings (853/863), or holdings records that only point to a journal by 004?** The first are quoted and not interpreted. The second have no ISSN, so they stand alone, and `review` lists them.
+- **Should a holdings record with no parent have its title changes followed?** It "stands alone as today", and they used to be. But that could join two journals, or offer its issues in one, against rule 9. So they aren't followed.
+- **Should a coded value with a slash, such as `$i 1950/1951`, be counted?** It isn't one of the three forms that were given, so it's quoted, though "v.1(1950/1951)" is counted.
 
 ## Rules that must always hold
 1. I'm told that an issue is available only if some holding includes it.
 2. Combining holdings never closes a real gap, and never loses an issue that the library has.
 3. I'm never sent to online access for an issue that's still under its embargo.
-4. Two journals are never joined because their titles are alike. Only ISSNs join records.
+4. Two journals are never joined because their titles are alike. Only ISSNs join records, except that an id ties a holdings record to its parent.
 5. A holding that can't be interpreted is never guessed at or dropped. It's quoted for a librarian.
 6. I'm never turned away from an issue that can be read, whether by "Not held", by "Under embargo" or by a named gap.
 7. A deleted record or a related link never makes an issue Available, and never closes a gap.
 8. Whatever is left out of the count is shown to a librarian, except an online place that says nothing more.
+9. A holdings record never makes an issue available in any journal but its parent's, and never joins two journals.
+10. Coded holdings offer exactly the issues that they would if written out.
 
 ## Other rules
 - The map is the JSON file in README.md, and one without `online_places` names no such place. MARC has no standard subfield for an embargo's length, so the sample's `856$e` is a local choice.
@@ -22,11 +25,11 @@
 - If a record has a plain title change that names its own (first) ISSN, the old and new titles are one title, which may have started again at v.1. So each holding in that title's records is quoted if one of its runs starts or ends at a volume with no year. `review` lists the change too.
 - Mergers, splits and absorptions aren't followed, since such journals ran side by side. The sample's map leaves out their indicators, and `review` quotes them.
 - A title goes by the shortest name in its records, and a journal by its latest title's. If a title changed back to its old ISSN, either may be taken for the latest.
-- In a statement, a number from 1600 to 2999 with no caption is a year. Issues count from 1. A semicolon breaks a run, as a comma does.
+- In a statement, a number from 1600 to 2999 with no caption is a year. Issues count from 1. A semicolon breaks a run, as a comma does. One closing comma or semicolon is ignored, except after a dash or "to".
 - A statement is quoted if it has a one-digit number, a comma and a three-digit number with no space between, as in "v.1-1,200". In a remark, "v.1,200" may be about any volume from v.1 to v.1200. "v.98,100-105" and "v.1, 200" are lists.
 - Seasons, new series, issues with no volume, and a volume with a month but no issue are all quoted. So is "v.1:no.2-20" if its dates span three years or more, since the 20 may be a volume.
 - No note is harmless, since "Shelved downstairs" can't be told from "v.3 lost". Any note that the map names has its holding quoted.
-- A field such as "Lacks v.3", or one with a note and no statement, has the record's other ranges of that tag quoted too, unless each field names its own place, as links do. Any other field with a note or an unreadable statement does that to the ranges at its own place that may share a volume or year with it.
+- A field such as "Lacks v.3", or one with a note and no statement, has the record's other ranges of that kind quoted too, unless each field names its own place, as links do. Any other field with a note or an unreadable statement does that to the ranges at its own place that may share a volume or year with it.
 - A holding is at the place field before it. If a record lists its places together, it's at "A or B". A place or a note with no statement is quoted, like a link with none.
 - But a place with no statement isn't quoted if its first mapped value is one of the map's `online_places`, whatever the case, it has no note, and its record has an 856 that's counted or quoted as a holding.
 - "v.5 no.12" isn't known to be followed by v.6, nor "v.5 (1954)" by "1955", nor "v.10 (1939)" by "v.11 (1946)". Each is a possible gap.
@@ -43,3 +46,19 @@
 - An issue is available under another title only if the cited date is clear of that run's end nearest the change. Otherwise it's uncertain.
 - A superseded title's open run only counts for citations of that title, up to where a later title's holdings begin.
 - If any file can't be read, or has a field that's misplaced or in another namespace, nothing is stated, since a partial catalog would show false gaps.
+- An index field is read for nothing else, whatever the map. A record that only has indexes has no holdings.
+
+### Holdings records
+- An id has to match exactly, once its spaces are tidied as every field's are. A blank one matches nothing. A record with several 004s matches by any of them, and `review` lists each that matches nothing.
+- A tied record's holdings come straight after its parent's own, in the order read, and before those of the title's next record.
+- A tied record's name and title changes are ignored, even by `review`, which heads it with its own position and id and its parent's name. An ISSN of its own that isn't valid is still listed.
+- A parent's embargo or note that has another tag than the statement's applies to its holdings records too, and is quoted after their own. A holding with an embargo from each record has more than one, and is quoted. Nothing else passes between records, so a parent's place or note with no statement beside it is still quoted.
+- If several titles match, the record's holdings are quoted, and its indexes listed, under each. It takes no embargo or note from any, and a holding that's quoted anyway keeps its own reason. `review` lists the record once, with no name.
+- `review` doesn't say that a holdings record with a match has no ISSN, or that any record that it matches has no holdings. It does say so of a holdings record that has none.
+
+### Coded holdings
+- An 863 uses the 853 whose `$8` is what comes before the period in its own. Captions may be in any case. Its `$p`, `$t` and `$w` are ignored, and so is a `$j (season)` beside an issue.
+- A coding isn't understood if its `$8`, or a value or caption that it uses, is blank or repeated, if only some values are open, if a month isn't from 1 to 12, or if a year would be read as a volume. An 863 with only `$i`, or `$i` and `$j`, spells dates alone.
+- Second indicator 4 is the reason that's given for quoting an 863, whatever else is wrong with it.
+- An unreadable or unpublished 863 is a remark about the volumes or years in its `$a`, or in its `$i` if it has no `$a`. An open value is about all later ones too.
+- Counted 863s that share a record, an 853 and a place's name are one holding, listed where the first is, with their runs joined as in a summary. Each is counted or quoted by itself first.
