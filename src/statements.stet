@@ -36,6 +36,8 @@ fn eat_dash(edit input: Scanner) -> Bool {
   input.eat_token("-") or input.eat_token("–") or input.eat_keyword("to", letters)
 }
 
+fn eat_run_separator(edit input: Scanner) -> Bool { input.eat_token(",") or input.eat_token(";") }
+
 fn eat_open_end(edit input: Scanner) -> Bool {
   input.eat_keyword("present", letters) or input.skip_to_token() is none | some(')' | '.')
 }
@@ -244,7 +246,8 @@ fn possible_thousands(text: Str) -> List<Volume> {
   found
 }
 
-// Returns the runs in a statement, which has to be all volumes or all dates.
+// Returns the runs in a statement, which has to be all volumes or all dates. It may close with a
+// comma or a semicolon, as one that's continued in the next field does. But "v.1-," isn't open.
 pub fn parse(statement: Str) -> List<Run> {
   if not possible_thousands(statement).is_empty() { fail Unreadable.ambiguous }
 
@@ -260,11 +263,13 @@ pub fn parse(statement: Str) -> List<Run> {
 
     if run.is_backwards() { fail Unreadable.backwards }
     found.push(run)
-    if not input.eat_token(",") and not input.eat_token(";") { break }
+    if not eat_run_separator(edit input) { break }
+    if input.skip_to_token() is none { return found }
   }
 
   // Two slashes mean that the journal ceased.
   _ = input.eat_token(".") or (found.all(run => run.last is not none) and input.eat_token("//"))
+  _ = eat_run_separator(edit input)
   if input.skip_to_token() is not none { fail Unreadable.wording }
   found
 }
@@ -301,8 +306,7 @@ pub fn span_named_in(remark: Str) -> Run? {
 }
 
 fn eat_list_separator(edit input: Scanner) -> Bool {
-  input.eat_token(",")
-    or input.eat_token(";")
+  eat_run_separator(edit input)
     or input.eat_token("/")
     or input.eat_token("&")
     or input.eat_keyword("and", letters)

@@ -22,6 +22,17 @@ test "commas and semicolons separate runs" {
   expect reading("1950-1955, 1957") == "1950 to 1955; 1957"
 }
 
+test "one closing comma or semicolon is ignored" {
+  statement = each("v.5", "v.1-5, 7", "v.5:no.2", "1950:Mar.", "v.1-5//", "1997-present", "(1997-)")
+  expect parse(statement + each(",", ";", " , ")) == parse(statement)
+}
+
+test "a closing comma or semicolon isn't ignored after a dash, or after another" {
+  statement =
+    each("v.1-", "v.1(1950)- ", "v.1:no.2–", "1997-", "v.1 to", "v.1,", "v.1;", "v.1,.", "")
+  expect parse(statement + each(",", ";")) fails :wording
+}
+
 test "issues" {
   expect reading(each("v.5:no.1-3(1954)", "v.5, no.1-no.3 (1954)", "5:1-3 (1954)"))
     == "v.5 no.1 (1954) to v.5 no.3 (1954)"
@@ -57,7 +68,7 @@ test "a statement with anything unknown in it is refused whole" {
     "no.1-50",
     "195?-1960",
     "1950-69",
-    "v.1-5,",
+    "v.1-5,,",
     "v.1-, v.5",
     "v.1(1950",
     "v.2(1951:spring)",
@@ -184,6 +195,9 @@ test "a statement is read as just the runs that were written" (ranges: Ranges, e
     }
 
     expect parse(statement) == written
+    if not ends_open {
+      expect parse(statement + ranges[0].separator.text) == written
+    }
   }
 }
 
