@@ -50,10 +50,11 @@ The exit code is 2 for a bad option, map or file, and 1 if `find` doesn't show t
 | `holdings` (required) | For each kind of holding, a `format` to call it by and its `statement`, and optionally its `place`, `embargo` and `notes`. An embargo or note with another tag applies to all of the record's holdings of that kind. |
 | `earlier_title`, `later_title` | A linked title's `issn` and optional `title`, and the `second_indicators` that mean a plain change of title. |
 | `other_holdings` | Tags of holdings that are always quoted. |
+| `indexes` | Tags of indexes. They hold no issues, so only `coverage` lists them, last under their title. |
 | `online_places` | Names of places that only mean "online", such as `Internet`, in any case. |
 | `id` | The record's number, for `review`. |
 
-- **Statements** look like `v.1(1950)-v.8(1957), v.11(1960)-`, `v.1-20 (1950-1969)`, `v.5:no.1-3`, `Mar. 1997-2003` or `1997 to present`.
+- **Statements** look like `v.1(1950)-v.8(1957), v.11(1960)-`, `v.1-20 (1950-1969)`, `v.5:no.1-3`, `Mar. 1997-2003` or `1997 to present`. One closing comma or semicolon is ignored, except after a dash.
 - **Embargoes** look like `12 months`, `90 days`, `P1Y`, `Most recent 2 years not available` or `5-year moving wall`, which leaves out this year and the five before.
 
 A holding with any other wording, or with a note, is quoted and not counted. So is a place with no statement, unless it's one of the `online_places`, has no note, and its record has an 856 that's a holding. [NOTES.md](NOTES.md) has the finer rules.

@@ -8,6 +8,7 @@
     {"format": "Print", "statement": "866$a", "place": "852$bh", "notes": ["866$xz", "852$z"]},
     {"format": "Online", "statement": "856$3", "place": "856$yu", "embargo": "856$e", "notes": ["856$z"]}
   ],
-  "other_holdings": ["863", "867", "868"],
+  "other_holdings": ["863", "864", "867"],
+  "indexes": ["865", "868"],
   "online_places": ["Internet"]
 }

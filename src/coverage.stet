@@ -70,7 +70,9 @@ fn summary(titles: [Title], today: Date, is_in_a_loop: Bool = false) -> List<Tex
 }
 
 fn holding_lines(title: Title) -> List<Text> {
-  title.holdings().map(holding => "{holding}") + title.unread_holdings().map(holding => "{holding}")
+  title.holdings().map(holding => "{holding}")
+    + title.unread_holdings().map(holding => "{holding}")
+    + title.records.flat_map(record => record.indexes.map(field => "Index: \"{field}\""))
 }
 
 fn indented(lines: [Text]) -> List<Text> { lines.map(line => "  {line}") }

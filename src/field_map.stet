@@ -67,7 +67,14 @@ pub data FieldMap {
   later_title: TitleChangeFields? = none,
   holdings: List<HoldingFields>,
   other_holdings: List<Tag> = [],  // These are always quoted.
+  indexes: List<Tag> = [],
   online_places: List<Text> = [],
+}
+  where not indexes.any(tag => is_holdings_tag(tag, holdings, other_holdings)),
+    "an index's tag can't also be a statement's, or in other_holdings"
+
+fn is_holdings_tag(tag: Str, holdings: [HoldingFields], others: [Tag]) -> Bool {
+  holdings.any(fields => fields.statement.tag == tag) or others.any(other => other == tag)
 }
 
 FieldMap is Json
@@ -86,6 +93,6 @@ pub fn FieldMap.tags(self) -> List<Text> {
 
   var tags = Set<Text>()
   for selector in selectors { tags.add(selector?.tag else continue) }
-  for tag in @other_holdings { tags.add(tag) }
+  for tag in @other_holdings + @indexes { tags.add(tag) }
   tags.keys()
 }

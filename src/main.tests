@@ -340,3 +340,18 @@ test "a journal whose only holding is quoted is found, and is uncertain" with sc
     ])
   })
 }
+
+test "indexes are listed last under their title, and hold no issues" with scenarios {
+  records: List<Text> = ["868 $a v.1/20 | {tides_with_gap} | 865 $8 1.1 $a 9 $z Lacks v.3"]
+  with_sample(() => {
+    expect ask_about(records, "review") == printed(0, ["Nothing needs review."])
+    expect ask_about(records, "find --journal Tides --volume 9")
+      == printed(1, ["Not held: Tides (ISSN 1111-1119), v.9"])
+    expect ask_about(records + ["{tides} | 867 $a v.4 suppl."], "coverage").stdout.lines()[4..] == [
+      statement_with_gap[3],
+      `  Other, not interpreted: "867 $a v.4 suppl."`,
+      `  Index: "868 $a v.1/20"`,
+      `  Index: "865 $8 1.1 $a 9 $z Lacks v.3"`,
+    ]
+  })
+}

@@ -32,6 +32,7 @@ pub data Serial {
   holdings: List<Holding> = [],
   unread_holdings: List<UnreadHolding> = [],
   undated_quotes: List<UnreadHolding> = [],  // These wait for `quote_undated_holdings`.
+  indexes: List<Field> = [],
   related_links: List<Field> = [],
   unused_links: List<Quote> = [],
 }
@@ -339,6 +340,8 @@ fn Serial.read_changes(edit self, record: Record, mapped: TitleChangeFields?) ->
 // Such a link leads to something about the journal, such as its contents pages.
 fn is_related_link(field: Field) -> Bool { field.tag == link_tag and field.second_indicator == "2" }
 
+fn is_index(field: Field, map: FieldMap) -> Bool { map.indexes.any(tag => tag == field.tag) }
+
 // Where a leader gives the record's status, counting from 0.
 const status_position = 5
 
@@ -347,6 +350,8 @@ pub fn Serial.of(take record: Record, map: FieldMap, position: Str) -> Serial {
   // These are set aside first, so that no part of the map can read them.
   related_links = record.fields.filter(field => is_related_link(field))
   record.fields.retain(field => not is_related_link(field))
+  indexes = record.fields.filter(field => is_index(field, map))
+  record.fields.retain(field => not is_index(field, map))
 
   id = map.id.map(selector => selector.all_values(record).join(" ")) else ""
   var serial = Serial {
@@ -358,6 +363,7 @@ pub fn Serial.of(take record: Record, map: FieldMap, position: Str) -> Serial {
   if serial.is_deleted { return serial }
 
   serial.related_links = related_links
+  serial.indexes = indexes
   for selector in map.issns {
     for field in record.fields {
       serial.issns += valid_issns(field, selector, edit serial.unused_links)
