@@ -59,6 +59,8 @@ pub data HoldingFields {
   notes: List<Selector> = [],
 }
 
+pub fn HoldingFields.is_statement(self, tag: Str) -> Bool { tag == @statement.tag }
+
 pub data FieldMap {
   id: Selector? = none,
   title: Selector,
@@ -74,7 +76,7 @@ pub data FieldMap {
     "an index's tag can't also be a statement's, or in other_holdings"
 
 fn is_holdings_tag(tag: Str, holdings: [HoldingFields], others: [Tag]) -> Bool {
-  holdings.any(fields => fields.statement.tag == tag) or others.any(other => other == tag)
+  holdings.any(fields => fields.is_statement(tag)) or others.any(other => other == tag)
 }
 
 FieldMap is Json

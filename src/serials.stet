@@ -43,23 +43,34 @@ const link_tag = "856"
 const no_statement = "it doesn't say what's held"
 const may_have_restarted = "it has no year, and its title changed without a new ISSN"
 
-// A selector with the holding's own tag reads that field alone. Any other reads the whole record.
-fn fields_about(holding: Field, selector: Selector, record: Record) -> List<Field> {
-  if selector.tag == holding.tag { [holding] } else { selector.fields(record) }
+// Whether the field has an embargo or a note for all holdings of this kind. One that's in a
+// statement's field is only about that statement.
+fn is_qualifier(field: Field, fields: HoldingFields) -> Bool {
+  if fields.is_statement(field.tag) { return false }
+  (fields.embargo is some(embargo) and not embargo.values(field).is_empty())
+    or has_note(field, fields)
 }
 
-fn values_about(holding: Field, selector: Selector, record: Record) -> List<Text> {
-  fields_about(holding, selector, record).flat_map(field => selector.values(field))
-}
+// What other fields say about a record's holdings of one kind.
+type Context { qualifiers: List<Field>, corrections: List<Correction> }
 
 // Returns the fields that may give the place of the holding at `index`. It belongs to the one
 // before it, unless the record lists all its places together, which loses that connection.
-fn place_fields(record: Record, index: Size, place: Selector) -> List<Field> {
+fn place_fields(
+  record: Record,
+  index: Size,
+  place: Selector,
+  fields: HoldingFields,
+) -> List<Field> {
   holding = record.fields[index]
-  candidates = fields_about(holding, place, record)
+  if place.tag == holding.tag or fields.is_statement(place.tag) { return [holding] }
+
+  candidates = place.fields(record)
   if candidates.size <= 1 { return candidates }
 
-  tags = record.fields.map(field => field.tag).filter(tag => tag == holding.tag or tag == place.tag)
+  tags = record.fields
+    .map(field => field.tag)
+    .filter(tag => tag == holding.tag or tag == place.tag or fields.is_statement(tag))
   is_alternating = tags[0] == place.tag
     and every at in 1..tags.size { tags[at - 1] != place.tag or tags[at] != place.tag }
   nearest = record.fields[..index].last_where(field => field.tag == place.tag)
@@ -67,16 +78,17 @@ fn place_fields(record: Record, index: Size, place: Selector) -> List<Field> {
 }
 
 // Whether the place at `index` may have no statement of its own.
-fn is_bare_place(record: Record, index: Size, statement_tag: Str) -> Bool {
+fn is_bare_place(record: Record, index: Size, fields: HoldingFields) -> Bool {
   place_tag = record.fields[index].tag
   next = record.fields[index + 1..].first_where(
-    field => field.tag == place_tag or field.tag == statement_tag
+    field => field.tag == place_tag or fields.is_statement(field.tag)
   )
-  if next is some(field) and field.tag == statement_tag { return false }
+  if next is some(field) and fields.is_statement(field.tag) { return false }
 
   // Places may also be listed together, or each after its statement.
-  tags =
-    record.fields.map(field => field.tag).filter(tag => tag == place_tag or tag == statement_tag)
+  tags = record.fields
+    .map(field => field.tag)
+    .filter(tag => tag == place_tag or fields.is_statement(tag))
   place_count = tags.count(tag => tag == place_tag)
   is_paired_otherwise = tags[0] != place_tag or tags[..place_count].all(tag => tag == place_tag)
   not is_paired_otherwise or place_count > tags.size - place_count
@@ -84,13 +96,14 @@ fn is_bare_place(record: Record, index: Size, statement_tag: Str) -> Bool {
 
 fn place_text(record: Record, index: Size, fields: HoldingFields) -> Text {
   place = fields.place else return fields.format
-  names = place_fields(record, index, place).map(field => place.values(field).join(", "))
+  names = place_fields(record, index, place, fields).map(field => place.values(field).join(", "))
   choices = Set.of(names).keys().filter(name => not name.is_empty()).join(" or ")
   if choices.is_empty() { fields.format } else { "{fields.format} ({choices})" }
 }
 
-fn read_embargo(field: Field, fields: HoldingFields, record: Record) -> Embargo? {
-  match values_about(field, try fields.embargo, record) {
+fn read_embargo(field: Field, fields: HoldingFields, qualifiers: [Field]) -> Embargo? {
+  selector = try fields.embargo
+  match selector.values(field) + qualifiers.flat_map(other => selector.values(other)) {
     [] => none
     [text] => match embargoes.parse(text) {
       none => fail Unread { reason: "its embargo isn't understood" }
@@ -145,32 +158,26 @@ fn corrections_in(record: Record, index: Size, fields: HoldingFields) -> List<Co
 // Catalogers may put "Lacks v.3" in a field of its own, beside the range that it corrects. But
 // fields that each name their own place, as links do, say nothing about each other.
 fn find_corrections(record: Record, fields: HoldingFields) -> List<Correction> {
-  if fields.place?.tag == fields.statement.tag { return [] }
+  if fields.place is some(place) and fields.is_statement(place.tag) { return [] }
   var found = List<Correction>()
   for index, field in record.fields {
-    if field.tag == fields.statement.tag { found += corrections_in(record, index, fields) }
+    if fields.is_statement(field.tag) { found += corrections_in(record, index, fields) }
   }
 
   found
 }
 
-fn read_holding(
-  field: Field,
-  place: Str,
-  fields: HoldingFields,
-  record: Record,
-  corrections: [Correction],
-) -> Holding {
+fn read_holding(field: Field, place: Str, fields: HoldingFields, context: Context) -> Holding {
   runs = read_runs(field, fields)
-  if fields.notes.any(note => not values_about(field, note, record).is_empty()) {
+  if has_note(field, fields) or context.qualifiers.any(other => has_note(other, fields)) {
     fail Unread { reason: "it has a note, which may leave out some issues" }
   }
 
-  if corrections.any(correction => correction.may_change(place, runs)) {
+  if context.corrections.any(correction => correction.may_change(place, runs)) {
     fail Unread { reason: "another field may say that some issues are missing" }
   }
 
-  embargo = read_embargo(field, fields, record)
+  embargo = read_embargo(field, fields, context.qualifiers)
   if embargo is not none and runs.any(run => run.has_undated_end()) {
     fail Unread { reason: "it has an embargo, but no year to apply it to" }
   }
@@ -179,11 +186,11 @@ fn read_holding(
 }
 
 // Quotes a holding's field, with any others that have its embargo or notes.
-fn quote_holding(field: Field, fields: HoldingFields, record: Record) -> Text {
-  var qualifiers = copy fields.notes, quoted: List<Text> = ["{field}"]
-  if fields.embargo is some(embargo) { qualifiers.push(embargo) }
-  for selector in qualifiers {
-    for other in fields_about(field, selector, record) {
+fn quote_holding(field: Field, fields: HoldingFields, qualifiers: [Field]) -> Text {
+  var selectors = copy fields.notes, quoted: List<Text> = ["{field}"]
+  if fields.embargo is some(embargo) { selectors.push(embargo) }
+  for selector in selectors {
+    for other in qualifiers {
       if not selector.values(other).is_empty() { _ = quoted.push_unique("{other}") }
     }
   }
@@ -196,18 +203,22 @@ fn Serial.add_holding(
   record: Record,
   index: Size,
   fields: HoldingFields,
-  corrections: [Correction],
+  context: Context,
 ) {
   field = record.fields[index]
   place = place_text(record, index, fields)
-  holding = read_holding(field, place, fields, record, corrections) catch e {
-    quote = Quote { text: quote_holding(field, fields, record), reason: e.reason }
+  holding = read_holding(field, place, fields, context) catch e {
+    quote = Quote { text: quote_holding(field, fields, context.qualifiers), reason: e.reason }
     @unread_holdings.push(UnreadHolding { field_index: index, place, quote })
     return
   }
 
   if holding.has_undated_volume() {
-    quote = Quote { text: quote_holding(field, fields, record), reason: may_have_restarted }
+    quote = Quote {
+      text: quote_holding(field, fields, context.qualifiers),
+      reason: may_have_restarted,
+    }
+
     @undated_quotes.push(UnreadHolding { field_index: index, place, quote })
   }
 
@@ -229,23 +240,23 @@ fn notes_in(field: Field, fields: HoldingFields) -> List<Text> {
   fields.notes.flat_map(note => note.values(field))
 }
 
+fn has_note(field: Field, fields: HoldingFields) -> Bool { not notes_in(field, fields).is_empty() }
+
 // Whether the place or note at `index` goes with a statement of this kind.
 fn has_statement(record: Record, index: Size, fields: HoldingFields) -> Bool {
-  tag = fields.statement.tag
-  if is_place(record.fields[index], fields) { return not is_bare_place(record, index, tag) }
-  record.fields.any(field => field.tag == tag)
+  if is_place(record.fields[index], fields) { return not is_bare_place(record, index, fields) }
+  record.fields.any(field => fields.is_statement(field.tag))
 }
 
 fn is_statement(field: Field, map: FieldMap) -> Bool {
-  map.holdings.any(fields => field.tag == fields.statement.tag)
+  map.holdings.any(fields => fields.is_statement(field.tag))
 }
 
 // Returns the kind of holding whose place or note is at `index`, if that has no statement.
 fn bare_kind(record: Record, index: Size, map: FieldMap) -> HoldingFields? {
   field = record.fields[index]
   if is_statement(field, map) { return none }
-  kinds =
-    map.holdings.filter(fields => is_place(field, fields) or not notes_in(field, fields).is_empty())
+  kinds = map.holdings.filter(fields => is_place(field, fields) or has_note(field, fields))
   if kinds.any(fields => has_statement(record, index, fields)) { none } else { kinds.first() }
 }
 
@@ -278,12 +289,14 @@ fn Serial.quote_if_bare(edit self, record: Record, index: Size, map: FieldMap) {
 }
 
 fn Serial.add_holdings(edit self, record: Record, map: FieldMap) {
-  corrections = map.holdings.map(fields => find_corrections(record, fields))
+  contexts = map.holdings.map(fields => Context {
+    qualifiers: record.fields.filter(field => is_qualifier(field, fields)),
+    corrections: find_corrections(record, fields),
+  })
+
   for index, field in record.fields {
     for kind, fields in map.holdings {
-      if field.tag == fields.statement.tag {
-        @add_holding(record, index, fields, corrections[kind])
-      }
+      if fields.is_statement(field.tag) { @add_holding(record, index, fields, contexts[kind]) }
     }
 
     @quote_if_bare(record, index, map)
