@@ -14,8 +14,8 @@ pub table Unreadable | reason: Str {
 const digits = ascii_set("0123456789")
 const not_digits = ascii_set_where(c => c is not '0'..='9')
 const letters = ascii_set_where(c => c is 'a'..='z')
-const volume_captions = ["v", "vol", "vols", "volume", "volumes"]
-const issue_captions = ["no", "nos", "iss", "issue", "issues"]
+pub const volume_captions = ["v", "vol", "vols", "volume", "volumes"]
+pub const issue_captions = ["no", "nos", "iss", "issue", "issues"]
 
 // Reads a word, and the period after it if it's an abbreviation.
 fn eat_abbreviation(edit input: Scanner, word: Str) -> Bool {
@@ -203,6 +203,10 @@ fn read_volumes(edit input: Scanner) -> Run {
 fn starts_with_volume(take input: Scanner) -> Bool {
   eat_caption(edit input, volume_captions)
     or (not starts_with_year(input) and not input.eat_word(digits).is_empty())
+}
+
+pub fn is_about_volumes(statement: Str) -> Bool {
+  starts_with_volume(scan.new(statement.lower_ascii()))
 }
 
 fn read_next_volumes(edit input: Scanner, previous: Run?) -> Run {

@@ -1,0 +1,91 @@
+// Writes out coded holdings, such as "863 $8 1.1 $a 1-8 $i 1950-1957", by the captions in another
+// field, such as "853 $8 1 $a v. $i (year)". They're then read as any other statement is.
+import time
+import ./marcxml { Field }
+import ./statements
+
+type Caption = volume | issue | year | month | season
+
+// The captions that one field uses have to be all of the first pattern, or all of the second.
+const numbered_pattern: List<(Text, Caption)> = [
+  ("a", :volume),
+  ("b", :issue),
+  ("i", :year),
+  ("j", :month),
+  ("j", :season),
+]
+
+const dated_pattern: List<(Text, Caption)> = [("a", :year), ("b", :month)]
+
+// Returns none if the subfield is missing, blank or repeated.
+fn only_value(field: Field, code: Str) -> Text? {
+  [subfield] = field.subfields.filter(each => each.code == code) else return none
+  if subfield.value.is_empty() { none } else { subfield.value }
+}
+
+// Returns the one field with "$8 1", for a field with "$8 1.2".
+fn linked_captions(field: Field, candidates: [Field]) -> Field? {
+  link = try only_value(field, "8")
+  (number, _) = link.cut('.')
+  linked = candidates.filter(
+    other => other.subfields.any(subfield => subfield.code == "8" and subfield.value == number)
+  )
+  if linked is [only] and not number.is_empty() { only } else { none }
+}
+
+fn caption_of(code: Str, captions: Field) -> Caption? {
+  text = (try only_value(captions, code)).lower_ascii()
+  if statements.volume_captions.has(text.trim_suffix(".")) { return :volume }
+  if statements.issue_captions.has(text.trim_suffix(".")) { return :issue }
+  match text {
+    "(year)" => :year
+    "(month)" => :month
+    "(season)" => :season
+    else => none
+  }
+}
+
+fn word_for(number: Str, caption: Caption) -> Text? {
+  if number.is_empty() or not number.bytes.all(c => c.is_digit()) { return none }
+  match caption {
+    :volume => "v.{number}"
+    :issue => "no.{number}"
+    :year => number
+    :month => try time.month_names.get((try number.to_int()) - 1)
+    :season => none
+  }
+}
+
+// Writes one end of a range, such as "v.1:no.2(1950:April)".
+fn end_text(words: Map<Caption, Text>) -> Text {
+  numbering = [Caption.volume, :issue].filter_map(caption => words.get(caption)).join(":")
+  date = [Caption.year, :month].filter_map(caption => words.get(caption)).join(":")
+  if numbering.is_empty() or date.is_empty() { numbering + date } else { "{numbering}({date})" }
+}
+
+// Returns the statement that a field spells, or none if its coding isn't understood. `candidates`
+// has all the captions in its record.
+pub fn spell(field: Field, candidates: [Field]) -> Text? {
+  captions = try linked_captions(field, candidates)
+  var used = List<(Text, Caption)>(), first = Map<Caption, Text>(), last = Map<Caption, Text>()
+  for subfield in field.subfields {
+    if subfield.code is "8" | "p" | "t" | "w" | "x" | "z" { continue }
+    caption = try caption_of(subfield.code, captions)
+    used.push((subfield.code, caption))
+    if caption is :season and only_value(field, "b") is not none { continue }
+
+    value = try only_value(field, subfield.code)
+    (from, to) = value.cut('-')
+    first[caption] = try word_for(from, caption)
+    if to != "" { last[caption] = try word_for(to else from, caption) }
+  }
+
+  has_pattern =
+    used.all(pair => numbered_pattern.has(pair)) or used.all(pair => dated_pattern.has(pair))
+  is_partly_open = 0 < last.size < first.size
+  if first.is_empty() or not has_pattern or is_partly_open { return none }
+
+  // A year such as 95 mustn't be read as v.95.
+  statement = "{end_text(first)}-{end_text(last)}"
+  if statements.is_about_volumes(statement) == first.has(:volume) { statement } else { none }
+}
