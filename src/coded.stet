@@ -1,7 +1,10 @@
 // Writes out coded holdings, such as "863 $8 1.1 $a 1-8 $i 1950-1957", by the captions in another
 // field, such as "853 $8 1 $a v. $i (year)". They're then read as any other statement is.
 import time
+import ./field_map { Selector }
 import ./marcxml { Field }
+import ./points { Numbering, Point }
+import ./runs { Run }
 import ./statements
 
 type Caption = volume | issue | year | month | season
@@ -88,4 +91,37 @@ pub fn spell(field: Field, candidates: [Field]) -> Text? {
   // A year such as 95 mustn't be read as v.95.
   statement = "{end_text(first)}-{end_text(last)}"
   if statements.is_about_volumes(statement) == first.has(:volume) { statement } else { none }
+}
+
+pub fn is_unpublished(field: Field) -> Bool { field.second_indicator == "4" }
+
+fn values(field: Field, codes: Str) -> List<Text> {
+  Selector { tag: field.tag, codes }.values(field)
+}
+
+pub fn notes(field: Field) -> List<Text> { values(field, "xz") }
+
+// Returns what says which issues a field is about, even if it can't be read.
+pub fn subject(field: Field) -> List<Text> {
+  numbers = values(field, "a")
+  if numbers.is_empty() { values(field, "i") } else { numbers }
+}
+
+// Returns the span of the volumes or years that a field is about, and never what's held.
+pub fn span_named_in(field: Field, candidates: [Field]) -> Run? {
+  text = subject(field).join(",")
+  numbers = text.split_in(statements.not_digits).filter_map(digits => digits.to_int()).sorted()
+
+  // Only a caption tells v.1950 from the year 1950.
+  has_volumes = not values(field, "a").is_empty()
+    and linked_captions(field, candidates) is some(captions)
+    and caption_of("a", captions) == :volume
+  span = if has_volumes {
+    named = numbers.map(volume => Point { numbering: Numbering { volume } })
+    Run { first: try named.first(), last: named.last() }
+  } else {
+    try statements.span_named_in(numbers.map(number => "{number}").join(" "))
+  }
+
+  if text.ends_with("-") { Run { first: span.first, last: none } } else { span }
 }

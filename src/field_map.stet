@@ -51,15 +51,28 @@ pub data TitleChangeFields {
   second_indicators: List<Text>,
 }
 
+pub data CodedFields { captions: Tag, values: Tag }
+
 pub data HoldingFields {
   format: Text,
   statement: Selector,
   place: Selector? = none,
   embargo: Selector? = none,
   notes: List<Selector> = [],
+  coded: CodedFields? = none,
 }
 
-pub fn HoldingFields.is_statement(self, tag: Str) -> Bool { tag == @statement.tag }
+pub fn HoldingFields.is_statement(self, tag: Str) -> Bool {
+  tag == @statement.tag or @is_coded(tag)
+}
+
+pub fn HoldingFields.is_coded(self, tag: Str) -> Bool {
+  @coded is some(coded) and tag == coded.values
+}
+
+pub fn HoldingFields.is_captions(self, tag: Str) -> Bool {
+  @coded is some(coded) and tag == coded.captions
+}
 
 pub data FieldMap {
   id: Selector? = none,
@@ -73,10 +86,20 @@ pub data FieldMap {
   online_places: List<Text> = [],
 }
   where not indexes.any(tag => is_holdings_tag(tag, holdings, other_holdings)),
-    "an index's tag can't also be a statement's, or in other_holdings"
+    "an index's tag can't also be a statement's, or in other_holdings",
+    not reuses_coded_tag(holdings, other_holdings),
+    "a coded tag can't also be a statement's, or in other_holdings"
 
 fn is_holdings_tag(tag: Str, holdings: [HoldingFields], others: [Tag]) -> Bool {
   holdings.any(fields => fields.is_statement(tag)) or others.any(other => other == tag)
+}
+
+fn reuses_coded_tag(holdings: [HoldingFields], others: [Tag]) -> Bool {
+  holdings.filter_map(fields => fields.coded).any(coded => {
+    is_holdings_tag(coded.captions, holdings, others)
+      or holdings.any(fields => fields.statement.tag == coded.values)
+      or others.has(coded.values)
+  })
 }
 
 FieldMap is Json
@@ -96,5 +119,9 @@ pub fn FieldMap.tags(self) -> List<Text> {
   var tags = Set<Text>()
   for selector in selectors { tags.add(selector?.tag else continue) }
   for tag in @other_holdings + @indexes { tags.add(tag) }
+  for holding in @holdings {
+    if holding.coded is some(coded) { tags.extend([coded.captions, coded.values]) }
+  }
+
   tags.keys()
 }

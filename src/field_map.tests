@@ -4,7 +4,7 @@ const sample: Str = embed "../sample/map.json"
 
 test "a map names every tag that has to be read" {
   expect parse(sample.replace("856$e", "506$a").replace("856$z", "590$a")).tags().sorted().join(" ")
-    == "001 022 245 506 590 776 780 785 852 856 863 864 865 866 867 868"
+    == "001 022 245 506 590 776 780 785 852 853 856 863 864 865 866 867 868"
 }
 
 test "a mistake in a map is refused" {
@@ -17,6 +17,13 @@ test "a mistake in a map is refused" {
     ("865", "866"),
     ("868", "856"),
     ("868", "867"),
+    ("868", "863"),
+    ("864", "863"),
+    ("864", "853"),
+    ("863", "866"),
+    ("863", "856"),
+    ("853", "866"),
+    ("853", "863"),
   )
   expect parse(sample.replace(right, wrong)) fails json.Error { .. }
 }

@@ -217,9 +217,9 @@ test "a link to contents pages closes no gap, and is listed after the quoted hol
   with_sample(() => {
     expect ask_about(["{tides_with_gap} | {contents}"], "coverage")
       == printed(0, statement_with_gap)
-    expect ask_about(["{tides} | 780 0 $t Waves | {contents} | 863 $a 9"], "review") == printed(0, [
+    expect ask_about(["{tides} | 780 0 $t Waves | {contents} | 864 $a 9"], "review") == printed(0, [
       "r.xml, record 1: Tides",
-      `  Not interpreted, since this kind of field isn't interpreted: "863 $a 9"`,
+      `  Not interpreted, since this kind of field isn't interpreted: "864 $a 9"`,
       `  Not counted, since it links to a related resource: "856 $3 v.1(1950)-v.20(1969) $y Contents"`,
       `  Not linked, since it names a title, but no ISSN: "780 $t Waves"`,
     ])

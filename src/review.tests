@@ -38,6 +38,7 @@ table Entry   | field: Str                          | is_quoted: Bool {
   odd_embargo | "856 $3 1997- $e # weeks"           | true
   bare_link   | "856 $u https://journals.example/#" | true
   coded       | "863 $a #"                          | true
+  supplement  | "864 $a #"                          | true
 }
 
 type RecordIndex = Int where 0 <= it < 4
@@ -79,7 +80,7 @@ table Dating  | field: Str                   | lacks_year: Bool {
   both_ends   | "866 $a v.#-99 (1950-1999)"  | false
   dated_open  | "856 $3 v.#(1950)-"          | false
   years       | "856 $3 1950-1999 $y Site #" | false
-  coded       | "863 $a #"                   | false
+  supplement  | "864 $a #"                   | false
 }
 
 table Change | start: Str | is_plain: Bool {
@@ -104,7 +105,7 @@ test "a title that kept its ISSN has just its undated holdings quoted, in all of
     field = dating.field.replace("#", "{number}")
     texts[index].add("| {field}")
     may_restart = change.is_plain and (index == 3) == (changed == 3)
-    if dating is :coded or (dating.lacks_year and may_restart) { expected[index].push(field) }
+    if dating is :supplement or (dating.lacks_year and may_restart) { expected[index].push(field) }
   }
 
   records = texts.map(text => serial(text))

@@ -1,5 +1,6 @@
 // Applies the map of fields to one record.
 import unicode
+import ./coded
 import ./embargoes { Embargo }
 import ./field_map { FieldMap, HoldingFields, Selector, TitleChangeFields }
 import ./holdings { Holding }
@@ -52,7 +53,7 @@ fn is_qualifier(field: Field, fields: HoldingFields) -> Bool {
 }
 
 // What other fields say about a record's holdings of one kind.
-type Context { qualifiers: List<Field>, corrections: List<Correction> }
+type Context { captions: List<Field>, qualifiers: List<Field>, corrections: List<Correction> }
 
 // Returns the fields that may give the place of the holding at `index`. It belongs to the one
 // before it, unless the record lists all its places together, which loses that connection.
@@ -114,8 +115,17 @@ fn read_embargo(field: Field, fields: HoldingFields, qualifiers: [Field]) -> Emb
   }
 }
 
-fn read_runs(field: Field, fields: HoldingFields) -> List<Run> {
-  statement = fields.statement.values(field).join(", ")
+fn statement_in(field: Field, fields: HoldingFields, captions: [Field]) -> Text {
+  if not fields.is_coded(field.tag) { return fields.statement.values(field).join(", ") }
+  if coded.is_unpublished(field) {
+    fail Unread { reason: "it lists issues that weren't published" }
+  }
+
+  coded.spell(field, captions) else fail Unread { reason: "its coding isn't understood" }
+}
+
+fn read_runs(field: Field, fields: HoldingFields, captions: [Field]) -> List<Run> {
+  statement = statement_in(field, fields, captions)
   if statement.is_empty() { fail Unread { reason: no_statement } }
   statements.parse(statement) catch e { fail Unread { reason: e.reason } }
 }
@@ -141,34 +151,61 @@ fn Correction.may_change(self, place: Str, runs: [Run]) -> Bool {
   }
 }
 
-fn corrections_in(record: Record, index: Size, fields: HoldingFields) -> List<Correction> {
-  field = record.fields[index]
-  (statement, notes) = (fields.statement.values(field), notes_in(field, fields))
-  own_runs: List<Run> = read_runs(field, fields) catch _ { [] }
-  remarks = if own_runs.is_empty() { statement + notes } else { copy notes }
-  is_only_a_note = statement.is_empty() and not notes.is_empty()
-  if is_only_a_note or (own_runs.is_empty() and has_word_for_gaps(field)) { return [:anything] }
+// Returns what a statement that can't be counted is about.
+fn spans_named_in(field: Field, fields: HoldingFields, captions: [Field]) -> List<Run> {
+  if fields.is_coded(field.tag) { return [coded.span_named_in(field, captions) else return []] }
+  fields.statement.values(field).filter_map(remark => statements.span_named_in(remark))
+}
 
-  if remarks.is_empty() { return [] }
+fn corrections_in(
+  record: Record,
+  index: Size,
+  fields: HoldingFields,
+  captions: [Field],
+) -> List<Correction> {
+  field = record.fields[index]
+  notes = notes_in(field, fields)
+  var spans: List<Run> = read_runs(field, fields, captions) catch _ { [] }
+  if spans.is_empty() {
+    statement = if fields.is_coded(field.tag) {
+      coded.subject(field)
+    } else {
+      fields.statement.values(field)
+    }
+
+    is_only_a_note = statement.is_empty() and not notes.is_empty()
+    if is_only_a_note or has_word_for_gaps(field) { return [:anything] }
+    spans = spans_named_in(field, fields, captions)
+  } else if notes.is_empty() {
+    return []
+  }
+
   place = place_text(record, index, fields)
-  spans = own_runs + remarks.filter_map(remark => statements.span_named_in(remark))
+  spans += notes.filter_map(note => statements.span_named_in(note))
   spans.map(span => Correction.at(place, span))
 }
 
 // Catalogers may put "Lacks v.3" in a field of its own, beside the range that it corrects. But
 // fields that each name their own place, as links do, say nothing about each other.
-fn find_corrections(record: Record, fields: HoldingFields) -> List<Correction> {
+fn find_corrections(record: Record, fields: HoldingFields, captions: [Field]) -> List<Correction> {
   if fields.place is some(place) and fields.is_statement(place.tag) { return [] }
   var found = List<Correction>()
   for index, field in record.fields {
-    if fields.is_statement(field.tag) { found += corrections_in(record, index, fields) }
+    if fields.is_statement(field.tag) { found += corrections_in(record, index, fields, captions) }
   }
 
   found
 }
 
+fn Context.of(record: Record, fields: HoldingFields) -> Context {
+  captions = record.fields.filter(field => fields.is_captions(field.tag))
+  qualifiers = record.fields.filter(field => is_qualifier(field, fields))
+  corrections = find_corrections(record, fields, captions)
+  Context { captions, qualifiers, corrections }
+}
+
 fn read_holding(field: Field, place: Str, fields: HoldingFields, context: Context) -> Holding {
-  runs = read_runs(field, fields)
+  runs = read_runs(field, fields, context.captions)
   if has_note(field, fields) or context.qualifiers.any(other => has_note(other, fields)) {
     fail Unread { reason: "it has a note, which may leave out some issues" }
   }
@@ -237,7 +274,8 @@ fn is_place(field: Field, fields: HoldingFields) -> Bool {
 }
 
 fn notes_in(field: Field, fields: HoldingFields) -> List<Text> {
-  fields.notes.flat_map(note => note.values(field))
+  mapped = fields.notes.flat_map(note => note.values(field))
+  if fields.is_coded(field.tag) { mapped + coded.notes(field) } else { mapped }
 }
 
 fn has_note(field: Field, fields: HoldingFields) -> Bool { not notes_in(field, fields).is_empty() }
@@ -289,11 +327,7 @@ fn Serial.quote_if_bare(edit self, record: Record, index: Size, map: FieldMap) {
 }
 
 fn Serial.add_holdings(edit self, record: Record, map: FieldMap) {
-  contexts = map.holdings.map(fields => Context {
-    qualifiers: record.fields.filter(field => is_qualifier(field, fields)),
-    corrections: find_corrections(record, fields),
-  })
-
+  contexts = map.holdings.map(fields => Context.of(record, fields))
   for index, field in record.fields {
     for kind, fields in map.holdings {
       if fields.is_statement(field.tag) { @add_holding(record, index, fields, contexts[kind]) }

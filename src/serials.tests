@@ -141,6 +141,7 @@ table SampleField | text: Str             | is_holding: Bool {
   vague           | "866 $a Some"         | true
   online          | "856 $3 1997- $e P1Y" | true
   coded           | "863 $a 1"            | true
+  supplement      | "864 $a 1"            | true
   place           | "852 $b Main"         | false
   noted_place     | "852 $b Annex $z Ask" | false
 }
@@ -227,7 +228,7 @@ table Neighbor | field: Str                           | is_online_holding: Bool 
   counted      | "856 0 $3 1997-"                     | true
   quoted       | "856 1 $u https://journals.example/" | true
   related      | "856 2 $3 1997-"                     | false
-  coded        | "863 $a 1"                           | false
+  supplement   | "864 $a 1"                           | false
 }
 
 test "a bare place is quoted unless it only says that the record's link is online" (
@@ -258,4 +259,65 @@ test "an online place is quoted unless the map names it, and has the link shown"
     """)
   read = Serial.of(helpers.record("852 $b RÉSEAU | 856 $3 1997- $y Réseau"), map, "a record")
   expect read.unread_holdings.map(holding => holding.quote.text[..3]).join(" ") == quoted
+}
+
+const monthly = "853 $8 1 $a v. $b no. $i (year) $j (month)"
+
+fn reasons(fields: Str) -> List<Text> {
+  serial(fields).unread_holdings.map(holding => holding.quote.reason)
+}
+
+test "a coded holding gets its place as a written one does" {
+  fields =
+    "{monthly} | 852 $b A | 863 $8 1.1 $a 1 | 852 $b B | 866 $a v.2 | 852 $b C | 863 $8 1.2 $a 3"
+  expect holding_lines(fields) == ["Print (A): v.1", "Print (B): v.2", "Print (C): v.3"]
+  expect reasons(fields) == []
+  expect reasons("852 $b A | {monthly}") == ["it doesn't say what's held"]
+}
+
+test "a coded holding is quoted with the reason" {
+  (field, reason) = each(
+    ("863 $8 2.1 $a 1-5", "its coding isn't understood"),
+    ("863 4 $8 1.1 $a 6", "it lists issues that weren't published"),
+    ("863 4 $a 6", "it lists issues that weren't published"),
+    ("863 $8 1.1 $a 8-3", "a range ends before it starts"),
+    ("863 $8 1.1 $a 5 $i 1954 $j 06", "it can be read in more than one way"),
+    ("863 $8 1.1 $b 1-50", "its wording isn't understood"),
+    ("863 $8 1.1 $a 1-5 $x Check", "it has a note, which may leave out some issues"),
+    ("863 $8 1.1 $a 1-5 $z Damp", "it has a note, which may leave out some issues"),
+    ("852 $z Damp | 863 $8 1.1 $a 1-5", "it has a note, which may leave out some issues"),
+  )
+  expect holding_lines("{monthly} | {field}") == [] and reasons("{monthly} | {field}") == [reason]
+}
+
+test "notes and remarks reach among coded and written statements" {
+  range = each("863 $8 1.1 $a 2-10 $i 1951-1959", "866 $a v.2(1951)-v.10(1959)")
+  (remark, is_stopped) = each(
+    ("866 $a Lacks v.30", true),
+    ("866 $a v.3 $z Damp", true),
+    ("866 $a v.30 $z Damp", false),
+    ("863 $8 1.2 $z Damp", true),
+    ("863 $8 1.2 $a 3 $z Damp", true),
+    ("863 $8 1.2 $a 30 $z Damp", false),
+    ("863 $8 1.2 $a 30 $x v.3 is damp", true),
+    ("863 $8 1.2 $a 30 $c 1 $z Missing", true),
+    ("863 $8 1.2 $a 30 $b 3 $c 4", false),
+    ("863 $8 3.2 $a [3]", true),
+    ("863 $8 3.2 $a 1955", true),
+    ("863 $8 3.2 $a 1965", false),
+    ("863 4 $8 1.2 $a 6", true),
+    ("863 4 $8 1.2 $a 1", false),
+    ("863 4 $8 1.2 $a 1-", true),
+    ("863 4 $8 1.2 $a 11-", false),
+    ("863 4 $8 1.2 $a 1955", false),
+    ("863 4 $8 1.2 $i 1955", true),
+    ("852 $b Annex | 863 4 $8 1.2 $a 6", false),
+  )
+  expect holding_lines("852 $b Main | {monthly} | {range} | {remark}")
+    == if is_stopped { [] } else { ["Print (Main): v.2 (1951) to v.10 (1959)"] }
+}
+
+test "an unpublished volume whose number looks like a year stops its range" {
+  expect holding_lines("{monthly} | 863 $8 1.1 $a 1900-2000 $i 2001-2005 | 863 4 $8 1.2 $a 1950")
+    == []
 }

@@ -12,7 +12,7 @@ pub table Unreadable | reason: Str {
 }
 
 const digits = ascii_set("0123456789")
-const not_digits = ascii_set_where(c => c is not '0'..='9')
+pub const not_digits = ascii_set_where(c => c is not '0'..='9')
 const letters = ascii_set_where(c => c is 'a'..='z')
 pub const volume_captions = ["v", "vol", "vols", "volume", "volumes"]
 pub const issue_captions = ["no", "nos", "iss", "issue", "issues"]
