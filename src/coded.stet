@@ -2,6 +2,7 @@
 // field, such as "853 $8 1 $a v. $i (year)". They're then read as any other statement is.
 import time
 import ./field_map { Selector }
+import ./holdings { Holding }
 import ./marcxml { Field }
 import ./points { Numbering, Point }
 import ./runs { Run }
@@ -26,10 +27,14 @@ fn only_value(field: Field, code: Str) -> Text? {
   if subfield.value.is_empty() { none } else { subfield.value }
 }
 
-// Returns the one field with "$8 1", for a field with "$8 1.2".
-fn linked_captions(field: Field, candidates: [Field]) -> Field? {
+// Returns "1" for a field with "$8 1.2".
+pub fn link_number(field: Field) -> Text? {
   link = try only_value(field, "8")
-  (number, _) = link.cut('.')
+  link.cut('.').0
+}
+
+fn linked_captions(field: Field, candidates: [Field]) -> Field? {
+  number = try link_number(field)
   linked = candidates.filter(
     other => other.subfields.any(subfield => subfield.code == "8" and subfield.value == number)
   )
@@ -125,3 +130,36 @@ pub fn span_named_in(field: Field, candidates: [Field]) -> Run? {
 
   if text.ends_with("-") { Run { first: span.first, last: none } } else { span }
 }
+
+// One field's counted holding. A coded one has the index of its kind in the map, and its link
+// number.
+pub data Counted { holding: Holding, link: (Size, Text)? }
+
+fn Counted.goes_with(self, other: Counted) -> Bool {
+  @link is not none
+    and @link == other.link
+    and @holding.place == other.holding.place
+    and @holding.embargo == other.holding.embargo
+}
+
+// Moves the runs of the fields that go together into the first of them.
+fn gather(fields: [Counted]) -> List<Counted> {
+  var gathered = List<Counted>()
+  for field in fields {
+    if gathered.find_where(first => first.goes_with(field)) is some(index) {
+      gathered[index].holding.runs += field.holding.runs
+    } else {
+      gathered.push(field)
+    }
+  }
+
+  gathered
+}
+
+fn Counted.joined(self) -> Holding {
+  if @link is none { return @holding }
+  Holding { ..@holding, runs: runs.merge(@holding.runs) }
+}
+
+// Returns a record's holdings, with one for all the coded fields that share captions and a place.
+pub fn join(fields: [Counted]) -> List<Holding> { gather(fields).map(each => each.joined()) }

@@ -1,6 +1,6 @@
 // Applies the map of fields to one record.
 import unicode
-import ./coded
+import ./coded { Counted }
 import ./embargoes { Embargo }
 import ./field_map { FieldMap, HoldingFields, Selector, TitleChangeFields }
 import ./holdings { Holding }
@@ -33,6 +33,7 @@ pub data Serial {
   holdings: List<Holding> = [],
   unread_holdings: List<UnreadHolding> = [],
   undated_quotes: List<UnreadHolding> = [],  // These wait for `quote_undated_holdings`.
+  dated_holdings: List<Holding> = [],        // If there are any such quotes, this is what's left.
   indexes: List<Field> = [],
   related_links: List<Field> = [],
   unused_links: List<Quote> = [],
@@ -235,19 +236,20 @@ fn quote_holding(field: Field, fields: HoldingFields, qualifiers: [Field]) -> Te
   quoted.join(" | ")
 }
 
-fn Serial.add_holding(
+// Returns the holding at `index`, or quotes it.
+fn Serial.count_or_quote(
   edit self,
   record: Record,
   index: Size,
   fields: HoldingFields,
   context: Context,
-) {
+) -> Holding? {
   field = record.fields[index]
   place = place_text(record, index, fields)
   holding = read_holding(field, place, fields, context) catch e {
     quote = Quote { text: quote_holding(field, fields, context.qualifiers), reason: e.reason }
     @unread_holdings.push(UnreadHolding { field_index: index, place, quote })
-    return
+    return none
   }
 
   if holding.has_undated_volume() {
@@ -259,12 +261,13 @@ fn Serial.add_holding(
     @undated_quotes.push(UnreadHolding { field_index: index, place, quote })
   }
 
-  @holdings.push(holding)
+  holding
 }
 
 // Whether these can be counted depends on the title's other records, so it's decided later.
 pub fn Serial.quote_undated_holdings(edit self) {
-  @holdings.retain(holding => not holding.has_undated_volume())
+  if @undated_quotes.is_empty() { return }
+  @holdings = replace(edit @dated_holdings, [])
   @unread_holdings += replace(edit @undated_quotes, [])
   @unread_holdings.sort_by(holding => holding.field_index)
 }
@@ -328,9 +331,13 @@ fn Serial.quote_if_bare(edit self, record: Record, index: Size, map: FieldMap) {
 
 fn Serial.add_holdings(edit self, record: Record, map: FieldMap) {
   contexts = map.holdings.map(fields => Context.of(record, fields))
+  var counted = List<Counted>()
   for index, field in record.fields {
     for kind, fields in map.holdings {
-      if fields.is_statement(field.tag) { @add_holding(record, index, fields, contexts[kind]) }
+      if not fields.is_statement(field.tag) { continue }
+      holding = @count_or_quote(record, index, fields, contexts[kind]) else continue
+      number = if fields.is_coded(field.tag) { coded.link_number(field) } else { none }
+      counted.push(Counted { holding, link: number.map(text => (kind, text)) })
     }
 
     @quote_if_bare(record, index, map)
@@ -338,6 +345,11 @@ fn Serial.add_holdings(edit self, record: Record, map: FieldMap) {
       quote = Quote { text: "{field}", reason: "this kind of field isn't interpreted" }
       @unread_holdings.push(UnreadHolding { field_index: index, place: "Other", quote })
     }
+  }
+
+  @holdings = coded.join(counted)
+  if not @undated_quotes.is_empty() {
+    @dated_holdings = coded.join(counted.filter(each => not each.holding.has_undated_volume()))
   }
 }
 

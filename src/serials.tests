@@ -321,3 +321,29 @@ test "an unpublished volume whose number looks like a year stops its range" {
   expect holding_lines("{monthly} | 863 $8 1.1 $a 1900-2000 $i 2001-2005 | 863 4 $8 1.2 $a 1950")
     == []
 }
+
+test "coded holdings that share captions and a place are one, listed where the first is" {
+  fields = [
+    "{monthly} | 853 $8 2 $a v. | 852 $b Main",
+    "863 $8 1.1 $a 11-20 | 866 $a v.9 | 863 $8 2.1 $a 10 | 863 $8 1.2 $a 1-7",
+    "852 $b Annex | 863 $8 1.3 $a 21",
+    "852 $b Main | 863 $8 1.4 $a 8",
+  ]
+  expect holding_lines(fields.join("|")) == [
+    "Print (Main): v.1 to v.8; v.11 to v.20",
+    "Print (Main): v.9",
+    "Print (Main): v.10",
+    "Print (Annex): v.21",
+  ]
+}
+
+test "where numbering may restart, only the undated fields of a coded holding are quoted" {
+  var read = serial(
+    "{monthly} | 863 $8 1.1 $a 1 $i 1950 | 863 $8 1.2 $a 2 | 863 $8 1.3 $a 3 $i 1952 | 863 $8 1.4 $a 4 $i 1953"
+  )
+  expect read.holdings.map(holding => "{holding}") == ["Print: v.1 (1950) to v.4 (1953)"]
+  read.quote_undated_holdings()
+  expect read.holdings.map(holding => "{holding}")
+    == ["Print: v.1 (1950); v.3 (1952) to v.4 (1953)"]
+  expect read.unread_holdings.map(holding => holding.quote.text) == ["863 $8 1.2 $a 2"]
+}
