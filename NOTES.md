@@ -60,5 +60,5 @@
 - An 863 uses the 853 whose `$8` is what comes before the period in its own. Captions may be in any case. Its `$p`, `$t` and `$w` are ignored, and so is a `$j (season)` beside an issue.
 - A coding isn't understood if its `$8`, or a value or caption that it uses, is blank or repeated, if only some values are open, if a month isn't from 1 to 12, or if a year would be read as a volume. An 863 with only `$i`, or `$i` and `$j`, spells dates alone.
 - Second indicator 4 is the reason that's given for quoting an 863, whatever else is wrong with it.
-- An unreadable or unpublished 863 is a remark about the volumes or years in its `$a`, or in its `$i` if it has no `$a`. An open value is about all later ones too.
+- An unreadable or unpublished 863 is a remark about the volumes or years in its `$a`, or in its `$i` if it has no `$a`. An unpublished `6-` is about all later ones too. An unreadable `6-` is only about v.6, as it is in an 866.
 - Counted 863s that share a record, an 853 and a place's name are one holding, listed where the first is, with their runs joined as in a summary. Each is counted or quoted by itself first.

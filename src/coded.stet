@@ -128,7 +128,12 @@ pub fn span_named_in(field: Field, candidates: [Field]) -> Run? {
     try statements.span_named_in(numbers.map(number => "{number}").join(" "))
   }
 
-  if text.ends_with("-") { Run { first: span.first, last: none } } else { span }
+  // Any other open value is only about the number that it names, as it would be if written out.
+  if is_unpublished(field) and text.ends_with("-") {
+    Run { first: span.first, last: none }
+  } else {
+    span
+  }
 }
 
 // One field's counted holding. A coded one has the index of its kind in the map, and its link

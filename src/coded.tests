@@ -1,4 +1,5 @@
-import ./helpers { record }
+import ./helpers { record, serial }
+import ./serials { Serial }
 
 const monthly = "$a v. $b no. $u 12 $i (year) $j (month)"
 const seasonal = "$a v. $b no. $i (year) $j (season)"
@@ -71,4 +72,104 @@ test "a field uses the one set of captions with its number" {
     link => spell(record("863 {link} $a 1990-").fields[0], candidates.fields) else "none"
   )
   expect spellings == ["v.1990-", "1990-", "none", "none", "none", "none", "none"]
+}
+
+// Each has a coding, and the same written out. An end's volume, number, year and month are V, N, Y
+// and M.
+table Form     | coding: Str                      | end: Str {
+  volumes      | "$8 1.1 $a V"                    | "v.V"
+  dated        | "$8 1.1 $a V $i Y $w g"          | "v.V (Y)"
+  issues       | "$8 1.1 $a V $b N"               | "v.V no.N"
+  dated_issues | "$8 1.1 $a V $b N $i Y $j M"     | "v.V no.N (M Y)"
+  part         | "$8 1.1 $a V $i Y $j M"          | "v.V (M Y)"
+  only_years   | "$8 1.1 $i Y"                    | "Y"
+  seasons      | "$8 2.1 $a V $b N $i Y $j 21-22" | "v.V no.N (Y)"
+  years        | "$8 3.1 $a Y"                    | "Y"
+  months       | "$8 3.1 $a Y $b M"               | "M Y"
+}
+
+table Extra | text: Str {
+  place     | "| 852 $b Annex"
+  note      | "$z Damp"
+  far_note  | "$x See v.2"
+  written   | "| 866 $a v.3 (1952)"
+  remark    | "| 866 $a v.4 rebound"
+}
+
+// These count the issues of a quarterly that began in 1950, with a volume a year.
+type Position = Int where 0 <= it < 24
+type Length = Int where 0 <= it < 8
+data Entry { form: Form, start: Position, length: Length?, extra: Extra? }
+
+const letters = ["V", "N", "Y", "M"]
+
+fn numbers_at(position: Int) -> [Int; 4] {
+  [position / 4 + 1, position % 4 + 1, 1950 + position / 4, position % 4 * 3 + 1]
+}
+
+fn Entry.as_coded(self) -> Text {
+  var text: Text = "863 {@form.coding}"
+  for index, letter in letters {
+    from = numbers_at(@start)[index]
+    value = match @length.map(length => numbers_at(@start + length)[index]) {
+      none => "{from}-"
+      some(to) => if to == from { "{from}" } else { "{from}-{to}" }
+    }
+
+    text = text.replace(letter, value)
+  }
+
+  text
+}
+
+fn Form.written_at(self, position: Int) -> Text {
+  var text: Text = @end
+  for index, number in numbers_at(position) {
+    word: Text = if index == 3 { time.month_names[number - 1] } else { "{number}" }
+    text = text.replace(letters[index], word)
+  }
+
+  text
+}
+
+fn Entry.as_written(self) -> Text {
+  first = @form.written_at(@start)
+  match @length {
+    none => "866 $a {first} to present"
+    some(0) => "866 $a {first}"
+    some(length) => "866 $a {first} to {@form.written_at(@start + length)}"
+  }
+}
+
+// Returns, for each issue, the places where its full citation is available.
+fn offers(read: Serial) -> List<Set<Text>> {
+  List.filled_by(36, position => {
+    [volume, issue, year, month] = numbers_at(position)
+    cited = Point { numbering: Numbering { volume, issue }, period: points.Period.of(year, month) }
+    today = time.Date { year: 2027, month: 1, day: 8 }
+    available = read.holdings.filter(holding => holding.verdict(cited, today) is :available)
+    Set.of(available.map(holding => holding.place))
+  })
+}
+
+test "coded holdings offer just the issues that they would if written out" (
+  entries: [Entry?; 5],
+  may_restart: Bool,
+) {
+  var as_coded = "852 $b Main | 853 $8 1 {monthly} | 853 $8 2 {seasonal} | 853 $8 3 {dated}"
+  var as_written = "852 $b Main"
+  for entry in entries.filter_map(slot => slot) {
+    as_coded.add("| {entry.as_coded()} {entry.extra?.text else ""}")
+    as_written.add("| {entry.as_written()} {entry.extra?.text else ""}")
+  }
+
+  var both = [serial(as_coded), serial(as_written)]
+  for edit read in both {
+    if may_restart { read.quote_undated_holdings() }
+  }
+
+  expect offers(both[0]) == offers(both[1])
+  quoted =
+    both.map(read => read.unread_holdings.map(holding => (holding.place, holding.quote.reason)))
+  expect quoted[0] == quoted[1]
 }

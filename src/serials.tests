@@ -302,6 +302,7 @@ test "notes and remarks reach among coded and written statements" {
     ("863 $8 1.2 $a 30 $x v.3 is damp", true),
     ("863 $8 1.2 $a 30 $c 1 $z Missing", true),
     ("863 $8 1.2 $a 30 $b 3 $c 4", false),
+    ("863 $8 1.2 $a 1- $i 1950- $j 01-", false),
     ("863 $8 3.2 $a [3]", true),
     ("863 $8 3.2 $a 1955", true),
     ("863 $8 3.2 $a 1965", false),
