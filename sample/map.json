@@ -1,5 +1,6 @@
 {
   "id": "001",
+  "belongs_to": "004",
   "title": "245$anp",
   "issns": ["022$al", "776$x"],
   "earlier_title": {"issn": "780$x", "title": "780$t", "second_indicators": ["0", "2"]},

@@ -76,6 +76,7 @@ pub fn HoldingFields.is_captions(self, tag: Str) -> Bool {
 
 pub data FieldMap {
   id: Selector? = none,
+  belongs_to: Selector? = none,  // Where a holdings record gives its parent's id.
   title: Selector,
   issns: List<Selector>,
   earlier_title: TitleChangeFields? = none,
@@ -85,7 +86,8 @@ pub data FieldMap {
   indexes: List<Tag> = [],
   online_places: List<Text> = [],
 }
-  where not indexes.any(tag => is_holdings_tag(tag, holdings, other_holdings)),
+  where belongs_to is none or id is not none, "belongs_to needs id",
+    not indexes.any(tag => is_holdings_tag(tag, holdings, other_holdings)),
     "an index's tag can't also be a statement's, or in other_holdings",
     not reuses_coded_tag(holdings, other_holdings),
     "a coded tag can't also be a statement's, or in other_holdings"
@@ -107,8 +109,15 @@ FieldMap is Json
 // Unknown names are refused, since a misspelled "embargo" would open issues that are closed.
 pub fn parse(source: [u8]) -> FieldMap { json.decode_strict<FieldMap>(source) }
 
+// Returns the fields in which a record says whose it is. A whole field counts even if it's blank.
+pub fn FieldMap.parent_fields(self, record: Record) -> List<Field> {
+  selector = @belongs_to else return []
+  selector.fields(record)
+    .filter(field => selector.codes.is_empty() or not selector.values(field).is_empty())
+}
+
 pub fn FieldMap.tags(self) -> List<Text> {
-  var selectors: List<Selector?> = [@id, @title]
+  var selectors: List<Selector?> = [@id, @belongs_to, @title]
   for issn in @issns { selectors.push(issn) }
   for change in [@earlier_title, @later_title] { selectors += [change?.issn, change?.title] }
   for holding in @holdings {

@@ -4,7 +4,7 @@ const sample: Str = embed "../sample/map.json"
 
 test "a map names every tag that has to be read" {
   expect parse(sample.replace("856$e", "506$a").replace("856$z", "590$a")).tags().sorted().join(" ")
-    == "001 022 245 506 590 776 780 785 852 853 856 863 864 865 866 867 868"
+    == "001 004 022 245 506 590 776 780 785 852 853 856 863 864 865 866 867 868"
 }
 
 test "a mistake in a map is refused" {
@@ -14,6 +14,7 @@ test "a mistake in a map is refused" {
     ("866$a", "866$"),
     ("245$anp", "245$a$n"),
     ("863", "86"),
+    (`"id": "001",`, ""),
     ("865", "866"),
     ("868", "856"),
     ("868", "867"),

@@ -3,12 +3,18 @@ import ./field_map
 import ./journals { Journal }
 import ./marcxml { Field, Record, Subfield }
 import ./serials { Serial }
+import ./ties
 
-const sample_map: Str = embed "../sample/map.json"
+pub const sample_map: Str = embed "../sample/map.json"
 
-// Reads a field such as "780 0 $t Shore notes $x 1111-1119", where 0 is the second indicator.
+// Reads a field such as "780 0 $t Shore notes $x 1111-1119", where 0 is the second indicator, or a
+// control field such as "004 b1".
 fn field(text: Str) -> Field {
   parts = text.trim().split('$').list()
+  if parts is [whole] and whole.starts_with("00") {
+    return Field { tag: whole[..3], subfields: [Subfield { code: "", value: whole[3..].trim() }] }
+  }
+
   Field {
     tag: parts[0][..3],
     second_indicator: parts[0][3..].trim(),
@@ -26,13 +32,24 @@ pub fn serial(fields: Str) -> Serial {
   Serial.of(record(fields), field_map.parse(sample_map), "a record")
 }
 
-pub fn catalog(records: [Str]) -> List<Journal> {
-  journals.link_records(records.map(fields => serial(fields)))
+// Reads such records as the program does, and calls each by its index.
+pub fn read_all(records: [Str], map_text: Str = sample_map) -> List<Serial> {
+  map = field_map.parse(map_text)
+  ties.resolve(
+    List.filled_by(records.size, index => Serial.of(record(records[index]), map, "{index}")),
+    map,
+  )
 }
+
+pub fn catalog(records: [Str]) -> List<Journal> { journals.link_records(read_all(records)) }
 
 fn element(text: Str) -> Text {
   if text.trim_start().strip_prefix("LDR ") is some(leader) { return "<leader>{leader}</leader>" }
   Field { tag, second_indicator, subfields } = field(text)
+  if subfields is [whole] and whole.code.is_empty() {
+    return "<controlfield tag='{tag}'>{whole.value}</controlfield>"
+  }
+
   parts = subfields.map(part => "<subfield code='{part.code}'>{part.value}</subfield>")
   "<datafield tag='{tag}' ind2='{second_indicator}'>{parts.join("")}</datafield>"
 }

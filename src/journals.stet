@@ -1,5 +1,6 @@
 // Links records. Those that share an ISSN are one title, unless a title change lies between them,
-// and titles that continue each other are one journal. Names play no part in either.
+// and titles that continue each other are one journal. Names play no part in either. A holdings
+// record goes wherever its parent does.
 import graph { Graph }
 import text_search
 import ./formats
@@ -118,32 +119,46 @@ fn label_titles(records: [Serial]) -> Labels {
   Labels { of_records: own_numbers.map(own => labels[own]), of_issns: numbers }
 }
 
+// Returns a label for each record, which those of one title share.
+pub fn title_labels(records: [Serial]) -> List<Size> { label_titles(records).of_records }
+
 // A title that changed and kept its ISSN may have started again at v.1, and then only a year tells
 // its volumes apart. Returns the records, with that title's undated holdings quoted.
 pub fn allow_for_restarts(take records: List<Serial>) -> List<Serial> {
   if not records.any(record => record.changed_under_own_issn) { return records }
 
-  labels = label_titles(records).of_records
+  labels = title_labels(records)
   var changed = Set<Size>()
   for index, record in records {
     if record.changed_under_own_issn { changed.add(labels[index]) }
   }
 
   for index, edit record in records {
-    if changed.has(labels[index]) { record.quote_undated_holdings() }
+    if changed.has(labels[record.parents.first() else index]) { record.quote_undated_holdings() }
   }
 
   records
 }
 
+// Returns the indexes of each parent's holdings records, in the order read.
+fn tied_records(records: [Serial]) -> Map<Size, List<Size>> {
+  var tied = Map<Size, List<Size>>()
+  for index, record in records {
+    for parent in record.parents { tied.get_or_insert(parent, []).push(index) }
+  }
+
+  tied
+}
+
 fn group_by_issn(records: [Serial]) -> List<Title> {
-  labels = label_titles(records)
+  (labels, tied) = (label_titles(records), tied_records(records))
   var titles = Map<Size, Title>()
   for index, record in records {
-    if record.is_deleted { continue }
+    if record.is_deleted or not record.parents.is_empty() { continue }
     label = labels.of_records[index]
     edit title = titles.get_or_insert(label, Title { names: [], issns: [] })
     title.records.push(record)
+    if tied.get(index) is some(others) { title.records += others.map(other => records[other]) }
     if record.name is some(name) { title.names.push(name) }
     for issn in record.issns {
       if labels.of_issns[issn] == label { _ = title.issns.push_unique(issn) }

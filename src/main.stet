@@ -12,6 +12,7 @@ import ./marcxml { Marcxml }
 import ./points { Numbering, Period, Point }
 import ./review
 import ./serials { Serial }
+import ./ties
 
 // Combines print and online journal holdings from MARCXML records.
 data Options {
@@ -78,7 +79,7 @@ fn read_records(files: [cli.File], map: FieldMap) -> List<Serial> {
     }
   }
 
-  found
+  ties.resolve(found, map)
 }
 
 // Prints each paragraph's lines, with a blank line between paragraphs.

@@ -18,8 +18,11 @@ fn problems(record: Serial) -> List<Text> {
     lines.push("Not linked, since {link.reason}: \"{link.text}\"")
   }
 
-  if record.issns.is_empty() { lines.push("It has no valid ISSN of its own.") }
-  if record.holdings.is_empty() and record.unread_holdings.is_empty() {
+  if record.issns.is_empty() and record.parents.is_empty() {
+    lines.push("It has no valid ISSN of its own.")
+  }
+
+  if record.holdings.is_empty() and record.unread_holdings.is_empty() and not record.is_matched {
     lines.push("It has no holdings.")
   }
 

@@ -26,6 +26,7 @@ pub data Serial {
   source: Text,  // Where a librarian can find the record.
   name: Text?,
   is_deleted: Bool = false,
+  id: Text = "",
   issns: List<Issn> = [],
   earlier: List<TitleLink> = [],
   later: List<TitleLink> = [],
@@ -37,6 +38,13 @@ pub data Serial {
   indexes: List<Field> = [],
   related_links: List<Field> = [],
   unused_links: List<Quote> = [],
+
+  // A holdings record waits here, since `ties.resolve` needs every file before it can read it.
+  waiting: Record? = none,
+
+  // These index the catalog's records. There's one for each title that a holdings record matches.
+  parents: List<Size> = [],
+  is_matched: Bool = false,  // Whether a holdings record gives this one's id.
 }
 
 type Unread { reason: Text }
@@ -54,7 +62,12 @@ fn is_qualifier(field: Field, fields: HoldingFields) -> Bool {
 }
 
 // What other fields say about a record's holdings of one kind.
-type Context { captions: List<Field>, qualifiers: List<Field>, corrections: List<Correction> }
+type Context {
+  captions: List<Field>,
+  qualifiers: List<Field>,
+  corrections: List<Correction>,
+  has_several_titles: Bool,
+}
 
 // Returns the fields that may give the place of the holding at `index`. It belongs to the one
 // before it, unless the record lists all its places together, which loses that connection.
@@ -198,11 +211,11 @@ fn find_corrections(record: Record, fields: HoldingFields, captions: [Field]) ->
   found
 }
 
-fn Context.of(record: Record, fields: HoldingFields) -> Context {
+fn Context.of(record: Record, fields: HoldingFields, has_several_titles: Bool) -> Context {
   captions = record.fields.filter(field => fields.is_captions(field.tag))
   qualifiers = record.fields.filter(field => is_qualifier(field, fields))
   corrections = find_corrections(record, fields, captions)
-  Context { captions, qualifiers, corrections }
+  Context { captions, qualifiers, corrections, has_several_titles }
 }
 
 fn read_holding(field: Field, place: Str, fields: HoldingFields, context: Context) -> Holding {
@@ -218,6 +231,10 @@ fn read_holding(field: Field, place: Str, fields: HoldingFields, context: Contex
   embargo = read_embargo(field, fields, context.qualifiers)
   if embargo is not none and runs.any(run => run.has_undated_end()) {
     fail Unread { reason: "it has an embargo, but no year to apply it to" }
+  }
+
+  if context.has_several_titles {
+    fail Unread { reason: "it may belong to more than one title" }
   }
 
   Holding { place, runs, embargo }
@@ -329,8 +346,9 @@ fn Serial.quote_if_bare(edit self, record: Record, index: Size, map: FieldMap) {
   @unread_holdings.push(UnreadHolding { field_index: index, place, quote })
 }
 
-fn Serial.add_holdings(edit self, record: Record, map: FieldMap) {
-  contexts = map.holdings.map(fields => Context.of(record, fields))
+pub fn Serial.add_holdings(edit self, record: Record, map: FieldMap) {
+  contexts =
+    map.holdings.map(fields => Context.of(record, fields, has_several_titles: @parents.size > 1))
   var counted = List<Counted>()
   for index, field in record.fields {
     for kind, fields in map.holdings {
@@ -421,12 +439,20 @@ pub fn Serial.of(take record: Record, map: FieldMap, position: Str) -> Serial {
 
   if serial.is_deleted { return serial }
 
+  serial.id = id
   serial.related_links = related_links
   serial.indexes = indexes
   for selector in map.issns {
     for field in record.fields {
       serial.issns += valid_issns(field, selector, edit serial.unused_links)
     }
+  }
+
+  // Even with no parent, a holdings record's title changes aren't read, as they could join
+  // journals.
+  if serial.issns.is_empty() and not map.parent_fields(record).is_empty() {
+    serial.waiting = record
+    return serial
   }
 
   serial.earlier = serial.read_changes(record, map.earlier_title)

@@ -1,0 +1,54 @@
+// Ties each holdings record to its parent, which is the journal's record with the id that it gives.
+import ./field_map { FieldMap }
+import ./journals
+import ./serials { Quote, Serial }
+
+fn may_be_parent(record: Serial) -> Bool {
+  not record.is_deleted and record.waiting is none and not record.id.is_empty()
+}
+
+fn parents_by_id(records: [Serial]) -> Map<Text, List<Size>> {
+  var by_id = Map<Text, List<Size>>()
+  for index, record in records {
+    if may_be_parent(record) { by_id.get_or_insert(record.id, []).push(index) }
+  }
+
+  by_id
+}
+
+fn first_of_each_title(indexes: [Size], titles: [Size]) -> List<Size> {
+  indexes.sorted().group_by(index => titles[index]).map((_, group) => group[0])
+}
+
+// Takes the records of all the files, and returns them with each holdings record read.
+pub fn resolve(take records: List<Serial>, map: FieldMap) -> List<Serial> {
+  selector = map.belongs_to else return records
+  if records.all(record => record.waiting is none) { return records }
+
+  (by_id, titles) = (parents_by_id(records), journals.title_labels(records))
+  for index in 0..records.size {
+    record = records[index].waiting.take() else continue
+    var matches = List<Size>()
+    for field in map.parent_fields(record) {
+      if by_id.get(selector.values(field).join(" ")) is some(found) {
+        matches += found
+      } else {
+        quote = Quote { text: "{field}", reason: "no journal's record has this id" }
+        records[index].unused_links.push(quote)
+      }
+    }
+
+    for other in matches { records[other].is_matched = true }
+    parents = first_of_each_title(matches, titles)
+    match parents {
+      [] => {}
+      [parent] => records[index].name = records[parent].name
+      else => records[index].name = none
+    }
+
+    records[index].parents = parents
+    records[index].add_holdings(record, map)
+  }
+
+  records
+}

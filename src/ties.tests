@@ -1,0 +1,87 @@
+import time { Date }
+import ./coverage
+import ./helpers { read_all, sample_map }
+import ./review
+
+const tides = "001 b1 | 022 $a 1111-1119 | 245 $a Tides"
+const waves = "001 b2 | 022 $a 2222-2227 | 245 $a Waves"
+const today = Date { year: 2027, month: 1, day: 8 }
+
+// Returns the lines of `coverage` that name a title or a holding.
+fn listing(records: [Str], map: Str = sample_map) -> List<Text> {
+  catalog = journals.link_records(read_all(records, map))
+  lines = catalog.flat_map(journal => coverage.statement(journal, today))
+  lines.filter(line => not line.ends_with(".")).map(line => "{line.trim()}")
+}
+
+fn reviewed(records: [Str]) -> List<List<Text>> { review.report(read_all(records)) }
+
+test "holdings records follow the first record of their title with that id, in the order read" {
+  expect listing([
+    "004 b1 | 866 $a v.1",
+    "{tides} | 866 $a v.2",
+    "001 b1 | 022 $a 3333-3335 | 776 $x 1111-1119 | 866 $a v.3",
+    "004 b1 | 245 $a T | 868 $a v.1/4 | 866 $a v.4",
+  ])
+    == [
+      "Tides (ISSN 1111-1119, 3333-3335)",
+      "Print: v.2",
+      "Print: v.1",
+      "Print: v.4",
+      "Print: v.3",
+      `Index: "868 $a v.1/4"`,
+    ]
+}
+
+test "a tied record is reviewed under its parent's name" {
+  expect reviewed([tides, tides, "001 h1 | 004 b1 | 245 $a Own | 780 0 $t Old | 022 $a 1111-1111"])
+    == [
+      [
+        "2 (h1): Tides",
+        `  Not linked, since an ISSN isn't valid: "022 $a 1111-1111"`,
+        "  It has no holdings.",
+      ],
+    ]
+}
+
+test "a holdings record with no match stands alone, and joins no journals" {
+  id = each("b9", "B1", "b", "h1", "")
+  record = "001 h1 | 004 {id} | 245 $a Own | 780 0 $x 1111-1119 | 785 0 $x 2222-2227 | 866 $a v.1"
+  records: List<Str> = [record, tides, "022 $a 2222-2227 | 245 $a Waves"]
+  expect listing(records)
+    == ["Own (no ISSN)", "Print: v.1", "Tides (ISSN 1111-1119)", "Waves (ISSN 2222-2227)"]
+  expect reviewed(records)[0] == [
+    "0 (h1): Own",
+    "  Not linked, since no journal's record has this id: \"004 {id}\"",
+    "  It has no valid ISSN of its own.",
+  ]
+}
+
+test "a record that matches several titles is quoted under each, and reviewed once" {
+  (other, ids) = each(("b1", "004 b1"), ("b2", "004 b2 | 004 b1"))
+  second = waves.replace("b2", other)
+  record = "{ids} | 245 $a Own | 853 $8 1 $a v. | 863 $8 1.1 $a 1 | 867 $a v.1 | 863 $8 1.2 $a 2"
+  quotes: List<Text> = [
+    `Print, not interpreted: "863 $8 1.1 $a 1"`,
+    `Other, not interpreted: "867 $a v.1"`,
+    `Print, not interpreted: "863 $8 1.2 $a 2"`,
+  ]
+  expect listing([tides, second, record])
+    == ["Tides (ISSN 1111-1119)"] + quotes + ["Waves (ISSN 2222-2227)"] + quotes
+  expect reviewed([tides, second, record]) == [
+    [
+      "2",
+      `  Not interpreted, since it may belong to more than one title: "863 $8 1.1 $a 1"`,
+      `  Not interpreted, since this kind of field isn't interpreted: "867 $a v.1"`,
+      `  Not interpreted, since it may belong to more than one title: "863 $8 1.2 $a 2"`,
+    ],
+  ]
+}
+
+test "a tied record's undated volumes are quoted if its title may have started again" {
+  expect listing([
+    tides,
+    "022 $a 1111-1119 | 780 0 $x 1111-1119",
+    "004 b1 | 866 $a v.1 | 866 $a v.2(1951)",
+  ]) == ["Tides (ISSN 1111-1119)", "Print: v.2 (1951)", `Print, not interpreted: "866 $a v.1"`]
+}
