@@ -34,7 +34,8 @@ pub data Serial {
   holdings: List<Holding> = [],
   unread_holdings: List<UnreadHolding> = [],
   undated_quotes: List<UnreadHolding> = [],  // These wait for `quote_undated_holdings`.
-  dated_holdings: List<Holding> = [],        // If there are any such quotes, this is what's left.
+  dated_holdings: List<Holding> = [],  // If there are any such quotes, this is what's left.
+  qualifiers: List<Field> = [],  // The embargoes and notes that its holdings records take too.
   indexes: List<Field> = [],
   related_links: List<Field> = [],
   unused_links: List<Quote> = [],
@@ -211,9 +212,15 @@ fn find_corrections(record: Record, fields: HoldingFields, captions: [Field]) ->
   found
 }
 
-fn Context.of(record: Record, fields: HoldingFields, has_several_titles: Bool) -> Context {
+fn Context.of(
+  record: Record,
+  fields: HoldingFields,
+  inherited: [Field],
+  has_several_titles: Bool,
+) -> Context {
   captions = record.fields.filter(field => fields.is_captions(field.tag))
   qualifiers = record.fields.filter(field => is_qualifier(field, fields))
+    + inherited.filter(field => is_qualifier(field, fields))
   corrections = find_corrections(record, fields, captions)
   Context { captions, qualifiers, corrections, has_several_titles }
 }
@@ -346,9 +353,11 @@ fn Serial.quote_if_bare(edit self, record: Record, index: Size, map: FieldMap) {
   @unread_holdings.push(UnreadHolding { field_index: index, place, quote })
 }
 
-pub fn Serial.add_holdings(edit self, record: Record, map: FieldMap) {
-  contexts =
-    map.holdings.map(fields => Context.of(record, fields, has_several_titles: @parents.size > 1))
+// `inherited` has the qualifiers of the record's parent.
+pub fn Serial.add_holdings(edit self, record: Record, map: FieldMap, inherited: [Field]) {
+  contexts = map.holdings.map(
+    fields => Context.of(record, fields, inherited, has_several_titles: @parents.size > 1)
+  )
   var counted = List<Counted>()
   for index, field in record.fields {
     for kind, fields in map.holdings {
@@ -457,6 +466,11 @@ pub fn Serial.of(take record: Record, map: FieldMap, position: Str) -> Serial {
 
   serial.earlier = serial.read_changes(record, map.earlier_title)
   serial.later = serial.read_changes(record, map.later_title)
-  serial.add_holdings(record, map)
+  serial.add_holdings(record, map, inherited: [])
+  if map.belongs_to is not none {
+    serial.qualifiers =
+      record.fields.filter(field => map.holdings.any(fields => is_qualifier(field, fields)))
+  }
+
   serial
 }

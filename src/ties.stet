@@ -1,6 +1,7 @@
 // Ties each holdings record to its parent, which is the journal's record with the id that it gives.
 import ./field_map { FieldMap }
 import ./journals
+import ./marcxml { Field }
 import ./serials { Quote, Serial }
 
 fn may_be_parent(record: Serial) -> Bool {
@@ -40,14 +41,18 @@ pub fn resolve(take records: List<Serial>, map: FieldMap) -> List<Serial> {
 
     for other in matches { records[other].is_matched = true }
     parents = first_of_each_title(matches, titles)
+    var inherited = List<Field>()
     match parents {
       [] => {}
-      [parent] => records[index].name = records[parent].name
+      [parent] => {
+        records[index].name = records[parent].name
+        inherited = records[parent].qualifiers
+      }
       else => records[index].name = none
     }
 
     records[index].parents = parents
-    records[index].add_holdings(record, map)
+    records[index].add_holdings(record, map, inherited)
   }
 
   records

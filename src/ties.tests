@@ -85,3 +85,40 @@ test "a tied record's undated volumes are quoted if its title may have started a
     "004 b1 | 866 $a v.1 | 866 $a v.2(1951)",
   ]) == ["Tides (ISSN 1111-1119)", "Print: v.2 (1951)", `Print, not interpreted: "866 $a v.1"`]
 }
+
+test "a parent's embargo applies to its holdings records, and theirs to no other record" {
+  records: List<Str> = [
+    "{tides} | 506 $a 12 months",
+    "004 b1 | 856 $3 1997- | 866 $a v.1",
+    "004 b1 | 856 $3 1998- | 506 $a 5 years",
+    "{waves} | 856 $3 1999-",
+    "004 b2 | 856 $3 2000- | 506 $a 5 years",
+    "004 b2 | 856 $3 2001-",
+  ]
+  expect listing(records, sample_map.replace("856$e", "506$a")) == [
+    "Tides (ISSN 1111-1119)",
+    "Online: 1997 onward, except the most recent 12 months",
+    "Print: v.1",
+    `Online, not interpreted: "856 $3 1998- | 506 $a 5 years | 506 $a 12 months"`,
+    "Waves (ISSN 2222-2227)",
+    "Online: 1999 onward",
+    "Online: 2000 onward, except the most recent 5 years",
+    "Online: 2001 onward",
+  ]
+}
+
+test "a parent's note with another tag applies to its holdings records, but its place doesn't" {
+  statement = each("866 $a v.1-5", "863 $8 1.1 $a 1-5")
+  record = "004 b1 | 853 $8 1 $a v. | {statement} | 856 $3 1997-"
+  expect listing(["{tides} | 852 $b Main $z Lacks v.3", record])[1..] == [
+    "Online: 1997 onward",
+    `Print (Main), not interpreted: "852 $b Main $z Lacks v.3"`,
+    "Print, not interpreted: \"{statement} | 852 $b Main $z Lacks v.3\"",
+  ]
+}
+
+test "what's in a statement's own field, or in captions, stays within its record" {
+  parent = "{tides} | 866 $z Lacks v.3 | 863 $z Lost | 856 $3 1990- $e P1Y $z Ask | 853 $8 1 $a v."
+  tied = read_all([parent, "004 b1 | 866 $a v.1-5 | 856 $3 1997- | 863 $8 1.1 $a 9"])[1]
+  expect tied.holdings.map(holding => "{holding}") == ["Print: v.1 to v.5", "Online: 1997 onward"]
+}
