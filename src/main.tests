@@ -355,3 +355,186 @@ test "indexes are listed last under their title, and hold no issues" with scenar
     ]
   })
 }
+
+const quarterly = "853 $8 1 $a v. $b no. $u 4 $v r $i (year) $j (month) $w q $x 01"
+const coded_at_main = "852 $b Main | {quarterly}"
+const waves = "022 $a 2222-2227 | 245 $a Waves"
+const winds = "022 $a 3333-3335 | 245 $a Winds"
+
+test "holdings records count under their parents, which may be in a later file" with scenarios {
+  holdings: List<Text> = [
+    "001 h1 | 004 b1 | 852 $b Annex | {quarterly} | 863 0 $8 1.1 $a 1-7 $i 1950-1956"
+      + "| 863 1 $8 1.2 $a 8 $i 1957 $p 3901 $w g | 863 0 $8 1.3 $a 11-20 $i 1960-1969"
+      + "| 868 $a v.1/20",
+    "001 b1 | 004 b2 | 852 $b Main | 866 $a v.21(1970)-v.30(1979), | 866 $a v.33(1982)-v.50(1999)",
+    "001 h3 | 004 b2 | 852 $b Internet | 856 $3 v.48(1997)- $e 12 months $y Press",
+    "LDR 00000dy  a22| 001 h4 | 004 b1 | 852 $b Store | 866 $a v.9(1958)-v.10(1959)",
+  ]
+  parents: List<Text> = [
+    "001 b1 | {tides} | 785 0 $x 2222-2227",
+    "001 b2 | {waves} | 856 $3 v.40(1989)-v.45(1994) $y Archive",
+  ]
+  with_sample(() => {
+    write_file("holdings.xml", marcxml_file(holdings))
+    expect ask_about(parents, "coverage holdings.xml") == printed(0, [
+      "Waves",
+      "  The library has v.1 (1950) to v.8 (1957); v.11 (1960) to v.30 (1979); v.33 (1982) to December 2025.",
+      "  Gap between v.8 (1957) and v.11 (1960).",
+      "  Gap between v.30 (1979) and v.33 (1982).",
+      "  As Tides (ISSN 1111-1119):",
+      "    Print (Annex): v.1 (1950) to v.8 (1957); v.11 (1960) to v.20 (1969)",
+      `    Index: "868 $a v.1/20"`,
+      "  As Waves (ISSN 2222-2227):",
+      "    Online (Archive): v.40 (1989) to v.45 (1994)",
+      "    Print (Main): v.21 (1970) to v.30 (1979)",
+      "    Print (Main): v.33 (1982) to v.50 (1999)",
+      "    Online (Press): v.48 (1997) onward, except the most recent 12 months",
+    ])
+    expect ask_about(parents, "find --journal Tides --volume 9 --year 1958 holdings.xml")
+      == printed(1, ["Not held: Tides (ISSN 1111-1119), v.9 (1958)"])
+  })
+}
+
+test "a parent's embargo closes its holdings record's recent issues" with scenarios {
+  records: List<Text> = [
+    "001 b1 | {tides} | 506 $a 12 months",
+    "001 h1 | 004 b1 | 856 $3 v.48(1997)- $y Press",
+    "001 h2 | 004 b1 | {coded_at_main} | 863 0 $8 1.1 $a 70- $i 2019-",
+  ]
+  command = "find --journal 1111-1119 --volume 77 --issue 3 --year 2026 --month 7"
+  with_sample(() => {
+    write_file("map.json", sample_map.replace("856$e", "506$a"))
+    expect ask_about(records, command) == printed(0, [
+      "Available: Tides (ISSN 1111-1119), v.77 no.3 (July 2026)",
+      "  Available: Print (Main): v.70 (2019) onward",
+      "  Under embargo: Online (Press): v.48 (1997) onward, except the most recent 12 months",
+    ])
+  })
+}
+
+test "coded volumes, issues and dates are counted" with scenarios {
+  records: List<Text> = [
+    "001 b1 | {tides} | {coded_at_main} | 863 0 $8 1.1 $a 1-3 $b 2-4 $i 1950-1952 $j 04-10",
+    "001 b2 | {waves} | 852 $b Main | 853 $8 1 $a vol. $b issue $i (year) $j (season)"
+      + "| 863 0 $8 1.1 $a 5 $b 1-2 $i 1954 $j 21-22 | 863 1 $8 1.2 $a 5 $b 4 $i 1954 $j 24",
+    "001 b3 | {winds} | 852 $b Main | 853 $8 1 $a v. | 853 $8 2 $a (year) $b (month)"
+      + "| 863 0 $8 2.1 $a 1990-1995 $b 03-06",
+  ]
+  with_sample(() => {
+    expect ask_about(records, "coverage") == printed(0, [
+      "Tides (ISSN 1111-1119)",
+      "  The library has v.1 no.2 (April 1950) to v.3 no.4 (October 1952).",
+      "  Print (Main): v.1 no.2 (April 1950) to v.3 no.4 (October 1952)",
+      "",
+      "Waves (ISSN 2222-2227)",
+      "  The library has v.5 no.1 (1954) to v.5 no.2 (1954); v.5 no.4 (1954).",
+      "  Gap between v.5 no.2 (1954) and v.5 no.4 (1954).",
+      "  Print (Main): v.5 no.1 (1954) to v.5 no.2 (1954); v.5 no.4 (1954)",
+      "",
+      "Winds (ISSN 3333-3335)",
+      "  The library has March 1990 to June 1995.",
+      "  Print (Main): March 1990 to June 1995",
+    ])
+  })
+}
+
+test "the review says why each coded holding is quoted" with scenarios {
+  records: List<Text> = [
+    "001 b1 | {tides}",
+    "001 h1 | 004 b1 | {coded_at_main} | 863 0 $8 2.1 $a 1-5",
+    "001 h2 | 004 b1 | 852 $b Main | 853 $8 1 $a new ser.:v. | 863 0 $8 1.1 $a 1-5",
+    "001 h3 | 004 b1 | {coded_at_main} | 863 0 $8 1.1 $a 1-5 $i 1950-1954"
+      + "| 863 1 $8 1.2 $a 9 $b 1 $c 2 $i 1958 | 863 0 $8 1.3 $a 11- $i 1960-1969",
+    "001 h4 | 004 b1 | {coded_at_main} | 863 0 $8 1.1 $a 1-10 $i 1950-1959"
+      + "| 863 4 $8 1.2 $a 6 $i 1955",
+    "001 h5 | 004 b1 | {coded_at_main} | 863 0 $8 1.1 $a 1-5 $i 1950-1954 $z Water damaged",
+    "001 h6 | 004 b1 | {coded_at_main} | 863 0 $8 1.1 $a 8-3",
+  ]
+  with_sample(() => {
+    expect ask_about(records, "review") == printed(0, [
+      "r.xml, record 2 (h1): Tides",
+      `  Not interpreted, since its coding isn't understood: "863 $8 2.1 $a 1-5"`,
+      "",
+      "r.xml, record 3 (h2): Tides",
+      `  Not interpreted, since its coding isn't understood: "863 $8 1.1 $a 1-5"`,
+      "",
+      "r.xml, record 4 (h3): Tides",
+      `  Not interpreted, since its coding isn't understood: "863 $8 1.2 $a 9 $b 1 $c 2 $i 1958"`,
+      `  Not interpreted, since its coding isn't understood: "863 $8 1.3 $a 11- $i 1960-1969"`,
+      "",
+      "r.xml, record 5 (h4): Tides",
+      `  Not interpreted, since another field may say that some issues are missing: "863 $8 1.1 $a 1-10 $i 1950-1959"`,
+      `  Not interpreted, since it lists issues that weren't published: "863 $8 1.2 $a 6 $i 1955"`,
+      "",
+      "r.xml, record 6 (h5): Tides",
+      `  Not interpreted, since it has a note, which may leave out some issues: "863 $8 1.1 $a 1-5 $i 1950-1954 $z Water damaged"`,
+      "",
+      "r.xml, record 7 (h6): Tides",
+      `  Not interpreted, since a range ends before it starts: "863 $8 1.1 $a 8-3"`,
+    ])
+  })
+}
+
+test "a remark only stops the coded holdings in its own record" with scenarios {
+  records: List<Text> = [
+    "001 b1 | {tides}",
+    "001 h1 | 004 b1 | {coded_at_main} | 863 0 $8 1.1 $a 1-10 $i 1950-1959 | 866 $a Lacks v.3",
+    "001 h2 | 004 b1 | {coded_at_main} | 863 0 $8 1.1 $a 2-5 $i 1951-1954 $t 2 | 867 $a v.4 suppl.",
+  ]
+  with_sample(() => {
+    expect ask_about(records, "coverage") == printed(0, [
+      "Tides (ISSN 1111-1119)",
+      "  The library has v.2 (1951) to v.5 (1954).",
+      "  A librarian can check the holdings that are quoted below, which aren't counted.",
+      "  Print (Main): v.2 (1951) to v.5 (1954)",
+      `  Print (Main), not interpreted: "863 $8 1.1 $a 1-10 $i 1950-1959"`,
+      `  Print (Main), not interpreted: "866 $a Lacks v.3"`,
+      `  Other, not interpreted: "867 $a v.4 suppl."`,
+    ])
+  })
+}
+
+test "a librarian is shown the records that match several titles, or none" with scenarios {
+  records: List<Text> = [
+    "001 b1 | {tides}",
+    "001 b1 | {waves}",
+    "LDR 00000das a22| 001 b9 | {winds}",
+    "001 h1 | 004 b1 | 852 $b Main | 866 $a v.1(1950)-v.5(1954)",
+    "001 h2 | 004 b9 | 852 $b Annex | 866 $a v.1(1950)-v.9(1958)",
+  ]
+  with_sample(() => {
+    expect ask_about(records, "review") == printed(0, [
+      "r.xml, record 3 (b9): Winds",
+      "  Not used, since it's marked as deleted.",
+      "",
+      "r.xml, record 4 (h1)",
+      `  Not interpreted, since it may belong to more than one title: "866 $a v.1(1950)-v.5(1954)"`,
+      "",
+      "r.xml, record 5 (h2)",
+      `  Not linked, since no journal's record has this id: "004 b9"`,
+      "  It has no valid ISSN of its own.",
+    ])
+    expect ask_about(records, "find --journal Waves --volume 3 --year 1952") == printed(1, [
+      "Uncertain: Waves (ISSN 2222-2227), v.3 (1952)",
+      `  Ask a librarian: Print (Main), not interpreted: "866 $a v.1(1950)-v.5(1954)"`,
+    ])
+  })
+}
+
+test "a map without the newer settings ties nothing, and quotes coded holdings and indexes"
+    with scenarios {
+  map = `{"title": "245$a", "issns": ["022$a"], "holdings": [], "other_holdings": ["863", "868"]}`
+  records: List<Text> = ["001 b1 | {tides}", "004 b1 | {quarterly} | 863 $8 1.1 $a 1 | 868 $a v.1"]
+  with_sample(() => {
+    write_file("map.json", map)
+    expect ask_about(records, "review") == printed(0, [
+      "r.xml, record 1: Tides",
+      "  It has no holdings.",
+      "",
+      "r.xml, record 2",
+      `  Not interpreted, since this kind of field isn't interpreted: "863 $8 1.1 $a 1"`,
+      `  Not interpreted, since this kind of field isn't interpreted: "868 $a v.1"`,
+      "  It has no valid ISSN of its own.",
+    ])
+  })
+}
