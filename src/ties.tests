@@ -1,6 +1,8 @@
 import time { Date }
 import ./coverage
 import ./helpers { read_all, sample_map }
+import ./lookup
+import ./points { Numbering, Point }
 import ./review
 
 const tides = "001 b1 | 022 $a 1111-1119 | 245 $a Tides"
@@ -121,4 +123,89 @@ test "what's in a statement's own field, or in captions, stays within its record
   parent = "{tides} | 866 $z Lacks v.3 | 863 $z Lost | 856 $3 1990- $e P1Y $z Ask | 853 $8 1 $a v."
   tied = read_all([parent, "004 b1 | 866 $a v.1-5 | 856 $3 1997- | 863 $8 1.1 $a 9"])[1]
   expect tied.holdings.map(holding => "{holding}") == ["Print: v.1 to v.5", "Online: 1997 onward"]
+}
+
+type Id = a | b | c
+
+table Number | issn: Str {
+  one        | "1111-1119"
+  two        | "2222-2227"
+  three      | "3333-3335"
+}
+
+type Status = current | corrected | new | deleted
+data Sketch { status: Status, id: Id?, own: Number?, parent: Id?, later: Number? }
+
+fn Sketch.is_holdings_record(self) -> Bool { @parent is not none and @own is none }
+
+// Each record holds the volume with its index. Its middle year can be found under another title.
+fn volume_field(index: Int) -> Text { "866 $a v.{index} (1950-1952)" }
+
+fn Sketch.record(self, index: Int) -> Serial {
+  var fields = volume_field(index)
+  if @id is some(id) { fields.add("| 001 {id.name}") }
+  if @parent is some(id) { fields.add("| 004 {id.name}") }
+  if @own is some(number) { fields.add("| 022 $a {number.issn}") }
+  if @later is some(number) { fields.add("| 785 0 $x {number.issn} | 780 0 $x 1111-1119") }
+  var record = helpers.record(fields)
+  record.leader = "00000{@status.name}"
+  Serial.of(record, field_map.parse(sample_map), "{index}")
+}
+
+// Returns the records whose titles the one at `index` should be listed under.
+fn plain_owners(sketches: [Sketch], index: Int) -> List<Int> {
+  sketch = sketches[index]
+  if sketch.status is :deleted { return [] }
+  matches = List.filled_by(sketches.size, other => other).filter(other => {
+    sketch.is_holdings_record()
+      and sketches[other].id == sketch.parent
+      and sketches[other].status is not :deleted
+      and not sketches[other].is_holdings_record()
+  })
+
+  if matches.is_empty() { [index] } else { matches }
+}
+
+fn lists(title: journals.Title, index: Int) -> Bool {
+  title.records.any(record => record.source.starts_with("{index}"))
+}
+
+test "a holdings record counts under just its parent's title, and joins no journals" (
+  sketches: [Sketch; 7],
+) {
+  map = field_map.parse(sample_map)
+  all = List.filled_by(sketches.size, index => index)
+  catalog = journals.link_records(resolve(all.map(index => sketches[index].record(index)), map))
+  titles = catalog.flat_map(journal => journal.titles)
+  for index in all {
+    owners = plain_owners(sketches, index)
+    count = titles.count(title => owners.any(owner => lists(title, owner)))
+    for title in titles {
+      is_owner = owners.any(owner => lists(title, owner))
+      expect title.holdings().count(holding => "{holding}".starts_with("Print: v.{index} "))
+        == Int(is_owner and count == 1)
+      expect title.unread_holdings().count(holding => holding.quote.text == volume_field(index))
+        == Int(is_owner and count > 1)
+    }
+
+    cited = Point { numbering: Numbering { volume: index }, period: points.Period.of(1951) }
+    for journal in catalog {
+      is_own = count == 1 and journal.titles.any(title => lists(title, owners[0]))
+      for issn in journal.titles.flat_map(title => title.issns) {
+        expect is_own or not lookup.answer(catalog, "{issn}", cited, today).is_available
+      }
+    }
+  }
+
+  others = all.filter(index => not sketches[index].is_holdings_record())
+  without = journals.link_records(others.map(index => sketches[index].record(index)))
+  expect issns_by_journal(catalog) == issns_by_journal(without)
+}
+
+fn issns_by_journal(catalog: [journals.Journal]) -> List<List<Text>> {
+  found = catalog.map(journal => journal.titles.filter(title => not title.issns.is_empty()))
+  found
+    .map(titles => titles.map(title => "{title}").sorted())
+    .filter(titles => not titles.is_empty())
+    .sorted()
 }
