@@ -1,8 +1,9 @@
 // Writes out coded holdings, such as "863 $8 1.1 $a 1-8 $i 1950-1957", by the captions in another
 // field, such as "853 $8 1 $a v. $i (year)". They're then read as any other statement is.
-import time
+import time { Date }
 import ./field_map { Selector }
 import ./holdings { Holding }
+import ./issues { Issue }
 import ./marcxml { Field }
 import ./points { Numbering, Point }
 import ./runs { Run }
@@ -147,10 +148,38 @@ fn Counted.goes_with(self, other: Counted) -> Bool {
     and @holding.embargo == other.holding.embargo
 }
 
+spec fn all_agree(fields: [Counted], issue: Issue) -> Bool {
+  every field in fields { issue.agrees_with_all(field.holding.runs) }
+}
+
+spec fn any_offers(fields: [Counted], issue: Issue, today: Date) -> Bool {
+  any field in fields { field.holding.offers(issue, today) }
+}
+
 // Moves the runs of the fields that go together into the first of them.
 fn gather(fields: [Counted]) -> List<Counted> {
+  claim every issue: Issue {
+    if all_agree(fields, issue) { all_agree(result, issue) }
+  }
+
+  claim every issue: Issue {
+    every today: Date {
+      any_offers(result, issue, today) == any_offers(fields, issue, today)
+    }
+  }
+
   var gathered = List<Counted>()
-  for field in fields {
+  for at, field in fields {
+    invariant every issue: Issue {
+      if all_agree(fields, issue) { all_agree(gathered, issue) }
+    }
+
+    invariant every issue: Issue {
+      every today: Date {
+        any_offers(gathered, issue, today) == any_offers(fields[..at], issue, today)
+      }
+    }
+
     if gathered.find_where(first => first.goes_with(field)) is some(index) {
       gathered[index].holding.runs += field.holding.runs
     } else {
@@ -162,9 +191,28 @@ fn gather(fields: [Counted]) -> List<Counted> {
 }
 
 fn Counted.joined(self) -> Holding {
+  claim every issue: Issue {
+    every today: Date {
+      if issue.agrees_with_all(@holding.runs) {
+        result.offers(issue, today) == @holding.offers(issue, today)
+      }
+    }
+  }
+
   if @link is none { return @holding }
   Holding { ..@holding, runs: runs.merge(@holding.runs) }
 }
 
 // Returns a record's holdings, with one for all the coded fields that share captions and a place.
-pub fn join(fields: [Counted]) -> List<Holding> { gather(fields).map(each => each.joined()) }
+pub fn join(fields: [Counted]) -> List<Holding> {
+  // They offer just the issues that the fields would, if each were a holding of its own.
+  claim every issue: Issue {
+    every today: Date {
+      if all_agree(fields, issue) {
+        result.any(holding => holding.offers(issue, today)) == any_offers(fields, issue, today)
+      }
+    }
+  }
+
+  gather(fields).map(each => each.joined())
+}

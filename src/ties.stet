@@ -9,6 +9,24 @@ fn may_be_parent(record: Serial) -> Bool {
 }
 
 fn parents_by_id(records: [Serial]) -> Map<Text, List<Size>> {
+  // An id only finds records that have it, and never a deleted record or a holdings record.
+  claim every id, found in result {
+    every index in found {
+      records.get(index) is some(record)
+        and record.id == id
+        and id != ""
+        and not record.is_deleted
+        and record.waiting is none
+    }
+  }
+
+  // It finds all the others, so a second title with the same id is never missed.
+  claim every index, record in records {
+    if record.id != "" and not record.is_deleted and record.waiting is none {
+      result.get(record.id) is some(found) and found.has(index)
+    }
+  }
+
   var by_id = Map<Text, List<Size>>()
   for index, record in records {
     if may_be_parent(record) { by_id.get_or_insert(record.id, []).push(index) }
@@ -18,7 +36,27 @@ fn parents_by_id(records: [Serial]) -> Map<Text, List<Size>> {
 }
 
 fn first_of_each_title(indexes: [Size], titles: [Size]) -> List<Size> {
-  indexes.sorted().group_by(index => titles[index]).map((_, group) => group[0])
+  claim every kept in result { indexes.has(kept) }
+  claim every a, first in result {
+    every b, second in result { a == b or titles.get(first) != titles.get(second) }
+  }
+
+  claim every index in indexes {
+    any kept in result { kept <= index and titles.get(kept) == titles.get(index) }
+  }
+
+  var firsts = Map<Size, Size>()
+  for at, index in indexes {
+    invariant every title, kept in firsts { indexes.has(kept) and titles.get(kept) == title }
+    invariant every done in indexes[..at] {
+      titles.get(done) is some(title) and firsts.get(title) is some(kept) and kept <= done
+    }
+
+    edit first = firsts.get_or_insert(titles[index], index)
+    first = min(first, index)
+  }
+
+  firsts.values()
 }
 
 // Takes the records of all the files, and returns them with each holdings record read.
