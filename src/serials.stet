@@ -423,6 +423,11 @@ fn Serial.read_changes(edit self, record: Record, mapped: TitleChangeFields?) ->
   links
 }
 
+// Quotes the title changes that couldn't be followed in any record, and follows none of the others.
+pub fn Serial.quote_unusable_changes(edit self, record: Record, map: FieldMap) {
+  for mapped in [map.earlier_title, map.later_title] { _ = @read_changes(record, mapped) }
+}
+
 // Such a link leads to something about the journal, such as its contents pages.
 fn is_related_link(field: Field) -> Bool { field.tag == link_tag and field.second_indicator == "2" }
 

@@ -67,13 +67,12 @@ pub fn resolve(take records: List<Serial>, map: FieldMap) -> List<Serial> {
   (by_id, titles) = (parents_by_id(records), journals.title_labels(records))
   for index in 0..records.size {
     record = records[index].waiting.take() else continue
-    var matches = List<Size>()
+    var matches = List<Size>(), unmatched = List<Quote>()
     for field in map.parent_fields(record) {
       if by_id.get(selector.values(field).join(" ")) is some(found) {
         matches += found
       } else {
-        quote = Quote { text: "{field}", reason: "no journal's record has this id" }
-        records[index].unused_links.push(quote)
+        unmatched.push(Quote { text: "{field}", reason: "no journal's record has this id" })
       }
     }
 
@@ -81,7 +80,7 @@ pub fn resolve(take records: List<Serial>, map: FieldMap) -> List<Serial> {
     parents = first_of_each_title(matches, titles)
     var inherited = List<Field>()
     match parents {
-      [] => {}
+      [] => records[index].quote_unusable_changes(record, map)
       [parent] => {
         records[index].name = records[parent].name
         inherited = records[parent].qualifiers
@@ -89,6 +88,7 @@ pub fn resolve(take records: List<Serial>, map: FieldMap) -> List<Serial> {
       else => records[index].name = none
     }
 
+    records[index].unused_links += unmatched
     records[index].parents = parents
     records[index].add_holdings(record, map, inherited)
   }

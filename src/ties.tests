@@ -59,6 +59,18 @@ test "a holdings record with no match stands alone, and joins no journals" {
   ]
 }
 
+test "a holdings record with no match still has its unusable title changes reviewed" {
+  expect reviewed(["004 b9 | 780 0 $t Old | 866 $a v.1"])[0][1..3] == [
+    `  Not linked, since it names a title, but no ISSN: "780 $t Old"`,
+    `  Not linked, since no journal's record has this id: "004 b9"`,
+  ]
+}
+
+test "an id that matches nothing is reviewed, even beside one that matches" {
+  expect reviewed([tides, "004 b9 | 004 b1 | 866 $a v.1"])
+    == [["1: Tides", `  Not linked, since no journal's record has this id: "004 b9"`]]
+}
+
 test "a record that matches several titles is quoted under each, and reviewed once" {
   (other, ids) = each(("b1", "004 b1"), ("b2", "004 b2 | 004 b1"))
   second = waves.replace("b2", other)
