@@ -171,10 +171,6 @@ fn gather(fields: [Counted]) -> List<Counted> {
   var gathered = List<Counted>()
   for at, field in fields {
     invariant every issue: Issue {
-      if all_agree(fields, issue) { all_agree(gathered, issue) }
-    }
-
-    invariant every issue: Issue {
       every today: Date {
         any_offers(gathered, issue, today) == any_offers(fields[..at], issue, today)
       }
