@@ -1,7 +1,7 @@
 # Notes
 
 ## Open questions
-- **Should a holdings record with no parent have its title changes followed?** It "stands alone as today", and they used to be. But that could join two journals, or offer its issues in one, against rule 9. So they aren't followed.
+- **Should a holdings record with no parent have its title changes followed?** It "stands alone as today", and they used to be. But that could join two journals, or offer its issues in one, against rule 9. So they aren't followed, and `review` only lists those that couldn't be followed anyway.
 - **Should a coded value with a slash, such as `$i 1950/1951`, be counted?** It isn't one of the three forms that were given, so it's quoted, though "v.1(1950/1951)" is counted.
 
 ## Rules that must always hold

@@ -1,6 +1,6 @@
 # Journal Holdings Combiner
 
-Combines a library's print and online journal holdings, from MARCXML records, into one plain statement for each journal, and says where a cited issue can be read. It links records by ISSN, follows title changes, keeps gaps and allows for embargoes. Python's xml.etree.ElementTree reads the XML, in a sandbox, and the rest is Stet.
+Combines a library's print and online journal holdings, from MARCXML records, into one plain statement for each journal, and says where a cited issue can be read. It links records by ISSN, ties separate holdings records to them by id, follows title changes, keeps gaps and allows for embargoes. Python's xml.etree.ElementTree reads the XML, in a sandbox, and the rest is Stet.
 
 ## Running it
 
@@ -47,17 +47,27 @@ The exit code is 2 for a bad option, map or file, and 1 if `find` doesn't show t
 |-|-|
 | `title` (required) | The title, for showing and looking up. |
 | `issns` (required) | The ISSNs of this title, in any format. |
-| `holdings` (required) | For each kind of holding, a `format` to call it by and its `statement`, and optionally its `place`, `embargo` and `notes`. An embargo or note with another tag applies to all of the record's holdings of that kind. |
+| `holdings` (required) | For each kind of holding, a `format` to call it by and its `statement`, and optionally its `place`, `embargo`, `notes` and `coded` (the tags of its `captions` and `values`). An embargo or note with another tag applies to all of the record's holdings of that kind. |
 | `earlier_title`, `later_title` | A linked title's `issn` and optional `title`, and the `second_indicators` that mean a plain change of title. |
 | `other_holdings` | Tags of holdings that are always quoted. |
 | `indexes` | Tags of indexes. They hold no issues, so only `coverage` lists them, last under their title. |
 | `online_places` | Names of places that only mean "online", such as `Internet`, in any case. |
-| `id` | The record's number, for `review`. |
+| `id` | The record's number, for `review` and `belongs_to`. |
+| `belongs_to` | Where a holdings record gives its parent's id. It needs `id`. |
+
+A coded or index tag can't also be a statement's, or in `other_holdings`.
 
 - **Statements** look like `v.1(1950)-v.8(1957), v.11(1960)-`, `v.1-20 (1950-1969)`, `v.5:no.1-3`, `Mar. 1997-2003` or `1997 to present`. One closing comma or semicolon is ignored, except after a dash.
+- **Coded holdings** are read as the statements that they spell. With `853 $8 1 $a v. $b no. $i (year) $j (month)`, the field `863 $8 1.1 $a 1-3 $b 2-4 $i 1950-1952 $j 04-10` spells `v.1:no.2(1950:Apr.)-v.3:no.4(1952:Oct.)`. The captions may also be `$a (year) $b (month)`. A value is like `5`, `1-8` or `11-`, `$x` and `$z` are always notes, and second indicator 4 (not published) has the field quoted.
 - **Embargoes** look like `12 months`, `90 days`, `P1Y`, `Most recent 2 years not available` or `5-year moving wall`, which leaves out this year and the five before.
 
 A holding with any other wording, or with a note, is quoted and not counted. So is a place with no statement, unless it's one of the `online_places`, has no note, and its record has an 856 that's a holding. [NOTES.md](NOTES.md) has the finer rules.
+
+## Separate holdings records
+
+A record with the `belongs_to` field and no valid ISSN is a holdings record. Its parent is the record, in any of the files, that has that id and is neither deleted nor a holdings record. Its holdings count under the parent's title, and take the embargoes and notes that apply to all the parent's holdings of their kind.
+
+If several records of one title match, the first is the parent. If several titles match, its holdings are quoted under each. If none does, it stands alone and `review` says so.
 
 ## Numbering that starts again
 
@@ -71,7 +81,7 @@ These restarts still go unseen, so a volume from one side may be taken for the o
 
 ## What's proved, and what's tested
 
-The proofs begin once the records have been read and linked. They suppose that the records' dates are right: if a run starts or ends at "v.5 (1954)", then all of v.5 came out in 1954, in order with the other volumes. So most say nothing of numbering that starts again, of "v.5 (1950-1953)", or of a citation whose volume and year contradict the records. A holding *offers* an issue if one of its runs includes it, and its month is past any embargo.
+Most proofs begin once the records have been read and linked. Those about issues suppose that the records' dates are right: if a run starts or ends at "v.5 (1954)", then all of v.5 came out in 1954, in order with the other volumes. So most say nothing of numbering that starts again, of "v.5 (1950-1953)", or of a citation whose volume and year contradict the records. A holding *offers* an issue if one of its runs includes it, and its month is past any embargo.
 
 | Proved | Where the proof stops, and tests take over |
 |-|-|
@@ -81,14 +91,18 @@ The proofs begin once the records have been read and linked. They suppose that t
 | A summary's runs have no issue that its holdings don't offer. They have every issue that's offered, except from the dates of a last volume that's partly or wholly under embargo. Even if the dates are wrong, two runs aren't joined if their ends skip a whole volume or year. | Which titles share a summary, and passing their holdings to it. |
 | No issue in a named gap is offered by any of the summary's holdings. | Whether it's called a gap or a possible gap. A quoted holding may still fill it. |
 | If merged runs pass over a whole year, with all on one side dated before it and all on the other after it, that year is in a named gap. | Putting the runs in order, passing these gaps to the summary, and naming gaps of volumes or issues. |
+| Joining a record's counted coded fields neither adds an issue to what the record offers, nor loses one. | Spelling a field out, and whether it's counted. Which fields are joined, and their places. A citation with only a year may get another verdict from a joined run than from its parts. |
+| An id that isn't blank matches just the records that have it, and are neither deleted nor holdings records. Of the matches, just the first of each title is kept. | Which records are holdings records, and which are one title. Counting or quoting the holdings under those titles alone, passing on embargoes and notes, and that no two journals are joined. |
 
-These are only tested too: reading the XML, the map and statements; leaving out deleted records, related links and online places; linking by ISSN alone; quoting; and the printed wording. That a holding with an embargo has a date at each run's end is checked when it's made.
+These are only tested too: reading the XML, the map and statements; leaving out deleted records, related links, indexes and online places; linking titles by ISSN alone; quoting; and the printed wording. That a holding with an embargo has a date at each run's end is checked when it's made.
 
 The tests draw these inputs:
 
 - A made-up journal with a known history, which has up to three titles, numbering that may start again, a title that may change back or keep its ISSN, open runs and each kind of embargo. Its verdicts and its printed summaries and gaps are compared with the truth.
 - Lists of runs, which are written in eleven forms and have to read back the same, and lists of volumes, whose runs and gaps are compared with a checklist.
 - Records, whose titles, journals and lines of succession are compared with plain models.
+- Coded holdings, which have to offer the same issues at the same places as they do written out.
+- Holdings records and parents that share a few ids, whose ties are compared with a plain model.
 - A title for each decade, whose gaps are compared with the years that are missing.
 - Titles that share a name, whose answer is compared with those for their ISSNs.
 - Deleted records, and related links under several maps, which mustn't change what `coverage` and `find` print.
