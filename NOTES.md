@@ -1,8 +1,7 @@
 # Notes
 
 ## Open questions
-- **Should a holdings record with no parent have its title changes followed?** It "stands alone as today", and they used to be. But that could join two journals, or offer its issues in one, against rule 9. So they aren't followed, and `review` only lists those that couldn't be followed anyway.
-- **Should a coded value with a slash, such as `$i 1950/1951`, be counted?** It isn't one of the three forms that were given, so it's quoted, though "v.1(1950/1951)" is counted.
+- **How should a place's holdings be shown if their embargoes differ?** A line has one embargo, which is read as applying to all of it. The wrong one would offer closed issues or hide open ones, against rules 3, 6 and 12. So such a place only gets one line if that changes nothing that it offers, and otherwise has a line for each embargo.
 
 ## Rules that must always hold
 1. I'm told that an issue is available only if some holding includes it.
@@ -15,6 +14,8 @@
 8. Whatever is left out of the count is shown to a librarian, except an online place that says nothing more.
 9. A holdings record never makes an issue available in any journal but its parent's, and never joins two journals.
 10. Coded holdings offer exactly the issues that they would if written out.
+11. In `coverage`, every counted holding's issues are on a line for its own place, under its own title.
+12. A line never shows an issue that its place doesn't have.
 
 ## Other rules
 - The map is the JSON file in README.md, and one without `online_places` names no such place. MARC has no standard subfield for an embargo's length, so the sample's `856$e` is a local choice.
@@ -48,7 +49,13 @@
 - If any file can't be read, or has a field that's misplaced or in another namespace, nothing is stated, since a partial catalog would show false gaps.
 - An index field is read for nothing else, whatever the map. A record that only has indexes has no holdings.
 
+### Lines in `coverage`
+- Under each title, the counted holdings whose format and place print exactly alike share a line, whichever records they're in. It's where the first of them is, with their runs joined as in a summary. A holding that's alone on its line keeps its runs as recorded.
+- A line's runs aren't cut at its embargo, which is named after them. "12 months" and "1 year" are one embargo, worded as the first holding has it.
+- If a place's holdings have different embargoes, or only some have one, its line takes the first of these (or none) that suits them all. A holding suits another embargo if it ends at a date that's wholly past both that one and its own today. If none suits them all, the place has a line for each embargo.
+
 ### Holdings records
+- A holdings record with no parent doesn't have its title changes followed. `review` only lists those that couldn't be followed anyway.
 - An id has to match exactly, once its spaces are tidied as every field's are. A blank one matches nothing. A record with several 004s matches by any of them, and `review` lists each that matches nothing.
 - A tied record's holdings come straight after its parent's own, in the order read, and before those of the title's next record.
 - A tied record's name and title changes are ignored, even by `review`, which heads it with its own position and id and its parent's name. An ISSN of its own that isn't valid is still listed.
@@ -58,7 +65,8 @@
 
 ### Coded holdings
 - An 863 uses the 853 whose `$8` is what comes before the period in its own. Captions may be in any case. Its `$p`, `$t` and `$w` are ignored, and so is a `$j (season)` beside an issue.
+- A year or a month may be two numbers with a slash, as in `$i 1962/63-1970/71` or `$j 03/04`. The 863 is then counted or quoted as the statement that it spells would be. A slash in a volume or an issue is a coding that isn't understood.
 - A coding isn't understood if its `$8`, or a value or caption that it uses, is blank or repeated, if only some values are open, if a month isn't from 1 to 12, or if a year would be read as a volume. An 863 with only `$i`, or `$i` and `$j`, spells dates alone.
 - Second indicator 4 is the reason that's given for quoting an 863, whatever else is wrong with it.
-- An unreadable or unpublished 863 is a remark about the volumes or years in its `$a`, or in its `$i` if it has no `$a`. An unpublished `6-` is about all later ones too. An unreadable `6-` is only about v.6, as it is in an 866.
+- An unreadable or unpublished 863 is a remark about the volumes or years in its `$a`, or in its `$i` if it has no `$a`. An unpublished `6-` is about all later ones too. An unreadable `6-` is only about v.6, as it is in an 866. Likewise `1962/63` is about both years, unless it's in a published 863 that spells an unreadable statement. Then it's only about 1962, as it is in an 866.
 - Counted 863s that share a record, an 853 and a place's name are one holding, listed where the first is, with their runs joined as in a summary. Each is counted or quoted by itself first.
