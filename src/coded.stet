@@ -65,6 +65,13 @@ fn word_for(number: Str, caption: Caption) -> Text? {
   }
 }
 
+// A year or a month may be two numbers, as in "1962/63" or "03/04".
+fn words_for(value: Str, caption: Caption) -> Text? {
+  (first, some(second)) = value.cut('/') else return word_for(value, caption)
+  if caption is not :year | :month { return none }
+  "{try word_for(first, caption)}/{try word_for(second, caption)}"
+}
+
 // Writes one end of a range, such as "v.1:no.2(1950:April)".
 fn end_text(words: Map<Caption, Text>) -> Text {
   numbering = [Caption.volume, :issue].filter_map(caption => words.get(caption)).join(":")
@@ -85,8 +92,8 @@ pub fn spell(field: Field, candidates: [Field]) -> Text? {
 
     value = try only_value(field, subfield.code)
     (from, to) = value.cut('-')
-    first[caption] = try word_for(from, caption)
-    if to != "" { last[caption] = try word_for(to else from, caption) }
+    first[caption] = try words_for(from, caption)
+    if to != "" { last[caption] = try words_for(to else from, caption) }
   }
 
   has_pattern =

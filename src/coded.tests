@@ -21,6 +21,29 @@ test "dates may stand alone" {
   expect spelled(monthly, "$i 1990-") == "1990-"
 }
 
+test "a year or a month may be two numbers with a slash" {
+  expect spelled(monthly, "$a 1 $i 1950/1951") == "v.1(1950/1951)-v.1(1950/1951)"
+  expect spelled(monthly, "$a 13-21 $i 1962/63-1970/71") == "v.13(1962/63)-v.21(1970/71)"
+  expect spelled(monthly, "$a 24- $b 2- $i 1974- $j 03/04-") == "v.24:no.2(1974:March/April)-"
+  expect spelled(dated, "$a 1990/91-1995 $b 3-11/12") == "1990/91:March-1995:November/December"
+}
+
+test "any other slash isn't understood" {
+  values = each(
+    "$a 1/2 $i 1950/51",
+    "$a 1-3/4",
+    "$a 1 $b 1/2 $i 1950 $j 01/02",
+    "$a 1 $i 1950/",
+    "$a 1 $i /51",
+    "$a 1 $i 1950/51/52",
+    "$a 1 $i 1950 / 51",
+    "$i 1950 $j 12/13",
+    "$i 1950 $j 00/01",
+    "$i 50/51",
+  )
+  expect spelled(monthly, values) is none
+}
+
 test "only the captions that are used matter, in any of their spellings" {
   captions = "$a {each("v", "V.", "vol.", "Volumes")} $b {each("no.", "Issue", "iss")} $c pt. $i ?"
   expect spelled(captions, "$a 5 $b 2 $p 3901 $t 2 $w g $x A $z B") == "v.5:no.2-v.5:no.2"
@@ -37,7 +60,7 @@ test "any other value or subfield isn't understood" {
   expect spelled(monthly, "$a {value}") is none
   for values in [
     "", "$z Lost", "$a 1 $a 3", "$a 1 $b", "$a 1 $c 2", "$a 1 $u 2", "$a 1 $8 1.3",
-    "$a 11- $i 1960", "$a 11-12 $i 1960-", "$a 1 $i 1950/1951", "$i 1950 $j 00", "$i 1950 $j 13",
+    "$a 11- $i 1960", "$a 11-12 $i 1960-", "$i 1950 $j 00", "$i 1950 $j 13",
     "$i 1950 $j May",
   ] {
     expect spelled(monthly, values) is none

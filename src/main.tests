@@ -475,6 +475,37 @@ test "the review says why each coded holding is quoted" with scenarios {
   })
 }
 
+test "a coded date with a slash is counted or quoted as its statement would be" with scenarios {
+  records: List<Text> = [
+    "001 b1 | {tides}",
+    "001 h1 | 004 b1 | {coded_at_main} | 863 $8 1.1 $a 13 $i 1962/1963"
+      + "| 863 $8 1.2 $a 14-21 $i 1963/64-1970/71 | 863 $8 1.3 $a 24 $b 2 $i 1974 $j 03/04",
+    "001 h2 | 004 b1 | 852 $b Annex | {quarterly} | 863 $8 1.1 $a 30 $b 1/2 $i 1980 $j 01/02"
+      + "| 863 $8 1.2 $a 40 $i 1990/1993",
+  ]
+  held = "v.13 (1962/1963) to v.21 (1970/1971); v.24 no.2 (March 1974/April 1974)"
+  with_sample(() => {
+    expect ask_about(records, "coverage") == printed(0, [
+      "Tides (ISSN 1111-1119)",
+      "  The library has {held}.",
+      "  Gap between v.21 (1970/1971) and v.24 no.2 (March 1974/April 1974).",
+      "  A librarian can check the holdings that are quoted below, which aren't counted.",
+      "  Print (Main): {held}",
+      `  Print (Annex), not interpreted: "863 $8 1.1 $a 30 $b 1/2 $i 1980 $j 01/02"`,
+      `  Print (Annex), not interpreted: "863 $8 1.2 $a 40 $i 1990/1993"`,
+    ])
+    expect ask_about(records, "review") == printed(0, [
+      "r.xml, record 3 (h2): Tides",
+      `  Not interpreted, since its coding isn't understood: "863 $8 1.1 $a 30 $b 1/2 $i 1980 $j 01/02"`,
+      `  Not interpreted, since it can be read in more than one way: "863 $8 1.2 $a 40 $i 1990/1993"`,
+    ])
+    expect ask_about(records[..2], "find --journal Tides --volume 13 --year 1963") == printed(0, [
+      "Available: Tides (ISSN 1111-1119), v.13 (1963)",
+      "  Available: Print (Main): {held}",
+    ])
+  })
+}
+
 test "a remark only stops the coded holdings in its own record" with scenarios {
   records: List<Text> = [
     "001 b1 | {tides}",
