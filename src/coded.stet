@@ -120,15 +120,35 @@ pub fn subject(field: Field) -> List<Text> {
   if numbers.is_empty() { values(field, "i") } else { numbers }
 }
 
+const number_separators = ascii_set_where(c => c is not '0'..='9' | '/')
+
+// Returns the numbers in one end of a range. In "1962/63", the second is the year 1963.
+fn numbers_in(end: Str, has_volumes: Bool) -> List<Int> {
+  numbers = end.split('/').filter_map(digits => digits.to_int())
+  [year, short] = numbers else return numbers
+  if has_volumes or not statements.is_year(year) or short >= 100 { return numbers }
+  [year, year + (short - year).floor_mod(100)]
+}
+
 // Returns the span of the volumes or years that a field is about, and never what's held.
 pub fn span_named_in(field: Field, candidates: [Field]) -> Run? {
   text = subject(field).join(",")
-  numbers = text.split_in(statements.not_digits).filter_map(digits => digits.to_int()).sorted()
 
   // Only a caption tells v.1950 from the year 1950.
   has_volumes = not values(field, "a").is_empty()
     and linked_captions(field, candidates) is some(captions)
     and caption_of("a", captions) == :volume
+
+  // A date with a slash mustn't stop more ranges, or fewer, than it would if written out.
+  if not has_volumes
+      and not is_unpublished(field)
+      and spell(field, candidates) is some(statement)
+      and statement.has('/') {
+    return statements.span_named_in(statement)
+  }
+
+  ends = text.split_in(number_separators).list()
+  numbers = ends.flat_map(end => numbers_in(end, has_volumes)).sorted()
   span = if has_volumes {
     named = numbers.map(volume => Point { numbering: Numbering { volume } })
     Run { first: try named.first(), last: named.last() }

@@ -97,8 +97,18 @@ test "a field uses the one set of captions with its number" {
   expect spellings == ["v.1990-", "1990-", "none", "none", "none", "none", "none"]
 }
 
+test "an unpublished field is about both of the numbers at a slash" {
+  (values, span) = each(
+    ("$i 1962/63", "1962 to 1963"),
+    ("$i 1962/1963-1999/00", "1962 to 2000"),
+    ("$a 1962/63", "v.63 to v.1962"),
+  )
+  field = record("863 4 $8 1.2 {values}").fields[0]
+  expect span_named_in(field, record("853 $8 1 {monthly}").fields).map(run => "{run}") == span
+}
+
 // Each has a coding, and the same written out. An end's volume, number, year and month are V, N, Y
-// and M.
+// and M. S is its year and the next, and P is its month and the next.
 table Form     | coding: Str                      | end: Str {
   volumes      | "$8 1.1 $a V"                    | "v.V"
   dated        | "$8 1.1 $a V $i Y $w g"          | "v.V (Y)"
@@ -109,6 +119,11 @@ table Form     | coding: Str                      | end: Str {
   seasons      | "$8 2.1 $a V $b N $i Y $j 21-22" | "v.V no.N (Y)"
   years        | "$8 3.1 $a Y"                    | "Y"
   months       | "$8 3.1 $a Y $b M"               | "M Y"
+  split_years  | "$8 1.1 $a V $i S"               | "v.V (S)"
+  only_split   | "$8 1.1 $i S"                    | "S"
+  split_months | "$8 3.1 $a S $b M"               | "S:M"
+  paired       | "$8 1.1 $a V $b N $i Y $j P"     | "v.V no.N (Y:P)"
+  only_paired  | "$8 3.1 $a Y $b P"               | "Y:P"
 }
 
 table Extra | text: Str {
@@ -124,17 +139,26 @@ type Position = Int where 0 <= it < 24
 type Length = Int where 0 <= it < 8
 data Entry { form: Form, start: Position, length: Length?, extra: Extra? }
 
-const letters = ["V", "N", "Y", "M"]
+const letters = ["V", "N", "Y", "S", "M", "P"]
 
 fn numbers_at(position: Int) -> [Int; 4] {
   [position / 4 + 1, position % 4 + 1, 1950 + position / 4, position % 4 * 3 + 1]
 }
 
+// Returns what each of the letters stands for.
+fn words_at(position: Int, month_word: fn(Int) -> Text) -> List<Text> {
+  [volume, issue, year, month] = numbers_at(position)
+  pair = "{month_word(month)}/{month_word(month + 1)}"
+  ["{volume}", "{issue}", "{year}", "{year}/{(year + 1) % 100}", month_word(month), pair]
+}
+
+fn codes_at(position: Int) -> List<Text> { words_at(position, month => "{month}") }
+
 fn Entry.as_coded(self) -> Text {
   var text: Text = "863 {@form.coding}"
   for index, letter in letters {
-    from = numbers_at(@start)[index]
-    value = match @length.map(length => numbers_at(@start + length)[index]) {
+    from = codes_at(@start)[index]
+    value = match @length.map(length => codes_at(@start + length)[index]) {
       none => "{from}-"
       some(to) => if to == from { "{from}" } else { "{from}-{to}" }
     }
@@ -147,8 +171,7 @@ fn Entry.as_coded(self) -> Text {
 
 fn Form.written_at(self, position: Int) -> Text {
   var text: Text = @end
-  for index, number in numbers_at(position) {
-    word: Text = if index == 3 { time.month_names[number - 1] } else { "{number}" }
+  for index, word in words_at(position, month => time.month_names[month - 1]) {
     text = text.replace(letters[index], word)
   }
 

@@ -312,6 +312,16 @@ test "notes and remarks reach among coded and written statements" {
     ("863 4 $8 1.2 $a 11-", false),
     ("863 4 $8 1.2 $a 1955", false),
     ("863 4 $8 1.2 $i 1955", true),
+    ("863 4 $8 1.2 $i 1955/56", true),
+    ("863 4 $8 1.2 $i 1950/51", true),
+    ("863 4 $8 1.2 $i 1949/50", false),
+    ("863 4 $8 1.2 $i 1945/46-", true),
+    ("863 4 $8 1.2 $i 2002/03", false),
+    ("863 4 $8 1.2 $i 1899/00", false),
+    ("863 $8 1.2 $i 1955/56", true),
+    ("863 $8 1.2 $i 2002/03", false),
+    ("863 $8 1.2 $i 1950/51 $c 1", true),
+    ("863 $8 3.2 $a 3/4", true),
     ("852 $b Annex | 863 4 $8 1.2 $a 6", false),
   )
   expect holding_lines("852 $b Main | {monthly} | {range} | {remark}")

@@ -12,7 +12,7 @@ pub table Unreadable | reason: Str {
 }
 
 const digits = ascii_set("0123456789")
-pub const not_digits = ascii_set_where(c => c is not '0'..='9')
+const not_digits = ascii_set_where(c => c is not '0'..='9')
 const letters = ascii_set_where(c => c is 'a'..='z')
 pub const volume_captions = ["v", "vol", "vols", "volume", "volumes"]
 pub const issue_captions = ["no", "nos", "iss", "issue", "issues"]
@@ -52,10 +52,12 @@ fn read_issue(edit input: Scanner) -> IssueNumber {
 }
 
 // The first journals appeared in the 1600s, so a smaller number is a volume.
+pub fn is_year(number: Int) -> Bool { 1600 <= number <= 2999 }
+
 fn eat_year(edit input: Scanner) -> time.Year? {
   var ahead = copy input
   year = try ahead.eat_word(digits).to_int()
-  if not 1600 <= year <= 2999 { return none }
+  if not is_year(year) { return none }
   input = ahead
   year
 }
