@@ -1,7 +1,9 @@
 // Writes one plain statement of what the library has of a journal.
+import printf
 import time { Date }
 import ./holdings
 import ./journals { Journal, Title }
+import ./places
 import ./runs { Run }
 
 // Whether a later title's run is numbered in the same series as an earlier title's. It has to go on
@@ -70,7 +72,11 @@ fn summary(titles: [Title], today: Date, is_in_a_loop: Bool = false) -> List<Tex
 }
 
 fn holding_lines(title: Title) -> List<Text> {
-  title.holdings().map(holding => "{holding}")
+  // Places are compared as they're printed.
+  var held = title.holdings()
+  for edit holding in held { holding.place = printf.replace_control_chars(holding.place) }
+
+  places.lines(held).map(line => "{line}")
     + title.unread_holdings().map(holding => "{holding}")
     + title.records.flat_map(record => record.indexes.map(field => "Index: \"{field}\""))
 }

@@ -94,6 +94,12 @@ pub fn Embargo.last_partly_open_month(self, today: Date) -> Month {
   @last_open_month(today) + if begins_with_a_month { 0 } else { 1 }
 }
 
+// Returns the same embargo, in a form that "1 year" and "12 months" share.
+pub fn Embargo.in_months(self) -> Embargo {
+  :years(count) = self else return self
+  :months(u32.of(12 * Int(count)) else return self)
+}
+
 fn from_unit(count: u32, unit: Str) -> Embargo? {
   match unit {
     "d" | "day" | "days" => :days(count)

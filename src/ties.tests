@@ -20,17 +20,17 @@ fn reviewed(records: [Str]) -> List<List<Text>> { review.report(read_all(records
 
 test "holdings records follow the first record of their title with that id, in the order read" {
   expect listing([
-    "004 b1 | 866 $a v.1",
-    "{tides} | 866 $a v.2",
-    "001 b1 | 022 $a 3333-3335 | 776 $x 1111-1119 | 866 $a v.3",
-    "004 b1 | 245 $a T | 868 $a v.1/4 | 866 $a v.4",
+    "004 b1 | 852 $b A | 866 $a v.1",
+    "{tides} | 852 $b B | 866 $a v.2",
+    "001 b1 | 022 $a 3333-3335 | 776 $x 1111-1119 | 852 $b C | 866 $a v.3",
+    "004 b1 | 245 $a T | 868 $a v.1/4 | 852 $b D | 866 $a v.4",
   ])
     == [
       "Tides (ISSN 1111-1119, 3333-3335)",
-      "Print: v.2",
-      "Print: v.1",
-      "Print: v.4",
-      "Print: v.3",
+      "Print (B): v.2",
+      "Print (A): v.1",
+      "Print (D): v.4",
+      "Print (C): v.3",
       `Index: "868 $a v.1/4"`,
     ]
 }
@@ -107,7 +107,7 @@ test "a parent's embargo applies to its holdings records, and theirs to no other
     "004 b1 | 856 $3 1998- | 506 $a 5 years",
     "{waves} | 856 $3 1999-",
     "004 b2 | 856 $3 2000- | 506 $a 5 years",
-    "004 b2 | 856 $3 2001-",
+    "004 b2 | 856 $3 2001- $y Press",
   ]
   expect listing(records, sample_map.replace("856$e", "506$a")) == [
     "Tides (ISSN 1111-1119)",
@@ -117,7 +117,7 @@ test "a parent's embargo applies to its holdings records, and theirs to no other
     "Waves (ISSN 2222-2227)",
     "Online: 1999 onward",
     "Online: 2000 onward, except the most recent 5 years",
-    "Online: 2001 onward",
+    "Online (Press): 2001 onward",
   ]
 }
 
