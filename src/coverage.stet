@@ -71,12 +71,12 @@ fn summary(titles: [Title], today: Date, is_in_a_loop: Bool = false) -> List<Tex
   if lines.is_empty() { ["No holdings are recorded."] } else { lines }
 }
 
-fn holding_lines(title: Title) -> List<Text> {
+fn holding_lines(title: Title, today: Date) -> List<Text> {
   // Places are compared as they're printed.
   var held = title.holdings()
   for edit holding in held { holding.place = printf.replace_control_chars(holding.place) }
 
-  places.lines(held).map(line => "{line}")
+  places.lines(held, today).map(line => "{line}")
     + title.unread_holdings().map(holding => "{holding}")
     + title.records.flat_map(record => record.indexes.map(field => "Index: \"{field}\""))
 }
@@ -85,7 +85,7 @@ fn indented(lines: [Text]) -> List<Text> { lines.map(line => "  {line}") }
 
 pub fn statement(journal: Journal, today: Date) -> List<Text> {
   if journal.titles is [title] {
-    return ["{title}"] + indented(summary([title], today) + holding_lines(title))
+    return ["{title}"] + indented(summary([title], today) + holding_lines(title, today))
   }
 
   is_combined = can_combine_titles(journal, today)
@@ -96,7 +96,7 @@ pub fn statement(journal: Journal, today: Date) -> List<Text> {
       body += indented(summary([title], today, journal.is_in_a_loop(index)))
     }
 
-    body += indented(holding_lines(title))
+    body += indented(holding_lines(title, today))
   }
 
   [journal.name()] + indented(body)

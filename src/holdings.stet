@@ -75,6 +75,13 @@ fn starts_after(period: Period?, month: Month) -> Bool {
   period is some(known) and known.first > month
 }
 
+// Whether an embargo would close none of this holding today.
+pub fn Holding.is_past(self, embargo: Embargo?, today: Date) -> Bool {
+  limit = embargo else return true
+  last_open = limit.last_open_month(today)
+  @runs.all(run => is_over_by(run.last?.period, last_open))
+}
+
 // Such a run lists what has arrived. One that ends at a volume or a year may be a subscription.
 fn ends_at_dated_issue(run: Run) -> Bool {
   run.last?.numbering?.issue is not none and run.last?.period is not none

@@ -1,6 +1,10 @@
 import ./helpers { serial }
 
-fn printed(fields: Str) -> List<Text> { lines(serial(fields).holdings).map(line => "{line}") }
+const today = Date { year: 2027, month: 1, day: 8 }
+
+fn printed(fields: Str) -> List<Text> {
+  lines(serial(fields).holdings, today).map(line => "{line}")
+}
 
 test "a place's runs are joined on its first holding's line" {
   fields = "852 $b Main | 866 $a v.9(1958)-v.12(1961) | 852 $b Annex | 866 $a v.13"
@@ -31,4 +35,28 @@ test "no run is put under an embargo that would open or close some of it" {
     "Online: 2000 onward, except the most recent 5 years",
     "Online: 2010 onward, except this year and the 5 years before",
   ]
+}
+
+test "back issues that no embargo touches share the line of those that one does" {
+  (back, recent) =
+    ("856 $3 v.1(1950)-v.47(1996) {each("", "$e 5 years")}", "856 $3 v.48(1997)- $e P1Y")
+  expect printed(each("{back} | {recent}", "{recent} | {back}"))
+    == ["Online: v.1 (1950) onward, except the most recent 1 year"]
+}
+
+test "an embargo that closes nothing isn't passed on to a run that it would cut" {
+  expect printed("856 $3 1950-1996 $e P1Y | 856 $3 1997-") == ["Online: 1950 onward"]
+}
+
+test "a run only goes under another embargo if its last month is wholly past it" {
+  recent = "856 $3 2027- $e 12 months"
+  expect printed("856 $3 1950-Dec. 2025 | {recent}")
+    == ["Online: 1950 to December 2025; 2027 onward, except the most recent 12 months"]
+  back = each("1950-Jan. 2026", "v.1-47", "1950-2023 $e 5 years")
+  expect printed("856 $3 {back} | {recent}").size == 2
+}
+
+test "a place whose embargoes clash has each line where its first holding is" {
+  expect printed("856 $3 2000- $e P1Y | 866 $a v.1 | 856 $3 2026- | 856 $3 1990-1999 $e 12 months")
+    == ["Online: 1990 onward, except the most recent 1 year", "Print: v.1", "Online: 2026 onward"]
 }
