@@ -1,5 +1,5 @@
 import ./helpers { catalog }
-import ./model { History, Shelf, Trim, year_of }
+import ./model { Access, History, Shelf, Site, Trim, year_of }
 import ./points { Point }
 import ./runs { Gap }
 import ./statements
@@ -244,6 +244,54 @@ test "a summary of several titles matches their true history" (
   trims: [(Trim, Trim); 3],
 ) {
   expect_true_summaries(history.with_long_runs(trims))
+}
+
+table read_access(exception: Str) -> Access {
+  ""                                 => :full
+  "the most recent 3 years"          => :three_years
+  "the most recent 18 months"        => :eighteen_months
+  "the most recent 1,000 days"       => :thousand_days
+  "this year and the 5 years before" => :moving_wall
+  else                               => panic("no shelf has this embargo")
+}
+
+// What a reader takes from one place's line.
+data Line { title: Size, site: Site, access: Access, issues: List<Int> }
+
+fn read_lines(history: History) -> List<Line> {
+  var found = List<Line>(), title: Size = 0
+  for line in statement(history.as_cataloged(), model.today) {
+    if model.issns.find_where(issn => line.contains(issn)) is some(next) { title = next }
+    rest = line.trim().strip_prefix("Online (") else continue
+    (name, some(held)) = rest.cut_text("): ") else continue
+    (list, exception) = held.cut_text(", except ")
+    scope = model.all_issues().filter(issue => history.title_of(issue) == title)
+    found.push(Line {
+      title,
+      site: Site.from_name(name) else panic("no shelf is at this site"),
+      access: read_access(exception else ""),
+      issues: list.split_text("; ").list().flat_map(run => history.issues_in(read_run(run), scope)),
+    })
+  }
+
+  found
+}
+
+test "each place's lines match what it really has of each title" (history: History) {
+  all_lines = read_lines(history)
+  for title in 0..3 {
+    for site in Site.all {
+      lines = all_lines.filter(line => line.title == title and line.site == site)
+      shelves = history.counted_shelves()
+        .filter(shelf => history.title_of(shelf.a) == title and shelf.site == site)
+      expect Set.of(lines.flat_map(line => line.issues))
+        == Set.of(shelves.flat_map(shelf => history.issues_on(shelf)))
+      expect Set.of(lines.flat_map(line => line.issues.filter(issue => line.access.opens(issue))))
+        == Set.of(shelves.flat_map(shelf => history.open_issues_on(shelf)))
+      expect Set.of(lines.map(line => line.access)).size == lines.size
+      expect lines.all(line => shelves.any(shelf => shelf.access == line.access))
+    }
+  }
 }
 
 test "the years under another name aren't called a gap in a title that changed back" {

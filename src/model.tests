@@ -34,12 +34,15 @@ pub table Access  | field: Str              | last_open_month: (Int, Int) {
   moving_wall     | "$e 5-year moving wall" | (2005, 12)
 }
 
+pub type Site = press | archive
+
 pub data Shelf {
   a: Position,
   b: Position,
   style: Style,
   is_open: Bool = false,
   access: Access = :full,
+  site: Site = :press,
 }
 
 pub data TitleChange { after_volumes: VolumeCount, restarts: Bool }
@@ -126,9 +129,12 @@ pub fn History.issues_on(self, shelf: Shelf) -> List<Int> {
   })
 }
 
+pub fn Access.opens(self, issue: Int) -> Bool {
+  (year_of(issue), issue % 4 * 3 + 1) <= @last_open_month
+}
+
 pub fn History.open_issues_on(self, shelf: Shelf) -> List<Int> {
-  @issues_on(shelf)
-    .filter(issue => (year_of(issue), issue % 4 * 3 + 1) <= shelf.access.last_open_month)
+  @issues_on(shelf).filter(issue => shelf.access.opens(issue))
 }
 
 // The others are quoted, since they have an embargo and end at an undated volume.
@@ -185,7 +191,7 @@ fn History.shelved_in(self, take records: List<Text>) -> Journal {
     issues = @issues_on(shelf)
     end = if shelf.is_open { "" } else { @cite(issues[issues.size - 1], shelf.style) }
     records[@title_of(shelf.a)].add(
-      "| 856 $3 {@cite(issues[0], shelf.style)}-{end} {shelf.access.field}"
+      "| 856 $3 {@cite(issues[0], shelf.style)}-{end} $y {shelf.site} {shelf.access.field}"
     )
   }
 
