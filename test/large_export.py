@@ -49,6 +49,12 @@ for number in range(JOURNALS):
 journals.append(record("001", JOURNALS, field("245", {"a": "Lecture notes"})))
 holdings.append(record("004", JOURNALS, captions, shelf("Main", range(1, ITEMS)), shelf("Annex", [ITEMS])))
 
+# One journal has a record for each volume, and they alternate between two places.
+journals.append(record("001", JOURNALS + 1, field("245", {"a": "Reports"})))
+for volume in range(1, ITEMS + 1):
+    place = field("852", {"b": "Annex" if volume % 2 else "Store"})
+    holdings.append(record("004", JOURNALS + 1, place, field("866", {"a": f"v.{volume}"})))
+
 Path("map.json").write_text(MAP)
 Path("journals.xml").write_text(f"<collection>{''.join(journals)}</collection>")
 Path("holdings.xml").write_text(f"<collection>{''.join(holdings)}</collection>")
@@ -56,6 +62,9 @@ Path("holdings.xml").write_text(f"<collection>{''.join(holdings)}</collection>")
 coverage = run("coverage")
 assert coverage.count("The library has v.1 to v.8; ") == JOURNALS
 assert f"The library has v.1 to v.{ITEMS}." in coverage
-assert run("review").count("It has no valid ISSN") == JOURNALS + 1
+for place, first in [("Annex", 1), ("Store", 2)]:
+    volumes = "; ".join(f"v.{volume}" for volume in range(first, ITEMS + 1, 2))
+    assert f"  Print ({place}): {volumes}\n" in coverage
+assert run("review").count("It has no valid ISSN") == JOURNALS + 2
 answer = run("find", "--journal", "Bulletin 0", "--volume", "30", "--year", "1979")
 assert "  Available: Online: v.21 (1970) onward, except the most recent 1 year" in answer
