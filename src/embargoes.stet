@@ -96,6 +96,10 @@ pub fn Embargo.last_partly_open_month(self, today: Date) -> Month {
 
 // Returns the same embargo, in a form that "1 year" and "12 months" share.
 pub fn Embargo.in_months(self) -> Embargo {
+  claim every month: Int {
+    every today: Date { result.has_opened(month, today) == @has_opened(month, today) }
+  }
+
   :years(count) = self else return self
   :months(u32.of(12 * Int(count)) else return self)
 }
