@@ -25,6 +25,8 @@ Combines a library's print and online journal holdings, from MARCXML records, in
       Print (Annex): v.1 (1988) to v.4 (1991)
       Print (Annex), not interpreted: "866 $a v.5-9 (1992-1996) $z Some issues missing"
 
+Under each title, the counted holdings with the same format and place share one line, with their runs joined. A line has just one embargo, so a place has a line for each of its embargoes unless one of them suits all its holdings.
+
 **`find`** answers a citation with Available, Uncertain, Under embargo or Not held. Give an ISSN or a whole title, with `--volume` (and `--issue`), `--year` (and `--month`), or both.
 
     $ tmp/main find --map sample/map.json --journal "Coastal Ecology" --volume 5 --year 1954 sample/print.xml sample/online.xml
@@ -58,7 +60,7 @@ The exit code is 2 for a bad option, map or file, and 1 if `find` doesn't show t
 A coded or index tag can't also be a statement's, or in `other_holdings`.
 
 - **Statements** look like `v.1(1950)-v.8(1957), v.11(1960)-`, `v.1-20 (1950-1969)`, `v.5:no.1-3`, `Mar. 1997-2003` or `1997 to present`. One closing comma or semicolon is ignored, except after a dash.
-- **Coded holdings** are read as the statements that they spell. With `853 $8 1 $a v. $b no. $i (year) $j (month)`, the field `863 $8 1.1 $a 1-3 $b 2-4 $i 1950-1952 $j 04-10` spells `v.1:no.2(1950:Apr.)-v.3:no.4(1952:Oct.)`. The captions may also be `$a (year) $b (month)`. A value is like `5`, `1-8` or `11-`, `$x` and `$z` are always notes, and second indicator 4 (not published) has the field quoted.
+- **Coded holdings** are read as the statements that they spell. With `853 $8 1 $a v. $b no. $i (year) $j (month)`, the field `863 $8 1.1 $a 1-3 $b 2-4 $i 1950-1952 $j 04-10` spells `v.1:no.2(1950:Apr.)-v.3:no.4(1952:Oct.)`. The captions may also be `$a (year) $b (month)`. A value is like `5`, `1-8` or `11-`, and a year or a month may have a slash, as in `1962/63` or `03/04`. `$x` and `$z` are always notes, and second indicator 4 (not published) has the field quoted.
 - **Embargoes** look like `12 months`, `90 days`, `P1Y`, `Most recent 2 years not available` or `5-year moving wall`, which leaves out this year and the five before.
 
 A holding with any other wording, or with a note, is quoted and not counted. So is a place with no statement, unless it's one of the `online_places`, has no note, and its record has an 856 that's a holding. [NOTES.md](NOTES.md) has the finer rules.
@@ -91,6 +93,7 @@ Most proofs begin once the records have been read and linked. Those about issues
 | A summary's runs have no issue that its holdings don't offer. They have every issue that's offered, except from the dates of a last volume that's partly or wholly under embargo. Even if the dates are wrong, two runs aren't joined if their ends skip a whole volume or year. | Which titles share a summary, and passing their holdings to it. |
 | No issue in a named gap is offered by any of the summary's holdings. | Whether it's called a gap or a possible gap. A quoted holding may still fill it. |
 | If merged runs pass over a whole year, with all on one side dated before it and all on the other after it, that year is in a named gap. | Putting the runs in order, passing these gaps to the summary, and naming gaps of volumes or issues. |
+| A place's lines in `coverage` have just the issues that its counted holdings have, and offer just those that they offer today. No two of its lines name the same embargo. | Passing each title's holdings to its own lines, and which places print alike. When holdings with different embargoes share a line. The order of the lines, how far their runs are joined, and leaving a lone holding as it was recorded. |
 | Joining a record's counted coded fields neither adds an issue to what the record offers, nor loses one. | Spelling a field out, and whether it's counted. Which fields are joined, and their places. A citation with only a year may get another verdict from a joined run than from its parts. |
 | An id that isn't blank matches just the records that have it, and are neither deleted nor holdings records. Of the matches, just the first of each title is kept. | Which records are holdings records, and which are one title. Counting or quoting the holdings under those titles alone, passing on embargoes and notes, and that no two journals are joined. |
 
@@ -98,10 +101,10 @@ These are only tested too: reading the XML, the map and statements; leaving out 
 
 The tests draw these inputs:
 
-- A made-up journal with a known history, which has up to three titles, numbering that may start again, a title that may change back or keep its ISSN, open runs and each kind of embargo. Its verdicts and its printed summaries and gaps are compared with the truth.
+- A made-up journal with a known history, which has up to three titles, numbering that may start again, a title that may change back or keep its ISSN, open runs and each kind of embargo. Its verdicts, and its printed summaries, gaps and lines for each place, are compared with the truth.
 - Lists of runs, which are written in eleven forms and have to read back the same, and lists of volumes, whose runs and gaps are compared with a checklist.
 - Records, whose titles, journals and lines of succession are compared with plain models.
-- Coded holdings, which have to offer the same issues at the same places as they do written out.
+- Coded holdings, some with a slash in their dates, which have to offer the same issues at the same places as they do written out.
 - Holdings records and parents that share a few ids, whose ties are compared with a plain model.
 - A title for each decade, whose gaps are compared with the years that are missing.
 - Titles that share a name, whose answer is compared with those for their ISSNs.
