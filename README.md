@@ -83,21 +83,35 @@ These restarts still go unseen, so a volume from one side may be taken for the o
 
 ## What's proved, and what's tested
 
-Most proofs begin once the records have been read and linked. Those about issues suppose that the records' dates are right: if a run starts or ends at "v.5 (1954)", then all of v.5 came out in 1954, in order with the other volumes. So most say nothing of numbering that starts again, of "v.5 (1950-1953)", or of a citation whose volume and year contradict the records. A holding *offers* an issue if one of its runs includes it, and its month is past any embargo.
+The proofs have two limits in common.
 
-| Proved | Where the proof stops, and tests take over |
+**They begin once the records have been read and linked.** These earlier jobs are only tested, and a mistake in one can still make a missing or embargoed issue Available:
+
+- Reading the XML, the map, statements, embargoes and ISSNs.
+- Deciding which place and embargo go with a holding, and whether a note or a remark such as "v.3 never received" has it quoted and not counted.
+- Leaving out deleted records, related links, indexes and online places.
+- Deciding which records are one title, and which titles are one journal.
+
+The printed wording is only tested too. [REVIEWS.md](REVIEWS.md) lists the wrong answers that reviews have found.
+
+**Those about issues suppose that the records' dates are right.** If a run starts or ends at "v.5 (1954)", then all of v.5 came out in 1954, in order with the other volumes. So most say nothing of numbering that starts again, of "v.5 (1950-1953)", or of a citation whose volume and year contradict the records.
+
+Below, a *run* is an unbroken range, such as v.1 to v.8, and a *summary* is the sentence in `coverage` that begins "The library has". A holding *offers* an issue if one of its runs includes it, and its month is past any embargo.
+
+| Proved | Only tested |
 |-|-|
-| A month is open just when every day of it is past the embargo, whether that's in days, months or years, or is a moving wall. A holding's verdict is Under embargo only if every day of the cited date is. | Reading an embargo's wording, and today's date. That such a date gets Under embargo, and not Uncertain or Not held. |
-| `find` heads its answer Available only if a holding of the journal with that ISSN offers every issue that the citation could mean. A holding's verdict on a future date is Available only if it has a run that ends at an issue as late. | Which journal a name finds. Whether a volume under another title, or in a replaced title's open run, is the one that was cited. Leaving out titles that ran alongside. |
-| For each title with the ISSN or name that was asked for, `find` searches every holding of that title, and of all that led to it or came from it. If one of them is quoted, or offers the issue, an answer is headed Available or Uncertain, and each quoted one has a line. That holds when several titles share one answer, too. | Reading an ISSN, and which names count as the same. When titles share an answer, and that it's the latest's. That a full citation gets Available and not Uncertain, which is only proved of one holding's own verdict. A quote's wording, and the other lines below the heading. |
-| A summary's runs have no issue that its holdings don't offer. They have every issue that's offered, except from the dates of a last volume that's partly or wholly under embargo. Even if the dates are wrong, two runs aren't joined if their ends skip a whole volume or year. | Which titles share a summary, and passing their holdings to it. |
-| No issue in a named gap is offered by any of the summary's holdings. | Whether it's called a gap or a possible gap. A quoted holding may still fill it. |
-| If merged runs pass over a whole year, with all on one side dated before it and all on the other after it, that year is in a named gap. | Putting the runs in order, passing these gaps to the summary, and naming gaps of volumes or issues. |
-| A place's lines in `coverage` have just the issues that its counted holdings have, and offer just those that they offer today. No two of its lines name the same embargo. | Passing each title's holdings to its own lines, and which places print alike. When holdings with different embargoes share a line. The order of the lines, how far their runs are joined, and leaving a lone holding as it was recorded. |
-| Joining a record's counted coded fields neither adds an issue to what the record offers, nor loses one. | Spelling a field out, and whether it's counted. Which fields are joined, and their places. A citation with only a year may get another verdict from a joined run than from its parts. |
-| An id that isn't blank matches just the records that have it, and are neither deleted nor holdings records. Of the matches, just the first of each title is kept. | Which records are holdings records, and which are one title. Counting or quoting the holdings under those titles alone, passing on embargoes and notes, and that no two journals are joined. |
+| A month is open just when every day of it is past the embargo, whether that's in days, months or years, or is a moving wall. A holding is Under embargo only if every day of the cited date is. | Getting today's date. That an embargoed date gets Under embargo, and not Uncertain or Not held. |
+| `find` heads its answer Available only if a holding of the journal with that ISSN offers every issue that the citation could mean. For a date after this month, a holding is Available only if it has a run that ends at an issue dated as late. | Which journal a name finds. That a volume under another title, or in a replaced title's open run, is the one that was cited. Leaving out titles that ran alongside. Printing the right places below the heading. |
+| `find` searches every holding of each title that you ask for, and of its earlier and later titles. If one offers the issue, or is quoted, you get an answer headed Available or Uncertain, and each quoted holding is shown. | Which names count as the same. When titles of one name share an answer, and that it's the latest's. That a full citation of an offered issue is headed Available, and not Uncertain. |
+| A summary has no issue that its holdings don't offer. It has all that they do offer, except from the dates of a last volume that's partly or wholly under embargo. | Which titles share a summary, and that it's given all their holdings. |
+| Even if the dates are wrong, the step that joins two runs never crosses a missing volume or a missing year. | That summaries and lines only join runs by that step. |
+| No issue in a named gap is offered by the holdings in that summary. A quoted holding may still have it, and so may a title with a summary of its own, so try `find` before you give up. | Whether it's called a gap or a possible gap. |
+| In a list of runs, a whole missing year is in a named gap, if all the runs before it are dated earlier and all those after it later. | Putting the runs in order, and printing these gaps under the summary. Naming gaps of volumes or issues. |
+| A place's lines in `coverage` have just the issues that its counted holdings have, and offer just those that they offer today. A place only has two lines if their embargoes differ. | That each title's holdings go to its own lines, and which places print alike. When different embargoes share a line, even "1 year" and "12 months". The order of the lines, how far their runs are joined, and leaving a lone holding as it was recorded. |
+| Joining a record's counted coded fields neither adds an issue to what the record offers, nor loses one. A citation with only a year may still get another answer from a joined run than from its parts. | Spelling a field out, and that it's counted or quoted as its written form would be. Which fields are joined, and their places. |
+| An id that isn't blank matches just the records that have it, other than deleted records and holdings records. Of the matches, just the first of each title is kept. | Which records are holdings records, and looking up the id that each gives. That its holdings go under the matched titles alone, take the parent's embargoes and notes, and never join two journals. |
 
-These are only tested too: reading the XML, the map and statements; leaving out deleted records, related links, indexes and online places; linking titles by ISSN alone; quoting; and the printed wording. That a holding with an embargo has a date at each run's end is checked when it's made.
+In a holding with an embargo, each run that ends has to end at a date. That's checked whenever such a holding is made.
 
 The tests draw these inputs:
 
