@@ -59,3 +59,63 @@ I saw each of these too. They're documented or may be deliberate, but could misl
 8. **Should doubtful readings give Not held?** `v.1-20 (1950)` is taken to end in 1950, so v.5 (1954) is Not held. `v.1:no.2-20` is taken as part of v.1, so v.5 is Not held. And v.9 (1960), cited with a wrong year, is Not held in `v.1(1950)-v.10(1959)`.
 9. **Should a place that only has an index blur the others?** `852 $b Main | 866 $a v.1-10 | 852 $b Reference | 868 $a v.1-20 | 852 $b Annex | 866 $a v.11-20` prints "Print (Main or Reference or Annex): v.1 to v.20".
 10. **Is a second line right for a second embargo?** This is NOTES.md's open question. One place's `1950-` (12 months) and `1990-` (6 months) get two lines. Both are true, but the ticket asks for one.
+
+## 2027-01-08, a second review, at ff19923
+
+Six more bugs, seen and written in the same way as those above. The code hasn't changed, so those are still open too.
+
+### What I tried
+- Titles with no ISSN of their own or no name, title changes recorded in only one format, print and online places in one record, and remarks in everyday words.
+- Looking titles up in other scripts and with catalogers' punctuation, statements in other styles, and maps with mistakes.
+- 3,000 random journals with print and online records for two or three titles, in five orders. The order never changed which holdings shared a title.
+- 500,000 records, half of them tied and coded (176 MB), took 55 s and 1.1 GB. A 2.3 GB file took 18 s and 4.4 GB. 15,000 records with one ISSN, or 20,000 titles with one name, took 2 s. One record with 5,000 852s and 5,000 866s took up to 14 s, against 2 s for 2,000.
+
+### Bugs, worst first
+
+**1. An old title with no ISSN of its own fills its successor's gap, if it names their shared online ISSN.**
+- Input: `245 $a Alpha | 776 $x 3333-3335 | 785/0 $t Beta $x 2222-2227 | 852 $b Main | 866 $a v.1-20` and `022 $a 3333-3335 | 245 $a Beta | 776 $x 2222-2227 | 856 $3 v.1(1970)-v.4(1973), v.15(1984)- $u https://b.example`. Then `find --journal 3333-3335 --volume 8 --year 1977`.
+- Right: not Available, and a gap in Beta between v.4 and v.15, as when Alpha has an 022. The change to a new ISSN is recorded, and NOTES.md says that a shared format goes with the later title (rules 1, 2 and 11).
+- Seen: `Available: Print (Main): v.1 to v.20`, which is Alpha's run, and exit 0. `coverage` never names Alpha. It has "As Beta (ISSN 3333-3335)" with "v.1 onward" and no gap, and "As Beta (ISSN 2222-2227)" with no holdings. `review` says "Nothing needs review."
+- `find` and `coverage` do the same if Alpha has `022 $a 1111-1119 (Print)`.
+
+**2. A title change that keeps its print ISSN closes a gap, if it's the online record that gives the change.**
+- Input: `Alpha | 852 $b Main | 866 $a v.1-10`, `022 $a 1111-1119 | 245 $a Beta | 852 $b Main | 866 $a v.1(1970)-v.2(1971), v.8(1977)-` and `022 $a 3333-3335 | 245 $a Beta | 776 $x 1111-1119 | 780/0 $t Alpha $x 1111-1119 | 856 $3 v.28(1997)- $u https://b.example`. Then `find --journal 1111-1119 --volume 4 --year 1973`.
+- Right: Uncertain, with `v.1-10` quoted and Beta's gap named, as when the 780 has `$x 3333-3335` (rules 1 and 2). A plain title change names the kept ISSN, so this isn't among the restarts that README.md says go unseen.
+- Seen: `Available: Print (Main): v.1 to v.10`, as Beta's, and exit 0. `coverage` has "Print (Main): v.1 onward" and no gap. `review` says "Nothing needs review."
+
+**3. A remark in everyday words doesn't stop the range that has the volume or year it names.** This is akin to bug 4 above, but no date comes first.
+- Input: `Alpha | 852 $b Main | 866 $a v.11(1960)-v.20(1969) | 866 $a 2 issues of 1964 never received`, and `find --journal 1111-1119 --volume 15 --year 1964`.
+- Right: Uncertain, as with `v.15 never received` or `Jan. 3, 1964 never received`. NOTES.md says that an unreadable statement stops the ranges at its place that may share a volume or year with it.
+- Seen: Available, and exit 0, with the remark quoted below it.
+- It's the same with `3 Jan. 1964`, `v.[15]`, `v.3 through 15` or `v.3—15` before "never received", and with `Bd.15 fehlt`. So is v.15 in `866 $a v.1-10 $z Lacks v.3:no.2, 15:no.1 | 866 $a v.11-20`.
+
+**4. A record with a shelf and `852 $b Internet`, listed together, is never Not held or Under embargo.**
+- Input: `Alpha | 852 $b Main | 852 $b Internet | 866 $a v.1(1950)-v.20(1969) | 856 $3 v.48(1997)- $e 12 months $u https://a.example`, and `find --journal 1111-1119 --volume 30 --year 1979`.
+- Right: Not held, with the print at Main, as when the 866 comes between the 852s. The map says that Internet only means "online", so there's one shelf and one statement for it.
+- Seen: Uncertain, with `Ask a librarian: Print (Main), not interpreted: "852 $b Main"`. The embargoed v.77 (November 2026) is headed Uncertain too. `coverage` puts the print at "Print (Main or Internet)", and `review` says that Main "doesn't say what's held".
+- With the two 852s swapped, the verdicts are right, but the print is at "Print (Internet or Main)".
+
+**5. `find` says that no journal has a title that's given exactly.**
+- Input: `022 $a 1111-1119 | 245 $a Annual report ... | 866 $a v.1-10`, and `find --journal "Annual report ..." --volume 3`.
+- Right: Available, since that's the whole title (rule 6).
+- Seen: `No journal has the ISSN or title "Annual report ...".`, with no similar title, and exit 1.
+- It's the same for "ジャーナル" and "한국 학보", typed as usual, if the record has them decomposed (NFD). Decomposed French, Greek and Russian titles are found.
+- It's also the same for "The Lancet", if the record has MARC's non-sorting marks, U+0098 and U+009C, around "The ". `coverage` prints each mark as a replacement character.
+
+**6. A title that the records name is "[Untitled]" and can't be found, depending on their order.**
+- Input: `Alpha | 785/0 $x 2222-2227 | 866 $a v.1(1950)-v.20(1969)`, and then `022 $a 4444-4443 | 245 $a Gamma | 780/0 $t Beta $x 2222-2227 | 856 $3 v.1(1950)- $u https://g.example`. Then `find --journal Beta --volume 25 --year 1974`.
+- Right: Available under the title Gamma, as it is with the two records swapped.
+- Seen: `No journal has the ISSN or title "Beta".`, and "As [Untitled] (ISSN 2222-2227)" in `coverage`.
+- The name in `785/0 $t Beta $x 2222-2227` is lost too if Beta's only record has an 022 and holdings but no 245.
+
+### For the owner to decide
+I saw each of these too.
+
+1. **Should a remark that names no volume, or only one end, stop a range?** `866 $a v.1(1950)- | 866 $a Current 2 years only` makes v.15 (1964) Available. So does `v.11(1960)-v.20(1969)` beside `Before v.25 discarded` or `v.5 and later discarded`. The remark is quoted below.
+2. **Should an old title's online record go to the new title, if the online ISSN was kept?** Alpha is continued by `022 $a 2222-2227 | 245 $a Beta journal | 776 $x 3333-3335`. Then `022 $a 3333-3335 | 245 $a Alpha | 776 $x 1111-1119 | 856 $3 v.1-20` fills the new title's gap. Both titles print as "Alpha", the shorter name.
+3. **Should a journal be headed "[Untitled]" when an earlier title has a name?** It is if its successor has no record, and the 785 has no `$t` or the map leaves out that optional `title`.
+4. **Should `find` warn when a link wasn't followed?** It says a bare Not held if the volume is in a record with `022 $a 1111-1119 (Print)`, or under a later title whose 785 has no ISSN.
+5. **Should a quoted holding end a replaced title's open run?** Alpha has `v.1(1950)-`, and its successor has `v.21(1970)-v.30(1979)`, so Alpha's v.51 (2000) is Uncertain. Add `$z Cancelled` to the successor's, and it's Available.
+6. **Should a list that goes backwards be counted?** `v.12(1990),3-` probably means from issue 3 of v.12. It's read as "v.3 onward", so v.5 is Available, and `review` says nothing.
+7. **Should an embargo that's slightly out of place be missed?** November 2026 is Available if `$e 12 months` is in an 856 of its own, with no address, or if the map says `856$E`. In the second case nothing shows the embargo.
+8. **Should a record with two ids match by either?** With `"id": "035$a"`, a parent with two 035s matches neither, and its tied volumes are Not held. `review` says that no record has the id.
