@@ -12,11 +12,14 @@ import ./statements
 // What a record says, in its own words, and why it couldn't be used.
 pub data Quote { text: Text, reason: Text }
 
-pub data UnreadHolding { field_index: Size, place: Text, quote: Quote }
+pub data UnreadHolding { place: Text, quote: Quote }
 
 pub UnreadHolding is Shown {
   fn text(self) -> Text { "{@place}, not interpreted: \"{@quote.text}\"" }
 }
+
+// One way to divide a record's holdings into those that are counted and those that are quoted.
+pub data Reading { holdings: List<Holding>, unread_holdings: List<UnreadHolding> }
 
 // The title at the other end of a title change. Its name is only for showing and looking up.
 pub data TitleLink { issn: Issn, name: Text? }
@@ -33,9 +36,8 @@ pub data Serial {
   changed_under_own_issn: Bool = false,
   holdings: List<Holding> = [],
   unread_holdings: List<UnreadHolding> = [],
-  undated_quotes: List<UnreadHolding> = [],  // These wait for `quote_undated_holdings`.
-  dated_holdings: List<Holding> = [],  // If there are any such quotes, this is what's left.
-  qualifiers: List<Field> = [],  // The embargoes and notes that its holdings records take too.
+  if_restarted: Reading? = none,  // This waits for `quote_undated_holdings`.
+  qualifiers: List<Field> = [],   // The embargoes and notes that its holdings records take too.
   indexes: List<Field> = [],
   related_links: List<Field> = [],
   unused_links: List<Quote> = [],
@@ -52,7 +54,7 @@ type Unread { reason: Text }
 
 const link_tag = "856"
 const no_statement = "it doesn't say what's held"
-const may_have_restarted = "it has no year, and its title changed without a new ISSN"
+const no_year = "it has no year, and its title changed without a new ISSN"
 
 // Whether the field has an embargo or a note for all holdings of this kind. One that's in a
 // statement's field is only about that statement.
@@ -225,7 +227,13 @@ fn Context.of(
   Context { captions, qualifiers, corrections, has_several_titles }
 }
 
-fn read_holding(field: Field, place: Str, fields: HoldingFields, context: Context) -> Holding {
+fn read_holding(
+  field: Field,
+  place: Str,
+  fields: HoldingFields,
+  context: Context,
+  may_have_restarted: Bool,
+) -> Holding {
   runs = read_runs(field, fields, context.captions)
   if has_note(field, fields) or context.qualifiers.any(other => has_note(other, fields)) {
     fail Unread { reason: "it has a note, which may leave out some issues" }
@@ -244,7 +252,9 @@ fn read_holding(field: Field, place: Str, fields: HoldingFields, context: Contex
     fail Unread { reason: "it may belong to more than one title" }
   }
 
-  Holding { place, runs, embargo }
+  holding = Holding { place, runs, embargo }
+  if may_have_restarted and holding.has_undated_volume() { fail Unread { reason: no_year } }
+  holding
 }
 
 // Quotes a holding's field, with any others that have its embargo or notes.
@@ -260,40 +270,14 @@ fn quote_holding(field: Field, fields: HoldingFields, qualifiers: [Field]) -> Te
   quoted.join(" | ")
 }
 
-// Returns the holding at `index`, or quotes it.
-fn Serial.count_or_quote(
-  edit self,
-  record: Record,
-  index: Size,
-  fields: HoldingFields,
-  context: Context,
-) -> Holding? {
-  field = record.fields[index]
-  place = place_text(record, index, fields)
-  holding = read_holding(field, place, fields, context) catch e {
-    quote = Quote { text: quote_holding(field, fields, context.qualifiers), reason: e.reason }
-    @unread_holdings.push(UnreadHolding { field_index: index, place, quote })
-    return none
-  }
-
-  if holding.has_undated_volume() {
-    quote = Quote {
-      text: quote_holding(field, fields, context.qualifiers),
-      reason: may_have_restarted,
-    }
-
-    @undated_quotes.push(UnreadHolding { field_index: index, place, quote })
-  }
-
-  holding
-}
-
 // Whether these can be counted depends on the title's other records, so it's decided later.
 pub fn Serial.quote_undated_holdings(edit self) {
-  if @undated_quotes.is_empty() { return }
-  @holdings = replace(edit @dated_holdings, [])
-  @unread_holdings += replace(edit @undated_quotes, [])
-  @unread_holdings.sort_by(holding => holding.field_index)
+  if @if_restarted.take() is some(reading) { @use(reading) }
+}
+
+fn Serial.use(edit self, take reading: Reading) {
+  @holdings = take reading.holdings
+  @unread_holdings = take reading.unread_holdings
 }
 
 fn is_place(field: Field, fields: HoldingFields) -> Bool {
@@ -343,14 +327,45 @@ fn has_online_holding(record: Record, map: FieldMap) -> Bool {
 
 // A place or a note with no statement still says that the library has something, unless it only
 // says what the record's link does.
-fn Serial.quote_if_bare(edit self, record: Record, index: Size, map: FieldMap) {
+fn quote_if_bare(record: Record, index: Size, map: FieldMap) -> UnreadHolding? {
   field = record.fields[index]
-  kind = bare_kind(record, index, map) else return
-  if only_says_online(field, map) and has_online_holding(record, map) { return }
+  kind = try bare_kind(record, index, map)
+  if only_says_online(field, map) and has_online_holding(record, map) { return none }
 
   quote = Quote { text: "{field}", reason: no_statement }
-  place = place_text(record, index, kind)
-  @unread_holdings.push(UnreadHolding { field_index: index, place, quote })
+  UnreadHolding { place: place_text(record, index, kind), quote }
+}
+
+// There's a context for each of the map's kinds of holding.
+fn Reading.of(
+  record: Record,
+  map: FieldMap,
+  contexts: [Context],
+  may_have_restarted: Bool,
+) -> Reading {
+  var counted = List<Counted>(), unread = List<UnreadHolding>()
+  for index, field in record.fields {
+    for kind, fields in map.holdings {
+      if not fields.is_statement(field.tag) { continue }
+      place = place_text(record, index, fields)
+      holding = read_holding(field, place, fields, contexts[kind], may_have_restarted) catch e {
+        text = quote_holding(field, fields, contexts[kind].qualifiers)
+        unread.push(UnreadHolding { place, quote: Quote { text, reason: e.reason } })
+        continue
+      }
+
+      number = if fields.is_coded(field.tag) { coded.link_number(field) } else { none }
+      counted.push(Counted { holding, link: number.map(text => (kind, text)) })
+    }
+
+    if quote_if_bare(record, index, map) is some(bare) { unread.push(bare) }
+    if map.other_holdings.any(tag => tag == field.tag) {
+      quote = Quote { text: "{field}", reason: "this kind of field isn't interpreted" }
+      unread.push(UnreadHolding { place: "Other", quote })
+    }
+  }
+
+  Reading { holdings: coded.join(counted), unread_holdings: unread }
 }
 
 // `inherited` has the qualifiers of the record's parent.
@@ -358,25 +373,14 @@ pub fn Serial.add_holdings(edit self, record: Record, map: FieldMap, inherited: 
   contexts = map.holdings.map(
     fields => Context.of(record, fields, inherited, has_several_titles: @parents.size > 1)
   )
-  var counted = List<Counted>()
-  for index, field in record.fields {
-    for kind, fields in map.holdings {
-      if not fields.is_statement(field.tag) { continue }
-      holding = @count_or_quote(record, index, fields, contexts[kind]) else continue
-      number = if fields.is_coded(field.tag) { coded.link_number(field) } else { none }
-      counted.push(Counted { holding, link: number.map(text => (kind, text)) })
-    }
 
-    @quote_if_bare(record, index, map)
-    if map.other_holdings.any(tag => tag == field.tag) {
-      quote = Quote { text: "{field}", reason: "this kind of field isn't interpreted" }
-      @unread_holdings.push(UnreadHolding { field_index: index, place: "Other", quote })
-    }
-  }
-
-  @holdings = coded.join(counted)
-  if not @undated_quotes.is_empty() {
-    @dated_holdings = coded.join(counted.filter(each => not each.holding.has_undated_volume()))
+  // The two readings only differ if a holding lacks a year.
+  strict = Reading.of(record, map, contexts, may_have_restarted: true)
+  if strict.unread_holdings.any(holding => holding.quote.reason == no_year) {
+    @if_restarted = strict
+    @use(Reading.of(record, map, contexts, may_have_restarted: false))
+  } else {
+    @use(strict)
   }
 }
 
