@@ -358,3 +358,47 @@ test "where numbering may restart, only the undated fields of a coded holding ar
     == ["Print: v.1 (1950); v.3 (1952) to v.4 (1953)"]
   expect read.unread_holdings.map(holding => holding.quote.text) == ["863 $8 1.2 $a 2"]
 }
+
+// Each # is a statement.
+table Layout | fields: Str                                 | may_be_online: List<Bool> {
+  nowhere    | "#"                                         | [false]
+  shelf      | "852 $b Main | #"                           | [false]
+  online     | "852 $b INTERNET $h E-journal | #"          | [true]
+  after      | "# | 852 $b Internet"                       | [true]
+  each_own   | "852 $b Main | # | 852 $b Internet | #"     | [false, true]
+  together   | "852 $b Main | 852 $b Internet | # | #"     | [true, true]
+  shelves    | "852 $b A | 852 $b B | 852 $b Internet | #" | [true]
+  room       | "852 $b Internet room | # | 852 $b Internet" | [false]
+}
+
+table Terms | field: Str                       | may_close_issues: Bool {
+  open      | "856 $3 1997-"                   | false
+  embargo   | "856 $3 1997- $e 12 months"      | true
+  no_range  | "856 $e 5-year moving wall"      | true
+  vague     | "856 $3 1997- $e varies"         | true
+  two       | "856 $3 1997- $e P0D $e P1Y"     | true
+  no_length | "856 $3 1997- $e 0 days"         | false
+  noted     | "856 $3 1997- $z Not this year"  | true
+  related   | "856 2 $3 1997- $e P1Y $z Index" | false
+}
+
+test "a statement is counted unless it may be online, and its record or parent limits access" (
+  layout: Layout,
+  own: [Terms?; 2],
+  parents: Terms?,
+  is_coded: Bool,
+) {
+  statement = if is_coded { "863 $8 1.1 $a 1- $i 1950-" } else { "866 $a v.1(1950)-" }
+  links = own.map(terms => terms?.field else "500 $a Unmapped")
+  [_, tied] = helpers.read_all([
+    "001 b1 | {parents?.field else "500 $a Unmapped"}",
+    "004 b1 | {links[0]} | {monthly} | {layout.fields.replace("#", statement)} | {links[1]}",
+  ]) else panic("two records were read")
+
+  is_limited = [own[0], own[1], parents].any(terms => terms?.may_close_issues else false)
+  quoted = tied.unread_holdings.filter(holding => holding.quote.text == statement)
+  expect quoted.size == layout.may_be_online.count(is_online => is_online and is_limited)
+  expect quoted.all(holding => holding.quote.reason == "it may be online, and under an embargo")
+  expect tied.holdings.any(holding => holding.place.starts_with("Print"))
+    == (quoted.size < layout.may_be_online.size)
+}
