@@ -16,6 +16,7 @@
 10. Coded holdings offer exactly the issues that they would if written out.
 11. In `coverage`, every counted holding's issues are on a line for its own place, under its own title.
 12. A line never shows an issue that its place doesn't have.
+13. A statement at an online place never gets me past its record's embargo.
 
 ## Other rules
 - The map is the JSON file in README.md, and one without `online_places` names no such place. MARC has no standard subfield for an embargo's length, so the sample's `856$e` is a local choice.
@@ -33,6 +34,7 @@
 - A field such as "Lacks v.3", or one with a note and no statement, has the record's other ranges of that kind quoted too, unless each field names its own place, as links do. Any other field with a note or an unreadable statement does that to the ranges at its own place that may share a volume or year with it.
 - A holding is at the place field before it. If a record lists its places together, it's at "A or B". A place or a note with no statement is quoted, like a link with none.
 - But a place with no statement isn't quoted if its first mapped value is one of the map's `online_places`, whatever the case, it has no note, and its record has an 856 that's counted or quoted as a holding.
+- A statement, other than an 856, that is or may be at an online place is quoted if its record or parent has an embargo that it doesn't take, or a link with a note. An embargo that isn't understood counts, but one of no length doesn't, nor does one that equals the statement's own. Any other reason for quoting it comes first.
 - "v.5 no.12" isn't known to be followed by v.6, nor "v.5 (1954)" by "1955", nor "v.10 (1939)" by "v.11 (1946)". Each is a possible gap.
 - Where titles are stated apart, one that's both earlier and later than another calls each of its gaps a possible gap, since the other may fill it.
 - A gap isn't named if another run may fill it, as years may fill a gap in undated volumes. If there's no telling which of two runs borders a gap, that side is given as a date.
@@ -59,7 +61,7 @@
 - An id has to match exactly, once its spaces are tidied as every field's are. A blank one matches nothing. A record with several 004s matches by any of them, and `review` lists each that matches nothing.
 - A tied record's holdings come straight after its parent's own, in the order read, and before those of the title's next record.
 - A tied record's name and title changes are ignored, even by `review`, which heads it with its own position and id and its parent's name. An ISSN of its own that isn't valid is still listed.
-- A parent's embargo or note that has another tag than the statement's applies to its holdings records too, and is quoted after their own. A holding with an embargo from each record has more than one, and is quoted. Nothing else passes between records, so a parent's place or note with no statement beside it is still quoted.
+- A parent's embargo or note that has another tag than the statement's applies to its holdings records too, and is quoted after their own. A holding with an embargo from each record has more than one, and is quoted. The parent's other embargoes, and its links' notes, only reach a statement that may be online. Nothing else passes between records, so a parent's place or note with no statement beside it is still quoted.
 - If several titles match, the record's holdings are quoted, and its indexes listed, under each. It takes no embargo or note from any, and a holding that's quoted anyway keeps its own reason. `review` lists the record once, with no name.
 - `review` doesn't say that a holdings record with a match has no ISSN, or that any record that it matches has no holdings. It does say so of a holdings record that has none.
 

@@ -18,6 +18,13 @@ pub UnreadHolding is Shown {
   fn text(self) -> Text { "{@place}, not interpreted: \"{@quote.text}\"" }
 }
 
+// Something that may close issues online. A link's note, or an embargo that isn't understood, may
+// close any.
+pub type Restriction = embargo(Embargo) | unknown
+
+// What a record says that reaches beyond one field, and into its holdings records too.
+pub data Limits { qualifiers: List<Field> = [], restrictions: List<Restriction> = [] }
+
 // One way to divide a record's holdings into those that are counted and those that are quoted.
 pub data Reading { holdings: List<Holding>, unread_holdings: List<UnreadHolding> }
 
@@ -37,7 +44,7 @@ pub data Serial {
   holdings: List<Holding> = [],
   unread_holdings: List<UnreadHolding> = [],
   if_restarted: Reading? = none,  // This waits for `quote_undated_holdings`.
-  qualifiers: List<Field> = [],   // The embargoes and notes that its holdings records take too.
+  limits: Limits = Limits {},     // These are only kept if the map ties records.
   indexes: List<Field> = [],
   related_links: List<Field> = [],
   unused_links: List<Quote> = [],
@@ -64,22 +71,51 @@ fn is_qualifier(field: Field, fields: HoldingFields) -> Bool {
     or has_note(field, fields)
 }
 
+// Whether the field has a note that one of the record's links takes.
+fn is_note_on_link(field: Field, record: Record, fields: HoldingFields) -> Bool {
+  has_note(field, fields)
+    and (field.tag == link_tag
+      or (fields.is_statement(link_tag) and record.fields.any(link => link.tag == link_tag)))
+}
+
+fn restriction_in(embargo: Str) -> Restriction? {
+  limit = parse_embargo(embargo) catch _ { return :unknown }
+  :embargo((try limit).in_months())
+}
+
+fn Restriction.is_met_by(self, taken: Embargo?) -> Bool {
+  self is :embargo(embargo) and embargo == taken.map(own => own.in_months())
+}
+
+pub fn Limits.of(record: Record, map: FieldMap, inherited: Limits) -> Limits {
+  var restrictions = Set.of(inherited.restrictions)
+  for fields in map.holdings {
+    if record.fields.any(field => is_note_on_link(field, record, fields))
+        or inherited.qualifiers.any(field => is_note_on_link(field, record, fields)) {
+      restrictions.add(:unknown)
+    }
+
+    selector = fields.embargo else continue
+    restrictions.extend(selector.all_values(record).filter_map(text => restriction_in(text)))
+  }
+
+  own = record.fields.filter(field => map.holdings.any(fields => is_qualifier(field, fields)))
+  Limits { qualifiers: own + inherited.qualifiers, restrictions: restrictions.keys() }
+}
+
 // What other fields say about a record's holdings of one kind.
 type Context {
   captions: List<Field>,
   qualifiers: List<Field>,
+  restrictions: List<Restriction>,
   corrections: List<Correction>,
   has_several_titles: Bool,
 }
 
 // Returns the fields that may give the place of the holding at `index`. It belongs to the one
 // before it, unless the record lists all its places together, which loses that connection.
-fn place_fields(
-  record: Record,
-  index: Size,
-  place: Selector,
-  fields: HoldingFields,
-) -> List<Field> {
+fn place_fields(record: Record, index: Size, fields: HoldingFields) -> List<Field> {
+  place = fields.place else return []
   holding = record.fields[index]
   if place.tag == holding.tag or fields.is_statement(place.tag) { return [holding] }
 
@@ -112,22 +148,26 @@ fn is_bare_place(record: Record, index: Size, fields: HoldingFields) -> Bool {
   not is_paired_otherwise or place_count > tags.size - place_count
 }
 
-fn place_text(record: Record, index: Size, fields: HoldingFields) -> Text {
+fn place_text(places: [Field], fields: HoldingFields) -> Text {
   place = fields.place else return fields.format
-  names = place_fields(record, index, place, fields).map(field => place.values(field).join(", "))
+  names = places.map(field => place.values(field).join(", "))
   choices = Set.of(names).keys().filter(name => not name.is_empty()).join(" or ")
   if choices.is_empty() { fields.format } else { "{fields.format} ({choices})" }
+}
+
+fn parse_embargo(text: Str) -> Embargo? {
+  match embargoes.parse(text) {
+    none => fail Unread { reason: "its embargo isn't understood" }
+    some(:days(0) | :months(0) | :years(0)) => none
+    some(embargo) => embargo
+  }
 }
 
 fn read_embargo(field: Field, fields: HoldingFields, qualifiers: [Field]) -> Embargo? {
   selector = try fields.embargo
   match selector.values(field) + qualifiers.flat_map(other => selector.values(other)) {
     [] => none
-    [text] => match embargoes.parse(text) {
-      none => fail Unread { reason: "its embargo isn't understood" }
-      some(:days(0) | :months(0) | :years(0)) => none
-      some(embargo) => embargo
-    }
+    [text] => parse_embargo(text)
     else => fail Unread { reason: "it has more than one embargo" }
   }
 }
@@ -197,7 +237,7 @@ fn corrections_in(
     return []
   }
 
-  place = place_text(record, index, fields)
+  place = place_text(place_fields(record, index, fields), fields)
   spans += notes.filter_map(note => statements.span_named_in(note))
   spans.map(span => Correction.at(place, span))
 }
@@ -217,19 +257,23 @@ fn find_corrections(record: Record, fields: HoldingFields, captions: [Field]) ->
 fn Context.of(
   record: Record,
   fields: HoldingFields,
-  inherited: [Field],
+  limits: Limits,
   has_several_titles: Bool,
 ) -> Context {
   captions = record.fields.filter(field => fields.is_captions(field.tag))
-  qualifiers = record.fields.filter(field => is_qualifier(field, fields))
-    + inherited.filter(field => is_qualifier(field, fields))
-  corrections = find_corrections(record, fields, captions)
-  Context { captions, qualifiers, corrections, has_several_titles }
+  Context {
+    captions,
+    qualifiers: limits.qualifiers.filter(field => is_qualifier(field, fields)),
+    restrictions: limits.restrictions,
+    corrections: find_corrections(record, fields, captions),
+    has_several_titles,
+  }
 }
 
 fn read_holding(
   field: Field,
   place: Str,
+  may_be_online: Bool,
   fields: HoldingFields,
   context: Context,
   may_have_restarted: Bool,
@@ -254,6 +298,14 @@ fn read_holding(
 
   holding = Holding { place, runs, embargo }
   if may_have_restarted and holding.has_undated_volume() { fail Unread { reason: no_year } }
+
+  // A link gives its own terms, but any other statement at an online place may be about any link.
+  if may_be_online
+      and field.tag != link_tag
+      and not context.restrictions.all(restriction => restriction.is_met_by(embargo)) {
+    fail Unread { reason: "it may be online, and under an embargo" }
+  }
+
   holding
 }
 
@@ -309,10 +361,13 @@ fn bare_kind(record: Record, index: Size, map: FieldMap) -> HoldingFields? {
   if kinds.any(fields => has_statement(record, index, fields)) { none } else { kinds.first() }
 }
 
-fn only_says_online(field: Field, map: FieldMap) -> Bool {
+fn is_online_place(field: Field, map: FieldMap) -> Bool {
   names = map.holdings.filter_map(fields => (try fields.place).values(field).first())
   names.any(name => map.online_places.any(online => unicode.equals_no_case(name, online)))
-    and map.holdings.all(fields => notes_in(field, fields).is_empty())
+}
+
+fn only_says_online(field: Field, map: FieldMap) -> Bool {
+  is_online_place(field, map) and map.holdings.all(fields => not has_note(field, fields))
 }
 
 // Whether one of the record's links is counted or quoted as a holding.
@@ -333,7 +388,7 @@ fn quote_if_bare(record: Record, index: Size, map: FieldMap) -> UnreadHolding? {
   if only_says_online(field, map) and has_online_holding(record, map) { return none }
 
   quote = Quote { text: "{field}", reason: no_statement }
-  UnreadHolding { place: place_text(record, index, kind), quote }
+  UnreadHolding { place: place_text(place_fields(record, index, kind), kind), quote }
 }
 
 // There's a context for each of the map's kinds of holding.
@@ -347,9 +402,11 @@ fn Reading.of(
   for index, field in record.fields {
     for kind, fields in map.holdings {
       if not fields.is_statement(field.tag) { continue }
-      place = place_text(record, index, fields)
-      holding = read_holding(field, place, fields, contexts[kind], may_have_restarted) catch e {
-        text = quote_holding(field, fields, contexts[kind].qualifiers)
+      (places, context) = (place_fields(record, index, fields), contexts[kind])
+      place = place_text(places, fields)
+      is_online = places.any(each => is_online_place(each, map))
+      holding = read_holding(field, place, is_online, fields, context, may_have_restarted) catch e {
+        text = quote_holding(field, fields, context.qualifiers)
         unread.push(UnreadHolding { place, quote: Quote { text, reason: e.reason } })
         continue
       }
@@ -368,10 +425,10 @@ fn Reading.of(
   Reading { holdings: coded.join(counted), unread_holdings: unread }
 }
 
-// `inherited` has the qualifiers of the record's parent.
-pub fn Serial.add_holdings(edit self, record: Record, map: FieldMap, inherited: [Field]) {
+// `limits` has the record's own, and any parent's.
+pub fn Serial.add_holdings(edit self, record: Record, map: FieldMap, limits: Limits) {
   contexts = map.holdings.map(
-    fields => Context.of(record, fields, inherited, has_several_titles: @parents.size > 1)
+    fields => Context.of(record, fields, limits, has_several_titles: @parents.size > 1)
   )
 
   // The two readings only differ if a holding lacks a year.
@@ -475,11 +532,8 @@ pub fn Serial.of(take record: Record, map: FieldMap, position: Str) -> Serial {
 
   serial.earlier = serial.read_changes(record, map.earlier_title)
   serial.later = serial.read_changes(record, map.later_title)
-  serial.add_holdings(record, map, inherited: [])
-  if map.belongs_to is not none {
-    serial.qualifiers =
-      record.fields.filter(field => map.holdings.any(fields => is_qualifier(field, fields)))
-  }
-
+  limits = Limits.of(record, map, inherited: Limits {})
+  serial.add_holdings(record, map, limits)
+  if map.belongs_to is not none { serial.limits = limits }
   serial
 }

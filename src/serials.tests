@@ -398,7 +398,48 @@ test "a statement is counted unless it may be online, and its record or parent l
   is_limited = [own[0], own[1], parents].any(terms => terms?.may_close_issues else false)
   quoted = tied.unread_holdings.filter(holding => holding.quote.text == statement)
   expect quoted.size == layout.may_be_online.count(is_online => is_online and is_limited)
-  expect quoted.all(holding => holding.quote.reason == "it may be online, and under an embargo")
+  expect quoted.all(holding => holding.quote.reason == may_be_online)
   expect tied.holdings.any(holding => holding.place.starts_with("Print"))
     == (quoted.size < layout.may_be_online.size)
+}
+
+fn print_reasons(records: [Str], map: Str) -> List<Text> {
+  read = helpers.read_all(records, map).flat_map(record => record.unread_holdings)
+  read.filter(holding => holding.place.starts_with("Print")).map(holding => holding.quote.reason)
+}
+
+const may_be_online = "it may be online, and under an embargo"
+const online_range = "852 $b Internet | 866 $a v.1(1950)-"
+
+test "a statement at an online place is counted if it takes the only embargo" {
+  map = helpers.sample_map.replace(`"place": "852$bh"`, `"place": "852$bh", "embargo": "506$a"`)
+  (link, is_quoted) = each(("", false), ("$e P1Y", false), ("$e 2 years", true))
+  records: List<Str> = [
+    "001 b1 | 506 $a 12 months",
+    "004 b1 | {online_range} | 856 $3 1997- {link}",
+  ]
+  expect print_reasons(records, map) == if is_quoted { [may_be_online] } else { [] }
+}
+
+test "a link's embargo or note may have another tag, in its record or the parent" {
+  map = helpers.sample_map.replace(each("856$e", "856$z"), "506$a")
+  (parents, own) = each(("506", "500"), ("500", "506"))
+  records: List<Str> = [
+    "001 b1 | {parents} $a 1 year",
+    "004 b1 | {own} $a 1 year | {online_range} | 856 $3 1997-",
+  ]
+  expect print_reasons(records, map) == [may_be_online]
+}
+
+test "a link at an online place doesn't take another link's embargo" {
+  expect holding_lines("856 $3 1950- $y Internet | 856 $3 1997- $e 1 year").size == 2
+}
+
+test "a statement that may be online keeps any other reason that it has" {
+  var read = serial("852 $b Internet | 866 $a v.1- | 866 $a v.2(1951)- | 856 $3 1997- $e 1 year")
+  expect read.unread_holdings.map(holding => holding.quote.reason) == [may_be_online, may_be_online]
+  read.quote_undated_holdings()
+  expect read.unread_holdings.map(holding => holding.quote.reason) == [no_year, may_be_online]
+  expect reasons("{online_range} $z Ask | 856 $3 1997- $e 1 year")
+    == ["it has a note, which may leave out some issues"]
 }

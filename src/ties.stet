@@ -1,8 +1,7 @@
 // Ties each holdings record to its parent, which is the journal's record with the id that it gives.
 import ./field_map { FieldMap }
 import ./journals
-import ./marcxml { Field }
-import ./serials { Quote, Serial }
+import ./serials { Limits, Quote, Serial }
 
 fn may_be_parent(record: Serial) -> Bool {
   not record.is_deleted and record.waiting is none and not record.id.is_empty()
@@ -78,19 +77,19 @@ pub fn resolve(take records: List<Serial>, map: FieldMap) -> List<Serial> {
 
     for other in matches { records[other].is_matched = true }
     parents = first_of_each_title(matches, titles)
-    var inherited = List<Field>()
+    var inherited = Limits {}
     match parents {
       [] => records[index].quote_unusable_changes(record, map)
       [parent] => {
         records[index].name = records[parent].name
-        inherited = records[parent].qualifiers
+        inherited = records[parent].limits
       }
       else => records[index].name = none
     }
 
     records[index].unused_links += unmatched
     records[index].parents = parents
-    records[index].add_holdings(record, map, inherited)
+    records[index].add_holdings(record, map, Limits.of(record, map, inherited))
   }
 
   records
