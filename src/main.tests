@@ -700,3 +700,21 @@ test "the review lists each statement that may be online and under an embargo" w
     ])
   })
 }
+
+test "print is at its shelf, though an online place is listed with it" with scenarios {
+  held = "866 $a v.1(1950)-v.20(1969) | 856 $3 v.48(1997)- $e 12 months $y Press"
+  records: List<Text> = [
+    "{tides} | 852 $b Internet | 852 $b Main | {held}",
+    "{waves} | 852 $b Main | 852 $b Internet | {held}",
+  ]
+  lines = [
+    "  The library has v.1 (1950) to v.20 (1969); v.48 (1997) to December 2025.",
+    "  Gap between v.20 (1969) and v.48 (1997).",
+    "  Print (Main): v.1 (1950) to v.20 (1969)",
+    "  Online (Press): v.48 (1997) onward, except the most recent 12 months",
+  ].join("\n")
+  with_sample(() => {
+    expect ask_about(records, "coverage")
+      == printed(0, ["Tides (ISSN 1111-1119)", lines, "", "Waves (ISSN 2222-2227)", lines])
+  })
+}
