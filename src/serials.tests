@@ -443,3 +443,43 @@ test "a statement that may be online keeps any other reason that it has" {
   expect reasons("{online_range} $z Ask | 856 $3 1997- $e 1 year")
     == ["it has a note, which may leave out some issues"]
 }
+
+table Site | field: Str        | is_shelf: Bool {
+  main     | "852 $b Main"     | true
+  annex    | "852 $b Annex"    | true
+  internet | "852 $b Internet" | false
+}
+
+table Link  | field: Str                  | is_counted: Bool {
+  open      | "856 $3 1997-"              | true
+  embargoed | "856 $3 1997- $e 12 months" | true
+  vague     | "856 $3 Some"               | false
+  related   | "856 2 $3 1997-"            | false
+}
+
+fn lines_of(read: Serial) -> List<Text> {
+  read.holdings.map(holding => "{holding}") + read.unread_holdings.map(holding => "{holding}")
+}
+
+test "online places are passed over just when a link is counted, and one shelf has one statement" (
+  before: [Site?; 3],
+  after: Site?,
+  link: Link,
+) {
+  listed = before.filter_map(site => site)
+  all = listed + [after].filter_map(site => site)
+  shelves = all.filter(site => site.is_shelf)
+  places = listed.map(site => "{site.field} | ").join("")
+  for statements in ["866 $a v.1-20", "863 $8 1.1 $a 1-20", "866 $a v.1-9 | 866 $a v.11-20"] {
+    rest = "{monthly} | {statements} | {link.field}"
+    lines = lines_of(serial("{places}{rest} | {after?.field else "500 $a Unmapped"}"))
+    is_one = not statements.has('|') and shelves.size == 1 and listed.has(shelves[0])
+    if is_one and link.is_counted {
+      expect lines == lines_of(serial("{shelves[0].field} | {rest}"))
+    } else {
+      // No shelf is lost, and no statement that may be online is said to be on one.
+      expect shelves.all(shelf => lines.any(line => line.contains(shelf.field[7..])))
+      expect not listed.has(:internet) or lines.any(line => line.contains("Internet"))
+    }
+  }
+}
