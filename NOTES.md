@@ -34,6 +34,7 @@
 - A field such as "Lacks v.3", or one with a note and no statement, has the record's other ranges of that kind quoted too, unless each field names its own place, as links do. Any other field with a note or an unreadable statement does that to the ranges at its own place that may share a volume or year with it.
 - A holding is at the place field before it. If a record lists its places together, it's at "A or B". A place or a note with no statement is quoted, like a link with none.
 - But a place with no statement isn't quoted if its first mapped value is one of the map's `online_places`, whatever the case, it has no note, and its record has an 856 that's counted or quoted as a holding.
+- If one shelf and online places are listed together before a record's only statement besides 856s, and one of its 856s is counted, that statement is at the shelf alone, and no place is quoted for lacking one. That isn't so if the record has a second shelf, even after the statement. Each 863 is a statement.
 - A statement, other than an 856, that is or may be at an online place is quoted if its record or parent has an embargo that it doesn't take, or a link with a note. An embargo that isn't understood counts, but one of no length doesn't, nor does one that equals the statement's own. Any other reason for quoting it comes first.
 - "v.5 no.12" isn't known to be followed by v.6, nor "v.5 (1954)" by "1955", nor "v.10 (1939)" by "v.11 (1946)". Each is a possible gap.
 - Where titles are stated apart, one that's both earlier and later than another calls each of its gaps a possible gap, since the other may fill it.

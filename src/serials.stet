@@ -353,6 +353,10 @@ fn is_statement(field: Field, map: FieldMap) -> Bool {
   map.holdings.any(fields => fields.is_statement(field.tag))
 }
 
+fn is_statement_besides_links(field: Field, map: FieldMap) -> Bool {
+  field.tag != link_tag and is_statement(field, map)
+}
+
 // Returns the kind of holding whose place or note is at `index`, if that has no statement.
 fn bare_kind(record: Record, index: Size, map: FieldMap) -> HoldingFields? {
   field = record.fields[index]
@@ -364,6 +368,10 @@ fn bare_kind(record: Record, index: Size, map: FieldMap) -> HoldingFields? {
 fn is_online_place(field: Field, map: FieldMap) -> Bool {
   names = map.holdings.filter_map(fields => (try fields.place).values(field).first())
   names.any(name => map.online_places.any(online => unicode.equals_no_case(name, online)))
+}
+
+fn is_shelf(field: Field, fields: HoldingFields, map: FieldMap) -> Bool {
+  is_place(field, fields) and not is_online_place(field, map)
 }
 
 fn only_says_online(field: Field, map: FieldMap) -> Bool {
@@ -391,19 +399,74 @@ fn quote_if_bare(record: Record, index: Size, map: FieldMap) -> UnreadHolding? {
   UnreadHolding { place: place_text(place_fields(record, index, kind), kind), quote }
 }
 
+// Returns the one shelf that's listed with online places, before the record's only statement
+// besides links.
+fn shelf_among_online_places(record: Record, map: FieldMap) -> Field? {
+  first = try record.fields.find_where(field => is_statement_besides_links(field, map))
+  (before, after) = (record.fields[..first], record.fields[first + 1..])
+  if after.any(field => is_statement_besides_links(field, map)) { return none }
+
+  kind = try map.holdings.first_where(fields => fields.is_statement(record.fields[first].tag))
+  if before.count(field => is_place(field, kind)) < 2
+      or after.any(field => is_shelf(field, kind, map)) {
+    return none
+  }
+
+  if before.filter(field => is_shelf(field, kind, map)) is [shelf] { shelf } else { none }
+}
+
 // There's a context for each of the map's kinds of holding.
+fn has_counted_link(
+  record: Record,
+  map: FieldMap,
+  contexts: [Context],
+  may_have_restarted: Bool,
+) -> Bool {
+  for index, field in record.fields {
+    for kind, fields in map.holdings {
+      if field.tag != link_tag or not fields.is_statement(link_tag) { continue }
+      place = place_text(place_fields(record, index, fields), fields)
+      _ = read_holding(
+        field,
+        place,
+        may_be_online: true,
+        fields,
+        contexts[kind],
+        may_have_restarted,
+      ) catch _ {
+        continue
+      }
+
+      return true
+    }
+  }
+
+  false
+}
+
 fn Reading.of(
   record: Record,
   map: FieldMap,
   contexts: [Context],
   may_have_restarted: Bool,
 ) -> Reading {
+  // A counted link says what the online places have, so the other statement is the shelf's.
+  var shelf = shelf_among_online_places(record, map)
+  if shelf is not none and not has_counted_link(record, map, contexts, may_have_restarted) {
+    shelf = none
+  }
+
   var counted = List<Counted>(), unread = List<UnreadHolding>()
   for index, field in record.fields {
     for kind, fields in map.holdings {
       if not fields.is_statement(field.tag) { continue }
-      (places, context) = (place_fields(record, index, fields), contexts[kind])
-      place = place_text(places, fields)
+      places = if shelf is some(only) and is_place(only, fields) and field.tag != link_tag {
+        [copy only]
+      } else {
+        place_fields(record, index, fields)
+      }
+
+      (place, context) = (place_text(places, fields), contexts[kind])
       is_online = places.any(each => is_online_place(each, map))
       holding = read_holding(field, place, is_online, fields, context, may_have_restarted) catch e {
         text = quote_holding(field, fields, context.qualifiers)
@@ -415,7 +478,10 @@ fn Reading.of(
       counted.push(Counted { holding, link: number.map(text => (kind, text)) })
     }
 
-    if quote_if_bare(record, index, map) is some(bare) { unread.push(bare) }
+    if shelf?.tag != field.tag and quote_if_bare(record, index, map) is some(bare) {
+      unread.push(bare)
+    }
+
     if map.other_holdings.any(tag => tag == field.tag) {
       quote = Quote { text: "{field}", reason: "this kind of field isn't interpreted" }
       unread.push(UnreadHolding { place: "Other", quote })

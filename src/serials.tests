@@ -483,3 +483,16 @@ test "online places are passed over just when a link is counted, and one shelf h
     }
   }
 }
+
+test "an online place's note is still shown when the statement is at the shelf" {
+  noted = "852 $b Internet $z Ask"
+  expect lines_of(serial("{noted} | 852 $b Main | 866 $a v.1 | 856 $3 1997-"))
+    == ["Online: 1997 onward", "Print (Main), not interpreted: \"866 $a v.1 | {noted}\""]
+}
+
+test "a link that's quoted for having no year doesn't put a statement at the shelf" {
+  var read = serial("852 $b Internet | 852 $b Main | 866 $a v.1(1950) | 856 $3 v.9-")
+  expect lines_of(read)[0] == "Print (Main): v.1 (1950)"
+  read.quote_undated_holdings()
+  expect lines_of(read)[0] == "Print (Internet or Main): v.1 (1950)"
+}
