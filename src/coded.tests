@@ -124,6 +124,7 @@ table Form     | coding: Str                      | end: Str {
   split_months | "$8 3.1 $a S $b M"               | "S:M"
   paired       | "$8 1.1 $a V $b N $i Y $j P"     | "v.V no.N (Y:P)"
   only_paired  | "$8 3.1 $a Y $b P"               | "Y:P"
+  only_issues  | "$8 1.1 $b N"                    | "no.N"
 }
 
 table Extra | text: Str {

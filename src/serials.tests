@@ -496,3 +496,55 @@ test "a link that's quoted for having no year doesn't put a statement at the she
   read.quote_undated_holdings()
   expect lines_of(read)[0] == "Print (Internet or Main): v.1 (1950)"
 }
+
+type Meaning = volume | year | neither | unknown
+
+// Each # is a number from 1 to 12, and each % is the year of that volume.
+table Phrase | text: Str        | meaning: Meaning {
+  volume     | "v.#"            | :volume
+  spelled    | "Volumes #"      | :volume
+  year       | "%"              | :year
+  bracketed  | "(Jan. %)"       | :year
+  issue      | "no.#"           | :neither
+  late_issue | "issue %"        | :neither
+  words      | "never received" | :neither
+  count      | "# issues only"  | :unknown
+  short_year | "%/#"            | :unknown
+  supplied   | "v.[#]"          | :unknown
+  in_a_word  | "rev.#"          | :unknown
+  far_off    | "3%"             | :unknown
+}
+
+table Joint | text: Str {
+  space     | " "
+  comma     | ","
+  dash      | "-"
+  long_dash | "—"
+  word      | " through "
+}
+
+test "a remark stops the spans of its volumes and years, or its place if a number is unknown" (
+  drawn: [(Phrase, SmallVolume, Joint)?; 4],
+  is_note: Bool,
+) {
+  phrases = drawn.filter_map(slot => slot)
+  var fields = "852 $b Annex | 866 $a v.1-12 (1951-1962) | 852 $b Main", expected = List<Text>()
+  for volume in 1..=12 {
+    fields.add("| 866 $a v.{volume}({1950 + volume})")
+    is_stopped = phrases.any(each => each.0.meaning is :unknown)
+      or [Meaning.volume, :year].any(meaning => {
+        named = phrases.filter(each => each.0.meaning == meaning).map(each => each.1)
+        named.any(number => number <= volume) and named.any(number => number >= volume)
+      })
+
+    if not is_stopped { expected.push("Print (Main): v.{volume} ({1950 + volume})") }
+  }
+
+  fields.add(if is_note { "| 866 $a v.90(2040) $z " } else { "| 866 $a " })
+  for (phrase, number, joint) in phrases {
+    fields.add(phrase.text.replace("#", "{number}").replace("%", "{1950 + number}") + joint.text)
+  }
+
+  expect holding_lines("{fields} rebound")
+    == ["Print (Annex): v.1 (1951) to v.12 (1962)"] + expected
+}
