@@ -1,7 +1,7 @@
 # Notes
 
 ## Open questions
-- **How should a place's holdings be shown if their embargoes differ?** A line has one embargo, which is read as applying to all of it. The wrong one would offer closed issues or hide open ones, against rules 3, 6 and 12. So such a place only gets one line if that changes nothing that it offers, and otherwise has a line for each embargo.
+- **Is the 1964 in "No 1964 issues came" or "Issues 1964 never received" an issue's number?** It comes straight after a word that can be a caption, but reading it so would make 1964 Available, against rule 1. So a year straight after "no" or "issues", with no period, is a year. "no.1964" and "issue 1964" are issues.
 
 ## Rules that must always hold
 1. I'm told that an issue is available only if some holding includes it.
@@ -17,6 +17,7 @@
 11. In `coverage`, every counted holding's issues are on a line for its own place, under its own title.
 12. A line never shows an issue that its place doesn't have.
 13. A statement at an online place never gets me past its record's embargo.
+14. A number in a remark that isn't understood never leaves a range at its place counted.
 
 ## Other rules
 - The map is the JSON file in README.md, and one without `online_places` names no such place. MARC has no standard subfield for an embargo's length, so the sample's `856$e` is a local choice.
@@ -28,10 +29,11 @@
 - Mergers, splits and absorptions aren't followed, since such journals ran side by side. The sample's map leaves out their indicators, and `review` quotes them.
 - A title goes by the shortest name in its records, and a journal by its latest title's. If a title changed back to its old ISSN, either may be taken for the latest.
 - In a statement, a number from 1600 to 2999 with no caption is a year. Issues count from 1. A semicolon breaks a run, as a comma does. One closing comma or semicolon is ignored, except after a dash or "to".
-- A statement is quoted if it has a one-digit number, a comma and a three-digit number with no space between, as in "v.1-1,200". In a remark, "v.1,200" may be about any volume from v.1 to v.1200. "v.98,100-105" and "v.1, 200" are lists.
+- A statement is quoted if it has a one-digit number, a comma and a three-digit number with no space between, as in "v.1-1,200". "v.98,100-105" and "v.1, 200" are lists.
 - Seasons, new series, issues with no volume, and a volume with a month but no issue are all quoted. So is "v.1:no.2-20" if its dates span three years or more, since the 20 may be a volume.
 - No note is harmless, since "Shelved downstairs" can't be told from "v.3 lost". Any note that the map names has its holding quoted.
-- A field such as "Lacks v.3", or one with a note and no statement, has the record's other ranges of that kind quoted too, unless each field names its own place, as links do. Any other field with a note or an unreadable statement does that to the ranges at its own place that may share a volume or year with it.
+- A field such as "Lacks v.3", or one with a note and no statement, has the record's other ranges of that kind quoted too, unless each field names its own place, as links do. A readable statement with a note does that to the ranges at its own place that it may overlap.
+- Any other note or unreadable statement is a remark, again unless each field names its own place. A number in it is understood only straight after a volume or issue caption, or else as a year from 1600 to 2999. If any isn't, as in "v.3-5" or "1962/63", every range at that place in the record is quoted. Otherwise those are quoted that may overlap the span of its volumes, or the span of its years. A range with no dates may overlap any year.
 - A holding is at the place field before it. If a record lists its places together, it's at "A or B". A place or a note with no statement is quoted, like a link with none.
 - But a place with no statement isn't quoted if its first mapped value is one of the map's `online_places`, whatever the case, it has no note, and its record has an 856 that's counted or quoted as a holding.
 - If one shelf and online places are listed together before a record's only statement besides 856s, and one of its 856s is counted, that statement is at the shelf alone, and no place is quoted for lacking one. That isn't so if the record has a second shelf, even after the statement. Each 863 is a statement.
@@ -71,5 +73,5 @@
 - A year or a month may be two numbers with a slash, as in `$i 1962/63-1970/71` or `$j 03/04`. The 863 is then counted or quoted as the statement that it spells would be. A slash in a volume or an issue is a coding that isn't understood.
 - A coding isn't understood if its `$8`, or a value or caption that it uses, is blank or repeated, if only some values are open, if a month isn't from 1 to 12, or if a year would be read as a volume. An 863 with only `$i`, or `$i` and `$j`, spells dates alone.
 - Second indicator 4 is the reason that's given for quoting an 863, whatever else is wrong with it.
-- An unreadable or unpublished 863 is a remark about the volumes or years in its `$a`, or in its `$i` if it has no `$a`. An unpublished `6-` is about all later ones too. An unreadable `6-` is only about v.6, as it is in an 866. Likewise `1962/63` is about both years, unless it's in a published 863 that spells an unreadable statement. Then it's only about 1962, as it is in an 866.
+- An unreadable or unpublished 863 is the remark that it spells. If it spells nothing, it's about the volumes or years in its `$a`, or in its `$i` if it has no `$a`, and `1962/63` is then about both years. Either way, an unpublished `6-` is about all later ones too, and an unreadable `6-` is only about v.6, as it is in an 866.
 - Counted 863s that share a record, an 853 and a place's name are one holding, listed where the first is, with their runs joined as in a summary. Each is counted or quoted by itself first.

@@ -5,7 +5,6 @@ import ./field_map { Selector }
 import ./holdings { Holding }
 import ./issues { Issue }
 import ./marcxml { Field }
-import ./points { Numbering, Point }
 import ./runs { Run }
 import ./statements
 
@@ -130,38 +129,25 @@ fn numbers_in(end: Str, has_volumes: Bool) -> List<Int> {
   [year, year + (short - year).floor_mod(100)]
 }
 
-// Returns the span of the volumes or years that a field is about, and never what's held.
+// Returns the span of the volumes or years that a field is about, though it spells nothing.
 pub fn span_named_in(field: Field, candidates: [Field]) -> Run? {
-  text = subject(field).join(",")
-
   // Only a caption tells v.1950 from the year 1950.
   has_volumes = not values(field, "a").is_empty()
     and linked_captions(field, candidates) is some(captions)
     and caption_of("a", captions) == :volume
 
-  // A date with a slash mustn't stop more ranges, or fewer, than it would if written out.
-  if not has_volumes
-      and not is_unpublished(field)
-      and spell(field, candidates) is some(statement)
-      and statement.has('/') {
-    return statements.span_named_in(statement)
-  }
-
+  text = subject(field).join(",")
   ends = text.split_in(number_separators).list()
   numbers = ends.flat_map(end => numbers_in(end, has_volumes)).sorted()
-  span = if has_volumes {
-    named = numbers.map(volume => Point { numbering: Numbering { volume } })
-    Run { first: try named.first(), last: named.last() }
-  } else {
-    try statements.span_named_in(numbers.map(number => "{number}").join(" "))
-  }
+  first_year = numbers.find_where(number => not has_volumes and statements.is_year(number))
+  statements.span_of_volumes(numbers[..first_year else numbers.size])
+    else statements.span_of_years(numbers.filter(number => statements.is_year(number)))
+}
 
-  // Any other open value is only about the number that it names, as it would be if written out.
-  if is_unpublished(field) and text.ends_with("-") {
-    Run { first: span.first, last: none }
-  } else {
-    span
-  }
+// Whether a field is also about all that's later, as an unpublished "6-" is. Any other open value
+// is only about the number that it names, as it would be if written out.
+pub fn is_about_later_issues(field: Field) -> Bool {
+  is_unpublished(field) and subject(field).last() is some(value) and value.ends_with("-")
 }
 
 // One field's counted holding. A coded one has the index of its kind in the map, and its link

@@ -1,4 +1,5 @@
 import ./helpers { record, serial }
+import ./points { Numbering, Point }
 import ./serials { Serial }
 
 const monthly = "$a v. $b no. $u 12 $i (year) $j (month)"
@@ -97,13 +98,13 @@ test "a field uses the one set of captions with its number" {
   expect spellings == ["v.1990-", "1990-", "none", "none", "none", "none", "none"]
 }
 
-test "an unpublished field is about both of the numbers at a slash" {
+test "a field that spells nothing is about both of the numbers at a slash" {
   (values, span) = each(
     ("$i 1962/63", "1962 to 1963"),
     ("$i 1962/1963-1999/00", "1962 to 2000"),
     ("$a 1962/63", "v.63 to v.1962"),
   )
-  field = record("863 4 $8 1.2 {values}").fields[0]
+  field = record("863 4 $8 1.2 {values} $c 1").fields[0]
   expect span_named_in(field, record("853 $8 1 {monthly}").fields).map(run => "{run}") == span
 }
 

@@ -33,7 +33,7 @@ test "a title change that keeps its ISSN is listed, since it can't be followed" 
 table Entry   | field: Str                          | is_quoted: Bool {
   print       | "866 $a v.#"                        | false
   online      | "856 $3 v.#(2000)- $e P1Y"          | false
-  vague       | "866 $a About # volumes"            | true
+  vague       | "866 $a Most of v.#"                | true
   noted       | "866 $a v.# $z Ask"                 | true
   odd_embargo | "856 $3 1997- $e # weeks"           | true
   bare_link   | "856 $u https://journals.example/#" | true

@@ -199,19 +199,39 @@ fn has_word_for_gaps(field: Field) -> Bool {
 }
 
 // What one field may take out of the others. A field at another place is about another copy.
-type Correction = anything | at(place: Text, span: Run)
+type Correction = anything | anything_at(place: Text) | at(place: Text, span: Run)
 
 fn Correction.may_change(self, place: Str, runs: [Run]) -> Bool {
   match self {
     :anything => true
+    :anything_at(own_place) => own_place == place
     :at(own_place, span) => own_place == place and runs.any(run => run.may_overlap(span))
   }
 }
 
-// Returns what a statement that can't be counted is about.
+// Returns a field's statement as it's written or spelled, even if it can't be counted.
+fn wording_of(field: Field, fields: HoldingFields, captions: [Field]) -> List<Text> {
+  if not fields.is_coded(field.tag) { return fields.statement.values(field) }
+  [coded.spell(field, captions) else return []]
+}
+
+// Returns what a statement that can't be counted is about. It fails if a number isn't understood.
 fn spans_named_in(field: Field, fields: HoldingFields, captions: [Field]) -> List<Run> {
-  if fields.is_coded(field.tag) { return [coded.span_named_in(field, captions) else return []] }
-  fields.statement.values(field).filter_map(remark => statements.span_named_in(remark))
+  remarks = wording_of(field, fields, captions)
+  var spans = remarks.flat_map(remark => statements.spans_named_in(remark))
+  if not fields.is_coded(field.tag) { return spans }
+  if remarks.is_empty() and coded.span_named_in(field, captions) is some(span) { spans.push(span) }
+  if coded.is_about_later_issues(field) {
+    for edit span in spans { span.last = none }
+  }
+
+  spans
+}
+
+fn is_only_a_note(field: Field, fields: HoldingFields, captions: [Field]) -> Bool {
+  has_note(field, fields)
+    and wording_of(field, fields, captions).is_empty()
+    and (not fields.is_coded(field.tag) or coded.subject(field).is_empty())
 }
 
 fn corrections_in(
@@ -222,23 +242,21 @@ fn corrections_in(
 ) -> List<Correction> {
   field = record.fields[index]
   notes = notes_in(field, fields)
-  var spans: List<Run> = read_runs(field, fields, captions) catch _ { [] }
-  if spans.is_empty() {
-    statement = if fields.is_coded(field.tag) {
-      coded.subject(field)
-    } else {
-      fields.statement.values(field)
-    }
-
-    is_only_a_note = statement.is_empty() and not notes.is_empty()
-    if is_only_a_note or has_word_for_gaps(field) { return [:anything] }
-    spans = spans_named_in(field, fields, captions)
+  runs: List<Run> = read_runs(field, fields, captions) catch _ { [] }
+  if runs.is_empty() {
+    if is_only_a_note(field, fields, captions) or has_word_for_gaps(field) { return [:anything] }
   } else if notes.is_empty() {
     return []
   }
 
   place = place_text(place_fields(record, index, fields), fields)
-  spans += notes.filter_map(note => statements.span_named_in(note))
+  spans = {
+    own = if runs.is_empty() { spans_named_in(field, fields, captions) } else { runs }
+    own + notes.flat_map(note => statements.spans_named_in(note))
+  } catch _ {
+    return [:anything_at(place)]
+  }
+
   spans.map(span => Correction.at(place, span))
 }
 

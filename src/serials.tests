@@ -92,17 +92,18 @@ test "a range isn't used if a quoted field at its place names one of its volumes
 
 test "a remark about v.1,200 may be about v.1200" {
   expect holding_lines("866 $a v.1000-1300 | 866 $a v.1,200 never received") == []
-  expect holding_lines("866 $a v.1000-1300 | 866 $a v.3 rebound, 1,200 pages").size == 1
+  expect holding_lines("866 $a v.1000-1300 | 866 $a v.3 rebound, 1,200 pages") == []
 }
 
 test "a range is used beside a quoted field that's about other issues" {
-  other =
-    each("v.11:no.2(1960:spring)-", "v.11 pt.2", "Latest 2 years on display", "1960 discarded")
-  expect holding_lines("866 $a v.1-10 (1950-1959) | 866 $a {other}").size == 1
+  range = "866 $a v.1-10 (1950-1959)"
+  other = each("v.11:no.2(1960:spring)-", "v.11 in part", "Latest on display", "1960 discarded")
+  expect holding_lines("{range} | 866 $a {other}").size == 1
+  expect holding_lines("{range} | 866 $a {each("v.11 pt.2", "Latest 2 years on display")}") == []
 }
 
 test "a word for a gap isn't found inside another word" {
-  other = each("Later volumes from Blackwell", "1-1 aaalackaa")
+  other = each("Later volumes from Blackwell", "v.1 aaalackaa")
   expect holding_lines("866 $a v.2 | 866 $a {other}") == ["Print: v.2"]
   expect holding_lines("866 $a v.2 | 866 $a {each("(Lacking some)", "Some not held")}") == []
 }
@@ -110,7 +111,7 @@ test "a word for a gap isn't found inside another word" {
 type SmallVolume = Int where 1 <= it <= 12
 type Letter = Int where 0 <= it < 26
 
-test "whatever a remark's words, it stops just the ranges at its place that share a volume" (
+test "whatever a remark's words, it stops just the ranges at its place that may share a volume" (
   held: [SmallVolume; 2],
   named: [SmallVolume; 2],
   letters: [Letter; 9],
@@ -121,18 +122,20 @@ test "whatever a remark's words, it stops just the ranges at its place that shar
   word = letters.map(letter => "{Char(u8(97 + letter))}").join("")
   place = if is_elsewhere { "| 852 $b Annex" } else { "" }
   (from, to) = (remarked[0], remarked[1])
-  for remark in [
-    "v.{from}-{to} $z {word}",
-    "{from}-{to} {word}",
-    "v.{from}:no.40-v.{to}:no.50 {word}",
-    "{word}: Vols. {from} to {to}",
-    "v.90 $z {word} v.{from}-v.{to}",
+  for (remark, is_understood) in [
+    ("v.{from}-{to} $z {word}", true),
+    ("{from}-{to} {word}", false),
+    ("v.{from}:no.40-v.{to}:no.50 {word}", true),
+    ("{word}: Vols. {from} to {to}", false),
+    ("{word}: Vol. {from} to vol. {to}", true),
+    ("v.90 $z {word} v.{from}-v.{to}", true),
   ] {
     lines = holding_lines("852 $b Main | 866 $a v.{range[0]}-{range[1]} {place} | 866 $a {remark}")
 
     // A statement such as "Lacking v.3" stops all of the record's ranges.
     stops_all = not remark.contains("$z") and words_for_gaps.any(stem => word.starts_with(stem))
-    expect lines.is_empty() == (stops_all or (is_shared and not is_elsewhere))
+    expect lines.is_empty()
+      == (stops_all or ((is_shared or not is_understood) and not is_elsewhere))
   }
 }
 
@@ -314,12 +317,21 @@ test "notes and remarks reach among coded and written statements" {
     ("863 4 $8 1.2 $i 1955", true),
     ("863 4 $8 1.2 $i 1955/56", true),
     ("863 4 $8 1.2 $i 1950/51", true),
-    ("863 4 $8 1.2 $i 1949/50", false),
+    ("863 4 $8 1.2 $i 1949/50", true),
+    ("863 4 $8 1.2 $i 1949/1950", false),
+    ("863 4 $8 3.2 $i 1949/50", false),
+    ("863 4 $8 3.2 $a 1-", true),
     ("863 4 $8 1.2 $i 1945/46-", true),
-    ("863 4 $8 1.2 $i 2002/03", false),
-    ("863 4 $8 1.2 $i 1899/00", false),
+    ("863 4 $8 1.2 $i 2002/03", true),
+    ("863 4 $8 3.2 $i 2002/03", false),
+    ("863 4 $8 1.2 $i 1899/00", true),
+    ("863 4 $8 3.2 $i 1899/00", false),
     ("863 $8 1.2 $i 1955/56", true),
-    ("863 $8 1.2 $i 2002/03", false),
+    ("863 $8 1.2 $i 2002/03", true),
+    ("863 $8 1.2 $i 2002/2003", false),
+    ("863 $8 1.2 $a 30 $i 1955 $j 06", true),
+    ("863 $8 3.2 $i 1962-70", false),
+    ("863 $8 3.2 $a 30 $z 2 are damp", true),
     ("863 $8 1.2 $i 1950/51 $c 1", true),
     ("863 $8 3.2 $a 3/4", true),
     ("852 $b Annex | 863 4 $8 1.2 $a 6", false),

@@ -2,6 +2,7 @@
 // not at all, since the part that isn't understood may be the one that says "lacks v.3".
 import scan { Scanner }
 import time
+import unicode
 import ./points { IssueNumber, Numbering, Period, Point, Volume }
 import ./runs { Run }
 
@@ -237,25 +238,21 @@ fn read_dates_alone(edit input: Scanner) -> Run {
   run
 }
 
-// Returns 1200 for each "1,200" in the text, though it may also be two numbers.
-fn possible_thousands(text: Str) -> List<Volume> {
-  var found = List<Volume>(), digits_before: Str = ""
+// Whether the text has a number such as "1,200", which may also be two numbers.
+fn may_have_thousands(text: Str) -> Bool {
+  var digits_before: Str = ""
   for part in text.split(',') {
-    digits_after = part[..part.skip(0, digits)]
-    if digits_before.size == 1 and digits_after.size == 3 {
-      found.push("{digits_before}{digits_after}".to_int() else panic("four digits are a number"))
-    }
-
+    if digits_before.size == 1 and part.skip(0, digits) == 3 { return true }
     digits_before = part.split_in(not_digits).last() else ""
   }
 
-  found
+  false
 }
 
 // Returns the runs in a statement, which has to be all volumes or all dates. It may close with a
 // comma or a semicolon, as one that's continued in the next field does. But "v.1-," isn't open.
 pub fn parse(statement: Str) -> List<Run> {
-  if not possible_thousands(statement).is_empty() { fail Unreadable.ambiguous }
+  if may_have_thousands(statement) { fail Unreadable.ambiguous }
 
   lower = statement.lower_ascii()
   var input = scan.new(lower), found = List<Run>()
@@ -280,40 +277,48 @@ pub fn parse(statement: Str) -> List<Run> {
   found
 }
 
-// Returns the span of the volumes that a remark names, or of its years if it names no volume. This
-// only shows what "v.3 never received" is about, and never what's held.
-pub fn span_named_in(remark: Str) -> Run? {
-  lower = remark.lower_ascii()
-  var input = scan.new(lower), volumes = List<Volume>(), years = List<time.Year>()
-  var is_among_volumes = true
-  while input.skip_to_token() is not none {
-    if eat_caption(edit input, volume_captions) {
-      is_among_volumes = true
-    } else if eat_year(edit input) is some(year) {
-      years.push(year)
-      is_among_volumes = false
-    } else if input.eat_word(digits).to_int() is some(number) {
-      if is_among_volumes { volumes.push(number) }
-    } else if not (eat_dash(edit input) or eat_list_separator(edit input)) {
-      if input.eat_word(letters).is_empty() { _ = input.next() }
-      is_among_volumes = false
-    }
-  }
-
-  // What was taken for v.1 and v.200 may be v.1200.
-  volumes += possible_thousands(remark).filter(number => volumes.has(number % 1000))
-  named = if volumes.is_empty() {
-    years.sorted().map(year => Point { period: Period.of(year) })
-  } else {
-    volumes.sorted().map(volume => Point { numbering: Numbering { volume } })
-  }
-
+pub fn span_of_volumes(volumes: [Int]) -> Run? {
+  named = volumes.sorted().map(volume => Point { numbering: Numbering { volume } })
   Run { first: try named.first(), last: named.last() }
 }
 
-fn eat_list_separator(edit input: Scanner) -> Bool {
-  eat_run_separator(edit input)
-    or input.eat_token("/")
-    or input.eat_token("&")
-    or input.eat_keyword("and", letters)
+pub fn span_of_years(years: [Int]) -> Run? {
+  named = years.sorted().map(year => Point { period: Period.of(year) })
+  Run { first: try named.first(), last: named.last() }
+}
+
+// In "No 1964 issues came" and "Issues 1964 lost", the first word is English, and not a caption.
+fn eat_word_before_year(edit input: Scanner) -> Bool {
+  var ahead = copy input
+  if not (ahead.eat_keyword("no", letters) or ahead.eat_keyword("issues", letters))
+      or not starts_with_year(ahead) {
+    return false
+  }
+
+  input = ahead
+  true
+}
+
+fn starts_with_digit(take input: Scanner) -> Bool { input.skip_to_token() is some('0'..='9') }
+
+// Returns the span of the volumes that a remark names, and the span of its years. It fails if any
+// other number isn't an issue's. This only shows what "v.3 never received" is about, and never
+// what's held.
+pub fn spans_named_in(remark: Str) -> List<Run> {
+  lower = remark.lower_ascii()
+  var input = scan.new(lower), volumes = List<Int>(), years = List<Int>()
+  while input.skip_to_token() is not none {
+    if eat_word_before_year(edit input) { continue }
+    if eat_caption(edit input, volume_captions) {
+      if starts_with_digit(input) { volumes.push(read_number(edit input)) }
+    } else if eat_caption(edit input, issue_captions) {
+      _ = input.eat_word(digits)
+    } else if eat_year(edit input) is some(year) {
+      years.push(year)
+    } else if input.eat_chars_while(c => unicode.is_letter(c)).is_empty() {
+      if input.next() is some(c) and unicode.is_digit(c) { fail Unreadable.ambiguous }
+    }
+  }
+
+  [span_of_volumes(volumes), span_of_years(years)].filter_map(span => span)
 }
