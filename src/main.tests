@@ -769,3 +769,24 @@ test "a remark stops each range at its place that it may be about" with scenario
     ])
   })
 }
+
+test "a journal doesn't fill the gap of one that absorbed it" with scenarios {
+  records: List<Text> = [
+    "{tides} | 776 $x 3333-3335 | 785 4 $t Waves $x 2222-2227 | 852 $b Main"
+      + "| 866 $a v.1(1950)-v.20(1969)",
+    "{waves} | 776 $x 3333-3335 | 780 5 $t Tides $x 1111-1119 | 852 $b Main"
+      + "| 866 $a v.1(1950)-v.4(1953), v.15(1964)-",
+  ]
+  with_sample(() => {
+    expect ask_about(records, "coverage") == printed(0, [
+      "Tides (ISSN 1111-1119)",
+      "  The library has v.1 (1950) to v.20 (1969).",
+      "  Print (Main): v.1 (1950) to v.20 (1969)",
+      "",
+      "Waves (ISSN 2222-2227, 3333-3335)",
+      "  The library has v.1 (1950) to v.4 (1953); v.15 (1964) onward.",
+      "  Gap between v.4 (1953) and v.15 (1964).",
+      "  Print (Main): v.1 (1950) to v.4 (1953); v.15 (1964) onward",
+    ])
+  })
+}
