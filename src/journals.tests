@@ -201,3 +201,62 @@ test "a title's line is just what its changes lead to or from, oldest first" (sl
     }
   }
 }
+
+// A merger, split or absorption, as the earlier or the later title's record gives it.
+table Event   | start: Str {
+  absorbed_by | "785 4"
+  split_into  | "785 6"
+  merged_with | "785 7"
+  part_of     | "780 1"
+  union_of    | "780 4"
+  absorbed    | "780 5"
+}
+
+data Account { own: Number, formats: [Number?; 2], later: Number?, events: [(Event, Number)?; 2] }
+
+fn Account.fields(self) -> Text {
+  var fields = "022 $a {@own.issn}"
+  for number in @formats.filter_map(slot => slot) { fields.add("| 776 $x {number.issn}") }
+  if @later is some(number) { fields.add("| 785 0 $x {number.issn}") }
+  for (event, number) in @events.filter_map(slot => slot) {
+    fields.add("| {event.start} $x {number.issn}")
+  }
+
+  fields
+}
+
+fn catalog_of(accounts: [Account]) -> List<Journal> {
+  records = accounts.map(account => account.fields())
+  catalog(records.map(fields => fields[..]))
+}
+
+fn Account.gives(self, a: Number, b: Number) -> Bool {
+  (@own == a and @formats.has(b)) or (@own == b and @formats.has(a))
+}
+
+test "journals that a record says ran side by side are never one title" (accounts: [Account; 5]) {
+  titles = catalog_of(accounts).flat_map(journal => journal.titles)
+  for account in accounts {
+    events = account.events.filter_map(slot => slot)
+    var pairs = events.map(((_, other)) => (account.own, other))
+
+    // A record may also name two partners or parts, unless they're just two formats of one.
+    if events is [(event, one), (same, another)]
+        and event == same
+        and not accounts.any(other => other.gives(one, another)) {
+      pairs.push((one, another))
+    }
+
+    for (one, another) in pairs {
+      expect one == another or not titles.any(title => title.has(one) and title.has(another))
+    }
+  }
+}
+
+test "a merger, split or absorption is never followed" (accounts: [Account; 5]) {
+  plain = catalog_of(accounts.map(account => Account { ..account, events: [none, none] }))
+  for journal in catalog_of(accounts) {
+    issns = journal.titles.flat_map(title => title.issns)
+    expect plain.any(other => issns.all(issn => other.titles.any(title => title.issns.has(issn))))
+  }
+}
