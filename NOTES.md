@@ -18,6 +18,7 @@
 12. A line never shows an issue that its place doesn't have.
 13. A statement at an online place never gets me past its record's embargo.
 14. A number in a remark that isn't understood never leaves a range at its place counted.
+15. Journals that a record says ran side by side are never one title.
 
 ## Other rules
 - The map is the JSON file in README.md, and one without `online_places` names no such place. MARC has no standard subfield for an embargo's length, so the sample's `856$e` is a local choice.
@@ -26,7 +27,9 @@
 - An 856 with second indicator 2 is a related link. Whatever the map, `coverage` and `find` ignore it. `review` lists it after the record's quoted holdings, unless the map doesn't name 856 at all, since then no 856 is read.
 - A record belongs to the title of its first ISSN. Two ISSNs with a title change between them are never one title, even if only the format changed, and a format that they share goes with the later one.
 - If a record has a plain title change that names its own (first) ISSN, the old and new titles are one title, which may have started again at v.1. So each holding in that title's records is quoted if one of its runs starts or ends at a volume with no year. `review` lists the change too.
-- Mergers, splits and absorptions aren't followed, since such journals ran side by side. The sample's map leaves out their indicators, and `review` quotes them.
+- Mergers, splits and absorptions aren't followed, since such journals ran side by side. The sample's map leaves out their indicators, and `review` quotes them. Any indicator that the map doesn't list is taken for one.
+- Two ISSNs with such a change between them are never one title, and a format that they share goes with the later one. Nor are two that one record names on the same side of such changes, unless one's record gives the other as its format. If neither is later, a shared format goes with the first record that names it.
+- A record with no ISSN of its own doesn't take its first ISSN's title if that's another record's own ISSN, and also belongs to a journal that it says it ran alongside.
 - A title goes by the shortest name in its records, and a journal by its latest title's. If a title changed back to its old ISSN, either may be taken for the latest.
 - In a statement, a number from 1600 to 2999 with no caption is a year. Issues count from 1. A semicolon breaks a run, as a comma does. One closing comma or semicolon is ignored, except after a dash or "to".
 - A statement is quoted if it has a one-digit number, a comma and a three-digit number with no space between, as in "v.1-1,200". "v.98,100-105" and "v.1, 200" are lists.

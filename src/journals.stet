@@ -3,7 +3,7 @@
 // record goes wherever its parent does.
 import graph { Graph }
 import text_search
-import ./formats
+import ./formats { Relations }
 import ./holdings { Holding }
 import ./issns { Issn }
 import ./reachability { graph_of, leads_to, reachable }
@@ -95,26 +95,87 @@ pub fn Journal.is_one_line(self) -> Bool {
 // The records and ISSNs of one title share a label.
 type Labels { of_records: List<Size>, of_issns: Map<Issn, Size> }
 
+// Returns those of the pairs that some record gives as formats of one title.
+fn given_as_formats(records: [Serial], pairs: [(Issn, Issn)]) -> Set<(Issn, Issn)> {
+  by_first = Set.of(pairs).keys().group_by(pair => pair.0)
+  var found = Set<(Issn, Issn)>()
+  for record in records {
+    for issn in record.issns {
+      if by_first.get(issn) is some(own) {
+        found.extend(own.filter(pair => record.issns.has(pair.1)))
+      }
+    }
+  }
+
+  found
+}
+
+// Pairs a borrowed ISSN with each that the record says it ran alongside.
+fn borrowed_pairs(record: Serial) -> List<(Issn, Issn)> {
+  if not record.borrows_issn { return [] }
+  record.unfollowed.issns().map(other => (record.issns[0], other))
+}
+
+// Returns the indexes of the records that can't go by their first ISSN. It's another record's own,
+// and is shared with a journal that they ran alongside.
+fn disputed_records(records: [Serial]) -> Set<Size> {
+  var found = Set<Size>()
+  shared = given_as_formats(records, records.flat_map(record => borrowed_pairs(record)))
+  if shared.is_empty() { return found }
+
+  owned = Set.of(records.filter_map(record => if record.borrows_issn {
+    none
+  } else {
+    record.issns.first()
+  }))
+
+  for index, record in records {
+    if borrowed_pairs(record).any(pair => shared.has(pair) and owned.has(pair.0)) {
+      found.add(index)
+    }
+  }
+
+  found
+}
+
+fn pairs_among(numbers: [Size]) -> List<(Size, Size)> {
+  var pairs = List<(Size, Size)>()
+  for at, second in numbers { pairs += numbers[..at].map(first => (first, second)) }
+  pairs
+}
+
 // A record belongs to the title of its first ISSN.
 fn label_titles(records: [Serial]) -> Labels {
   // Each ISSN gets a number after those of the records, which stand for the records that have none.
   var numbers = Map<Issn, Size>()
   for record in records {
-    for issn in record.issns + (record.earlier + record.later).map(link => link.issn) {
+    changed = (record.earlier + record.later).map(link => link.issn) + record.unfollowed.issns()
+    for issn in record.issns + changed {
       if not numbers.has(issn) { numbers[issn] = records.size + numbers.size }
     }
   }
 
-  var own_numbers = List<Size>(), changes = List<(Size, Size)>(), links = List<(Size, Size)>()
+  disputed = disputed_records(records)
+  var own_numbers = List<Size>(), relations = Relations {}
   for index, record in records {
-    own = record.issns.first().map(issn => numbers[issn]) else index
+    own = if record.issns.is_empty() or disputed.has(index) {
+      index
+    } else {
+      numbers[record.issns[0]]
+    }
+
     own_numbers.push(own)
-    for issn in record.issns { links.push((own, numbers[issn])) }
-    for link in record.earlier { changes.push((numbers[link.issn], own)) }
-    for link in record.later { changes.push((own, numbers[link.issn])) }
+    for issn in record.issns { relations.links.push((own, numbers[issn])) }
+    for link in record.earlier { relations.plain_changes.push((numbers[link.issn], own)) }
+    for link in record.later { relations.plain_changes.push((own, numbers[link.issn])) }
+
+    earlier = record.unfollowed.earlier.map(issn => numbers[issn])
+    later = record.unfollowed.later.map(issn => numbers[issn])
+    relations.other_changes += earlier.map(other => (other, own)) + later.map(other => (own, other))
+    relations.siblings += pairs_among(earlier) + pairs_among(later)
   }
 
-  labels = formats.title_labels(records.size + numbers.size, changes, links)
+  labels = formats.title_labels(records.size + numbers.size, relations)
   for _, edit number in numbers { number = labels[number] }
   Labels { of_records: own_numbers.map(own => labels[own]), of_issns: numbers }
 }

@@ -260,3 +260,68 @@ test "a merger, split or absorption is never followed" (accounts: [Account; 5]) 
     expect plain.any(other => issns.all(issn => other.titles.any(title => title.issns.has(issn))))
   }
 }
+
+const in_print_a = "022 $a 1111-1119 | 245 $a A"
+const in_print_b = "022 $a 2222-2227 | 245 $a B"
+const in_print_c = "022 $a 3333-3335 | 245 $a C"
+const shared_format = "776 $x 4444-4443"
+
+// Returns the title's name, and the first digit of each of its ISSNs.
+fn Title.in_short(self) -> Text {
+  "{@name()} " + @issns.map(issn => "{Char("{issn}"[0])}").sorted().join("")
+}
+
+fn titles_of(records: [Str]) -> List<Text> {
+  found = [catalog(records), catalog(records.reversed())].map(
+    journals => journals.flat_map(journal => journal.titles).map(title => title.in_short())
+  )
+  expect found[0] == found[1]
+  found[0]
+}
+
+test "a shared format goes with the later journal, whichever record gives the change" {
+  indicator = each(1, 3, 4, 5, 6, 7)
+  (a_says, b_says) =
+    each(("785 {indicator} $x 2222-2227", "500"), ("500", "780 {indicator} $x 1111-1119"))
+  expect titles_of([
+    "{in_print_a} | {shared_format} | {a_says}",
+    "{in_print_b} | {shared_format} | {b_says}",
+  ]) == ["A 1", "B 24"]
+}
+
+test "a shared format goes with the journal that a merger formed" {
+  expect titles_of([
+    "{in_print_a} | {shared_format} | 785 7 $x 2222-2227 | 785 7 $x 3333-3335",
+    "{in_print_b} | {shared_format} | 785 7 $x 1111-1119 | 785 7 $x 3333-3335",
+    "{in_print_c} | {shared_format}",
+  ]) == ["A 1", "B 2", "C 34"]
+}
+
+test "an absorbed journal stays apart from those that came of its successor" {
+  expect titles_of([
+    "{in_print_a} | {shared_format} | 785 4 $x 2222-2227",
+    "{in_print_b} | 785 {each("0", "4", "7")} $x 3333-3335",
+    "{in_print_c} | {shared_format}",
+  ]) == ["A 1", "B 2", "C 34"]
+}
+
+test "an absorbed journal with no ISSN of its own stays apart from its successor's online record" {
+  expect titles_of([
+    "245 $a A | {shared_format} | 785 4 $x {each("2222-2227", "4444-4443")}",
+    "022 $a 4444-4443 | 245 $a B | 776 $x 2222-2227",
+  ]) == ["A ", "B 24"]
+}
+
+test "a merger or a split doesn't part a title from its own formats" {
+  (a_says, online_says, b_says) = each(
+    ("780 5 $x 2222-2227 | 785 1 $x 2222-2227", "780 5 $x 2222-2227 | 785 1 $x 2222-2227", "500"),
+    ("500", "785 7 $x 2222-2227 | 785 7 $x 3333-3335", "785 7 $x 1111-1119 | 785 7 $x 3333-3335"),
+    ("500", "500", "780 5 $x 1111-1119 | 780 5 $x 4444-4443"),
+    ("785 4 $x 2222-2227", "785 4 $x 2222-2227", "780 5 $x 1111-1119"),
+  )
+  expect titles_of([
+    "{in_print_a} | {shared_format} | {a_says}",
+    "022 $a 4444-4443 | 245 $a A | {online_says}",
+    "{in_print_b} | {b_says}",
+  ]) == ["A 14", "B 2"]
+}

@@ -31,6 +31,12 @@ pub data Reading { holdings: List<Holding>, unread_holdings: List<UnreadHolding>
 // The title at the other end of a title change. Its name is only for showing and looking up.
 pub data TitleLink { issn: Issn, name: Text? }
 
+// The titles on either side of a record's mergers, splits and absorptions. A partner in a merger is
+// on both.
+pub data Unfollowed { earlier: List<Issn> = [], later: List<Issn> = [] }
+
+pub fn Unfollowed.issns(self) -> List<Issn> { @earlier + @later }
+
 // A deleted record has only its source and its name.
 pub data Serial {
   source: Text,  // Where a librarian can find the record.
@@ -38,8 +44,10 @@ pub data Serial {
   is_deleted: Bool = false,
   id: Text = "",
   issns: List<Issn> = [],
+  borrows_issn: Bool = false,  // Whether its first ISSN is only another format's.
   earlier: List<TitleLink> = [],
   later: List<TitleLink> = [],
+  unfollowed: Unfollowed = Unfollowed {},
   changed_under_own_issn: Bool = false,
   holdings: List<Holding> = [],
   unread_holdings: List<UnreadHolding> = [],
@@ -525,11 +533,14 @@ pub fn Serial.add_holdings(edit self, record: Record, map: FieldMap, limits: Lim
   }
 }
 
+fn issns_in(field: Field, selector: Selector) -> List<Issn> {
+  selector.values(field).filter_map(value => Issn.parse(value.trim_suffix(".")))
+}
+
 // Returns a field's valid ISSNs, and quotes it if it has any others.
 fn valid_issns(field: Field, selector: Selector, edit unused: List<Quote>) -> List<Issn> {
-  values = selector.values(field)
-  issns = values.filter_map(value => Issn.parse(value.trim_suffix(".")))
-  if issns.size < values.size {
+  issns = issns_in(field, selector)
+  if issns.size < selector.values(field).size {
     unused.push(Quote { text: "{field}", reason: "an ISSN isn't valid" })
   }
 
@@ -568,6 +579,30 @@ fn Serial.read_changes(edit self, record: Record, mapped: TitleChangeFields?) ->
   links
 }
 
+fn unfollowed_issns(fields: [Field], mapped: TitleChangeFields?) -> List<Issn> {
+  change = mapped else return []
+  fields.flat_map(field => {
+    if change.second_indicators.has(field.second_indicator) {
+      []
+    } else {
+      issns_in(field, change.issn)
+    }
+  })
+}
+
+// "Merged with ... to form ..." takes several of these, and all but the last name a partner.
+fn is_merger(field: Field) -> Bool { field.tag == "785" and field.second_indicator == "7" }
+
+fn Unfollowed.of(record: Record, map: FieldMap) -> Unfollowed {
+  var partners = record.fields.filter(field => is_merger(field))
+  _ = partners.pop()
+  Unfollowed {
+    earlier: unfollowed_issns(record.fields, map.earlier_title)
+      + unfollowed_issns(partners, map.later_title),
+    later: unfollowed_issns(record.fields, map.later_title),
+  }
+}
+
 // Quotes the title changes that couldn't be followed in any record, and follows none of the others.
 pub fn Serial.quote_unusable_changes(edit self, record: Record, map: FieldMap) {
   for mapped in [map.earlier_title, map.later_title] { _ = @read_changes(record, mapped) }
@@ -601,10 +636,13 @@ pub fn Serial.of(take record: Record, map: FieldMap, position: Str) -> Serial {
   serial.id = id
   serial.related_links = related_links
   serial.indexes = indexes
-  for selector in map.issns {
+  for rank, selector in map.issns {
+    had_none = serial.issns.is_empty()
     for field in record.fields {
       serial.issns += valid_issns(field, selector, edit serial.unused_links)
     }
+
+    if rank > 0 and had_none { serial.borrows_issn = not serial.issns.is_empty() }
   }
 
   // Even with no parent, a holdings record's title changes aren't read, as they could join
@@ -616,6 +654,7 @@ pub fn Serial.of(take record: Record, map: FieldMap, position: Str) -> Serial {
 
   serial.earlier = serial.read_changes(record, map.earlier_title)
   serial.later = serial.read_changes(record, map.later_title)
+  serial.unfollowed = Unfollowed.of(record, map)
   limits = Limits.of(record, map, inherited: Limits {})
   serial.add_holdings(record, map, limits)
   if map.belongs_to is not none { serial.limits = limits }
