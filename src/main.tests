@@ -790,3 +790,18 @@ test "a journal doesn't fill the gap of one that absorbed it" with scenarios {
     ])
   })
 }
+
+test "an old title with no ISSN of its own doesn't fill its successor's gap" with scenarios {
+  records: List<Text> = [
+    "245 $a Tide tables | 776 $x 3333-3335 | 785 0 $t Waves $x 2222-2227 | 852 $b Main"
+      + "| 866 $a v.1-20",
+    "022 $a 3333-3335 | 245 $a Waves | 776 $x 2222-2227"
+      + "| 856 $3 v.1(1970)-v.4(1973), v.15(1984)- $y Press",
+  ]
+  with_sample(() => {
+    expect ask_about(records, "find --journal 3333-3335 --volume 8 --year 1977") == printed(1, [
+      "Uncertain: Waves (ISSN 3333-3335), v.8 (1977)",
+      `  Ask a librarian: Print (Main), not interpreted: "866 $a v.1-20"`,
+    ])
+  })
+}
