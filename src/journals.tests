@@ -325,3 +325,47 @@ test "a merger or a split doesn't part a title from its own formats" {
     "{in_print_b} | {b_says}",
   ]) == ["A 14", "B 2"]
 }
+
+type Few = Int where 0 <= it < 4
+
+table Name | text: Str | key: Str {
+  tides    | "Tides"   | "tides"
+  capitals | "TIDÉS."  | "tides"
+  waves    | "Waves"   | "waves"
+}
+
+data Renamed { name: Name?, own: Few?, format: Few?, other: Few, is_earlier: Bool? }
+
+fn Renamed.numbers(self) -> List<Few> { [@own, @format].filter_map(slot => slot) }
+
+fn Renamed.record(self, source: Int) -> Serial {
+  var fields = "866 $a v.1-20"
+  if @name is some(name) { fields.add("| 245 $a {name.text}") }
+  if @own is some(own) { fields.add("| 022 $a {Number.all[own].issn}") }
+  if @format is some(format) { fields.add("| 776 $x {Number.all[format].issn}") }
+  if @is_earlier is some(is_earlier) {
+    fields.add("| {if is_earlier { 780 } else { 785 }} 0 $x {Number.all[@other].issn}")
+  }
+
+  Serial { ..serial(fields), source: "{source}" }
+}
+
+test "undated volumes are quoted just where a title may have changed under one ISSN" (
+  drawn: [Renamed; 4],
+) {
+  journals = link_records(List.filled_by(drawn.size, index => drawn[index].record(index)))
+  changes = drawn
+    .filter(each => each.is_earlier is not none)
+    .filter_map(each => (try each.numbers().first(), each.other))
+  for title in journals.flat_map(journal => journal.titles) {
+    names = title.sources().filter_map(source => drawn[source.to_int() else panic("an index")].name)
+    has_two_names = Set.of(names.map(name => name.key)).size > 1
+    may_restart = changes.any(((from, to)) => {
+      is_between_formats = drawn.any(each => each.numbers().has(from) and each.numbers().has(to))
+      (title.has(Number.all[from]) or title.has(Number.all[to]))
+        and (from == to or (is_between_formats and has_two_names))
+    })
+
+    expect title.holdings().size == if may_restart { 0 } else { title.records.size }
+  }
+}
