@@ -27,6 +27,7 @@
 - An 856 with second indicator 2 is a related link. Whatever the map, `coverage` and `find` ignore it. `review` lists it after the record's quoted holdings, unless the map doesn't name 856 at all, since then no 856 is read.
 - A record belongs to the title of its first ISSN. Two ISSNs with a title change between them are never one title, even if only the format changed, and a format that they share goes with the later one.
 - If a record has a plain title change that names its own (first) ISSN, the old and new titles are one title, which may have started again at v.1. So each holding in that title's records is quoted if one of its runs starts or ends at a volume with no year. `review` lists the change too.
+- If a plain change links two ISSNs that any one record gives as formats of one title, each of the two titles whose own records differ in name has its undated holdings quoted in the same way. Names are compared as `find` compares them, so "TIDES." is "Tides" but "Tides (Online)" isn't. Holdings records and records with no name don't count.
 - Mergers, splits and absorptions aren't followed, since such journals ran side by side. The sample's map leaves out their indicators, and `review` quotes them. Any indicator that the map doesn't list is taken for one.
 - Two ISSNs with such a change between them are never one title, and a format that they share goes with the later one. Nor are two that one record names on the same side of such changes, unless one's record gives the other as its format. If neither is later, a shared format goes with the first record that names it.
 - A record with no ISSN of its own doesn't take its first ISSN's title if that's another record's own ISSN, and also belongs to a journal that it says it ran alongside.

@@ -16,6 +16,11 @@ pub data Title { names: List<Text>, issns: List<Issn>, records: List<Serial> = [
 // The shortest name is the one without an addition such as "(Online)".
 pub fn Title.name(self) -> Text { @names.min_by(name => name.size) else "[Untitled]" }
 
+// Two names are the same if their keys are.
+pub fn name_key(name: Str) -> Text {
+  text_search.fold(name).words().list().join(" ").trim_suffix(".")
+}
+
 pub fn Title.holdings(self) -> List<Holding> { @records.flat_map(record => record.holdings) }
 
 pub fn Title.runs(self) -> List<Run> { @holdings().flat_map(holding => holding.runs) }
@@ -183,13 +188,37 @@ fn label_titles(records: [Serial]) -> Labels {
 // Returns a label for each record, which those of one title share.
 pub fn title_labels(records: [Serial]) -> List<Size> { label_titles(records).of_records }
 
+// Returns the ISSNs on the two sides of each of the record's plain changes.
+fn changed_issns(record: Serial) -> List<(Issn, Issn)> {
+  own = record.issns.first() else return []
+  (record.earlier + record.later).map(link => (own, link.issn))
+}
+
+// Returns those of the titles whose own records differ in name.
+fn with_several_names(titles: Set<Size>, records: [Serial], labels: [Size]) -> Set<Size> {
+  var first_names = Map<Size, Text>(), found = Set<Size>()
+  for index, record in records {
+    if not titles.has(labels[index]) { continue }
+    key = name_key(record.name else continue)
+    if first_names.get_or_insert(labels[index], key) != key { found.add(labels[index]) }
+  }
+
+  found
+}
+
 // A title that changed and kept its ISSN may have started again at v.1, and then only a year tells
 // its volumes apart. Returns the records, with that title's undated holdings quoted.
 pub fn allow_for_restarts(take records: List<Serial>) -> List<Serial> {
-  if not records.any(record => record.changed_under_own_issn) { return records }
+  // If a change lies between two formats, records of both names may go by either of their ISSNs.
+  between_formats = given_as_formats(records, records.flat_map(record => changed_issns(record)))
+  if between_formats.is_empty() and not records.any(record => record.changed_under_own_issn) {
+    return records
+  }
 
-  labels = title_labels(records)
-  var changed = Set<Size>()
+  Labels { of_records: labels, of_issns } = label_titles(records)
+  var suspects = Set<Size>()
+  for (own, other) in between_formats { suspects.extend([of_issns[own], of_issns[other]]) }
+  var changed = with_several_names(suspects, records, labels)
   for index, record in records {
     if record.changed_under_own_issn { changed.add(labels[index]) }
   }

@@ -369,3 +369,14 @@ test "undated volumes are quoted just where a title may have changed under one I
     expect title.holdings().size == if may_restart { 0 } else { title.records.size }
   }
 }
+
+test "a holdings record's name isn't its title's, but its undated volumes are quoted with it" {
+  (second_name, counted) = each(("A", 1), ("B", 0))
+  [journal] = catalog([
+    "001 b1 | {in_print_a}",
+    "022 $a 1111-1119 | 245 $a {second_name}",
+    "004 b1 | 245 $a Copy 2 | 866 $a v.1-10",
+    "{in_print_b} | 776 $x 1111-1119 | 780 0 $x 1111-1119",
+  ]) else panic("expected one journal")
+  expect journal.titles[0].holdings().size == counted
+}

@@ -1,10 +1,9 @@
 // Finds the title that a student names, and words the answer to their citation.
-import text_search
 import time { Date }
 import ./availability { Citation, Finding }
 import ./holdings { Holding, Verdict }
 import ./issns { Issn }
-import ./journals { Journal, Title }
+import ./journals { Journal, Title, name_key }
 import ./points { Point }
 import ./serials { UnreadHolding }
 
@@ -162,10 +161,6 @@ fn answer_in(journal: Journal, citation: Citation, today: Date) -> Answer {
   }
 
   Answer { is_available: verdict is :available, paragraphs: [lines] }
-}
-
-fn name_key(name: Str) -> Text {
-  text_search.fold(name).words().list().join(" ").trim_suffix(".")
 }
 
 fn has_name(title: Title, matches: fn(Str) -> Bool) -> Bool {
