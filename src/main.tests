@@ -805,3 +805,18 @@ test "an old title with no ISSN of its own doesn't fill its successor's gap" wit
     ])
   })
 }
+
+test "a later title's holding with a note still ends an old title's open run" with scenarios {
+  records: List<Text> = [
+    "{tides} | 785 0 $t Waves $x 2222-2227 | 852 $b Main | 866 $a v.1(1950)-",
+    "{waves} | 852 $b Main | 866 $a v.21(1970)-v.30(1979) $z Cancelled",
+  ]
+  with_sample(() => {
+    expect ask_about(records, "find --journal Tides --volume 51 --year 2000") == printed(1, [
+      "Uncertain: Tides (ISSN 1111-1119), v.51 (2000)",
+      "  Uncertain: Print (Main): v.1 (1950) onward",
+      `  Ask a librarian: Print (Main), not interpreted: "866 $a v.21(1970)-v.30(1979) $z Cancelled", under the title Waves`,
+      "  If a full citation (volume, issue, year and month) doesn't settle it, ask a librarian.",
+    ])
+  })
+}
