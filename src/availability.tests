@@ -132,3 +132,31 @@ test "under one ISSN, an issue is available only if it can be read" (drawn: Hist
     }
   }
 }
+
+// Each has the later title's holding quoted. V and Y are its first volume and year.
+table Quoting | fields: Str {
+  note        | "866 $a v.V(Y)- $z Cancelled"
+  noted_place | "852 $b Main $z Ask | 866 $a v.V(Y)-"
+  remark      | "866 $a v.V(Y)- | 866 $a Some missing"
+  embargo     | "856 $3 v.V(Y)- $e varies"
+  online      | "852 $b Internet | 866 $a v.V(Y)- | 856 $e 1 year"
+  coded       | "853 $8 1 $a v. $i (year) | 863 $8 1.1 $a V- $i Y- $x Check"
+  unpublished | "853 $8 1 $a v. $i (year) | 863 4 $8 1.1 $a V- $i Y-"
+  no_year     | "780 0 $x 3333-3335 | 866 $a v.V(Y)-v.99"
+}
+
+type Age = Int where 1 <= it <= 60
+
+test "an old title's open run ends where a later title's holding begins, though that's quoted" (
+  quoting: Quoting,
+  start: Age,
+  cited: Age,
+) {
+  fields = quoting.fields.replace("V", "{start}").replace("Y", "{1949 + start}")
+  journal = catalog([
+    "022 $a 1111-1119 | 785 0 $x 2222-2227 | 866 $a v.1(1950)-",
+    "022 $a 3333-3335 | 780 0 $x 2222-2227 | {fields}",
+  ])[0]
+  expect journal.verdicts(old_title, "v.{cited} ({1949 + cited})")
+    == [if cited < start { Verdict.available } else { :uncertain }]
+}
