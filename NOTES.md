@@ -54,7 +54,7 @@
 - Titles share one summary only if each has holdings, the oldest's span three years, and their dated volumes show that the numbering went on. Otherwise each has its own.
 - If the titles with the name asked for are all earlier or later titles of one another, and their answers give every holding the same verdict and quote the same ones, `find` prints only the latest title's answer. A holding that an answer doesn't name counts as Not held there. Otherwise it prints a warning and each answer, and exits with 1.
 - An issue is available under another title only if the cited date is clear of that run's end nearest the change. Otherwise it's uncertain.
-- A superseded title's open run only counts for citations of that title, up to where a later title's holdings begin.
+- A superseded title's open run only counts for citations of that title, up to where a later title's holdings begin. That includes a quoted holding whose statement can be read, even an unpublished 863.
 - If any file can't be read, or has a field that's misplaced or in another namespace, nothing is stated, since a partial catalog would show false gaps.
 - An index field is read for nothing else, whatever the map. A record that only has indexes has no holdings.
 

@@ -17,10 +17,11 @@ fn is_reliable(journal: Journal, title: Size, run: Run, citation: Citation) -> B
   // A run that was left open can't go on into the title that replaced its own. If the title
   // changed back, the other's runs may be over before this one begins.
   if run.last is none and not successors.is_empty() {
-    later_holdings = successors.flat_map(later => journal.titles[later].holdings())
+    stated = successors.flat_map(later => journal.titles[later].stated_runs())
     return is_cited_title
-      and later_holdings.all(
-        holding => holding.starts_after(citation.point) or holding.is_dated_before(run.first)
+      and stated.all(
+        held => holdings.all_start_after(held, citation.point)
+          or holdings.all_dated_before(held, run.first)
       )
   }
 

@@ -57,15 +57,15 @@ fn excludes(run: Run, cited: Point) -> Bool {
   is_before(cited, run.first) or (run.last is some(last) and is_before(last, cited))
 }
 
-pub fn Holding.starts_after(self, cited: Point) -> Bool {
-  @runs.all(run => is_before(cited, run.first))
+pub fn all_start_after(held: [Run], cited: Point) -> Bool {
+  held.all(run => is_before(cited, run.first))
+}
+
+pub fn all_dated_before(held: [Run], point: Point) -> Bool {
+  held.all(run => run.last is some(last) and last.is_dated_before(point))
 }
 
 pub fn Holding.has_undated_volume(self) -> Bool { @runs.any(run => run.has_undated_volume()) }
-
-pub fn Holding.is_dated_before(self, point: Point) -> Bool {
-  @runs.all(run => run.last is some(last) and last.is_dated_before(point))
-}
 
 fn is_over_by(period: Period?, month: Month) -> Bool {
   period is some(known) and known.last <= month

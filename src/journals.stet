@@ -29,6 +29,11 @@ pub fn Title.unread_holdings(self) -> List<UnreadHolding> {
   @records.flat_map(record => record.unread_holdings)
 }
 
+// Returns the runs of each holding, whether it's counted or quoted.
+pub fn Title.stated_runs(self) -> List<List<Run>> {
+  @holdings().map(holding => holding.runs) + @unread_holdings().map(holding => holding.runs)
+}
+
 pub Title is Shown {
   fn text(self) -> Text {
     if @issns.is_empty() { return "{@name()} (no ISSN)" }

@@ -12,7 +12,8 @@ import ./statements
 // What a record says, in its own words, and why it couldn't be used.
 pub data Quote { text: Text, reason: Text }
 
-pub data UnreadHolding { place: Text, quote: Quote }
+// It has runs if its statement can be read. They show when its title came out, and not what's held.
+pub data UnreadHolding { place: Text, quote: Quote, runs: List<Run> = [] }
 
 pub UnreadHolding is Shown {
   fn text(self) -> Text { "{@place}, not interpreted: \"{@quote.text}\"" }
@@ -496,7 +497,9 @@ fn Reading.of(
       is_online = places.any(each => is_online_place(each, map))
       holding = read_holding(field, place, is_online, fields, context, may_have_restarted) catch e {
         text = quote_holding(field, fields, context.qualifiers)
-        unread.push(UnreadHolding { place, quote: Quote { text, reason: e.reason } })
+        statement = wording_of(field, fields, context.captions).join(", ")
+        runs: List<Run> = statements.parse(statement) catch _ { [] }
+        unread.push(UnreadHolding { place, quote: Quote { text, reason: e.reason }, runs })
         continue
       }
 
