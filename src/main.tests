@@ -820,3 +820,24 @@ test "a later title's holding with a note still ends an old title's open run" wi
     ])
   })
 }
+
+test "a gap that a later title's archive may fill is only a possible gap" with scenarios {
+  records: List<Text> = [
+    "{tides} | 785 0 $t Waves $x 2222-2227 | 852 $b Main"
+      + "| 866 $a v.1(1950), v.5(1954)-v.8(1957), v.12(1961)-v.20(1969)",
+    "{waves} | 856 $3 v.1(1950)-v.6(1955) $y Archive",
+  ]
+  with_sample(() => {
+    expect ask_about(records, "coverage") == printed(0, [
+      "Waves",
+      "  As Tides (ISSN 1111-1119):",
+      "    The library has v.1 (1950); v.5 (1954) to v.8 (1957); v.12 (1961) to v.20 (1969).",
+      "    Possible gap between v.1 (1950) and v.5 (1954).",
+      "    Gap between v.8 (1957) and v.12 (1961).",
+      "    Print (Main): v.1 (1950); v.5 (1954) to v.8 (1957); v.12 (1961) to v.20 (1969)",
+      "  As Waves (ISSN 2222-2227):",
+      "    The library has v.1 (1950) to v.6 (1955).",
+      "    Online (Archive): v.1 (1950) to v.6 (1955)",
+    ])
+  })
+}
