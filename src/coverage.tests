@@ -348,3 +348,57 @@ test "a gap is certain just when it's missing, in a title outside any change and
       == ends.map(pair => "{kind}{pair}").sorted()
   }
 }
+
+// A volume came out each year from 1951. In each form, V is its number and Y is its year.
+table Form | end: Str {
+  both     | "v.V(Y)"
+  volumes  | "v.V"
+  years    | "Y"
+}
+
+fn Form.range(self, first: Int, last: Int, years_later: Int = 0) -> Text {
+  ends = [first, last].map(
+    volume => @end.replace("V", "{volume}").replace("Y", "{1950 + years_later + volume}")
+  )
+  ends.join("-")
+}
+
+// How the title with the gap and the other are linked. The third title has no holdings.
+table Kinship | own: Str             | other: Str           | is_in_line: Bool {
+  later       | "785 0 $x 3333-3335" | "780 0 $x 3333-3335" | true
+  earlier     | "780 0 $x 3333-3335" | "785 0 $x 3333-3335" | true
+  alongside   | "785 0 $x 3333-3335" | "785 0 $x 3333-3335" | false
+}
+
+type Other = open | embargoed | quoted | renumbered
+type Early = Int where 1 <= it <= 12
+
+test "a gap is certain only if no earlier or later title offers any of it" (
+  ends: [Early; 2],
+  kinship: Kinship,
+  other: Other,
+) {
+  (first, last) = (min(ends[0], ends[1]), max(ends[0], ends[1]))
+  for own_form in Form.all {
+    for form in Form.all {
+      range = match other {
+        :open => form.range(first, last)
+        :embargoed => "{form.range(first, last)} $e 75 years"
+        :quoted => "{form.range(first, last)} $z Ask"
+        :renumbered => form.range(first, last, years_later: 30)
+      }
+
+      lines = described([
+        "022 $a 1111-1119 | {kinship.own} | 866 $a {own_form.range(1, 4)}, {own_form.range(8, 12)}",
+        "022 $a 2222-2227 | {kinship.other} | 856 $3 {range}",
+      ])
+      [gap] = lines.filter(line => line.contains("ap between")) else panic("one gap is named")
+      is_filled = kinship.is_in_line and other is :open and first <= 7 and last >= 5
+      if is_filled { expect gap.contains("Possible gap") }
+
+      // Runs in different forms can't always be compared, nor two numberings without their years.
+      is_clear = own_form == form and (other is not :renumbered or form is not :volumes)
+      if is_clear or not kinship.is_in_line { expect gap.contains("Possible gap") == is_filled }
+    }
+  }
+}
