@@ -43,7 +43,7 @@
 - If one shelf and online places are listed together before a record's only statement besides 856s, and one of its 856s is counted, that statement is at the shelf alone, and no place is quoted for lacking one. That isn't so if the record has a second shelf, even after the statement. Each 863 is a statement.
 - A statement, other than an 856, that is or may be at an online place is quoted if its record or parent has an embargo that it doesn't take, or a link with a note. An embargo that isn't understood counts, but one of no length doesn't, nor does one that equals the statement's own. Any other reason for quoting it comes first.
 - "v.5 no.12" isn't known to be followed by v.6, nor "v.5 (1954)" by "1955", nor "v.10 (1939)" by "v.11 (1946)". Each is a possible gap.
-- Where titles are stated apart, one that's both earlier and later than another calls each of its gaps a possible gap, since the other may fill it.
+- Where titles are stated apart, one that's both earlier and later than another calls each of its gaps a possible gap, since the other may fill it. Any other title does that if a counted run of an earlier or later title may fill any of the gap. A run can't if it's dated outside the gap, or is numbered outside it and its dates don't say otherwise, or is under embargo for all of it.
 - A gap isn't named if another run may fill it, as years may fill a gap in undated volumes. If there's no telling which of two runs borders a gap, that side is given as a date.
 - An embargo in years, such as "1 year" or "P1Y", rolls. It isn't counted in calendar years.
 - An embargo of 0 days, months or years is no embargo.

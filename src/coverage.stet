@@ -4,7 +4,7 @@ import time { Date }
 import ./holdings
 import ./journals { Journal, Title }
 import ./places
-import ./runs { Run }
+import ./runs { Gap, Run }
 
 // Whether a later title's run is numbered in the same series as an earlier title's. It has to go on
 // from there, or else reach back into it, as an online archive does.
@@ -53,13 +53,12 @@ fn can_combine_titles(journal: Journal, today: Date) -> Bool {
   )
 }
 
-// A title that's in a loop may have had another name during any of its gaps.
-fn summary(titles: [Title], today: Date, is_in_a_loop: Bool = false) -> List<Text> {
+fn summary(titles: [Title], today: Date, is_in_doubt: fn(Gap) -> Bool) -> List<Text> {
   held = titles.flat_map(title => title.holdings())
   merged = holdings.combine(held, today)
   var lines = List<Text>()
   if not merged.is_empty() { lines.push("The library has {runs.list_text(merged)}.") }
-  for gap in holdings.gaps(held, today) { lines.push("{gap.wording(is_in_doubt: is_in_a_loop)}.") }
+  for gap in holdings.gaps(held, today) { lines.push("{gap.wording(is_in_doubt(gap))}.") }
   if merged.is_empty() and not held.is_empty() {
     lines.push("Nothing is known to be past its embargo yet.")
   }
@@ -69,6 +68,18 @@ fn summary(titles: [Title], today: Date, is_in_a_loop: Bool = false) -> List<Tex
   }
 
   if lines.is_empty() { ["No holdings are recorded."] } else { lines }
+}
+
+// Returns the summary of a title that's stated apart. `open_runs` has those of each title.
+fn own_summary(journal: Journal, index: Size, open_runs: [List<Run>], today: Date) -> List<Text> {
+  // A title that's in a loop may have had another name during any of its gaps.
+  is_in_a_loop = journal.is_in_a_loop(index)
+  others = journal.lineage(index).filter(other => other != index)
+  summary(
+    journal.titles[index..=index],
+    today,
+    gap => is_in_a_loop or others.any(other => gap.may_be_filled_by(open_runs[other])),
+  )
 }
 
 fn holding_lines(title: Title, today: Date) -> List<Text> {
@@ -85,15 +96,18 @@ fn indented(lines: [Text]) -> List<Text> { lines.map(line => "  {line}") }
 
 pub fn statement(journal: Journal, today: Date) -> List<Text> {
   if journal.titles is [title] {
-    return ["{title}"] + indented(summary([title], today) + holding_lines(title, today))
+    return ["{title}"] + indented(summary([title], today, _ => false) + holding_lines(title, today))
   }
 
   is_combined = can_combine_titles(journal, today)
-  var body = if is_combined { summary(journal.titles, today) } else { [] }
+  var body = if is_combined { summary(journal.titles, today, _ => false) } else { [] }
+  open_runs = journal.titles.map(
+    title => title.holdings().flat_map(holding => holding.possibly_open_runs(today))
+  )
   for index, title in journal.titles {
     body.push("As {title}:")
     if not is_combined {
-      body += indented(summary([title], today, journal.is_in_a_loop(index)))
+      body += indented(own_summary(journal, index, open_runs, today))
     }
 
     body += indented(holding_lines(title, today))

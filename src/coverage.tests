@@ -54,7 +54,7 @@ test "an online ISSN that outlasts a title change doesn't close the new title's 
     "022 $a 1111-1119 | 245 $a Tides | 776 $x 3333-3335 | 785 0 $x 2222-2227 | 866 $a v.1-10",
     "022 $a 2222-2227 | 245 $a Waves | 776 $x 3333-3335 | 866 $a v.1-3, v.6-20",
   ])
-  expect lines.has("    Gap between v.3 and v.6.")
+  expect lines.has("    Possible gap between v.3 and v.6.")
   expect lines.has("  As Waves (ISSN 2222-2227, 3333-3335):")
 }
 

@@ -197,7 +197,7 @@ pub fn combine(holdings: [Holding], today: Date) -> List<Run> {
 }
 
 // Unlike `open_runs`, this keeps the open months of a last volume that the embargo cuts.
-fn Holding.possibly_open_runs(self, today: Date) -> List<Run> {
+pub fn Holding.possibly_open_runs(self, today: Date) -> List<Run> {
   claim every issue: Issue {
     if @offers(issue, today) { issue.is_in_any(result) }
   }

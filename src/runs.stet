@@ -167,6 +167,28 @@ pub fn Gap.wording(self, is_in_doubt: Bool = false) -> Text {
   "{kind} between {@after} and {@before}"
 }
 
+// Whether the run may have an issue in the gap. It may be from another title's numbering, so its
+// dates can rule that out, whatever its volumes.
+fn Run.may_fill(self, gap: Gap) -> Bool {
+  ends_before = @last is some(last) and (last.ends_by(gap.after) or last.is_dated_before(gap.after))
+  starts_after = gap.before.starts_by(@first) or gap.before.is_dated_before(@first)
+  not ends_before and not starts_after
+}
+
+pub fn Gap.may_be_filled_by(self, runs: [Run]) -> Bool {
+  claim every issue: Issue {
+    if issue.is_in_gap(self)
+        and issue.is_in_any(runs)
+        and issue.agrees_with(@after)
+        and issue.agrees_with(@before)
+        and issue.agrees_with_all(runs) {
+      result
+    }
+  }
+
+  runs.any(run => run.may_fill(self))
+}
+
 fn all_start_from(runs: [Run], start: Point) -> Bool { runs.all(run => start.starts_by(run.first)) }
 
 fn all_end_by(runs: [Run], end: Point) -> Bool {
