@@ -841,3 +841,15 @@ test "a gap that a later title's archive may fill is only a possible gap" with s
     ])
   })
 }
+
+test "a run that's all behind its moving wall adds nothing to the summary" with scenarios {
+  record = "{winds} | 856 $3 v.5(2025)- $y Press | 856 $3 v.5- $e 5-year moving wall $y Archive"
+  with_sample(() => {
+    expect ask_about([record], "coverage") == printed(0, [
+      "Winds (ISSN 3333-3335)",
+      "  The library has v.5 (2025) onward.",
+      "  Online (Press): v.5 (2025) onward",
+      "  Online (Archive): v.5 onward, except this year and the 5 years before",
+    ])
+  })
+}
