@@ -402,3 +402,32 @@ test "a gap is certain only if no earlier or later title offers any of it" (
     }
   }
 }
+
+type Recent = Int where 2017 <= it <= 2026
+
+// The wall leaves the issues up to December 2021 open. A volume may have begun the year before the
+// date of a later issue.
+table Start   | other: Str    | walled: Str | years_before: Int? {
+  volume      | "v.5(Y)"      | "v.5"       | 0
+  first_issue | "v.5:no.1(Y)" | "v.5"       | 0
+  same_issue  | "v.5:no.3(Y)" | "v.5:no.3"  | 0
+  later_start | "v.5(Y)"      | "v.5:no.3"  | 0
+  later_issue | "v.5:no.3(Y)" | "v.5"       | 1
+  next_volume | "v.6(Y)"      | "v.5"       | none
+  only_a_year | "Y"           | "v.5"       | none
+}
+
+test "a walled run is left out of a summary just when another dates its first volume too late" (
+  start: Start,
+  year: Recent,
+  has_early_volumes: Bool,
+) {
+  early = if has_early_volumes { "866 $a v.1(2010)-v.2(2011)" } else { "500" }
+  others = "{early} | 856 $3 {start.other.replace("Y", "{year}")} $y Press"
+  [with_run, without] = [" | 856 $3 {start.walled}- $e 5-year moving wall", ""].map(
+    walled => described(["{others}{walled}"]).filter(line => line.ends_with("."))
+  ) else panic("there are two")
+
+  is_too_late = start.years_before is some(years) and year - years > 2021
+  expect (with_run == without) == is_too_late
+}
