@@ -2,6 +2,7 @@
 
 ## Open questions
 - **Is the 1964 in "No 1964 issues came" or "Issues 1964 never received" an issue's number?** It comes straight after a word that can be a caption, but reading it so would make 1964 Available, against rule 1. So a year straight after "no" or "issues", with no period, is a year. "no.1964" and "issue 1964" are issues.
+- **Does `v.5:no.7(2026:July)-` show that `v.5-`, open until June 2026, has nothing to read?** It starts at the same volume, after the open months, but no.1 to no.6 may be open, and leaving them out would break rules 2 and 6. So a run that starts at a later issue only has the other left out if a whole calendar year lies between the open months and its date.
 
 ## Rules that must always hold
 1. I'm told that an issue is available only if some holding includes it.
@@ -48,7 +49,7 @@
 - An embargo in years, such as "1 year" or "P1Y", rolls. It isn't counted in calendar years.
 - An embargo of 0 days, months or years is no embargo.
 - A month is open once all of it is past the embargo, and uncertain while only part of it is. A summary leaves out a holding's last volume if the embargo falls in that volume's year, though `find` still finds its open months, and they aren't called a gap.
-- If a run's first volume may itself be under embargo, the summary says "any issues from v.19 on that came out by June 2026".
+- If a run's first volume may itself be under embargo, the summary says "any issues from v.19 on that came out by June 2026". Such a run is left out of the summary and its gaps if another counted run of those titles starts at the same volume, dated after its open months. It keeps its place's line, and `find` still uses it.
 - A holding with an embargo is quoted if it ends at a volume with no year.
 - An open run includes every later volume, even one that's cited with no year, so `--volume 9999` is available in "v.1-". An issue dated after this month is available only in a run that ends at a dated issue, and is otherwise uncertain, since it may have come early. Today's date is UTC's.
 - Titles share one summary only if each has holdings, the oldest's span three years, and their dated volumes show that the numbering went on. Otherwise each has its own.

@@ -54,7 +54,7 @@ fn can_combine_titles(journal: Journal, today: Date) -> Bool {
 }
 
 fn summary(titles: [Title], today: Date, is_in_doubt: fn(Gap) -> Bool) -> List<Text> {
-  held = titles.flat_map(title => title.holdings())
+  held = holdings.without_closed_runs(titles.flat_map(title => title.holdings()), today)
   merged = holdings.combine(held, today)
   var lines = List<Text>()
   if not merged.is_empty() { lines.push("The library has {runs.list_text(merged)}.") }

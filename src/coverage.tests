@@ -431,3 +431,13 @@ test "a walled run is left out of a summary just when another dates its first vo
   is_too_late = start.years_before is some(years) and year - years > 2021
   expect (with_run == without) == is_too_late
 }
+
+test "a walled run is kept if its own dates show an open issue" {
+  walled = each("v.5(1990)-", "v.5-v.9(1994)")
+  expect described(["856 $3 v.5(2025)- | 856 $3 {walled} $e 5-year moving wall"])[1].contains("199")
+}
+
+test "a run that's under embargo itself may date another's first volume" {
+  expect described(["856 $3 v.5(2025)- $e 5 years | 856 $3 v.5- $e 5-year moving wall"])[1]
+    == "  Nothing is known to be past its embargo yet."
+}

@@ -177,6 +177,60 @@ pub fn Holding.open_runs(self, today: Date) -> List<Run> {
   @runs.filter_map(run => part_through(run, last_open))
 }
 
+// Whether `other` shows that nothing from `first` on came out by the end of a month.
+fn dates_after(other: Point, first: Point, month: Month) -> Bool {
+  (some(own), some(theirs)) = (first.numbering, other.numbering) else return false
+  period = other.period else return false
+
+  // The volume's earlier issues may have come out before the other's, even in the year before.
+  is_later_issue = (theirs.issue else 1) > (own.issue else 1)
+  own.volume == theirs.volume
+    and if is_later_issue { period.first / 12 > month / 12 + 1 } else { period.first > month }
+}
+
+fn Holding.without_closed_runs(self, starts: [Point], today: Date) -> Holding {
+  claim every run in result.runs { @runs.has(run) }
+  claim every issue: Issue {
+    if starts.all(start => issue.agrees_with(start) and issue.is_near(start)) {
+      result.offers(issue, today) == @offers(issue, today)
+        and result.surely_offers(issue, today) == @surely_offers(issue, today)
+    }
+  }
+
+  embargo = @embargo else return self
+  last_open = embargo.last_open_month(today)
+  runs = @runs.filter(run => {
+    is_over_by(run.first.period, last_open)
+      or is_over_by(run.last?.period, last_open)
+      or not starts.any(start => dates_after(start, run.first, last_open))
+  })
+
+  Holding { ..self, runs }
+}
+
+// Leaves out each run that's all under embargo, if it takes another run's date to show that.
+pub fn without_closed_runs(holdings: [Holding], today: Date) -> List<Holding> {
+  claim result.size == holdings.size
+  claim every at, holding in holdings {
+    every run in result[at].runs { holding.runs.has(run) }
+  }
+
+  // No issue that can be read is lost.
+  claim every issue: Issue {
+    if every holding in holdings {
+      every run in holding.runs { issue.agrees_with(run.first) and issue.is_near(run.first) }
+    } {
+      every at, holding in holdings {
+        result[at].offers(issue, today) == holding.offers(issue, today)
+          and result[at].surely_offers(issue, today) == holding.surely_offers(issue, today)
+      }
+    }
+  }
+
+  starts = holdings.flat_map(holding => holding.runs.map(run => run.first))
+  holdings.map(holding => holding.without_closed_runs(starts, today))
+}
+
 // Returns all that can be read today, in any of the holdings.
 pub fn combine(holdings: [Holding], today: Date) -> List<Run> {
   claim every issue: Issue {

@@ -51,6 +51,13 @@ pub spec fn Issue.agrees_with(self, point: Point) -> Bool {
     and (not @is_numbered_up_to(numbering) or @month <= period.last)
 }
 
+// Whether the issue shows no volume to span three years. If a record says "v.5 no.3 (1954)", then
+// none of v.5 came out before 1953.
+pub spec fn Issue.is_near(self, point: Point) -> Bool {
+  (some(numbering), some(period)) = (point.numbering, point.period) else return true
+  @volume < numbering.volume or @month / 12 >= period.first / 12 - 1
+}
+
 pub spec fn Issue.agrees_with_ends(self, run: Run) -> Bool {
   @agrees_with(run.first) and (if run.last is some(last) { @agrees_with(last) } else { true })
 }
