@@ -228,6 +228,12 @@ pub fn without_closed_runs(holdings: [Holding], today: Date) -> List<Holding> {
   }
 
   starts = holdings.flat_map(holding => holding.runs.map(run => run.first))
+  prove every start in starts {
+    any holding in holdings {
+      any run in holding.runs { run.first == start }
+    }
+  }
+
   holdings.map(holding => holding.without_closed_runs(starts, today))
 }
 

@@ -121,6 +121,23 @@ type Context {
   has_several_titles: Bool,
 }
 
+// Whether a place comes before all the statements and fields with this tag, and no two places are
+// listed together.
+fn is_alternating(record: Record, tag: Str, fields: HoldingFields) -> Bool {
+  var follows_place: Bool? = none
+  for field in record.fields {
+    if is_place(field, fields) {
+      if follows_place == true { return false }
+      follows_place = true
+    } else if field.tag == tag or fields.is_statement(field.tag) {
+      if follows_place is none { return false }
+      follows_place = false
+    }
+  }
+
+  true
+}
+
 // Returns the fields that may give the place of the holding at `index`. It belongs to the one
 // before it, unless the record lists all its places together, which loses that connection.
 fn place_fields(record: Record, index: Size, fields: HoldingFields) -> List<Field> {
@@ -128,16 +145,17 @@ fn place_fields(record: Record, index: Size, fields: HoldingFields) -> List<Fiel
   holding = record.fields[index]
   if place.tag == holding.tag or fields.is_statement(place.tag) { return [holding] }
 
-  candidates = place.fields(record)
-  if candidates.size <= 1 { return candidates }
+  first = record.fields.find_where(field => field.tag == place.tag) else return []
+  if record.fields.find_last_where(field => field.tag == place.tag) == first {
+    return [record.fields[first]]
+  }
 
-  tags = record.fields
-    .map(field => field.tag)
-    .filter(tag => tag == holding.tag or tag == place.tag or fields.is_statement(tag))
-  is_alternating = tags[0] == place.tag
-    and every at in 1..tags.size { tags[at - 1] != place.tag or tags[at] != place.tag }
-  nearest = record.fields[..index].last_where(field => field.tag == place.tag)
-  if is_alternating and nearest is some(field) { [field] } else { candidates }
+  if is_alternating(record, holding.tag, fields)
+      and record.fields[..index].last_where(field => field.tag == place.tag) is some(nearest) {
+    return [nearest]
+  }
+
+  place.fields(record)
 }
 
 // Whether the place at `index` may have no statement of its own.
