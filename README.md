@@ -25,7 +25,7 @@ Combines a library's print and online journal holdings, from MARCXML records, in
       Print (Annex): v.1 (1988) to v.4 (1991)
       Print (Annex), not interpreted: "866 $a v.5-9 (1992-1996) $z Some issues missing"
 
-Under each title, the counted holdings with the same format and place share one line, with their runs joined. A line has just one embargo, so a place has a line for each of its embargoes unless one of them suits all its holdings.
+Under each title, the counted holdings with the same format and place share one line, with their runs joined. A line has just one embargo, so a place has a line for each of its embargoes unless one of them suits all its holdings. Where a journal's titles are stated apart, a gap is only a "Possible gap" if an earlier or later title's counted run may fill any of it.
 
 **`find`** answers a citation with Available, Uncertain, Under embargo or Not held. Give an ISSN or a whole title, with `--volume` (and `--issue`), `--year` (and `--month`), or both.
 
@@ -65,21 +65,45 @@ A coded or index tag can't also be a statement's, or in `other_holdings`.
 
 A holding with any other wording, or with a note, is quoted and not counted. So is a place with no statement, unless it's one of the `online_places`, has no note, and its record has an 856 that's a holding. [NOTES.md](NOTES.md) has the finer rules.
 
+## Online places
+
+A statement such as an 866 that is or may be at one of the `online_places` is quoted if its record or parent has an embargo that it doesn't take, or a link with a note. It can't see an embargo in any other record, or know of an online place that the map doesn't name.
+
+If one shelf and online places are listed together before a record's only statement besides links, and one of its links is counted, that statement is at the shelf.
+
+## Remarks
+
+A note or an unreadable statement, such as `v.3 and 1975 never received`, also has other ranges at its place in the record quoted. A number in it is understood straight after a caption such as `v.` or `no.`, or else as a year from 1600 to 2999. If any isn't, as in `2 issues of 1964 never received` or `v.3-5 damaged`, all those ranges are quoted. Otherwise just those are that may overlap the span of its volumes or the span of its years. Links say nothing about each other, so long as the map gives each its own place.
+
+The words aren't understood, apart from a few such as "Lacks" and "missing". So these remarks are quoted, but may leave a missing issue Available:
+
+- One that reaches beyond its numbers. `Before v.25 discarded` is only taken to be about v.25, and `1960s discarded` about 1960.
+- One that names no volume or year in digits, such as `Current issues only`, `no.45 never received` or `v.XV never received`.
+
 ## Separate holdings records
 
 A record with the `belongs_to` field and no valid ISSN is a holdings record. Its parent is the record, in any of the files, that has that id and is neither deleted nor a holdings record. Its holdings count under the parent's title, and take the embargoes and notes that apply to all the parent's holdings of their kind.
 
 If several records of one title match, the first is the parent. If several titles match, its holdings are quoted under each. If none does, it stands alone and `review` says so.
 
+## Mergers, splits and absorptions
+
+These aren't followed, since such journals ran side by side. Two ISSNs with one between them are never one title, and a format that they share goes with the later one.
+
+- Two parts of a split that share an ISSN are still taken for one title, so that one may fill the other's gap, unless one record names them both. So are two partners in a merger whose records only name its result, unless that has the shared ISSN too.
+- Records that have the same ISSN as their own are always one title.
+
 ## Numbering that starts again
 
-A title with a new ISSN may start again at v.1, and its volumes are kept apart from the old title's. If a plain title change keeps its ISSN, that title's holdings are quoted unless each volume that starts or ends a run has a year.
+A title with a new ISSN may start again at v.1, and its volumes are kept apart from the old title's. If a plain title change keeps its ISSN, that title's holdings are quoted unless each volume that starts or ends a run has a year. So are a title's whose own records differ in name, if a plain change links one of its ISSNs to another that a record gives as its other format.
 
 These restarts still go unseen, so a volume from one side may be taken for the other's, and fill its gap:
 
 - The numbering starts again with no change of title, or when a title changes back to its old ISSN.
 - The ISSN is kept, and no record has a plain title change that names it. The change may not be recorded, may have no valid ISSN, may be in a field or have an indicator that the map doesn't list, or may only be in a deleted record.
 - The ISSN is kept and the change is recorded, but the years don't settle it: the citation has no year, both sides have that volume in the year of the change, the old title's run was left open, or one run spans the restart.
+
+A replaced title's open run, such as `v.1(1950)-`, is only Available up to where a later title's holdings begin, whether they're counted or quoted. If no later title has a holding whose statement can be read, nothing ends that run, and volumes from after the change are Available in it.
 
 ## What's proved, and what's tested
 
@@ -88,7 +112,7 @@ The proofs have two limits in common.
 **They begin once the records have been read and linked.** These earlier jobs are only tested, and a mistake in one can still make a missing or embargoed issue Available:
 
 - Reading the XML, the map, statements, embargoes and ISSNs.
-- Deciding which place and embargo go with a holding, and whether a note or a remark such as "v.3 never received" has it quoted and not counted.
+- Deciding which place and embargo go with a holding, and whether an online place, a note or a remark such as "v.3 never received" has it quoted and not counted.
 - Leaving out deleted records, related links, indexes and online places.
 - Deciding which records are one title, and which titles are one journal.
 
@@ -104,8 +128,10 @@ Below, a *run* is an unbroken range, such as v.1 to v.8, and a *summary* is the 
 | `find` heads its answer Available only if a holding of the journal with that ISSN offers every issue that the citation could mean. For a date after this month, a holding is Available only if it has a run that ends at an issue dated as late. | Which journal a name finds. That a volume under another title, or in a replaced title's open run, is the one that was cited. Leaving out titles that ran alongside. Printing the right places below the heading. |
 | `find` searches every holding of each title that you ask for, and of its earlier and later titles. If one offers the issue, or is quoted, you get an answer headed Available or Uncertain, and each quoted holding is shown. | Which names count as the same. When titles of one name share an answer, and that it's the latest's. That a full citation of an offered issue is headed Available, and not Uncertain. |
 | A summary has no issue that its holdings don't offer. It has all that they do offer, except from the dates of a last volume that's partly or wholly under embargo. | Which titles share a summary, and that it's given all their holdings. |
+| Leaving a run out of a summary and its gaps, because another run dates its first volume under the embargo, loses no issue that's offered, so long as no volume spans three calendar years. | That every such run is left out. |
 | Even if the dates are wrong, the step that joins two runs never crosses a missing volume or a missing year. | That summaries and lines only join runs by that step. |
 | No issue in a named gap is offered by the holdings in that summary. A quoted holding may still have it, and so may a title with a summary of its own, so try `find` before you give up. | Whether it's called a gap or a possible gap. |
+| The test of whether runs may fill a gap never says no if they have an issue in it. | That a title's gaps are tested against the open runs of all its earlier and later titles, and are then called possible. That it says no when they can't. |
 | In a list of runs, a whole missing year is in a named gap, if all the runs before it are dated earlier and all those after it later. | Putting the runs in order, and printing these gaps under the summary. Naming gaps of volumes or issues. |
 | A place's lines in `coverage` have just the issues that its counted holdings have, and offer just those that they offer today. A place only has two lines if their embargoes differ. | That each title's holdings go to its own lines, and which places print alike. When different embargoes share a line, even "1 year" and "12 months". The order of the lines, how far their runs are joined, and leaving a lone holding as it was recorded. |
 | Joining a record's counted coded fields neither adds an issue to what the record offers, nor loses one. A citation with only a year may still get another answer from a joined run than from its parts. | Spelling a field out, and that it's counted or quoted as its written form would be. Which fields are joined, and their places. |
@@ -117,10 +143,14 @@ The tests draw these inputs:
 
 - A made-up journal with a known history, which has up to three titles, numbering that may start again, a title that may change back or keep its ISSN, open runs and each kind of embargo. Its verdicts, and its printed summaries, gaps and lines for each place, are compared with the truth.
 - Lists of runs, which are written in eleven forms and have to read back the same, and lists of volumes, whose runs and gaps are compared with a checklist.
-- Records, whose titles, journals and lines of succession are compared with plain models.
+- Records, whose titles, journals and lines of succession are compared with plain models, as are the titles that may have changed under one ISSN.
+- Mergers, splits and absorptions, which have to keep their journals apart.
+- Shelves, online places and links in any order, whose statements have to keep to their record's and parent's embargoes.
+- Remarks made of phrases with known meanings, which have to stop just the ranges that they may be about.
+- Another title's run beside a gap, a later title's quoted holding beside an open run, and a dated run beside one behind a moving wall.
 - Coded holdings, some with a slash in their dates, which have to offer the same issues at the same places as they do written out.
 - Holdings records and parents that share a few ids, whose ties are compared with a plain model.
 - A title for each decade, whose gaps are compared with the years that are missing.
 - Titles that share a name, whose answer is compared with those for their ISSNs.
 - Deleted records, and related links under several maps, which mustn't change what `coverage` and `find` print.
-- Holdings that can't be interpreted, which all three commands have to quote, places and notes that have to show, and remarks that have to stop the ranges that they name.
+- Holdings that can't be interpreted, which all three commands have to quote, and places and notes that have to show.

@@ -1,5 +1,7 @@
 # Reviews
 
+Of the bugs below, only 5 and 6 of the second review are still open. README.md gives the limits that remain of the others.
+
 ## 2027-01-08, at 80c0ece
 
 Six bugs, each seen in the built program with sample/map.json and `--today 2027-01-08`. Below, `|` separates a record's fields, and `785/4` is a 785 with second indicator 4. Alpha is `022 $a 1111-1119 | 245 $a Alpha`, and Beta is `022 $a 2222-2227 | 245 $a Beta`.
