@@ -3,6 +3,7 @@
 ## Open questions
 - **Is the 1964 in "No 1964 issues came" or "Issues 1964 never received" an issue's number?** It comes straight after a word that can be a caption, but reading it so would make 1964 Available, against rule 1. So a year straight after "no" or "issues", with no period, is a year. "no.1964" and "issue 1964" are issues.
 - **Does `v.5:no.7(2026:July)-` show that `v.5-`, open until June 2026, has nothing to read?** It starts at the same volume, after the open months, but no.1 to no.6 may be open, and leaving them out would break rules 2 and 6. So a run that starts at a later issue only has the other left out if a whole calendar year lies between the open months and its date.
+- **What if two journals that ran side by side have the same ISSN in their 022s?** Rule 15 would part them, but only their names could say which of that ISSN's records are whose. They stay one title, and `review` quotes the merger, split or absorption.
 
 ## Rules that must always hold
 1. I'm told that an issue is available only if some holding includes it.

@@ -1,6 +1,6 @@
-// Links records. Those that share an ISSN are one title, unless a title change lies between them,
-// and titles that continue each other are one journal. Names play no part in either. A holdings
-// record goes wherever its parent does.
+// Links records. Those that share an ISSN are one title, unless a title change or a merger lies
+// between them, and titles that continue each other are one journal. Names play no part in either.
+// A holdings record goes wherever its parent does.
 import graph { Graph }
 import text_search
 import ./formats { Relations }
@@ -133,11 +133,10 @@ fn disputed_records(records: [Serial]) -> Set<Size> {
   shared = given_as_formats(records, records.flat_map(record => borrowed_pairs(record)))
   if shared.is_empty() { return found }
 
-  owned = Set.of(records.filter_map(record => if record.borrows_issn {
-    none
-  } else {
-    record.issns.first()
-  }))
+  var owned = Set<Issn>()
+  for record in records {
+    if not record.borrows_issn and record.issns.first() is some(issn) { owned.add(issn) }
+  }
 
   for index, record in records {
     if borrowed_pairs(record).any(pair => shared.has(pair) and owned.has(pair.0)) {
@@ -154,7 +153,7 @@ fn pairs_among(numbers: [Size]) -> List<(Size, Size)> {
   pairs
 }
 
-// A record belongs to the title of its first ISSN.
+// A record belongs to the title of its first ISSN, unless that's disputed.
 fn label_titles(records: [Serial]) -> Labels {
   // Each ISSN gets a number after those of the records, which stand for the records that have none.
   var numbers = Map<Issn, Size>()
