@@ -3,7 +3,7 @@ import printf
 import time { Date }
 import ./holdings
 import ./journals { Journal, Title }
-import ./places
+import ./place_lines
 import ./runs { Gap, Run }
 
 // Whether a later title's run is numbered in the same series as an earlier title's. It has to go on
@@ -87,7 +87,7 @@ fn holding_lines(title: Title, today: Date) -> List<Text> {
   var held = title.holdings()
   for edit holding in held { holding.place = printf.replace_control_chars(holding.place) }
 
-  places.lines(held, today).map(line => "{line}")
+  place_lines.lines(held, today).map(line => "{line}")
     + title.unread_holdings().map(holding => "{holding}")
     + title.records.flat_map(record => record.indexes.map(field => "Index: \"{field}\""))
 }
