@@ -124,14 +124,14 @@ Below, a *run* is an unbroken range, such as v.1 to v.8, and a *summary* is the 
 
 | Proved | Only tested |
 |-|-|
-| A month is open just when every day of it is past the embargo, whether that's in days, months or years, or is a moving wall. A holding is Under embargo only if every day of the cited date is. | Getting today's date. That an embargoed date gets Under embargo, and not Uncertain or Not held. |
+| A month is allowed just when every day of it is past the embargo, whether that's in days, months or years, or is a moving wall. A holding is Under embargo only if every day of the cited date is. | Getting today's date. That an embargoed date gets Under embargo, and not Uncertain or Not held. |
 | `find` heads its answer Available only if a holding of the journal with that ISSN offers every issue that the citation could mean. For a date after this month, a holding is Available only if it has a run that ends at an issue dated as late. | Which journal a name finds. That a volume under another title, or in a replaced title's open run, is the one that was cited. Leaving out titles that ran alongside. Printing the right places below the heading. |
 | `find` searches every holding of each title that you ask for, and of its earlier and later titles. If one offers the issue, or is quoted, you get an answer headed Available or Uncertain, and each quoted holding is shown. | Which names count as the same. When titles of one name share an answer, and that it's the latest's. That a full citation of an offered issue is headed Available, and not Uncertain. |
 | A summary has no issue that its holdings don't offer. It has all that they do offer, except from the dates of a last volume that's partly or wholly under embargo. | Which titles share a summary, and that it's given all their holdings. |
 | Leaving a run out of a summary and its gaps, because another run dates its first volume under the embargo, loses no issue that's offered, so long as no volume spans three calendar years. | That every such run is left out. |
 | Even if the dates are wrong, the step that joins two runs never crosses a missing volume or a missing year. | That summaries and lines only join runs by that step. |
 | No issue in a named gap is offered by the holdings in that summary. A quoted holding may still have it, and so may a title with a summary of its own, so try `find` before you give up. | Whether it's called a gap or a possible gap. |
-| The test of whether runs may fill a gap never says no if they have an issue in it. | That a title's gaps are tested against the open runs of all its earlier and later titles, and are then called possible. That it says no when they can't. |
+| The test of whether runs may fill a gap never says no if they have an issue in it. | That a title's gaps are tested against all that its earlier and later titles may offer, and are then called possible. That it says no when they can't. |
 | In a list of runs, a whole missing year is in a named gap, if all the runs before it are dated earlier and all those after it later. | Putting the runs in order, and printing these gaps under the summary. Naming gaps of volumes or issues. |
 | A place's lines in `coverage` have just the issues that its counted holdings have, and offer just those that they offer today. A place only has two lines if their embargoes differ. | That each title's holdings go to its own lines, and which places print alike. When different embargoes share a line, even "1 year" and "12 months". The order of the lines, how far their runs are joined, and leaving a lone holding as it was recorded. |
 | Joining a record's counted coded fields neither adds an issue to what the record offers, nor loses one. A citation with only a year may still get another answer from a joined run than from its parts. | Spelling a field out, and that it's counted or quoted as its written form would be. Which fields are joined, and their places. |

@@ -77,12 +77,12 @@ test "a title that changed back lies on both sides of the other" {
 test "answers match a journal's true history" (history: History) {
   journal = history.as_cataloged()
   shelves = history.counted_shelves()
-  readable = shelves.flat_map(shelf => history.open_issues_on(shelf))
+  readable = shelves.flat_map(shelf => history.offered_issues_on(shelf))
 
   // An open run isn't always taken at its word once its title has been replaced.
   certain = shelves
     .filter(shelf => not shelf.is_open or history.title_of(shelf.a) == journal.titles.size - 1)
-    .flat_map(shelf => history.open_issues_on(shelf))
+    .flat_map(shelf => history.offered_issues_on(shelf))
 
   for issue in 0..model.issue_count {
     for style in Style.all {
@@ -104,7 +104,7 @@ test "an issue between a change and a change back is available only if it can be
 ) {
   journal = history.as_cataloged(changes_back: true)
   title = journal.index_of(model.issns[1])
-  readable = history.counted_shelves().flat_map(shelf => history.open_issues_on(shelf))
+  readable = history.counted_shelves().flat_map(shelf => history.offered_issues_on(shelf))
   for issue in 0..model.issue_count {
     if history.title_of(issue) != 1 or readable.has(issue) { continue }
     for style in Style.all {
@@ -120,7 +120,7 @@ test "under one ISSN, an issue is available only if it can be read" (drawn: Hist
   var history = drawn
   for edit shelf in history.shelves { shelf.is_open = false }
   journal = history.under_one_issn()
-  readable = history.shelves.flat_map(shelf => history.open_issues_on(shelf))
+  readable = history.shelves.flat_map(shelf => history.offered_issues_on(shelf))
   for issue in 0..model.issue_count {
     year = model.all_issues().filter(other => model.year_of(other) == model.year_of(issue))
     if year.any(other => history.title_of(other) != history.title_of(issue)) { continue }

@@ -54,7 +54,7 @@ fn can_combine_titles(journal: Journal, today: Date) -> Bool {
 }
 
 fn summary(titles: [Title], today: Date, is_in_doubt: fn(Gap) -> Bool) -> List<Text> {
-  held = holdings.without_closed_runs(titles.flat_map(title => title.holdings()), today)
+  held = holdings.without_withheld_runs(titles.flat_map(title => title.holdings()), today)
   merged = holdings.combine(held, today)
   var lines = List<Text>()
   if not merged.is_empty() { lines.push("The library has {runs.list_text(merged)}.") }
@@ -70,15 +70,21 @@ fn summary(titles: [Title], today: Date, is_in_doubt: fn(Gap) -> Bool) -> List<T
   if lines.is_empty() { ["No holdings are recorded."] } else { lines }
 }
 
-// Returns the summary of a title that's stated apart. `open_runs` has those of each title.
-fn own_summary(journal: Journal, index: Size, open_runs: [List<Run>], today: Date) -> List<Text> {
+// Returns the summary of a title that's stated apart. `possibly_offered` has the runs of each
+// title.
+fn own_summary(
+  journal: Journal,
+  index: Size,
+  possibly_offered: [List<Run>],
+  today: Date,
+) -> List<Text> {
   // A title that's in a loop may have had another name during any of its gaps.
   is_in_a_loop = journal.is_in_a_loop(index)
   others = journal.lineage(index).filter(other => other != index)
   summary(
     journal.titles[index..=index],
     today,
-    gap => is_in_a_loop or others.any(other => gap.may_be_filled_by(open_runs[other])),
+    gap => is_in_a_loop or others.any(other => gap.may_be_filled_by(possibly_offered[other])),
   )
 }
 
@@ -101,13 +107,13 @@ pub fn statement(journal: Journal, today: Date) -> List<Text> {
 
   is_combined = can_combine_titles(journal, today)
   var body = if is_combined { summary(journal.titles, today, _ => false) } else { [] }
-  open_runs = journal.titles.map(
-    title => title.holdings().flat_map(holding => holding.possibly_open_runs(today))
+  possibly_offered = journal.titles.map(
+    title => title.holdings().flat_map(holding => holding.possibly_offered_runs(today))
   )
   for index, title in journal.titles {
     body.push("As {title}:")
     if not is_combined {
-      body += indented(own_summary(journal, index, open_runs, today))
+      body += indented(own_summary(journal, index, possibly_offered, today))
     }
 
     body += indented(holding_lines(title, today))

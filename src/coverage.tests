@@ -58,7 +58,7 @@ test "an online ISSN that outlasts a title change doesn't close the new title's 
   expect lines.has("  As Waves (ISSN 2222-2227, 3333-3335):")
 }
 
-test "the open months of a volume that's partly under embargo aren't called a gap" {
+test "the allowed months of a volume that's partly under embargo aren't called a gap" {
   expect described(["856 $3 v.48(1997)-v.77(2026) $e 6 months | 866 $a 2027-"])[1..3] == [
     "  The library has v.48 (1997) to December 2025; 2027 onward.",
     "  Possible gap between June 2026 and 2027.",
@@ -193,11 +193,11 @@ fn read_summaries(history: History) -> List<Reading> {
 
 // A summary may leave out the year of a shelf's last volume, if the embargo falls in that year.
 fn issues_to_list(history: History, shelf: Shelf) -> List<Int> {
-  open = history.open_issues_on(shelf)
-  if shelf.is_open or shelf.style is not :dated_volumes | :issues_with_years { return open }
+  offered = history.offered_issues_on(shelf)
+  if shelf.is_open or shelf.style is not :dated_volumes | :issues_with_years { return offered }
   last_year = year_of(history.issues_on(shelf).last() else panic("a shelf has an issue"))
-  open.filter(
-    issue => year_of(issue) != last_year or (last_year, 12) <= shelf.access.last_open_month
+  offered.filter(
+    issue => year_of(issue) != last_year or (last_year, 12) <= shelf.access.last_allowed_month
   )
 }
 
@@ -210,7 +210,7 @@ fn expect_true_summaries(history: History) {
   expect readings.flat_map(reading => reading.scope) == model.all_issues()
   for reading in readings {
     shelves = history.counted_shelves().filter(shelf => reading.scope.has(shelf.a))
-    readable = shelves.flat_map(shelf => history.open_issues_on(shelf))
+    readable = shelves.flat_map(shelf => history.offered_issues_on(shelf))
     expect reading.listed.all(issue => readable.has(issue))
     expect shelves
       .flat_map(shelf => issues_to_list(history, shelf))
@@ -286,8 +286,8 @@ test "each place's lines match what it really has of each title" (history: Histo
         .filter(shelf => history.title_of(shelf.a) == title and shelf.site == site)
       expect Set.of(lines.flat_map(line => line.issues))
         == Set.of(shelves.flat_map(shelf => history.issues_on(shelf)))
-      expect Set.of(lines.flat_map(line => line.issues.filter(issue => line.access.opens(issue))))
-        == Set.of(shelves.flat_map(shelf => history.open_issues_on(shelf)))
+      expect Set.of(lines.flat_map(line => line.issues.filter(issue => line.access.allows(issue))))
+        == Set.of(shelves.flat_map(shelf => history.offered_issues_on(shelf)))
       expect Set.of(lines.map(line => line.access)).size == lines.size
       expect lines.all(line => shelves.any(shelf => shelf.access == line.access))
     }
@@ -370,7 +370,7 @@ table Kinship | own: Str             | other: Str           | is_in_line: Bool {
   alongside   | "785 0 $x 3333-3335" | "785 0 $x 3333-3335" | false
 }
 
-type Other = open | embargoed | quoted | renumbered
+type Other = offered | embargoed | quoted | renumbered
 type Early = Int where 1 <= it <= 12
 
 test "a gap is certain only if no earlier or later title offers any of it" (
@@ -382,7 +382,7 @@ test "a gap is certain only if no earlier or later title offers any of it" (
   for own_form in Form.all {
     for form in Form.all {
       range = match other {
-        :open => form.range(first, last)
+        :offered => form.range(first, last)
         :embargoed => "{form.range(first, last)} $e 75 years"
         :quoted => "{form.range(first, last)} $z Ask"
         :renumbered => form.range(first, last, years_later: 30)
@@ -393,7 +393,7 @@ test "a gap is certain only if no earlier or later title offers any of it" (
         "022 $a 2222-2227 | {kinship.other} | 856 $3 {range}",
       ])
       [gap] = lines.filter(line => line.contains("ap between")) else panic("one gap is named")
-      is_filled = kinship.is_in_line and other is :open and first <= 7 and last >= 5
+      is_filled = kinship.is_in_line and other is :offered and first <= 7 and last >= 5
       if is_filled { expect gap.contains("Possible gap") }
 
       // Runs in different forms can't always be compared, nor two numberings without their years.
@@ -405,7 +405,7 @@ test "a gap is certain only if no earlier or later title offers any of it" (
 
 type Recent = Int where 2017 <= it <= 2026
 
-// The wall leaves the issues up to December 2021 open. A volume may have begun the year before the
+// The wall allows the issues up to December 2021. A volume may have begun the year before the
 // date of a later issue.
 table Start   | other: Str    | walled: Str | years_before: Int? {
   volume      | "v.5(Y)"      | "v.5"       | 0
@@ -432,7 +432,7 @@ test "a walled run is left out of a summary just when another dates its first vo
   expect (with_run == without) == is_too_late
 }
 
-test "a walled run is kept if its own dates show an open issue" {
+test "a walled run is kept if its own dates show an offered issue" {
   walled = each("v.5(1990)-", "v.5-v.9(1994)")
   expect described(["856 $3 v.5(2025)- | 856 $3 {walled} $e 5-year moving wall"])[1].contains("199")
 }

@@ -1,13 +1,14 @@
-// Online access that leaves out the most recent issues.
+// Online access that leaves out the most recent issues. An embargo withholds those, and allows the
+// rest. They aren't called closed and open, since an open run is one with no end.
 import time { Date }
 import ./points { Month }
 
 // An embargo rolls forward each day, but a moving wall only moves on January 1.
 pub type Embargo = days(u32) | months(u32) | years(u32) | moving_wall(u32)
 
-// Whether an issue that came out on a given day is still closed. Claims judge an embargo by this,
-// so it works in days of the calendar, and shares nothing with `last_open_month`.
-spec fn Embargo.closes(self, published: Date, today: Date) -> Bool {
+// Whether an issue that came out on a given day is still withheld. Claims judge an embargo by this,
+// so it works in days of the calendar, and shares nothing with `last_allowed_month`.
+spec fn Embargo.withholds(self, published: Date, today: Date) -> Bool {
   match self {
     :days(count) => time.days_between(published, today) <= count
     :months(count) => is_within_months(published, count, today)
@@ -29,16 +30,16 @@ spec fn is_in_month(day: Date, month: Int) -> Bool {
 }
 
 // Whether every day of a month is past the embargo.
-pub spec fn Embargo.has_opened(self, month: Int, today: Date) -> Bool {
+pub spec fn Embargo.allows(self, month: Int, today: Date) -> Bool {
   every day: Date {
-    if is_in_month(day, month) { not @closes(day, today) }
+    if is_in_month(day, month) { not @withholds(day, today) }
   }
 }
 
 // Whether every day of a month, and of all those after it, is still under the embargo.
-pub spec fn Embargo.closes_all_from(self, month: Int, today: Date) -> Bool {
+pub spec fn Embargo.withholds_all_from(self, month: Int, today: Date) -> Bool {
   every day: Date {
-    if 12 * day.year + day.month - 1 >= month { @closes(day, today) }
+    if 12 * day.year + day.month - 1 >= month { @withholds(day, today) }
   }
 }
 
@@ -54,36 +55,36 @@ proof fn days_count_in_calendar_order() {
   }
 }
 
-// Returns the last month whose issues are all open, whichever day they came out.
-pub fn Embargo.last_open_month(self, today: Date) -> Month {
+// Returns the last month whose issues are all allowed, whichever day they came out.
+pub fn Embargo.last_allowed_month(self, today: Date) -> Month {
   claim result < points.month_of(today.year, today.month)
 
-  // No month opens early, and none stays closed for longer than it has to.
-  claim every month in 0..10_000 * 12 { @has_opened(month, today) == (month <= result) } by {
+  // No month is allowed early, and none is withheld for longer than it has to.
+  claim every month in 0..10_000 * 12 { @allows(month, today) == (month <= result) } by {
     spec last_day = time.YearMonth { year: month / 12, month: month % 12 + 1 }.last_day()
     prove is_in_month(last_day, month)
-    prove if month > result { @closes(last_day, today) }
+    prove if month > result { @withholds(last_day, today) }
   }
 
   this_month = points.month_of(today.year, today.month)
-  first_closed_month = match self {
+  first_withheld_month = match self {
     :months(count) => this_month - Int(count)
     :years(count) => this_month - 12 * Int(count)
     :moving_wall(years) => points.month_of(today.year, 1) - 12 * Int(years)
     :days(count) => {
       proof days_count_in_calendar_order()
       proof time.date_round_trip_from_day(time.epoch_day(today) - count)
-      day = today.plus_days(-Int(count)) else return -1  // The whole calendar is closed.
+      day = today.plus_days(-Int(count)) else return -1  // It withholds the whole calendar.
       points.month_of(day.year, day.month)
     }
   }
 
-  first_closed_month - 1
+  first_withheld_month - 1
 }
 
 // Returns the last month that has a day past the embargo.
-pub fn Embargo.last_partly_open_month(self, today: Date) -> Month {
-  claim @closes_all_from(result + 1, today)
+pub fn Embargo.last_partly_allowed_month(self, today: Date) -> Month {
+  claim @withholds_all_from(result + 1, today)
 
   begins_with_a_month = match self {
     :months(_) | :years(_) => today.day == 1
@@ -91,13 +92,13 @@ pub fn Embargo.last_partly_open_month(self, today: Date) -> Month {
     :days(count) => today.plus_days(-Int(count))?.day is none | some(1)
   }
 
-  @last_open_month(today) + if begins_with_a_month { 0 } else { 1 }
+  @last_allowed_month(today) + if begins_with_a_month { 0 } else { 1 }
 }
 
 // Returns the same embargo, in a form that "1 year" and "12 months" share.
 pub fn Embargo.in_months(self) -> Embargo {
   claim every month: Int {
-    every today: Date { result.has_opened(month, today) == @has_opened(month, today) }
+    every today: Date { result.allows(month, today) == @allows(month, today) }
   }
 
   :years(count) = self else return self

@@ -106,7 +106,7 @@ fn reuses_coded_tag(holdings: [HoldingFields], others: [Tag]) -> Bool {
 
 FieldMap is Json
 
-// Unknown names are refused, since a misspelled "embargo" would open issues that are closed.
+// Unknown names are refused, since a misspelled "embargo" would offer issues that are withheld.
 pub fn parse(source: [u8]) -> FieldMap { json.decode_strict<FieldMap>(source) }
 
 // Returns the fields in which a record says whose it is. A whole field counts even if it's blank.

@@ -12,7 +12,7 @@ pub type Verdict = available | uncertain | embargoed | absent
 
 pub spec fn Holding.offers(self, issue: Issue, today: Date) -> Bool {
   issue.is_in_any(@runs)
-    and (if @embargo is some(embargo) { embargo.has_opened(issue.month, today) } else { true })
+    and (if @embargo is some(embargo) { embargo.allows(issue.month, today) } else { true })
 }
 
 // Whether the holding offers every issue that the citation could mean.
@@ -28,13 +28,13 @@ pub spec fn Holding.offers_any(self, cited: Point, today: Date) -> Bool {
 }
 
 // Whether the issue came out during a run's last volume, and the embargo still covers some of that
-// volume's dates. Then there's no telling how much of it is open.
+// volume's dates. Then there's no telling how much of it is offered.
 spec fn is_in_cut_volume(issue: Issue, run: Run, embargo: Embargo?, today: Date) -> Bool {
   (some(last), some(limit)) = (run.last, embargo) else return false
   last.numbering is not none
     and last.period is some(period)
     and issue.month >= period.first
-    and not limit.has_opened(period.last, today)
+    and not limit.allows(period.last, today)
 }
 
 // What a summary has to include: all that's offered, except in a last volume that an embargo cuts.
@@ -75,11 +75,11 @@ fn starts_after(period: Period?, month: Month) -> Bool {
   period is some(known) and known.first > month
 }
 
-// Whether an embargo would close none of this holding today.
+// Whether an embargo would withhold none of this holding today.
 pub fn Holding.is_past(self, embargo: Embargo?, today: Date) -> Bool {
   limit = embargo else return true
-  last_open = limit.last_open_month(today)
-  @runs.all(run => is_over_by(run.last?.period, last_open))
+  last_allowed = limit.last_allowed_month(today)
+  @runs.all(run => is_over_by(run.last?.period, last_allowed))
 }
 
 // Such a run lists what has arrived. One that ends at a volume or a year may be a subscription.
@@ -108,7 +108,7 @@ pub fn Holding.verdict(self, cited: Point, today: Date) -> Verdict {
   claim if result is :embargoed {
     @embargo is some(limit)
       and cited.period is some(period)
-      and limit.closes_all_from(period.first, today)
+      and limit.withholds_all_from(period.first, today)
   }
 
   // A citation with the volume, issue and month is always enough, once that month has come.
@@ -128,14 +128,14 @@ pub fn Holding.verdict(self, cited: Point, today: Date) -> Verdict {
     return if has_arrived { :available } else { :uncertain }
   }
 
-  if starts_after(cited.period, embargo.last_partly_open_month(today)) { return :embargoed }
-  last_open = embargo.last_open_month(today)
-  is_open = @runs.any(run => {
+  if starts_after(cited.period, embargo.last_partly_allowed_month(today)) { return :embargoed }
+  last_allowed = embargo.last_allowed_month(today)
+  is_offered = @runs.any(run => {
     includes(run, cited)
-      and (is_over_by(cited.period, last_open) or is_over_by(run.last?.period, last_open))
+      and (is_over_by(cited.period, last_allowed) or is_over_by(run.last?.period, last_allowed))
   })
 
-  if is_open { :available } else { :uncertain }
+  if is_offered { :available } else { :uncertain }
 }
 
 // Returns a run that has all of this one that came out by the end of a month, and perhaps more.
@@ -157,7 +157,7 @@ fn part_through(run: Run, month: Month) -> Run? {
 }
 
 // Returns the runs without what's under embargo today.
-pub fn Holding.open_runs(self, today: Date) -> List<Run> {
+pub fn Holding.offered_runs(self, today: Date) -> List<Run> {
   claim every issue: Issue {
     if issue.is_in_any(result) and issue.agrees_with_all(@runs) { @offers(issue, today) }
   }
@@ -173,8 +173,8 @@ pub fn Holding.open_runs(self, today: Date) -> List<Run> {
   claim if @embargo is none { result == @runs }
 
   embargo = @embargo else return @runs
-  last_open = embargo.last_open_month(today)
-  @runs.filter_map(run => part_through(run, last_open))
+  last_allowed = embargo.last_allowed_month(today)
+  @runs.filter_map(run => part_through(run, last_allowed))
 }
 
 // Whether `other` shows that nothing from `first` on came out by the end of a month.
@@ -188,7 +188,7 @@ fn dates_after(other: Point, first: Point, month: Month) -> Bool {
     and if is_later_issue { period.first / 12 > month / 12 + 1 } else { period.first > month }
 }
 
-fn Holding.without_closed_runs(self, starts: [Point], today: Date) -> Holding {
+fn Holding.without_withheld_runs(self, starts: [Point], today: Date) -> Holding {
   claim every run in result.runs { @runs.has(run) }
   claim every issue: Issue {
     if starts.all(start => issue.agrees_with(start) and issue.is_near(start)) {
@@ -198,18 +198,18 @@ fn Holding.without_closed_runs(self, starts: [Point], today: Date) -> Holding {
   }
 
   embargo = @embargo else return self
-  last_open = embargo.last_open_month(today)
+  last_allowed = embargo.last_allowed_month(today)
   runs = @runs.filter(run => {
-    is_over_by(run.first.period, last_open)
-      or is_over_by(run.last?.period, last_open)
-      or not starts.any(start => dates_after(start, run.first, last_open))
+    is_over_by(run.first.period, last_allowed)
+      or is_over_by(run.last?.period, last_allowed)
+      or not starts.any(start => dates_after(start, run.first, last_allowed))
   })
 
   Holding { ..self, runs }
 }
 
 // Leaves out each run that's all under embargo, if it takes another run's date to show that.
-pub fn without_closed_runs(holdings: [Holding], today: Date) -> List<Holding> {
+pub fn without_withheld_runs(holdings: [Holding], today: Date) -> List<Holding> {
   claim result.size == holdings.size
   claim every at, holding in holdings {
     every run in result[at].runs { holding.runs.has(run) }
@@ -234,7 +234,7 @@ pub fn without_closed_runs(holdings: [Holding], today: Date) -> List<Holding> {
     }
   }
 
-  holdings.map(holding => holding.without_closed_runs(starts, today))
+  holdings.map(holding => holding.without_withheld_runs(starts, today))
 }
 
 // Returns all that can be read today, in any of the holdings.
@@ -253,11 +253,11 @@ pub fn combine(holdings: [Holding], today: Date) -> List<Run> {
     }
   }
 
-  runs.merge(holdings.flat_map(holding => holding.open_runs(today)))
+  runs.merge(holdings.flat_map(holding => holding.offered_runs(today)))
 }
 
-// Unlike `open_runs`, this keeps the open months of a last volume that the embargo cuts.
-pub fn Holding.possibly_open_runs(self, today: Date) -> List<Run> {
+// Unlike `offered_runs`, this keeps the allowed months of a last volume that the embargo cuts.
+pub fn Holding.possibly_offered_runs(self, today: Date) -> List<Run> {
   claim every issue: Issue {
     if @offers(issue, today) { issue.is_in_any(result) }
   }
@@ -267,8 +267,8 @@ pub fn Holding.possibly_open_runs(self, today: Date) -> List<Run> {
   }
 
   embargo = @embargo else return @runs
-  last_open = embargo.last_open_month(today)
-  @runs.filter_map(run => cut_at(run, last_open))
+  last_allowed = embargo.last_allowed_month(today)
+  @runs.filter_map(run => cut_at(run, last_allowed))
 }
 
 // Returns the stretches in which nothing can be read today, in any of the holdings.
@@ -281,7 +281,7 @@ pub fn gaps(holdings: [Holding], today: Date) -> List<Gap> {
     }
   }
 
-  runs.gaps(runs.merge(holdings.flat_map(holding => holding.possibly_open_runs(today))))
+  runs.gaps(runs.merge(holdings.flat_map(holding => holding.possibly_offered_runs(today))))
 }
 
 pub Holding is Shown {

@@ -35,7 +35,7 @@ test "an issue may arrive before its cover date" {
     == :uncertain
 }
 
-test "an embargo closes recent issues" {
+test "an embargo withholds recent issues" {
   online = holding("v.48(1997)-", :months(12))
   expect online.ask(each("2025", "June 2026", "v.48 (1997)")) == :available
   expect online.ask(each("Aug. 2026", "v.78 (2027)")) == :embargoed
@@ -51,17 +51,17 @@ test "a month that's partly past the embargo is uncertain" {
 test "an embargo doesn't touch a run that ended before it" {
   online = holding("v.1(1950)-v.20(1969)", :years(5))
   expect online.ask("v.20") == :available
-  expect online.open_runs(today) == online.runs
+  expect online.offered_runs(today) == online.runs
 }
 
 test "a run is cut where its embargo begins" {
-  (statement, open) = each(
+  (statement, offered) = each(
     ("v.48(1997)-", "v.48 (1997) to June 2026"),
     ("1997-2026", "1997 to June 2026"),
     ("v.48(1997)-v.77(2026)", "v.48 (1997) to December 2025"),
     ("2027-", ""),
   )
-  expect runs.list_text(holding(statement, :months(12)).open_runs(today)) == open
+  expect runs.list_text(holding(statement, :months(12)).offered_runs(today)) == offered
 }
 
 test "embargoed years don't fill a gap in print" {

@@ -394,7 +394,7 @@ test "holdings records count under their parents, which may be in a later file" 
   })
 }
 
-test "a parent's embargo closes its holdings record's recent issues" with scenarios {
+test "a parent's embargo withholds its holdings record's recent issues" with scenarios {
   records: List<Text> = [
     "001 b1 | {tides} | 506 $a 12 months",
     "001 h1 | 004 b1 | 856 $3 v.48(1997)- $y Press",

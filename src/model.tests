@@ -25,8 +25,8 @@ pub table Style     | issues: Int | is_numbered: Bool | is_dated: Bool {
   years             | 4           | false             | true
 }
 
-// The last open months were worked out by hand, from `today`.
-pub table Access  | field: Str              | last_open_month: (Int, Int) {
+// The last allowed months were worked out by hand, from `today`.
+pub table Access  | field: Str              | last_allowed_month: (Int, Int) {
   full            | ""                      | (9999, 12)
   three_years     | "$e P3Y"                | (2008, 10)
   eighteen_months | "$e 18 months"          | (2010, 4)
@@ -129,12 +129,12 @@ pub fn History.issues_on(self, shelf: Shelf) -> List<Int> {
   })
 }
 
-pub fn Access.opens(self, issue: Int) -> Bool {
-  (year_of(issue), issue % 4 * 3 + 1) <= @last_open_month
+pub fn Access.allows(self, issue: Int) -> Bool {
+  (year_of(issue), issue % 4 * 3 + 1) <= @last_allowed_month
 }
 
-pub fn History.open_issues_on(self, shelf: Shelf) -> List<Int> {
-  @issues_on(shelf).filter(issue => shelf.access.opens(issue))
+pub fn History.offered_issues_on(self, shelf: Shelf) -> List<Int> {
+  @issues_on(shelf).filter(issue => shelf.access.allows(issue))
 }
 
 // The others are quoted, since they have an embargo and end at an undated volume.

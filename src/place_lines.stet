@@ -20,7 +20,7 @@ spec fn is_offered_at(held: [Holding], place: Text, issue: Issue, today: Date) -
 
 spec fn allows(embargo: Embargo?, issue: Issue, today: Date) -> Bool {
   limit = embargo else return true
-  limit.has_opened(issue.month, today)
+  limit.allows(issue.month, today)
 }
 
 // A line's embargo applies to all of its runs, so holdings only share one if their terms are equal.
@@ -156,7 +156,7 @@ pub fn lines(held: [Holding], today: Date) -> List<Holding> {
     }
   }
 
-  // No line offers an issue that's under embargo there, or puts an open one under embargo.
+  // No line offers an issue that's under embargo there, or puts an offered one under embargo.
   claim every issue: Issue {
     every place: Text {
       if all_agree(held, issue) {

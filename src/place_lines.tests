@@ -28,7 +28,7 @@ test "a shared embargo is named once, in the first holding's words, and cuts no 
     == ["Online: 2000 onward, except the most recent 1 year"]
 }
 
-test "no run is put under an embargo that would open or close some of it" {
+test "no run is put under an embargo that would change what it offers" {
   expect printed("856 $3 2020-2026 | 856 $3 2027- $e P1Y | 856 $3 2010-2019")
     == ["Online: 2010 to 2026", "Online: 2027 onward, except the most recent 1 year"]
   expect printed("856 $3 2000- $e 5 years | 856 $3 2010- $e 5-year moving wall") == [
@@ -44,7 +44,7 @@ test "back issues that no embargo touches share the line of those that one does"
     == ["Online: v.1 (1950) onward, except the most recent 1 year"]
 }
 
-test "an embargo that closes nothing isn't passed on to a run that it would cut" {
+test "an embargo that withholds nothing isn't passed on to a run that it would cut" {
   expect printed("856 $3 1950-1996 $e P1Y | 856 $3 1997-") == ["Online: 1950 onward"]
 }
 

@@ -102,7 +102,7 @@ test "whole volumes merge as they would on a checklist" (ranges: List<(Small, Sm
   expect merge(runs) == expected
   expect gaps(expected).map(gap => gap.wording())
     == List.filled_by(max(expected.size - 1, 0), index => {
-      "Gap between {expected[index].last else panic("it's closed")} and {expected[index + 1].first}"
+      "Gap between {expected[index].last else panic("it has an end")} and {expected[index + 1].first}"
     })
 }
 

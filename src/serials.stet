@@ -19,8 +19,8 @@ pub UnreadHolding is Shown {
   fn text(self) -> Text { "{@place}, not interpreted: \"{@quote.text}\"" }
 }
 
-// Something that may close issues online. A link's note, or an embargo that isn't understood, may
-// close any.
+// Something that may withhold issues online. A link's note, or an embargo that isn't understood,
+// may withhold any.
 pub type Restriction = embargo(Embargo) | unknown
 
 // What a record says that reaches beyond one field, and into its holdings records too.

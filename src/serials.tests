@@ -18,7 +18,7 @@ test "each online holding has its own place and embargo" {
   ]
 }
 
-test "an embargo of no length closes nothing" {
+test "an embargo of no length withholds nothing" {
   expect holding_lines("856 $3 1997- $e {each("0 days", "P0M", "0 years")}")
     == ["Online: 1997 onward"]
 }
@@ -383,8 +383,8 @@ table Layout | fields: Str                                 | may_be_online: List
   room       | "852 $b Internet room | # | 852 $b Internet" | [false]
 }
 
-table Terms | field: Str                       | may_close_issues: Bool {
-  open      | "856 $3 1997-"                   | false
+table Terms | field: Str                       | may_withhold: Bool {
+  free      | "856 $3 1997-"                   | false
   embargo   | "856 $3 1997- $e 12 months"      | true
   no_range  | "856 $e 5-year moving wall"      | true
   vague     | "856 $3 1997- $e varies"         | true
@@ -407,7 +407,7 @@ test "a statement is counted unless it may be online, and its record or parent l
     "004 b1 | {links[0]} | {monthly} | {layout.fields.replace("#", statement)} | {links[1]}",
   ]) else panic("two records were read")
 
-  is_limited = [own[0], own[1], parents].any(terms => terms?.may_close_issues else false)
+  is_limited = [own[0], own[1], parents].any(terms => terms?.may_withhold else false)
   quoted = tied.unread_holdings.filter(holding => holding.quote.text == statement)
   expect quoted.size == layout.may_be_online.count(is_online => is_online and is_limited)
   expect quoted.all(holding => holding.quote.reason == may_be_online)
@@ -463,7 +463,7 @@ table Site | field: Str        | is_shelf: Bool {
 }
 
 table Link  | field: Str                  | is_counted: Bool {
-  open      | "856 $3 1997-"              | true
+  free      | "856 $3 1997-"              | true
   embargoed | "856 $3 1997- $e 12 months" | true
   vague     | "856 $3 Some"               | false
   related   | "856 2 $3 1997-"            | false
