@@ -20,8 +20,7 @@ fn is_reliable(journal: Journal, title: Size, run: Run, citation: Citation) -> B
     stated = successors.flat_map(later => journal.titles[later].stated_runs())
     return is_cited_title
       and stated.all(
-        held => holdings.all_start_after(held, citation.point)
-          or holdings.all_dated_before(held, run.first)
+        held => runs.all_start_after(held, citation.point) or runs.all_dated_before(held, run.first)
       )
   }
 

@@ -48,21 +48,8 @@ fn includes(run: Run, cited: Point) -> Bool {
   run.first.starts_by(cited) and (if run.last is some(last) { cited.ends_by(last) } else { true })
 }
 
-// If two points give one volume different years, one of them is wrong, and that settles nothing.
-fn is_before(a: Point, b: Point) -> Bool {
-  a.is_numbered_before(b) or (a.is_dated_before(b) and not a.shares_volume(b))
-}
-
 fn excludes(run: Run, cited: Point) -> Bool {
-  is_before(cited, run.first) or (run.last is some(last) and is_before(last, cited))
-}
-
-pub fn all_start_after(held: [Run], cited: Point) -> Bool {
-  held.all(run => is_before(cited, run.first))
-}
-
-pub fn all_dated_before(held: [Run], point: Point) -> Bool {
-  held.all(run => run.last is some(last) and last.is_dated_before(point))
+  cited.is_before(run.first) or (run.last is some(last) and last.is_before(cited))
 }
 
 pub fn Holding.has_undated_volume(self) -> Bool { @runs.any(run => run.has_undated_volume()) }

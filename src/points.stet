@@ -63,7 +63,7 @@ fn Numbering.is_followed_by(self, next: Numbering) -> Bool {
   }
 }
 
-pub fn Point.shares_volume(self, other: Point) -> Bool {
+fn Point.shares_volume(self, other: Point) -> Bool {
   @numbering is some(mine) and other.numbering is some(theirs) and mine.volume == theirs.volume
 }
 
@@ -73,6 +73,11 @@ pub fn Point.is_numbered_before(self, other: Point) -> Bool {
 
 pub fn Point.is_dated_before(self, other: Point) -> Bool {
   @period is some(mine) and other.period is some(theirs) and mine.is_before(theirs)
+}
+
+// If two points give one volume different years, one of them is wrong, and that settles nothing.
+pub fn Point.is_before(self, other: Point) -> Bool {
+  @is_numbered_before(other) or (@is_dated_before(other) and not @shares_volume(other))
 }
 
 // Whether this point begins no later than `other` does.

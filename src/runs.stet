@@ -28,6 +28,14 @@ pub fn Run.has_undated_end(self) -> Bool { @last is some(last) and last.period i
 
 pub fn Run.has_undated_volume(self) -> Bool { @first.period is none or @has_undated_end() }
 
+pub fn all_start_after(runs: [Run], point: Point) -> Bool {
+  runs.all(run => point.is_before(run.first))
+}
+
+pub fn all_dated_before(runs: [Run], point: Point) -> Bool {
+  runs.all(run => run.last is some(last) and last.is_dated_before(point))
+}
+
 fn Run.reaches(self, next: Run) -> Bool {
   last = @last else return true
   last.reaches(next.first)
