@@ -1,4 +1,4 @@
-import ./helpers { catalog }
+import ./helpers { catalog, issns }
 import ./model { History, Style }
 import ./statements
 
@@ -14,7 +14,7 @@ fn renamed(earlier: Str, later: Str) -> Journal {
 
 fn Journal.verdicts(self, title: Size, cited: Str) -> List<Verdict> {
   citation = Citation { title, point: statements.parse(cited)[0].first }
-  findings(self, citation, Date { year: 2027, month: 1, day: 8 }).map(finding => finding.verdict)
+  findings(self, citation, helpers.today).map(finding => finding.verdict)
 }
 
 test "an issue is found under an earlier or a later title" {
@@ -103,7 +103,7 @@ test "an issue between a change and a change back is available only if it can be
   history: History,
 ) {
   journal = history.as_cataloged(changes_back: true)
-  title = journal.index_of(model.issns[1])
+  title = journal.index_of(issns[1])
   readable = history.counted_shelves().flat_map(shelf => history.offered_issues_on(shelf))
   for issue in 0..model.issue_count {
     if history.title_of(issue) != 1 or readable.has(issue) { continue }

@@ -1,4 +1,4 @@
-import ./helpers { record, serial }
+import ./helpers { record, serial, today }
 import ./points { Numbering, Point }
 import ./serials { Serial }
 
@@ -194,7 +194,6 @@ fn offers(read: Serial) -> List<Set<Text>> {
   List.filled_by(36, position => {
     [volume, issue, year, month] = numbers_at(position)
     cited = Point { numbering: Numbering { volume, issue }, period: points.Period.of(year, month) }
-    today = time.Date { year: 2027, month: 1, day: 8 }
     available = read.holdings.filter(holding => holding.verdict(cited, today) is :available)
     Set.of(available.map(holding => holding.place))
   })

@@ -1,11 +1,11 @@
-import ./helpers { catalog }
+import ./helpers { catalog, issns }
 import ./model { Access, History, Shelf, Site, Trim, year_of }
 import ./points { Point }
 import ./runs { Gap }
 import ./statements
 
-fn described(records: [Str]) -> List<Text> {
-  catalog(records).flat_map(journal => statement(journal, Date { year: 2027, month: 1, day: 8 }))
+fn described(records: [Text]) -> List<Text> {
+  catalog(records).flat_map(journal => statement(journal, helpers.today))
 }
 
 fn summaries(lines: [Text]) -> List<Text> { lines.filter(line => line.contains("library has")) }
@@ -163,7 +163,7 @@ fn read_summaries(history: History) -> List<Reading> {
   if is_combined { readings.push(Reading { scope: model.all_issues() }) }
   for line in lines {
     if line.starts_with("As ") and not is_combined {
-      title = model.issns.find_where(issn => line.contains(issn))
+      title = issns.find_where(issn => line.contains(issn))
       readings.push(Reading {
         scope: model.all_issues().filter(issue => history.title_of(issue) == title),
       })
@@ -261,7 +261,7 @@ data Line { title: Size, site: Site, access: Access, issues: List<Int> }
 fn read_lines(history: History) -> List<Line> {
   var found = List<Line>(), title: Size = 0
   for line in statement(history.as_cataloged(), model.today) {
-    if model.issns.find_where(issn => line.contains(issn)) is some(next) { title = next }
+    if issns.find_where(issn => line.contains(issn)) is some(next) { title = next }
     rest = line.trim().strip_prefix("Online (") else continue
     (name, some(held)) = rest.cut_text("): ") else continue
     (list, exception) = held.cut_text(", except ")
@@ -322,9 +322,9 @@ test "a gap is certain just when it's missing, in a title outside any change and
   for decade, title in titles {
     start = 1950 + 10 * decade
     held = if lacks_a_year[decade] { "{start}-{start + 4}, {start + 6}" } else { "{start}" }
-    records.push("022 $a {model.issns[title]} | 866 $a {held}-{start + 9}")
+    records.push("022 $a {issns[title]} | 866 $a {held}-{start + 9}")
     if decade > 0 and titles[decade - 1] != title {
-      records[decade].add("| 780 0 $x {model.issns[titles[decade - 1]]}")
+      records[decade].add("| 780 0 $x {issns[titles[decade - 1]]}")
     }
 
     is_in_a_loop = any left in 0..5 {
@@ -342,7 +342,7 @@ test "a gap is certain just when it's missing, in a title outside any change and
     }
   }
 
-  lines = described(records.map(record => record[..])).map(line => "{line.trim()}")
+  lines = described(records).map(line => "{line.trim()}")
   for (kind, ends) in [("Gap between ", certain), ("Possible gap between ", possible)] {
     expect lines.filter(line => line.starts_with(kind)).sorted()
       == ends.map(pair => "{kind}{pair}").sorted()

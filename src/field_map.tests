@@ -1,9 +1,11 @@
+import ./helpers { sample_map }
 import ./marcxml { Subfield }
 
-const sample: Str = embed "../sample/map.json"
-
 test "a map names every tag that has to be read" {
-  expect parse(sample.replace("856$e", "506$a").replace("856$z", "590$a")).tags().sorted().join(" ")
+  expect parse(sample_map.replace("856$e", "506$a").replace("856$z", "590$a"))
+      .tags()
+      .sorted()
+      .join(" ")
     == "001 004 022 245 506 590 776 780 785 852 853 856 863 864 865 866 867 868"
 }
 
@@ -26,11 +28,11 @@ test "a mistake in a map is refused" {
     ("853", "866"),
     ("853", "863"),
   )
-  expect parse(sample.replace(right, wrong)) fails json.Error { .. }
+  expect parse(sample_map.replace(right, wrong)) fails json.Error { .. }
 }
 
 test "a selector takes its subfields in the field's order, without blanks" {
   parts = [("p", "Botany"), ("c", "A society"), ("a", "Annals"), ("n", ""), ("", "stray")]
   field = Field { tag: "245", subfields: parts.map(((code, value)) => Subfield { code, value }) }
-  expect parse(sample).title.values(field) == ["Botany", "Annals"]
+  expect parse(sample_map).title.values(field) == ["Botany", "Annals"]
 }

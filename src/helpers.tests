@@ -1,4 +1,5 @@
-// Lets tests write records as catalogers do.
+// Setup that the tests share. It lets them write records as catalogers do.
+import time { Date }
 import ./field_map
 import ./journals { Journal }
 import ./marcxml { Field, Record, Subfield }
@@ -6,6 +7,21 @@ import ./serials { Serial }
 import ./ties
 
 pub const sample_map: Str = embed "../sample/map.json"
+pub const today = Date { year: 2027, month: 1, day: 8 }
+
+// These are valid ISSNs, for a test to draw from.
+pub table Number | issn: Str {
+  a              | "1111-1119"
+  b              | "2222-2227"
+  c              | "3333-3335"
+  d              | "4444-4443"
+  e              | "5555-5551"
+  f              | "6666-666X"
+  g              | "7777-7778"
+  h              | "8888-8886"
+}
+
+pub const issns: List<Text> = Number.all.map(number => number.issn)
 
 // Reads a field such as "780 0 $t Shore notes $x 1111-1119", where 0 is the second indicator, or a
 // control field such as "004 b1".
@@ -33,7 +49,7 @@ pub fn serial(fields: Str) -> Serial {
 }
 
 // Reads such records as the program does, and calls each by its index.
-pub fn read_all(records: [Str], map_text: Str = sample_map) -> List<Serial> {
+pub fn read_all(records: [Text], map_text: Str = sample_map) -> List<Serial> {
   map = field_map.parse(map_text)
   ties.resolve(
     List.filled_by(records.size, index => Serial.of(record(records[index]), map, "{index}")),
@@ -41,7 +57,7 @@ pub fn read_all(records: [Str], map_text: Str = sample_map) -> List<Serial> {
   )
 }
 
-pub fn catalog(records: [Str]) -> List<Journal> { journals.link_records(read_all(records)) }
+pub fn catalog(records: [Text]) -> List<Journal> { journals.link_records(read_all(records)) }
 
 fn element(text: Str) -> Text {
   if text.trim_start().strip_prefix("LDR ") is some(leader) { return "<leader>{leader}</leader>" }

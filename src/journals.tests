@@ -1,6 +1,6 @@
-import ./helpers { catalog, serial }
+import ./helpers { Number, catalog, issns, serial }
 
-fn histories(records: [Str]) -> List<Text> {
+fn histories(records: [Text]) -> List<Text> {
   catalog(records).map(journal => journal.titles.map(title => title.name()).join(" > "))
 }
 
@@ -38,7 +38,7 @@ test "title changes are followed from either side, and through a title with no r
 }
 
 test "an online ISSN that three titles share goes with the latest, in any order" {
-  var records = [
+  var records: List<Text> = [
     "022 $a 1111-1119 | 776 $x 4444-4443 | 785 0 $x 2222-2227",
     "022 $a 2222-2227 | 776 $x 4444-4443",
     "022 $a 3333-3335 | 776 $x 4444-4443 | 780 0 $x 2222-2227",
@@ -61,17 +61,6 @@ test "a title that changed back is still one journal" {
     "022 $a 2222-2227 | 245 $a Waves | 785 8 $x 1111-1119",
   ])
   expect found.map(journal => journal.lineage(0)) == [[0, 1]]
-}
-
-table Number | issn: Str {
-  a          | "1111-1119"
-  b          | "2222-2227"
-  c          | "3333-3335"
-  d          | "4444-4443"
-  e          | "5555-5551"
-  f          | "6666-666X"
-  g          | "7777-7778"
-  h          | "8888-8886"
 }
 
 data Sketch {
@@ -226,8 +215,7 @@ fn Account.fields(self) -> Text {
 }
 
 fn catalog_of(accounts: [Account]) -> List<Journal> {
-  records = accounts.map(account => account.fields())
-  catalog(records.map(fields => fields[..]))
+  catalog(accounts.map(account => account.fields()))
 }
 
 fn Account.gives(self, a: Number, b: Number) -> Bool {
@@ -256,8 +244,8 @@ test "journals that a record says ran side by side are never one title" (account
 test "a merger, split or absorption is never followed" (accounts: [Account; 5]) {
   plain = catalog_of(accounts.map(account => Account { ..account, events: [none, none] }))
   for journal in catalog_of(accounts) {
-    issns = journal.titles.flat_map(title => title.issns)
-    expect plain.any(other => issns.all(issn => other.titles.any(title => title.issns.has(issn))))
+    own = journal.titles.flat_map(title => title.issns)
+    expect plain.any(other => own.all(issn => other.titles.any(title => title.issns.has(issn))))
   }
 }
 
@@ -271,7 +259,7 @@ fn Title.in_short(self) -> Text {
   "{@name()} " + @issns.map(issn => "{Char("{issn}"[0])}").sorted().join("")
 }
 
-fn titles_of(records: [Str]) -> List<Text> {
+fn titles_of(records: [Text]) -> List<Text> {
   found = [catalog(records), catalog(records.reversed())].map(
     journals => journals.flat_map(journal => journal.titles).map(title => title.in_short())
   )
@@ -341,10 +329,10 @@ fn Renamed.numbers(self) -> List<Few> { [@own, @format].filter_map(slot => slot)
 fn Renamed.record(self, source: Int) -> Serial {
   var fields = "866 $a v.1-20"
   if @name is some(name) { fields.add("| 245 $a {name.text}") }
-  if @own is some(own) { fields.add("| 022 $a {Number.all[own].issn}") }
-  if @format is some(format) { fields.add("| 776 $x {Number.all[format].issn}") }
+  if @own is some(own) { fields.add("| 022 $a {issns[own]}") }
+  if @format is some(format) { fields.add("| 776 $x {issns[format]}") }
   if @is_earlier is some(is_earlier) {
-    fields.add("| {if is_earlier { 780 } else { 785 }} 0 $x {Number.all[@other].issn}")
+    fields.add("| {if is_earlier { 780 } else { 785 }} 0 $x {issns[@other]}")
   }
 
   Serial { ..serial(fields), source: "{source}" }

@@ -1,5 +1,4 @@
-import ./helpers { catalog }
-import ./model
+import ./helpers { catalog, issns, today }
 import ./points { Numbering }
 import ./statements
 
@@ -9,12 +8,7 @@ fn ask_for_volume_5(query: Str) -> Answer {
     "022 $a 2222-2227 | 245 $a Bulletin | 866 $a v.20-29",
     "022 $a 3333-3335 | 245 $a Mers et marées. | 866 $a v.1-9",
   ])
-  answer(
-    journals,
-    query,
-    Point { numbering: Numbering { volume: 5 } },
-    Date { year: 2027, month: 1, day: 8 },
-  )
+  answer(journals, query, Point { numbering: Numbering { volume: 5 } }, today)
 }
 
 test "a title is found by its ISSN, or by its name whatever the case and accents" {
@@ -68,19 +62,17 @@ fn family_catalog(family: Family, members: [Member]) -> List<Journal> {
   var records = List<Text>()
   for number, member in members {
     name = if member.is_named_tides { "Tides" } else { "Waves" }
-    var fields =
-      "022 $a {model.issns[number]} | 245 $a {name} | {member.shelf.field} $y Site {number}"
+    var fields = "022 $a {issns[number]} | 245 $a {name} | {member.shelf.field} $y Site {number}"
     for (earlier, later) in family.changes {
-      if earlier == number { fields.add("| 785 0 $x {model.issns[later]}") }
+      if earlier == number { fields.add("| 785 0 $x {issns[later]}") }
     }
 
     records.push(fields)
   }
 
-  catalog(records.map(fields => fields[..]))
+  catalog(records)
 }
 
-const today = Date { year: 2027, month: 1, day: 8 }
 const citations = ["v.5 (1954)", "v.25 (1974)", "v.5", "v.60 (2009)"]
 
 // Returns what an answer prints of each holding, without the title that it's under.
@@ -98,7 +90,7 @@ test "a name gets one answer just when its titles are in one line and their ISSN
   is_one_line = named.all(a => named.all(b => a >= b or family.changes.has((a, b))))
   for citation in citations {
     cited = statements.parse(citation)[0].first
-    own = named.map(number => answer(journals, model.issns[number], cited, today))
+    own = named.map(number => answer(journals, issns[number], cited, today))
     found = answer(journals, "Tides", cited, today)
     if is_one_line and own.all(given => said_of_holdings(given) == said_of_holdings(own[0])) {
       expect found == own[own.size - 1]
@@ -121,8 +113,8 @@ test "every title is found by its ISSN or name, with each quoted holding in its 
         and (other == number or family.changes.has((min(number, other), max(number, other))))
     })
 
-    name: Str = if member.is_named_tides { "Tides" } else { "Waves" }
-    for query in [model.issns[number], name] {
+    name: Text = if member.is_named_tides { "Tides" } else { "Waves" }
+    for query in [issns[number], name] {
       lines = answer(journals, query, cited, today).paragraphs.flat_map(paragraph => paragraph)
       headings = lines.filter(line => line.contains(": {name} (ISSN") and not line.starts_with(" "))
       expect not headings.is_empty()

@@ -1,8 +1,7 @@
 // These tests run the real main, and the real Python, on the files in sample/ and on others.
 import server/scenarios { CommandResult, run_command, write_file }
-import ./helpers { marcxml_file }
+import ./helpers { marcxml_file, sample_map, today }
 
-const sample_map: Str = embed "../sample/map.json"
 const print_records: Str = embed "../sample/print.xml"
 const online_records: Str = embed "../sample/online.xml"
 
@@ -17,7 +16,7 @@ fn with_sample(scene: fn()) {
 }
 
 fn ask(command: Str) -> CommandResult {
-  run_command("{command} --map map.json --today 2027-01-08 print.xml online.xml")
+  run_command("{command} --map map.json --today {today} print.xml online.xml")
 }
 
 test "five records become two statements" with scenarios {
@@ -138,7 +137,7 @@ test "the review says where each quoted holding is" with scenarios {
 
 fn ask_about(records: [Text], command: Str) -> CommandResult {
   write_file("r.xml", marcxml_file(records))
-  run_command("{command} --map map.json --today 2027-01-08 r.xml")
+  run_command("{command} --map map.json --today {today} r.xml")
 }
 
 const tides = "022 $a 1111-1119 | 245 $a Tides"

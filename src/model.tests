@@ -2,7 +2,7 @@
 // a volume and two volumes in a year. It changes its title once or twice, perhaps in the middle of
 // a year, and each new title may start again at v.1.
 import time { Date }
-import ./helpers { catalog }
+import ./helpers { catalog, issns }
 import ./journals { Journal }
 import ./points { Point }
 import ./runs { Gap, Run }
@@ -170,8 +170,6 @@ pub fn History.with_long_runs(self, trims: [(Trim, Trim); 3]) -> History {
   changed
 }
 
-pub const issns = ["1111-1119", "2222-2227", "3333-3335"]
-
 pub fn History.as_cataloged(self, changes_back: Bool = false) -> Journal {
   var records: List<Text> = ["022 $a {issns[0]} | 785 0 $x {issns[1]}", "022 $a {issns[1]}"]
   third = issns[if changes_back { 0 } else { 2 }]
@@ -195,5 +193,5 @@ fn History.shelved_in(self, take records: List<Text>) -> Journal {
     )
   }
 
-  catalog(records.map(record => record[..]))[0]
+  catalog(records)[0]
 }

@@ -1,6 +1,4 @@
-import ./helpers { serial }
-
-const today = Date { year: 2027, month: 1, day: 8 }
+import ./helpers { serial, today }
 
 fn printed(fields: Str) -> List<Text> {
   lines(serial(fields).holdings, today).map(line => "{line}")

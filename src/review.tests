@@ -1,6 +1,5 @@
-import time { Date }
 import ./coverage
-import ./helpers { serial }
+import ./helpers { serial, today }
 import ./journals
 import ./lookup
 import ./points { Numbering, Point }
@@ -61,7 +60,6 @@ test "all three commands quote each holding that can't be interpreted" (
 
   records = texts.map(text => serial(text))
   catalog = journals.link_records(records)
-  today = Date { year: 2027, month: 1, day: 8 }
   answer = lookup.answer(catalog, "2222-2227", Point { numbering: Numbering { volume: 1 } }, today)
   for paragraphs in [report(records), [coverage.statement(catalog[0], today)], answer.paragraphs] {
     quotes = paragraphs.flat_map(
@@ -95,7 +93,7 @@ test "a title that kept its ISSN has just its undated holdings quoted, in all of
   change: Change,
 ) {
   // The first three are one title, in two formats, and the last continues it.
-  issns = ["1111-1119", "1111-1119", "2222-2227", "3333-3335"]
+  issns = [0, 0, 1, 2].map(number => helpers.issns[number])
   var texts: List<Text> = issns.map(issn => "022 $a {issn}")
   texts[2].add("| 776 $x 1111-1119")
   texts[3].add("| 780 0 $x 1111-1119")
@@ -113,7 +111,6 @@ test "a title that kept its ISSN has just its undated holdings quoted, in all of
   counted = catalog[0].titles.flat_map(title => title.holdings())
   expect counted.size + expected.sum(fields => fields.size) == entries.size
 
-  today = Date { year: 2027, month: 1, day: 8 }
   answer = lookup.answer(catalog, issns[0], Point { numbering: Numbering { volume: 1 } }, today)
   for paragraphs in [report(records), [coverage.statement(catalog[0], today)], answer.paragraphs] {
     lines = paragraphs.flat_map(lines => lines.filter(line => line.contains("ot interpreted")))

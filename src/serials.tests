@@ -415,7 +415,7 @@ test "a statement is counted unless it may be online, and its record or parent l
     == (quoted.size < layout.may_be_online.size)
 }
 
-fn print_reasons(records: [Str], map: Str) -> List<Text> {
+fn print_reasons(records: [Text], map: Str) -> List<Text> {
   read = helpers.read_all(records, map).flat_map(record => record.unread_holdings)
   read.filter(holding => holding.place.starts_with("Print")).map(holding => holding.quote.reason)
 }
@@ -426,7 +426,7 @@ const online_range = "852 $b Internet | 866 $a v.1(1950)-"
 test "a statement at an online place is counted if it takes the only embargo" {
   map = helpers.sample_map.replace(`"place": "852$bh"`, `"place": "852$bh", "embargo": "506$a"`)
   (link, is_quoted) = each(("", false), ("$e P1Y", false), ("$e 2 years", true))
-  records: List<Str> = [
+  records: List<Text> = [
     "001 b1 | 506 $a 12 months",
     "004 b1 | {online_range} | 856 $3 1997- {link}",
   ]
@@ -436,7 +436,7 @@ test "a statement at an online place is counted if it takes the only embargo" {
 test "a link's embargo or note may have another tag, in its record or the parent" {
   map = helpers.sample_map.replace(each("856$e", "856$z"), "506$a")
   (parents, own) = each(("506", "500"), ("500", "506"))
-  records: List<Str> = [
+  records: List<Text> = [
     "001 b1 | {parents} $a 1 year",
     "004 b1 | {own} $a 1 year | {online_range} | 856 $3 1997-",
   ]

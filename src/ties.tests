@@ -1,22 +1,20 @@
-import time { Date }
 import ./coverage
-import ./helpers { read_all, sample_map }
+import ./helpers { issns, read_all, sample_map, today }
 import ./lookup
 import ./points { Numbering, Point }
 import ./review
 
 const tides = "001 b1 | 022 $a 1111-1119 | 245 $a Tides"
 const waves = "001 b2 | 022 $a 2222-2227 | 245 $a Waves"
-const today = Date { year: 2027, month: 1, day: 8 }
 
 // Returns the lines of `coverage` that name a title or a holding.
-fn listing(records: [Str], map: Str = sample_map) -> List<Text> {
+fn listing(records: [Text], map: Str = sample_map) -> List<Text> {
   catalog = journals.link_records(read_all(records, map))
   lines = catalog.flat_map(journal => coverage.statement(journal, today))
   lines.filter(line => not line.ends_with(".")).map(line => "{line.trim()}")
 }
 
-fn reviewed(records: [Str]) -> List<List<Text>> { review.report(read_all(records)) }
+fn reviewed(records: [Text]) -> List<List<Text>> { review.report(read_all(records)) }
 
 test "holdings records follow the first record of their title with that id, in the order read" {
   expect listing([
@@ -49,7 +47,7 @@ test "a tied record is reviewed under its parent's name" {
 test "a holdings record with no match stands alone, and joins no journals" {
   id = each("b9", "B1", "b", "h1", "")
   record = "001 h1 | 004 {id} | 245 $a Own | 780 0 $x 1111-1119 | 785 0 $x 2222-2227 | 866 $a v.1"
-  records: List<Str> = [record, tides, "022 $a 2222-2227 | 245 $a Waves"]
+  records: List<Text> = [record, tides, "022 $a 2222-2227 | 245 $a Waves"]
   expect listing(records)
     == ["Own (no ISSN)", "Print: v.1", "Tides (ISSN 1111-1119)", "Waves (ISSN 2222-2227)"]
   expect reviewed(records)[0] == [
@@ -101,7 +99,7 @@ test "a tied record's undated volumes are quoted if its title may have started a
 }
 
 test "a parent's embargo applies to its holdings records, and theirs to no other record" {
-  records: List<Str> = [
+  records: List<Text> = [
     "{tides} | 506 $a 12 months",
     "004 b1 | 856 $3 1997- | 866 $a v.1",
     "004 b1 | 856 $3 1998- | 506 $a 5 years",
@@ -138,15 +136,9 @@ test "what's in a statement's own field, or in captions, stays within its record
 }
 
 type Id = a | b | c
-
-table Number | issn: Str {
-  one        | "1111-1119"
-  two        | "2222-2227"
-  three      | "3333-3335"
-}
-
+type Few = Int where 0 <= it < 3
 type Status = current | corrected | new | deleted
-data Sketch { status: Status, id: Id?, own: Number?, parent: Id?, later: Number? }
+data Sketch { status: Status, id: Id?, own: Few?, parent: Id?, later: Few? }
 
 fn Sketch.is_holdings_record(self) -> Bool { @parent is not none and @own is none }
 
@@ -157,8 +149,11 @@ fn Sketch.record(self, index: Int) -> Serial {
   var fields = volume_field(index)
   if @id is some(id) { fields.add("| 001 {id.name}") }
   if @parent is some(id) { fields.add("| 004 {id.name}") }
-  if @own is some(number) { fields.add("| 022 $a {number.issn}") }
-  if @later is some(number) { fields.add("| 785 0 $x {number.issn} | 780 0 $x 1111-1119") }
+  if @own is some(number) { fields.add("| 022 $a {issns[number]}") }
+  if @later is some(number) {
+    fields.add("| 785 0 $x {issns[number]} | 780 0 $x 1111-1119")
+  }
+
   var record = helpers.record(fields)
   record.leader = "00000{@status.name}"
   Serial.of(record, field_map.parse(sample_map), "{index}")
