@@ -111,8 +111,6 @@ fn values(field: Field, codes: Str) -> List<Text> {
   Selector { tag: field.tag, codes }.values(field)
 }
 
-pub fn notes(field: Field) -> List<Text> { values(field, "xz") }
-
 // Returns what says which issues a field is about, even if it can't be read.
 pub fn subject(field: Field) -> List<Text> {
   numbers = values(field, "a")

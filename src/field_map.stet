@@ -74,6 +74,24 @@ pub fn HoldingFields.is_captions(self, tag: Str) -> Bool {
   @coded is some(coded) and tag == coded.captions
 }
 
+pub fn HoldingFields.is_place(self, field: Field) -> Bool {
+  @place is some(place) and place.tag == field.tag
+}
+
+// Whether each statement names its own place, as a link does.
+pub fn HoldingFields.has_place_in_statement(self) -> Bool {
+  @place is some(place) and @is_statement(place.tag)
+}
+
+// A coded field's $x and $z are notes, whatever the map.
+pub fn HoldingFields.notes_in(self, field: Field) -> List<Text> {
+  mapped = @notes.flat_map(note => note.values(field))
+  if not @is_coded(field.tag) { return mapped }
+  mapped + Selector { tag: field.tag, codes: "xz" }.values(field)
+}
+
+pub fn HoldingFields.has_note(self, field: Field) -> Bool { not @notes_in(field).is_empty() }
+
 pub data FieldMap {
   id: Selector? = none,
   belongs_to: Selector? = none,  // Where a holdings record gives its parent's id.
@@ -108,6 +126,10 @@ FieldMap is Json
 
 // Unknown names are refused, since a misspelled "embargo" would offer issues that are withheld.
 pub fn parse(source: [u8]) -> FieldMap { json.decode_strict<FieldMap>(source) }
+
+pub fn FieldMap.is_statement(self, tag: Str) -> Bool {
+  @holdings.any(fields => fields.is_statement(tag))
+}
 
 // Returns the fields in which a record says whose it is. A whole field counts even if it's blank.
 pub fn FieldMap.parent_fields(self, record: Record) -> List<Field> {

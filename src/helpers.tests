@@ -8,6 +8,7 @@ import ./ties
 
 pub const sample_map: Str = embed "../sample/map.json"
 pub const today = Date { year: 2027, month: 1, day: 8 }
+pub const monthly = "853 $8 1 $a v. $b no. $i (year) $j (month)"
 
 // These are valid ISSNs, for a test to draw from.
 pub table Number | issn: Str {
@@ -46,6 +47,21 @@ pub fn record(fields: Str) -> Record {
 // Applies the sample's map to such a record.
 pub fn serial(fields: Str) -> Serial {
   Serial.of(record(fields), field_map.parse(sample_map), "a record")
+}
+
+// Returns the record's counted holdings.
+pub fn holding_lines(fields: Str) -> List<Text> {
+  serial(fields).holdings.map(holding => "{holding}")
+}
+
+// Returns why each of the record's other holdings is quoted.
+pub fn reasons(fields: Str) -> List<Text> {
+  serial(fields).unread_holdings.map(holding => holding.quote.reason)
+}
+
+// Returns the counted holdings, and then the quoted ones.
+pub fn lines_of(read: Serial) -> List<Text> {
+  read.holdings.map(holding => "{holding}") + read.unread_holdings.map(holding => "{holding}")
 }
 
 // Reads such records as the program does, and calls each by its index.

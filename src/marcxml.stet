@@ -8,6 +8,9 @@ pub data Field { tag: Text, second_indicator: Text = " ", subfields: List<Subfie
 
 pub data Record { leader: Text = "", fields: List<Field> }
 
+// A link is a field that gives an online address.
+pub const link_tag = "856"
+
 pub data NotMarcxml { reason: Text }
 
 pub port Marcxml {

@@ -1,11 +1,11 @@
 // Applies the map of fields to one record.
-import unicode
 import ./coded { Counted }
 import ./embargoes { Embargo }
 import ./field_map { FieldMap, HoldingFields, Selector, TitleChangeFields }
 import ./holdings { Holding }
 import ./issns { Issn }
-import ./marcxml { Field, Record }
+import ./marcxml { Field, Record, link_tag }
+import ./places { Place, Places }
 import ./runs { Run }
 import ./statements
 
@@ -68,7 +68,6 @@ pub data Serial {
 
 type Unread { reason: Text }
 
-const link_tag = "856"
 const no_statement = "it doesn't say what's held"
 const no_year = "it has no year, and its title changed without a new ISSN"
 
@@ -77,12 +76,12 @@ const no_year = "it has no year, and its title changed without a new ISSN"
 fn is_qualifier(field: Field, fields: HoldingFields) -> Bool {
   if fields.is_statement(field.tag) { return false }
   (fields.embargo is some(embargo) and not embargo.values(field).is_empty())
-    or has_note(field, fields)
+    or fields.has_note(field)
 }
 
 // Whether the field has a note that one of the record's links takes.
 fn is_note_on_link(field: Field, record: Record, fields: HoldingFields) -> Bool {
-  has_note(field, fields)
+  fields.has_note(field)
     and (field.tag == link_tag
       or (fields.is_statement(link_tag) and record.fields.any(link => link.tag == link_tag)))
 }
@@ -119,67 +118,6 @@ type Context {
   restrictions: List<Restriction>,
   corrections: List<Correction>,
   has_several_titles: Bool,
-}
-
-// Whether a place comes before all the statements and fields with this tag, and no two places are
-// listed together.
-fn is_alternating(record: Record, tag: Str, fields: HoldingFields) -> Bool {
-  var follows_place: Bool? = none
-  for field in record.fields {
-    if is_place(field, fields) {
-      if follows_place == true { return false }
-      follows_place = true
-    } else if field.tag == tag or fields.is_statement(field.tag) {
-      if follows_place is none { return false }
-      follows_place = false
-    }
-  }
-
-  true
-}
-
-// Returns the fields that may give the place of the holding at `index`. It belongs to the one
-// before it, unless the record lists all its places together, which loses that connection.
-fn place_fields(record: Record, index: Size, fields: HoldingFields) -> List<Field> {
-  place = fields.place else return []
-  holding = record.fields[index]
-  if place.tag == holding.tag or fields.is_statement(place.tag) { return [holding] }
-
-  first = record.fields.find_where(field => field.tag == place.tag) else return []
-  if record.fields.find_last_where(field => field.tag == place.tag) == first {
-    return [record.fields[first]]
-  }
-
-  if is_alternating(record, holding.tag, fields)
-      and record.fields[..index].last_where(field => field.tag == place.tag) is some(nearest) {
-    return [nearest]
-  }
-
-  place.fields(record)
-}
-
-// Whether the place at `index` may have no statement of its own.
-fn is_bare_place(record: Record, index: Size, fields: HoldingFields) -> Bool {
-  place_tag = record.fields[index].tag
-  next = record.fields[index + 1..].first_where(
-    field => field.tag == place_tag or fields.is_statement(field.tag)
-  )
-  if next is some(field) and fields.is_statement(field.tag) { return false }
-
-  // Places may also be listed together, or each after its statement.
-  tags = record.fields
-    .map(field => field.tag)
-    .filter(tag => tag == place_tag or fields.is_statement(tag))
-  place_count = tags.count(tag => tag == place_tag)
-  is_paired_otherwise = tags[0] != place_tag or tags[..place_count].all(tag => tag == place_tag)
-  not is_paired_otherwise or place_count > tags.size - place_count
-}
-
-fn place_text(places: [Field], fields: HoldingFields) -> Text {
-  place = fields.place else return fields.format
-  names = places.map(field => place.values(field).join(", "))
-  choices = Set.of(names).keys().filter(name => not name.is_empty()).join(" or ")
-  if choices.is_empty() { fields.format } else { "{fields.format} ({choices})" }
 }
 
 fn parse_embargo(text: Str) -> Embargo? {
@@ -256,7 +194,7 @@ fn spans_named_in(field: Field, fields: HoldingFields, captions: [Field]) -> Lis
 }
 
 fn is_only_a_note(field: Field, fields: HoldingFields, captions: [Field]) -> Bool {
-  has_note(field, fields)
+  fields.has_note(field)
     and wording_of(field, fields, captions).is_empty()
     and (not fields.is_coded(field.tag) or coded.subject(field).is_empty())
 }
@@ -266,9 +204,10 @@ fn corrections_in(
   index: Size,
   fields: HoldingFields,
   captions: [Field],
+  find_place: fn() -> Place,
 ) -> List<Correction> {
   field = record.fields[index]
-  notes = notes_in(field, fields)
+  notes = fields.notes_in(field)
   runs: List<Run> = read_runs(field, fields, captions) catch _ { [] }
   if runs.is_empty() {
     if is_only_a_note(field, fields, captions) or has_word_for_gaps(field) { return [:anything] }
@@ -276,7 +215,7 @@ fn corrections_in(
     return []
   }
 
-  place = place_text(place_fields(record, index, fields), fields)
+  place = find_place().name
   spans = {
     own = if runs.is_empty() { spans_named_in(field, fields, captions) } else { runs }
     own + notes.flat_map(note => statements.spans_named_in(note))
@@ -289,11 +228,18 @@ fn corrections_in(
 
 // Catalogers may put "Lacks v.3" in a field of its own, beside the range that it corrects. But
 // fields that each name their own place, as links do, say nothing about each other.
-fn find_corrections(record: Record, fields: HoldingFields, captions: [Field]) -> List<Correction> {
-  if fields.place is some(place) and fields.is_statement(place.tag) { return [] }
+fn find_corrections(
+  record: Record,
+  fields: HoldingFields,
+  captions: [Field],
+  place_of: fn(Size) -> Place,
+) -> List<Correction> {
+  if fields.has_place_in_statement() { return [] }
   var found = List<Correction>()
   for index, field in record.fields {
-    if fields.is_statement(field.tag) { found += corrections_in(record, index, fields, captions) }
+    if fields.is_statement(field.tag) {
+      found += corrections_in(record, index, fields, captions, () => place_of(index))
+    }
   }
 
   found
@@ -304,31 +250,31 @@ fn Context.of(
   fields: HoldingFields,
   limits: Limits,
   has_several_titles: Bool,
+  place_of: fn(Size) -> Place,
 ) -> Context {
   captions = record.fields.filter(field => fields.is_captions(field.tag))
   Context {
     captions,
     qualifiers: limits.qualifiers.filter(field => is_qualifier(field, fields)),
     restrictions: limits.restrictions,
-    corrections: find_corrections(record, fields, captions),
+    corrections: find_corrections(record, fields, captions, place_of),
     has_several_titles,
   }
 }
 
 fn read_holding(
   field: Field,
-  place: Str,
-  may_be_online: Bool,
+  place: Place,
   fields: HoldingFields,
   context: Context,
   may_have_restarted: Bool,
 ) -> Holding {
   runs = read_runs(field, fields, context.captions)
-  if has_note(field, fields) or context.qualifiers.any(other => has_note(other, fields)) {
+  if fields.has_note(field) or context.qualifiers.any(other => fields.has_note(other)) {
     fail Unread { reason: "it has a note, which may leave out some issues" }
   }
 
-  if context.corrections.any(correction => correction.may_change(place, runs)) {
+  if context.corrections.any(correction => correction.may_change(place.name, runs)) {
     fail Unread { reason: "another field may say that some issues are missing" }
   }
 
@@ -341,11 +287,11 @@ fn read_holding(
     fail Unread { reason: "it may belong to more than one title" }
   }
 
-  holding = Holding { place, runs, embargo }
+  holding = Holding { place: place.name, runs, embargo }
   if may_have_restarted and holding.has_undated_volume() { fail Unread { reason: no_year } }
 
   // A link gives its own terms, but any other statement at an online place may be about any link.
-  if may_be_online
+  if place.may_be_online
       and field.tag != link_tag
       and not context.restrictions.all(restriction => restriction.is_met_by(embargo)) {
     fail Unread { reason: "it may be online, and under an embargo" }
@@ -377,108 +323,19 @@ fn Serial.use(edit self, take reading: Reading) {
   @unread_holdings = take reading.unread_holdings
 }
 
-fn is_place(field: Field, fields: HoldingFields) -> Bool {
-  fields.place is some(place) and place.tag == field.tag
-}
-
-fn notes_in(field: Field, fields: HoldingFields) -> List<Text> {
-  mapped = fields.notes.flat_map(note => note.values(field))
-  if fields.is_coded(field.tag) { mapped + coded.notes(field) } else { mapped }
-}
-
-fn has_note(field: Field, fields: HoldingFields) -> Bool { not notes_in(field, fields).is_empty() }
-
-// Whether the place or note at `index` goes with a statement of this kind.
-fn has_statement(record: Record, index: Size, fields: HoldingFields) -> Bool {
-  if is_place(record.fields[index], fields) { return not is_bare_place(record, index, fields) }
-  record.fields.any(field => fields.is_statement(field.tag))
-}
-
-fn is_statement(field: Field, map: FieldMap) -> Bool {
-  map.holdings.any(fields => fields.is_statement(field.tag))
-}
-
-fn is_statement_besides_links(field: Field, map: FieldMap) -> Bool {
-  field.tag != link_tag and is_statement(field, map)
-}
-
-// Returns the kind of holding whose place or note is at `index`, if that has no statement.
-fn bare_kind(record: Record, index: Size, map: FieldMap) -> HoldingFields? {
-  field = record.fields[index]
-  if is_statement(field, map) { return none }
-  kinds = map.holdings.filter(fields => is_place(field, fields) or has_note(field, fields))
-  if kinds.any(fields => has_statement(record, index, fields)) { none } else { kinds.first() }
-}
-
-fn is_online_place(field: Field, map: FieldMap) -> Bool {
-  names = map.holdings.filter_map(fields => (try fields.place).values(field).first())
-  names.any(name => map.online_places.any(online => unicode.equals_no_case(name, online)))
-}
-
-fn is_shelf(field: Field, fields: HoldingFields, map: FieldMap) -> Bool {
-  is_place(field, fields) and not is_online_place(field, map)
-}
-
-fn only_says_online(field: Field, map: FieldMap) -> Bool {
-  is_online_place(field, map) and map.holdings.all(fields => not has_note(field, fields))
-}
-
-// Whether one of the record's links is counted or quoted as a holding.
-fn has_online_holding(record: Record, map: FieldMap) -> Bool {
-  any index, field in record.fields {
-    field.tag == link_tag
-      and (is_statement(field, map)
-        or map.other_holdings.has(link_tag)
-        or (bare_kind(record, index, map) is not none and not only_says_online(field, map)))
-  }
-}
-
-// A place or a note with no statement still says that the library has something, unless it only
-// says what the record's link does.
-fn quote_if_bare(record: Record, index: Size, map: FieldMap) -> UnreadHolding? {
-  field = record.fields[index]
-  kind = try bare_kind(record, index, map)
-  if only_says_online(field, map) and has_online_holding(record, map) { return none }
-
-  quote = Quote { text: "{field}", reason: no_statement }
-  UnreadHolding { place: place_text(place_fields(record, index, kind), kind), quote }
-}
-
-// Returns the one shelf that's listed with online places, before the record's only statement
-// besides links.
-fn shelf_among_online_places(record: Record, map: FieldMap) -> Field? {
-  first = try record.fields.find_where(field => is_statement_besides_links(field, map))
-  (before, after) = (record.fields[..first], record.fields[first + 1..])
-  if after.any(field => is_statement_besides_links(field, map)) { return none }
-
-  kind = try map.holdings.first_where(fields => fields.is_statement(record.fields[first].tag))
-  if before.count(field => is_place(field, kind)) < 2
-      or after.any(field => is_shelf(field, kind, map)) {
-    return none
-  }
-
-  if before.filter(field => is_shelf(field, kind, map)) is [shelf] { shelf } else { none }
-}
-
 // There's a context for each of the map's kinds of holding.
 fn has_counted_link(
   record: Record,
   map: FieldMap,
+  places: Places,
   contexts: [Context],
   may_have_restarted: Bool,
 ) -> Bool {
   for index, field in record.fields {
     for kind, fields in map.holdings {
       if field.tag != link_tag or not fields.is_statement(link_tag) { continue }
-      place = place_text(place_fields(record, index, fields), fields)
-      _ = read_holding(
-        field,
-        place,
-        may_be_online: true,
-        fields,
-        contexts[kind],
-        may_have_restarted,
-      ) catch _ {
+      place = places.of_statement(index, kind)
+      _ = read_holding(field, place, fields, contexts[kind], may_have_restarted) catch _ {
         continue
       }
 
@@ -492,32 +349,31 @@ fn has_counted_link(
 fn Reading.of(
   record: Record,
   map: FieldMap,
+  take places: Places,
   contexts: [Context],
   may_have_restarted: Bool,
 ) -> Reading {
   // A counted link says what the online places have, so the other statement is the shelf's.
-  var shelf = shelf_among_online_places(record, map)
-  if shelf is not none and not has_counted_link(record, map, contexts, may_have_restarted) {
-    shelf = none
+  if places.shelf_among_online_places() is some(shelf)
+      and has_counted_link(record, map, places, contexts, may_have_restarted) {
+    places.choose_shelf(shelf)
   }
 
   var counted = List<Counted>(), unread = List<UnreadHolding>()
   for index, field in record.fields {
     for kind, fields in map.holdings {
       if not fields.is_statement(field.tag) { continue }
-      places = if shelf is some(only) and is_place(only, fields) and field.tag != link_tag {
-        [copy only]
-      } else {
-        place_fields(record, index, fields)
-      }
-
-      (place, context) = (place_text(places, fields), contexts[kind])
-      is_online = places.any(each => is_online_place(each, map))
-      holding = read_holding(field, place, is_online, fields, context, may_have_restarted) catch e {
+      (place, context) = (places.of_statement(index, kind), contexts[kind])
+      holding = read_holding(field, place, fields, context, may_have_restarted) catch e {
         text = quote_holding(field, fields, context.qualifiers)
         statement = wording_of(field, fields, context.captions).join(", ")
         runs: List<Run> = statements.parse(statement) catch _ { [] }
-        unread.push(UnreadHolding { place, quote: Quote { text, reason: e.reason }, runs })
+        unread.push(UnreadHolding {
+          place: place.name,
+          quote: Quote { text, reason: e.reason },
+          runs,
+        })
+
         continue
       }
 
@@ -525,8 +381,9 @@ fn Reading.of(
       counted.push(Counted { holding, link: number.map(text => (kind, text)) })
     }
 
-    if shelf?.tag != field.tag and quote_if_bare(record, index, map) is some(bare) {
-      unread.push(bare)
+    if places.of_bare_field(index) is some(place) {
+      quote = Quote { text: "{field}", reason: no_statement }
+      unread.push(UnreadHolding { place: place.name, quote })
     }
 
     if map.other_holdings.any(tag => tag == field.tag) {
@@ -540,15 +397,23 @@ fn Reading.of(
 
 // `limits` has the record's own, and any parent's.
 pub fn Serial.add_holdings(edit self, record: Record, map: FieldMap, limits: Limits) {
-  contexts = map.holdings.map(
-    fields => Context.of(record, fields, limits, has_several_titles: @parents.size > 1)
-  )
+  places = Places.of(record, map)
+  contexts = List.filled_by(map.holdings.size, kind => {
+    has_several_titles = @parents.size > 1
+    Context.of(
+      record,
+      map.holdings[kind],
+      limits,
+      has_several_titles,
+      index => places.of_statement(index, kind),
+    )
+  })
 
   // The two readings only differ if a holding lacks a year.
-  strict = Reading.of(record, map, contexts, may_have_restarted: true)
+  strict = Reading.of(record, map, places, contexts, may_have_restarted: true)
   if strict.unread_holdings.any(holding => holding.quote.reason == no_year) {
     @if_restarted = strict
-    @use(Reading.of(record, map, contexts, may_have_restarted: false))
+    @use(Reading.of(record, map, places, contexts, may_have_restarted: false))
   } else {
     @use(strict)
   }
