@@ -6,9 +6,10 @@ import text_search
 import ./formats { Relations }
 import ./holdings { Holding }
 import ./issns { Issn }
+import ./quotes { UnreadHolding }
 import ./reachability { graph_of, leads_to, reachable }
 import ./runs { Run }
-import ./serials { Serial, TitleLink, UnreadHolding }
+import ./serials { Serial, TitleLink }
 
 // A title has no records if it's only known from another's title change.
 pub data Title { names: List<Text>, issns: List<Issn>, records: List<Serial> = [] }

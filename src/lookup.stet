@@ -5,7 +5,7 @@ import ./holdings { Holding, Verdict }
 import ./issns { Issn }
 import ./journals { Journal, Title, name_key }
 import ./points { Point }
-import ./serials { UnreadHolding }
+import ./quotes { UnreadHolding }
 
 pub data Answer { is_available: Bool = false, paragraphs: List<List<Text>> }
 

@@ -1,30 +1,14 @@
 // Applies the map of fields to one record.
 import ./coded { Counted }
-import ./embargoes { Embargo }
 import ./field_map { FieldMap, HoldingFields, Selector, TitleChangeFields }
 import ./holdings { Holding }
 import ./issns { Issn }
+import ./limits { Limits, embargo_of }
 import ./marcxml { Field, Record, link_tag }
 import ./places { Place, Places }
+import ./quotes { Quote, Unread, UnreadHolding, no_statement }
 import ./runs { Run }
 import ./statements
-
-// What a record says, in its own words, and why it couldn't be used.
-pub data Quote { text: Text, reason: Text }
-
-// It has runs if its statement can be read. They show when its title came out, and not what's held.
-pub data UnreadHolding { place: Text, quote: Quote, runs: List<Run> = [] }
-
-pub UnreadHolding is Shown {
-  fn text(self) -> Text { "{@place}, not interpreted: \"{@quote.text}\"" }
-}
-
-// Something that may withhold issues online. A link's note, or an embargo that isn't understood,
-// may withhold any.
-pub type Restriction = embargo(Embargo) | unknown
-
-// What a record says that reaches beyond one field, and into its holdings records too.
-pub data Limits { qualifiers: List<Field> = [], restrictions: List<Restriction> = [] }
 
 // One way to divide a record's holdings into those that are counted and those that are quoted.
 pub data Reading { holdings: List<Holding>, unread_holdings: List<UnreadHolding> }
@@ -53,7 +37,7 @@ pub data Serial {
   holdings: List<Holding> = [],
   unread_holdings: List<UnreadHolding> = [],
   if_restarted: Reading? = none,  // This waits for `quote_undated_holdings`.
-  limits: Limits = Limits {},     // These are only kept if the map ties records.
+  limits: Limits? = none,         // These are only kept if the map ties records.
   indexes: List<Field> = [],
   related_links: List<Field> = [],
   unused_links: List<Quote> = [],
@@ -66,75 +50,15 @@ pub data Serial {
   is_matched: Bool = false,  // Whether a holdings record gives this one's id.
 }
 
-type Unread { reason: Text }
-
-const no_statement = "it doesn't say what's held"
 const no_year = "it has no year, and its title changed without a new ISSN"
-
-// Whether the field has an embargo or a note for all holdings of this kind. One that's in a
-// statement's field is only about that statement.
-fn is_qualifier(field: Field, fields: HoldingFields) -> Bool {
-  if fields.is_statement(field.tag) { return false }
-  (fields.embargo is some(embargo) and not embargo.values(field).is_empty())
-    or fields.has_note(field)
-}
-
-// Whether the field has a note that one of the record's links takes.
-fn is_note_on_link(field: Field, record: Record, fields: HoldingFields) -> Bool {
-  fields.has_note(field)
-    and (field.tag == link_tag
-      or (fields.is_statement(link_tag) and record.fields.any(link => link.tag == link_tag)))
-}
-
-fn restriction_in(embargo: Str) -> Restriction? {
-  limit = parse_embargo(embargo) catch _ { return :unknown }
-  :embargo((try limit).in_months())
-}
-
-fn Restriction.is_met_by(self, taken: Embargo?) -> Bool {
-  self is :embargo(embargo) and embargo == taken.map(own => own.in_months())
-}
-
-pub fn Limits.of(record: Record, map: FieldMap, inherited: Limits) -> Limits {
-  var restrictions = Set.of(inherited.restrictions)
-  for fields in map.holdings {
-    if record.fields.any(field => is_note_on_link(field, record, fields))
-        or inherited.qualifiers.any(field => is_note_on_link(field, record, fields)) {
-      restrictions.add(:unknown)
-    }
-
-    selector = fields.embargo else continue
-    restrictions.extend(selector.all_values(record).filter_map(text => restriction_in(text)))
-  }
-
-  own = record.fields.filter(field => map.holdings.any(fields => is_qualifier(field, fields)))
-  Limits { qualifiers: own + inherited.qualifiers, restrictions: restrictions.keys() }
-}
 
 // What other fields say about a record's holdings of one kind.
 type Context {
   captions: List<Field>,
   qualifiers: List<Field>,
-  restrictions: List<Restriction>,
+  limits: Limits,
   corrections: List<Correction>,
   has_several_titles: Bool,
-}
-
-fn parse_embargo(text: Str) -> Embargo? {
-  match embargoes.parse(text) {
-    none => fail Unread { reason: "its embargo isn't understood" }
-    some(:days(0) | :months(0) | :years(0)) => none
-    some(embargo) => embargo
-  }
-}
-
-fn read_embargo(field: Field, fields: HoldingFields, qualifiers: [Field]) -> Embargo? {
-  selector = try fields.embargo
-  match selector.values(field) + qualifiers.flat_map(other => selector.values(other)) {
-    [] => none
-    [text] => parse_embargo(text)
-    else => fail Unread { reason: "it has more than one embargo" }
-  }
 }
 
 fn statement_in(field: Field, fields: HoldingFields, captions: [Field]) -> Text {
@@ -255,8 +179,8 @@ fn Context.of(
   captions = record.fields.filter(field => fields.is_captions(field.tag))
   Context {
     captions,
-    qualifiers: limits.qualifiers.filter(field => is_qualifier(field, fields)),
-    restrictions: limits.restrictions,
+    qualifiers: limits.qualifiers_of(fields),
+    limits,
     corrections: find_corrections(record, fields, captions, place_of),
     has_several_titles,
   }
@@ -278,7 +202,7 @@ fn read_holding(
     fail Unread { reason: "another field may say that some issues are missing" }
   }
 
-  embargo = read_embargo(field, fields, context.qualifiers)
+  embargo = embargo_of(field, fields, context.qualifiers)
   if embargo is not none and runs.any(run => run.has_undated_end()) {
     fail Unread { reason: "it has an embargo, but no year to apply it to" }
   }
@@ -291,9 +215,7 @@ fn read_holding(
   if may_have_restarted and holding.has_undated_volume() { fail Unread { reason: no_year } }
 
   // A link gives its own terms, but any other statement at an online place may be about any link.
-  if place.may_be_online
-      and field.tag != link_tag
-      and not context.restrictions.all(restriction => restriction.is_met_by(embargo)) {
+  if place.may_be_online and field.tag != link_tag and not context.limits.are_met_by(embargo) {
     fail Unread { reason: "it may be online, and under an embargo" }
   }
 
@@ -541,7 +463,7 @@ pub fn Serial.of(take record: Record, map: FieldMap, position: Str) -> Serial {
   serial.earlier = serial.read_changes(record, map.earlier_title)
   serial.later = serial.read_changes(record, map.later_title)
   serial.unfollowed = Unfollowed.of(record, map)
-  limits = Limits.of(record, map, inherited: Limits {})
+  limits = Limits.of(record, map)
   serial.add_holdings(record, map, limits)
   if map.belongs_to is not none { serial.limits = limits }
   serial

@@ -1,7 +1,9 @@
 // Ties each holdings record to its parent, which is the journal's record with the id that it gives.
 import ./field_map { FieldMap }
 import ./journals
-import ./serials { Limits, Quote, Serial }
+import ./limits { Limits }
+import ./quotes { Quote }
+import ./serials { Serial }
 
 fn may_be_parent(record: Serial) -> Bool {
   not record.is_deleted and record.waiting is none and not record.id.is_empty()
@@ -77,7 +79,7 @@ pub fn resolve(take records: List<Serial>, map: FieldMap) -> List<Serial> {
 
     for other in matches { records[other].is_matched = true }
     parents = first_of_each_title(matches, titles)
-    var inherited = Limits {}
+    var inherited: Limits? = none
     match parents {
       [] => records[index].quote_unusable_changes(record, map)
       [parent] => {
