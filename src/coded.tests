@@ -194,7 +194,7 @@ fn offers(read: Serial) -> List<Set<Text>> {
   List.filled_by(36, position => {
     [volume, issue, year, month] = numbers_at(position)
     cited = Point { numbering: Numbering { volume, issue }, period: points.Period.of(year, month) }
-    available = read.holdings.filter(holding => holding.verdict(cited, today) is :available)
+    available = read.reading.holdings.filter(holding => holding.verdict(cited, today) is :available)
     Set.of(available.map(holding => holding.place))
   })
 }
@@ -216,7 +216,8 @@ test "coded holdings offer just the issues that they would if written out" (
   }
 
   expect offers(both[0]) == offers(both[1])
-  quoted =
-    both.map(read => read.unread_holdings.map(holding => (holding.place, holding.quote.reason)))
+  quoted = both.map(
+    read => read.reading.unread_holdings.map(holding => (holding.place, holding.quote.reason))
+  )
   expect quoted[0] == quoted[1]
 }

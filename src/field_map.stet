@@ -70,8 +70,9 @@ pub fn HoldingFields.is_coded(self, tag: Str) -> Bool {
   @coded is some(coded) and tag == coded.values
 }
 
-pub fn HoldingFields.is_captions(self, tag: Str) -> Bool {
-  @coded is some(coded) and tag == coded.captions
+pub fn HoldingFields.captions_in(self, record: Record) -> List<Field> {
+  coded = @coded else return []
+  record.fields.filter(field => field.tag == coded.captions)
 }
 
 pub fn HoldingFields.is_place(self, field: Field) -> Bool {

@@ -51,17 +51,18 @@ pub fn serial(fields: Str) -> Serial {
 
 // Returns the record's counted holdings.
 pub fn holding_lines(fields: Str) -> List<Text> {
-  serial(fields).holdings.map(holding => "{holding}")
+  serial(fields).reading.holdings.map(holding => "{holding}")
 }
 
 // Returns why each of the record's other holdings is quoted.
 pub fn reasons(fields: Str) -> List<Text> {
-  serial(fields).unread_holdings.map(holding => holding.quote.reason)
+  serial(fields).reading.unread_holdings.map(holding => holding.quote.reason)
 }
 
 // Returns the counted holdings, and then the quoted ones.
 pub fn lines_of(read: Serial) -> List<Text> {
-  read.holdings.map(holding => "{holding}") + read.unread_holdings.map(holding => "{holding}")
+  read.reading.holdings.map(holding => "{holding}")
+    + read.reading.unread_holdings.map(holding => "{holding}")
 }
 
 // Reads such records as the program does, and calls each by its index.

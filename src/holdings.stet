@@ -52,8 +52,6 @@ fn excludes(run: Run, cited: Point) -> Bool {
   cited.is_before(run.first) or (run.last is some(last) and last.is_before(cited))
 }
 
-pub fn Holding.has_undated_volume(self) -> Bool { @runs.any(run => run.has_undated_volume()) }
-
 fn is_over_by(period: Period?, month: Month) -> Bool {
   period is some(known) and known.last <= month
 }

@@ -22,12 +22,14 @@ pub fn name_key(name: Str) -> Text {
   text_search.fold(name).words().list().join(" ").trim_suffix(".")
 }
 
-pub fn Title.holdings(self) -> List<Holding> { @records.flat_map(record => record.holdings) }
+pub fn Title.holdings(self) -> List<Holding> {
+  @records.flat_map(record => record.reading.holdings)
+}
 
 pub fn Title.runs(self) -> List<Run> { @holdings().flat_map(holding => holding.runs) }
 
 pub fn Title.unread_holdings(self) -> List<UnreadHolding> {
-  @records.flat_map(record => record.unread_holdings)
+  @records.flat_map(record => record.reading.unread_holdings)
 }
 
 // Returns the runs of each holding, whether it's counted or quoted.
@@ -50,7 +52,8 @@ pub type Journal { pub readonly titles: List<Title>, changes: List<(Int, Int)> }
 pub fn Journal.name(self) -> Text { @titles[@titles.size - 1].name() }
 
 pub spec fn Journal.has_holding(self, index: Size, holding: Holding) -> Bool {
-  @titles.get(index) is some(title) and any record in title.records { record.holdings.has(holding) }
+  @titles.get(index) is some(title)
+    and any record in title.records { record.reading.holdings.has(holding) }
 }
 
 // Whether `other` is this title, or is reached from it by changes that all go forward or all go

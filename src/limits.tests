@@ -54,15 +54,15 @@ test "a statement is counted unless it may be online, and its record or parent l
   ]) else panic("two records were read")
 
   is_limited = [own[0], own[1], parents].any(terms => terms?.may_withhold else false)
-  quoted = tied.unread_holdings.filter(holding => holding.quote.text == statement)
+  quoted = tied.reading.unread_holdings.filter(holding => holding.quote.text == statement)
   expect quoted.size == layout.may_be_online.count(is_online => is_online and is_limited)
   expect quoted.all(holding => holding.quote.reason == may_be_online)
-  expect tied.holdings.any(holding => holding.place.starts_with("Print"))
+  expect tied.reading.holdings.any(holding => holding.place.starts_with("Print"))
     == (quoted.size < layout.may_be_online.size)
 }
 
 fn print_reasons(records: [Text], map: Str) -> List<Text> {
-  read = helpers.read_all(records, map).flat_map(record => record.unread_holdings)
+  read = helpers.read_all(records, map).flat_map(record => record.reading.unread_holdings)
   read.filter(holding => holding.place.starts_with("Print")).map(holding => holding.quote.reason)
 }
 
@@ -92,9 +92,10 @@ test "a link at an online place doesn't take another link's embargo" {
 
 test "a statement that may be online keeps any other reason that it has" {
   var read = serial("852 $b Internet | 866 $a v.1- | 866 $a v.2(1951)- | 856 $3 1997- $e 1 year")
-  expect read.unread_holdings.map(holding => holding.quote.reason) == [may_be_online, may_be_online]
+  expect read.reading.unread_holdings.map(holding => holding.quote.reason)
+    == [may_be_online, may_be_online]
   read.quote_undated_holdings()
-  expect read.unread_holdings.map(holding => holding.quote.reason)
+  expect read.reading.unread_holdings.map(holding => holding.quote.reason)
     == ["it has no year, and its title changed without a new ISSN", may_be_online]
   expect reasons("{online_range} $z Ask | 856 $3 1997- $e 1 year")
     == ["it has a note, which may leave out some issues"]

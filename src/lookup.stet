@@ -60,7 +60,7 @@ spec fn can_be_read(journal: Journal, citation: Citation, today: Date) -> Bool {
 spec fn is_quoted_in_line(journal: Journal, cited_title: Int, holding: UnreadHolding) -> Bool {
   any index, title in journal.titles {
     journal.is_in_line(cited_title, index)
-      and any record in title.records { record.unread_holdings.has(holding) }
+      and any record in title.records { record.reading.unread_holdings.has(holding) }
   }
 }
 

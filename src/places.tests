@@ -32,7 +32,7 @@ test "a place that's listed twice is named once" {
 
 test "a place with no statement is quoted" {
   place = "852 $b Main $h QH1 $z Library has v.1-40"
-  expect serial("{place} | 856 $3 1997-").unread_holdings.map(holding => "{holding}")
+  expect serial("{place} | 856 $3 1997-").reading.unread_holdings.map(holding => "{holding}")
     == ["Print (Main, QH1), not interpreted: \"{place}\""]
 }
 
@@ -43,7 +43,8 @@ test "a place isn't quoted if each may have its statement" {
     ("852 $b A | 852 $b B | 866 $a v.1 | 866 $a v.3", ""),
     ("866 $a v.1 | 852 $b A | 866 $a v.3 | 852 $b B", ""),
   )
-  expect serial(fields).unread_holdings.map(holding => holding.quote.text).join(" | ") == quoted
+  expect serial(fields).reading.unread_holdings.map(holding => holding.quote.text).join(" | ")
+    == quoted
 }
 
 type StatementCount = Int where 0 <= it <= 2
@@ -55,7 +56,7 @@ test "each copy that a record lists without a statement is quoted" (copies: List
     if count == 0 { expected.push("852 $b Room {number}") }
   }
 
-  expect serial(fields).unread_holdings.map(holding => holding.quote.text) == expected
+  expect serial(fields).reading.unread_holdings.map(holding => holding.quote.text) == expected
 }
 
 const map_with_shared_tags = """
@@ -83,8 +84,8 @@ test "every statement, place and note shows in a holding or a quote" (parts: Lis
   }
 
   read = Serial.of(Record { fields }, field_map.parse(map_with_shared_tags), "a record")
-  lines =
-    read.holdings.map(holding => "{holding}") + read.unread_holdings.map(holding => "{holding}")
+  lines = read.reading.holdings.map(holding => "{holding}")
+    + read.reading.unread_holdings.map(holding => "{holding}")
   expect fields.all(field => lines.any(line => line.contains(field.subfields[0].value)))
 }
 
@@ -117,7 +118,8 @@ test "a bare place is quoted unless it only says that the record's link is onlin
     if not (place.says_only_online and has_link) { expected.push(place.field) }
   }
 
-  quotes = serial(fields).unread_holdings.map(holding => holding.quote.text.replace("  ", " "))
+  quotes =
+    serial(fields).reading.unread_holdings.map(holding => holding.quote.text.replace("  ", " "))
   expect quotes.filter(quote => quote.starts_with("852")) == expected
 }
 
@@ -134,7 +136,7 @@ test "an online place is quoted unless the map names it, and has the link shown"
       "holdings": [\{"format": "Print", "statement": "866$a", "place": "852$b"}, {holdings}]}
     """)
   read = Serial.of(helpers.record("852 $b RÉSEAU | 856 $3 1997- $y Réseau"), map, "a record")
-  expect read.unread_holdings.map(holding => holding.quote.text[..3]).join(" ") == quoted
+  expect read.reading.unread_holdings.map(holding => holding.quote.text[..3]).join(" ") == quoted
 }
 
 // A shelf that's listed with online places.

@@ -6,7 +6,7 @@ fn problems(record: Serial) -> List<Text> {
   if record.is_deleted { return ["Not used, since it's marked as deleted."] }
 
   var lines = List<Text>()
-  for holding in record.unread_holdings {
+  for holding in record.reading.unread_holdings {
     lines.push("Not interpreted, since {holding.quote.reason}: \"{holding.quote.text}\"")
   }
 
@@ -22,7 +22,9 @@ fn problems(record: Serial) -> List<Text> {
     lines.push("It has no valid ISSN of its own.")
   }
 
-  if record.holdings.is_empty() and record.unread_holdings.is_empty() and not record.is_matched {
+  if record.reading.holdings.is_empty()
+      and record.reading.unread_holdings.is_empty()
+      and not record.is_matched {
     lines.push("It has no holdings.")
   }
 

@@ -1,4 +1,4 @@
-import ./helpers { holding_lines, monthly, reasons, serial }
+import ./helpers { holding_lines, monthly, serial }
 
 test "a record's id, title and ISSNs" {
   annals = serial(
@@ -8,32 +8,12 @@ test "a record's id, title and ISSNs" {
   expect annals.issns.map(issn => "{issn}") == ["1111-1119", "2222-2227"]
 }
 
-test "a statement in several subfields keeps the gap between them" {
-  expect holding_lines("866 $a v.1 $a v.7") == ["Print: v.1; v.7"]
-}
-
-test "a holding that can't be interpreted is quoted, and not used" {
-  fields = each(
-    "866 $a Scattered issues",
-    "866 $a v.1-10 $z Lacks v.3",
-    "866 $a v.1-10 | 852 $b Main $z Lacks v.3",
-    "856 $u https://journals.example/",
-    "856 $3 1997- $e varies",
-    "856 $3 1997- $e 1 year $e 5 years",
-    "856 $3 v.1-50 $e 1 year",
-    "863 $8 1.1 $a 1-10",
-  )
-  read = serial(fields)
-  expect read.holdings.is_empty()
-  expect read.unread_holdings.map(holding => holding.quote.text) == [fields]
-}
-
 test "a range isn't used if another field takes something out of it" {
   read = serial(
     "866 $a v.1-10 | "
       + each("866 $a Lacks v.3", "866 $z v.3 missing", "866 $a v.3 lost", "866 $z v.3 never came")
   )
-  expect read.holdings.is_empty() and read.unread_holdings.size == 2
+  expect read.reading.holdings.is_empty() and read.reading.unread_holdings.size == 2
   expect holding_lines("856 $3 v.1-10 | 856 $3 Incomplete") == ["Online: v.1 to v.10"]
 }
 
@@ -92,22 +72,6 @@ test "whatever a remark's words, it stops just the ranges at its place that may 
   }
 }
 
-table SampleField | text: Str             | is_holding: Bool {
-  print           | "866 $a v.1-10"       | true
-  vague           | "866 $a Some"         | true
-  online          | "856 $3 1997- $e P1Y" | true
-  coded           | "863 $a 1"            | true
-  supplement      | "864 $a 1"            | true
-  place           | "852 $b Main"         | false
-  noted_place     | "852 $b Annex $z Ask" | false
-}
-
-test "every holding is either read or quoted" (fields: List<SampleField>) {
-  read = serial("245 $a Annals" + fields.map(field => "|{field.text}").join(""))
-  quoted = read.unread_holdings.count(holding => not holding.quote.text.starts_with("852"))
-  expect read.holdings.size + quoted == fields.count(field => field.is_holding)
-}
-
 test "a plain title change with an ISSN is a link" {
   middle = serial("780 0 $t Old notes. $x 1111-1119 | 785 0 $x 2222-2227")
   expect middle.earlier.map(link => link.name) == ["Old notes"]
@@ -126,21 +90,6 @@ test "mergers, links by title alone and bad ISSNs are quoted, and not followed" 
   )
   expect read.earlier.is_empty() and read.later.is_empty() and read.issns.is_empty()
   expect read.unused_links.size == 1
-}
-
-test "a coded holding is quoted with the reason" {
-  (field, reason) = each(
-    ("863 $8 2.1 $a 1-5", "its coding isn't understood"),
-    ("863 4 $8 1.1 $a 6", "it lists issues that weren't published"),
-    ("863 4 $a 6", "it lists issues that weren't published"),
-    ("863 $8 1.1 $a 8-3", "a range ends before it starts"),
-    ("863 $8 1.1 $a 5 $i 1954 $j 06", "it can be read in more than one way"),
-    ("863 $8 1.1 $b 1-50", "its wording isn't understood"),
-    ("863 $8 1.1 $a 1-5 $x Check", "it has a note, which may leave out some issues"),
-    ("863 $8 1.1 $a 1-5 $z Damp", "it has a note, which may leave out some issues"),
-    ("852 $z Damp | 863 $8 1.1 $a 1-5", "it has a note, which may leave out some issues"),
-  )
-  expect holding_lines("{monthly} | {field}") == [] and reasons("{monthly} | {field}") == [reason]
 }
 
 test "notes and remarks reach among coded and written statements" {
@@ -193,32 +142,6 @@ test "notes and remarks reach among coded and written statements" {
 test "an unpublished volume whose number looks like a year stops its range" {
   expect holding_lines("{monthly} | 863 $8 1.1 $a 1900-2000 $i 2001-2005 | 863 4 $8 1.2 $a 1950")
     == []
-}
-
-test "coded holdings that share captions and a place are one, listed where the first is" {
-  fields = [
-    "{monthly} | 853 $8 2 $a v. | 852 $b Main",
-    "863 $8 1.1 $a 11-20 | 866 $a v.9 | 863 $8 2.1 $a 10 | 863 $8 1.2 $a 1-7",
-    "852 $b Annex | 863 $8 1.3 $a 21",
-    "852 $b Main | 863 $8 1.4 $a 8",
-  ]
-  expect holding_lines(fields.join("|")) == [
-    "Print (Main): v.1 to v.8; v.11 to v.20",
-    "Print (Main): v.9",
-    "Print (Main): v.10",
-    "Print (Annex): v.21",
-  ]
-}
-
-test "where numbering may restart, only the undated fields of a coded holding are quoted" {
-  var read = serial(
-    "{monthly} | 863 $8 1.1 $a 1 $i 1950 | 863 $8 1.2 $a 2 | 863 $8 1.3 $a 3 $i 1952 | 863 $8 1.4 $a 4 $i 1953"
-  )
-  expect read.holdings.map(holding => "{holding}") == ["Print: v.1 (1950) to v.4 (1953)"]
-  read.quote_undated_holdings()
-  expect read.holdings.map(holding => "{holding}")
-    == ["Print: v.1 (1950); v.3 (1952) to v.4 (1953)"]
-  expect read.unread_holdings.map(holding => holding.quote.text) == ["863 $8 1.2 $a 2"]
 }
 
 type Meaning = volume | year | neither | unknown

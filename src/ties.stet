@@ -91,7 +91,7 @@ pub fn resolve(take records: List<Serial>, map: FieldMap) -> List<Serial> {
 
     records[index].unused_links += unmatched
     records[index].parents = parents
-    records[index].add_holdings(record, map, Limits.of(record, map, inherited))
+    records[index].add_holdings(record, map, inherited)
   }
 
   records

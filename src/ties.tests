@@ -132,7 +132,8 @@ test "a parent's note with another tag applies to its holdings records, but its 
 test "what's in a statement's own field, or in captions, stays within its record" {
   parent = "{tides} | 866 $z Lacks v.3 | 863 $z Lost | 856 $3 1990- $e P1Y $z Ask | 853 $8 1 $a v."
   tied = read_all([parent, "004 b1 | 866 $a v.1-5 | 856 $3 1997- | 863 $8 1.1 $a 9"])[1]
-  expect tied.holdings.map(holding => "{holding}") == ["Print: v.1 to v.5", "Online: 1997 onward"]
+  expect tied.reading.holdings.map(holding => "{holding}")
+    == ["Print: v.1 to v.5", "Online: 1997 onward"]
 }
 
 type Id = a | b | c
