@@ -5,8 +5,9 @@ import ./field_map { Selector }
 import ./holdings { Holding }
 import ./issues { Issue }
 import ./marcxml { Field }
-import ./runs { Run }
+import ./runs
 import ./statements
+import ./words
 
 type Caption = volume | issue | year | month | season
 
@@ -43,8 +44,8 @@ fn linked_captions(field: Field, candidates: [Field]) -> Field? {
 
 fn caption_of(code: Str, captions: Field) -> Caption? {
   text = (try only_value(captions, code)).lower_ascii()
-  if statements.volume_captions.has(text.trim_suffix(".")) { return :volume }
-  if statements.issue_captions.has(text.trim_suffix(".")) { return :issue }
+  if words.volume_captions.has(text.trim_suffix(".")) { return :volume }
+  if words.issue_captions.has(text.trim_suffix(".")) { return :issue }
   match text {
     "(year)" => :year
     "(month)" => :month
@@ -72,9 +73,9 @@ fn words_for(value: Str, caption: Caption) -> Text? {
 }
 
 // Writes one end of a range, such as "v.1:no.2(1950:April)".
-fn end_text(words: Map<Caption, Text>) -> Text {
-  numbering = [Caption.volume, :issue].filter_map(caption => words.get(caption)).join(":")
-  date = [Caption.year, :month].filter_map(caption => words.get(caption)).join(":")
+fn end_text(parts: Map<Caption, Text>) -> Text {
+  numbering = [Caption.volume, :issue].filter_map(caption => parts.get(caption)).join(":")
+  date = [Caption.year, :month].filter_map(caption => parts.get(caption)).join(":")
   if numbering.is_empty() or date.is_empty() { numbering + date } else { "{numbering}({date})" }
 }
 
@@ -117,35 +118,11 @@ pub fn subject(field: Field) -> List<Text> {
   if numbers.is_empty() { values(field, "i") } else { numbers }
 }
 
-const number_separators = ascii_set_where(c => c is not '0'..='9' | '/')
-
-// Returns the numbers in one end of a range. In "1962/63", the second is the year 1963.
-fn numbers_in(end: Str, has_volumes: Bool) -> List<Int> {
-  numbers = end.split('/').filter_map(digits => digits.to_int())
-  [year, short] = numbers else return numbers
-  if has_volumes or not statements.is_year(year) or short >= 100 { return numbers }
-  [year, year + (short - year).floor_mod(100)]
-}
-
-// Returns the span of the volumes or years that a field is about, though it spells nothing.
-pub fn span_named_in(field: Field, candidates: [Field]) -> Run? {
-  // Only a caption tells v.1950 from the year 1950.
-  has_volumes = not values(field, "a").is_empty()
+// Whether that subject is known to be volumes. Only a caption tells v.1950 from the year 1950.
+pub fn has_volumes(field: Field, candidates: [Field]) -> Bool {
+  not values(field, "a").is_empty()
     and linked_captions(field, candidates) is some(captions)
     and caption_of("a", captions) == :volume
-
-  text = subject(field).join(",")
-  ends = text.split_in(number_separators).list()
-  numbers = ends.flat_map(end => numbers_in(end, has_volumes)).sorted()
-  first_year = numbers.find_where(number => not has_volumes and statements.is_year(number))
-  statements.span_of_volumes(numbers[..first_year else numbers.size])
-    else statements.span_of_years(numbers.filter(number => statements.is_year(number)))
-}
-
-// Whether a field is also about all that's later, as an unpublished "6-" is. Any other open value
-// is only about the number that it names, as it would be if written out.
-pub fn is_about_later_issues(field: Field) -> Bool {
-  is_unpublished(field) and subject(field).last() is some(value) and value.ends_with("-")
 }
 
 // One field's counted holding. A coded one has the index of its kind in the map, and its link

@@ -98,16 +98,6 @@ test "a field uses the one set of captions with its number" {
   expect spellings == ["v.1990-", "1990-", "none", "none", "none", "none", "none"]
 }
 
-test "a field that spells nothing is about both of the numbers at a slash" {
-  (values, span) = each(
-    ("$i 1962/63", "1962 to 1963"),
-    ("$i 1962/1963-1999/00", "1962 to 2000"),
-    ("$a 1962/63", "v.63 to v.1962"),
-  )
-  field = record("863 4 $8 1.2 {values} $c 1").fields[0]
-  expect span_named_in(field, record("853 $8 1 {monthly}").fields).map(run => "{run}") == span
-}
-
 // Each has a coding, and the same written out. An end's volume, number, year and month are V, N, Y
 // and M. S is its year and the next, and P is its month and the next.
 table Form     | coding: Str                      | end: Str {

@@ -7,7 +7,7 @@ import ./limits { Limits, embargo_of }
 import ./marcxml { Field, Record, link_tag }
 import ./places { Place, Places }
 import ./quotes { Quote, Unread, UnreadHolding, no_statement }
-import ./serials { Correction, find_corrections }
+import ./remarks { Remark, remarks_in }
 
 pub data Reading { holdings: List<Holding> = [], unread_holdings: List<UnreadHolding> = [] }
 
@@ -24,7 +24,7 @@ type Judge {
   context: read Context,
   limits: read Limits,
   qualifiers: List<Field>,
-  corrections: List<Correction>,
+  remarks: List<Remark>,
 }
 
 // Returns the entry's holding, or fails with the reason to quote it. `review` prints just the first
@@ -35,7 +35,7 @@ fn Judge.count(self, entry: Entry, place: Place) -> Holding {
     fail Unread { reason: "it has a note, which may leave out some issues" }
   }
 
-  if @corrections.any(correction => correction.may_change(place.name, entry.runs)) {
+  if @remarks.any(remark => remark.may_be_about(place.name, entry.runs)) {
     fail Unread { reason: "another field may say that some issues are missing" }
   }
 
@@ -87,13 +87,13 @@ pub fn Reading.of(record: Record, map: FieldMap, context: Context) -> Reading {
   (entries, limits) = (entries_in(record, map), Limits.of(record, map, context.parent_limits))
   var places = Places.of(record, map), judges = List<Judge>()
   for kind, fields in map.holdings {
-    corrections = find_corrections(record, entries, kind, fields, places)
+    remarks = remarks_in(record, entries, kind, fields, places)
     judges.push(Judge {
       fields,
       context,
       limits,
       qualifiers: limits.qualifiers_of(fields),
-      corrections,
+      remarks,
     })
   }
 

@@ -1,15 +1,10 @@
 // Applies the map of fields to one record.
-import ./coded
-import ./entries { Entry }
-import ./field_map { FieldMap, HoldingFields, Selector, TitleChangeFields }
+import ./field_map { FieldMap, Selector, TitleChangeFields }
 import ./issns { Issn }
 import ./limits { Limits }
 import ./marcxml { Field, Record, link_tag }
-import ./places { Places }
 import ./quotes { Quote }
 import ./readings { Context, Reading }
-import ./runs { Run }
-import ./statements
 
 // The title at the other end of a title change. Its name is only for showing and looking up.
 pub data TitleLink { issn: Issn, name: Text? }
@@ -45,91 +40,6 @@ pub data Serial {
   // These index the catalog's records. There's one for each title that a holdings record matches.
   parents: List<Size> = [],
   is_matched: Bool = false,  // Whether a holdings record gives this one's id.
-}
-
-const words_for_gaps = [
-  "lack", "missing", "wanting", "incomplete", "except", "gaps", "not held", "lost", "withdrawn",
-]
-
-const not_letters = ascii_set_where(c => c is not 'a'..='z')
-
-fn has_word_for_gaps(field: Field) -> Bool {
-  spaced = "{field}".lower_ascii().split_in(not_letters).list().join(" ")
-  words_for_gaps.any(word => spaced.contains(" {word}"))
-}
-
-// What one field may take out of the others. A field at another place is about another copy.
-pub type Correction = anything | anything_at(place: Text) | at(place: Text, span: Run)
-
-pub fn Correction.may_change(self, place: Str, runs: [Run]) -> Bool {
-  match self {
-    :anything => true
-    :anything_at(own_place) => own_place == place
-    :at(own_place, span) => own_place == place and runs.any(run => run.may_overlap(span))
-  }
-}
-
-// Returns what a statement that can't be counted is about. It fails if a number isn't understood.
-fn spans_named_in(entry: Entry, fields: HoldingFields, captions: [Field]) -> List<Run> {
-  var spans = entry.wording.flat_map(remark => statements.spans_named_in(remark))
-  if not fields.is_coded(entry.field.tag) { return spans }
-  if entry.wording.is_empty() and coded.span_named_in(entry.field, captions) is some(span) {
-    spans.push(span)
-  }
-
-  if coded.is_about_later_issues(entry.field) {
-    for edit span in spans { span.last = none }
-  }
-
-  spans
-}
-
-fn is_only_a_note(entry: Entry, fields: HoldingFields) -> Bool {
-  fields.has_note(entry.field)
-    and entry.wording.is_empty()
-    and (not fields.is_coded(entry.field.tag) or coded.subject(entry.field).is_empty())
-}
-
-fn corrections_in(
-  entry: Entry,
-  fields: HoldingFields,
-  captions: [Field],
-  places: Places,
-) -> List<Correction> {
-  notes = fields.notes_in(entry.field)
-  if entry.problem is not none {
-    if is_only_a_note(entry, fields) or has_word_for_gaps(entry.field) { return [:anything] }
-  } else if notes.is_empty() {
-    return []
-  }
-
-  place = places.of_statement(entry.index, entry.kind).name
-  spans = {
-    own = if entry.problem is none { entry.runs } else { spans_named_in(entry, fields, captions) }
-    own + notes.flat_map(note => statements.spans_named_in(note))
-  } catch _ {
-    return [:anything_at(place)]
-  }
-
-  spans.map(span => Correction.at(place, span))
-}
-
-// Catalogers may put "Lacks v.3" in a field of its own, beside the range that it corrects. But
-// fields that each name their own place, as links do, say nothing about each other.
-pub fn find_corrections(
-  record: Record,
-  entries: [Entry],
-  kind: Size,
-  fields: HoldingFields,
-  places: Places,
-) -> List<Correction> {
-  if fields.has_place_in_statement() { return [] }
-  captions = fields.captions_in(record)
-  entries.flat_map(entry => if entry.kind == kind {
-    corrections_in(entry, fields, captions, places)
-  } else {
-    []
-  })
 }
 
 // Whether these can be counted depends on the title's other records, so it's decided later.

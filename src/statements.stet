@@ -2,35 +2,16 @@
 // not at all, since the part that isn't understood may be the one that says "lacks v.3".
 import scan { Scanner }
 import time
-import unicode
 import ./points { IssueNumber, Numbering, Period, Point, Volume }
 import ./runs { Run }
+import ./words {
+  digits, eat_caption, eat_year, issue_captions, letters, starts_with_year, volume_captions,
+}
 
 pub table Unreadable | reason: Str {
   wording            | "its wording isn't understood"
   ambiguous          | "it can be read in more than one way"
   backwards          | "a range ends before it starts"
-}
-
-const digits = ascii_set("0123456789")
-const not_digits = ascii_set_where(c => c is not '0'..='9')
-const letters = ascii_set_where(c => c is 'a'..='z')
-pub const volume_captions = ["v", "vol", "vols", "volume", "volumes"]
-pub const issue_captions = ["no", "nos", "iss", "issue", "issues"]
-
-// Reads a word, and the period after it if it's an abbreviation.
-fn eat_abbreviation(edit input: Scanner, word: Str) -> Bool {
-  if not input.eat_keyword(word, letters) { return false }
-  _ = input.eat(".")
-  true
-}
-
-fn eat_caption(edit input: Scanner, captions: [Str]) -> Bool {
-  for caption in captions {
-    if eat_abbreviation(edit input, caption) { return true }
-  }
-
-  false
 }
 
 fn eat_dash(edit input: Scanner) -> Bool {
@@ -51,19 +32,6 @@ fn read_number(edit input: Scanner) -> Volume {
 fn read_issue(edit input: Scanner) -> IssueNumber {
   IssueNumber.of(read_number(edit input)) else fail Unreadable.wording
 }
-
-// The first journals appeared in the 1600s, so a smaller number is a volume.
-pub fn is_year(number: Int) -> Bool { 1600 <= number <= 2999 }
-
-fn eat_year(edit input: Scanner) -> time.Year? {
-  var ahead = copy input
-  year = try ahead.eat_word(digits).to_int()
-  if not is_year(year) { return none }
-  input = ahead
-  year
-}
-
-fn starts_with_year(take input: Scanner) -> Bool { eat_year(edit input) is not none }
 
 fn eat_month(edit input: Scanner) -> time.Month? {
   for index, name in time.month_names {
@@ -238,6 +206,8 @@ fn read_dates_alone(edit input: Scanner) -> Run {
   run
 }
 
+const not_digits = ascii_set_where(c => c is not '0'..='9')
+
 // Whether the text has a number such as "1,200", which may also be two numbers.
 fn may_have_thousands(text: Str) -> Bool {
   var digits_before: Str = ""
@@ -275,50 +245,4 @@ pub fn parse(statement: Str) -> List<Run> {
   _ = eat_run_separator(edit input)
   if input.skip_to_token() is not none { fail Unreadable.wording }
   found
-}
-
-pub fn span_of_volumes(volumes: [Int]) -> Run? {
-  named = volumes.sorted().map(volume => Point { numbering: Numbering { volume } })
-  Run { first: try named.first(), last: named.last() }
-}
-
-pub fn span_of_years(years: [Int]) -> Run? {
-  named = years.sorted().map(year => Point { period: Period.of(year) })
-  Run { first: try named.first(), last: named.last() }
-}
-
-// In "No 1964 issues came" and "Issues 1964 lost", the first word is English, and not a caption.
-fn eat_word_before_year(edit input: Scanner) -> Bool {
-  var ahead = copy input
-  if not (ahead.eat_keyword("no", letters) or ahead.eat_keyword("issues", letters))
-      or not starts_with_year(ahead) {
-    return false
-  }
-
-  input = ahead
-  true
-}
-
-fn starts_with_digit(take input: Scanner) -> Bool { input.skip_to_token() is some('0'..='9') }
-
-// Returns the span of the volumes that a remark names, and the span of its years. It fails if any
-// other number isn't an issue's. This only shows what "v.3 never received" is about, and never
-// what's held.
-pub fn spans_named_in(remark: Str) -> List<Run> {
-  lower = remark.lower_ascii()
-  var input = scan.new(lower), volumes = List<Int>(), years = List<Int>()
-  while input.skip_to_token() is not none {
-    if eat_word_before_year(edit input) { continue }
-    if eat_caption(edit input, volume_captions) {
-      if starts_with_digit(input) { volumes.push(read_number(edit input)) }
-    } else if eat_caption(edit input, issue_captions) {
-      _ = input.eat_word(digits)
-    } else if eat_year(edit input) is some(year) {
-      years.push(year)
-    } else if input.eat_chars_while(c => unicode.is_letter(c)).is_empty() {
-      if input.next() is some(c) and unicode.is_digit(c) { fail Unreadable.ambiguous }
-    }
-  }
-
-  [span_of_volumes(volumes), span_of_years(years)].filter_map(span => span)
 }

@@ -254,8 +254,6 @@ test "a number that's written with a comma is never taken for just its two parts
   for form in ["v.#", "#-", "v.1-#", "v.900-#", "v.#-#", "v.1; #(1990)", "v.1-5,#", "v.2:no.1-#"] {
     expect parse(form.replace("#", number)) fails :ambiguous
   }
-
-  expect spans_named_in("v.{number} never received") fails :ambiguous
 }
 
 test "any other two numbers with a comma between them are two volumes" {
@@ -263,19 +261,4 @@ test "any other two numbers with a comma between them are two volumes" {
   separator = each(",", ", ", " ,", ";")
   if first < 10 and separator == "," and 100 <= second <= 999 { return }
   expect reading("v.{first}{separator}{second}") == "v.{first}; v.{second}"
-}
-
-fn spans_in(remark: Str) -> Text { runs.list_text(spans_named_in(remark)) }
-
-test "a remark is about the span of its volumes, and that of its years" {
-  expect spans_in("V. 9 (1958), vol 3:no.40 (1952)") == "v.3 to v.9; 1952 to 1958"
-  expect spans_in("v.1700 no.1964") == "v.1700"
-  expect spans_in(each("No 1964 issues came", "Issues 1964 rebound", "Nov. 1964")) == "1964"
-  expect spans_in(each("Current issues only", "no.5 rebound")) == ""
-}
-
-test "any other number in a remark isn't understood" {
-  remark =
-    each("v.3-5", "1599", "3000", "195?", "2nd copy", "rév.3", "v.１５", "v.99999999999999999999")
-  expect spans_named_in(remark) fails _
 }
