@@ -1,4 +1,5 @@
-import ./helpers { holding_lines, monthly, record, serial }
+import ./helpers { holding_lines, monthly, record, sample_map, serial }
+import ./field_map
 
 // The numbers that a remark names.
 
@@ -154,50 +155,79 @@ test "a remark stops the spans of its volumes and years, or its place if a numbe
 
 // Remarks in and about coded holdings.
 
+// Returns what the record's remarks are about, in words.
+fn subjects(fields: Str) -> Text {
+  (read, map) = (record(fields), field_map.parse(sample_map))
+  found = remarks_in(read, entries.entries_in(read, map), 0, map.holdings[0], Places.of(read, map))
+  found
+    .map(remark => match remark {
+      :anything => "anything"
+      :anything_at(_) => "its whole place"
+      :at(_, named) => "{named}"
+    })
+    .join("; ")
+}
+
+// Each row has a remark, what it's about, and so whether it stops v.2 (1951) to v.10 (1959).
 test "notes and remarks reach among coded and written statements" {
   range = each("863 $8 1.1 $a 2-10 $i 1951-1959", "866 $a v.2(1951)-v.10(1959)")
-  (remark, is_stopped) = each(
-    ("866 $a Lacks v.30", true),
-    ("866 $a v.3 $z Damp", true),
-    ("866 $a v.30 $z Damp", false),
-    ("863 $8 1.2 $z Damp", true),
-    ("863 $8 1.2 $a 3 $z Damp", true),
-    ("863 $8 1.2 $a 30 $z Damp", false),
-    ("863 $8 1.2 $a 30 $x v.3 is damp", true),
-    ("863 $8 1.2 $a 30 $c 1 $z Missing", true),
-    ("863 $8 1.2 $a 30 $b 3 $c 4", false),
-    ("863 $8 1.2 $a 1- $i 1950- $j 01-", false),
-    ("863 $8 3.2 $a [3]", true),
-    ("863 $8 3.2 $a 1955", true),
-    ("863 $8 3.2 $a 1965", false),
-    ("863 4 $8 1.2 $a 6", true),
-    ("863 4 $8 1.2 $a 1", false),
-    ("863 4 $8 1.2 $a 1-", true),
-    ("863 4 $8 1.2 $a 11-", false),
-    ("863 4 $8 1.2 $a 1955", false),
-    ("863 4 $8 1.2 $i 1955", true),
-    ("863 4 $8 1.2 $i 1955/56", true),
-    ("863 4 $8 1.2 $i 1950/51", true),
-    ("863 4 $8 1.2 $i 1949/50", true),
-    ("863 4 $8 1.2 $i 1949/1950", false),
-    ("863 4 $8 3.2 $i 1949/50", false),
-    ("863 4 $8 3.2 $a 1-", true),
-    ("863 4 $8 1.2 $i 1945/46-", true),
-    ("863 4 $8 1.2 $i 2002/03", true),
-    ("863 4 $8 3.2 $i 2002/03", false),
-    ("863 4 $8 1.2 $i 1899/00", true),
-    ("863 4 $8 3.2 $i 1899/00", false),
-    ("863 $8 1.2 $i 1955/56", true),
-    ("863 $8 1.2 $i 2002/03", true),
-    ("863 $8 1.2 $i 2002/2003", false),
-    ("863 $8 1.2 $a 30 $i 1955 $j 06", true),
-    ("863 $8 3.2 $i 1962-70", false),
-    ("863 $8 3.2 $a 30 $z 2 are damp", true),
-    ("863 $8 1.2 $i 1950/51 $c 1", true),
-    ("863 $8 3.2 $a 3/4", true),
-    ("852 $b Annex | 863 4 $8 1.2 $a 6", false),
+  (remark, subject, is_stopped) = each(
+    // A word for a gap, or a note by itself, reaches every range.
+    ("866 $a Lacks v.30", "anything", true),
+    ("863 $8 1.2 $a 30 $c 1 $z Missing", "anything", true),
+    ("863 $8 1.2 $z Damp", "anything", true),
+
+    // A statement with a note is about its own runs, and what the note names.
+    ("866 $a v.3 $z Damp", "v.3", true),
+    ("866 $a v.30 $z Damp", "v.30", false),
+    ("863 $8 1.2 $a 3 $z Damp", "v.3", true),
+    ("863 $8 1.2 $a 30 $z Damp", "v.30", false),
+    ("863 $8 1.2 $a 30 $x v.3 is damp", "v.30; v.3", true),
+    ("863 $8 3.2 $a 30 $z 2 are damp", "its whole place", true),
+
+    // An 863 with $8 1.2 has captions, so it's the prose that it spells. There, the 56 of "1955/56"
+    // is an unknown number.
+    ("863 $8 1.2 $a 1- $i 1950- $j 01-", "v.1; 1950", false),
+    ("863 $8 1.2 $a 30 $i 1955 $j 06", "v.30; 1955", true),
+    ("863 $8 1.2 $i 2002/2003", "2002 to 2003", false),
+    ("863 $8 1.2 $i 1955/56", "its whole place", true),
+    ("863 $8 1.2 $i 2002/03", "its whole place", true),
+
+    // So is one that's unpublished, except that an open value reaches all that's later.
+    ("863 4 $8 1.2 $a 6", "v.6", true),
+    ("863 4 $8 1.2 $a 1", "v.1", false),
+    ("863 4 $8 1.2 $a 1-", "v.1 onward", true),
+    ("863 4 $8 1.2 $a 11-", "v.11 onward", false),
+    ("863 4 $8 1.2 $a 1955", "v.1955", false),
+    ("863 4 $8 1.2 $i 1955", "1955", true),
+    ("863 4 $8 1.2 $i 1949/1950", "1949 to 1950", false),
+    ("863 4 $8 1.2 $i 1955/56", "its whole place", true),
+    ("863 4 $8 1.2 $i 1950/51", "its whole place", true),
+    ("863 4 $8 1.2 $i 1949/50", "its whole place", true),
+    ("863 4 $8 1.2 $i 1945/46-", "its whole place", true),
+    ("863 4 $8 1.2 $i 2002/03", "its whole place", true),
+    ("863 4 $8 1.2 $i 1899/00", "its whole place", true),
+
+    // No 853 has $8 3, and none has a $c. So these spell nothing, and go by the bare numbers in $a
+    // or $i. There, "1949/50" is two years, and a number below 1600 is a volume.
+    ("863 $8 1.2 $a 30 $b 3 $c 4", "v.30", false),
+    ("863 $8 1.2 $i 1950/51 $c 1", "1950 to 1951", true),
+    ("863 $8 3.2 $a [3]", "v.3", true),
+    ("863 $8 3.2 $a 3/4", "v.3 to v.4", true),
+    ("863 $8 3.2 $a 1955", "1955", true),
+    ("863 $8 3.2 $a 1965", "1965", false),
+    ("863 $8 3.2 $i 1962-70", "v.70", false),
+    ("863 4 $8 3.2 $i 1949/50", "1949 to 1950", false),
+    ("863 4 $8 3.2 $i 2002/03", "2002 to 2003", false),
+    ("863 4 $8 3.2 $i 1899/00", "1899 to 1900", false),
+    ("863 4 $8 3.2 $a 1-", "v.1 onward", true),
+
+    // This one is about another copy.
+    ("852 $b Annex | 863 4 $8 1.2 $a 6", "v.6", false),
   )
-  expect holding_lines("852 $b Main | {monthly} | {range} | {remark}")
+  fields = "852 $b Main | {monthly} | {range} | {remark}"
+  expect subjects(fields) == subject
+  expect holding_lines(fields)
     == if is_stopped { [] } else { ["Print (Main): v.2 (1951) to v.10 (1959)"] }
 }
 
