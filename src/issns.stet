@@ -1,5 +1,8 @@
 // International Standard Serial Numbers. Only one whose check digit is right can link records, so
 // that a typing mistake doesn't join two journals.
+import ./field_map { Selector }
+import ./marcxml { Field }
+import ./quotes { Quote }
 
 pub type Issn { digits: Text }
 
@@ -21,6 +24,14 @@ pub fn Issn.parse(text: Str) -> Issn? {
 
 pub Issn is Shown {
   fn text(self) -> Text { "{@digits.first_bytes(4)}-{@digits.last_bytes(4)}" }
+}
+
+// Returns a field's valid ISSNs, and a quote of it if it has any others.
+pub fn read_field(field: Field, selector: Selector) -> (List<Issn>, Quote?) {
+  values = selector.values(field)
+  valid = values.filter_map(value => Issn.parse(value.trim_suffix(".")))
+  if valid.size == values.size { return (valid, none) }
+  (valid, Quote { text: "{field}", reason: "an ISSN isn't valid" })
 }
 
 test "an ISSN may leave out its hyphen, and end in an X of either case" {

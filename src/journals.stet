@@ -9,7 +9,8 @@ import ./issns { Issn }
 import ./quotes { UnreadHolding }
 import ./reachability { graph_of, leads_to, reachable }
 import ./runs { Run }
-import ./serials { Serial, TitleLink }
+import ./serials { Serial }
+import ./title_changes { TitleLink }
 
 // A title has no records if it's only known from another's title change.
 pub data Title { names: List<Text>, issns: List<Issn>, records: List<Serial> = [] }
@@ -127,7 +128,7 @@ fn given_as_formats(records: [Serial], pairs: [(Issn, Issn)]) -> Set<(Issn, Issn
 // Pairs a borrowed ISSN with each that the record says it ran alongside.
 fn borrowed_pairs(record: Serial) -> List<(Issn, Issn)> {
   if not record.borrows_issn { return [] }
-  record.unfollowed.issns().map(other => (record.issns[0], other))
+  record.changes.unfollowed.issns().map(other => (record.issns[0], other))
 }
 
 // Returns the indexes of the records that can't go by their first ISSN. It's another record's own,
@@ -162,7 +163,8 @@ fn label_titles(records: [Serial]) -> Labels {
   // Each ISSN gets a number after those of the records, which stand for the records that have none.
   var numbers = Map<Issn, Size>()
   for record in records {
-    changed = (record.earlier + record.later).map(link => link.issn) + record.unfollowed.issns()
+    changed = (record.changes.earlier + record.changes.later).map(link => link.issn)
+      + record.changes.unfollowed.issns()
     for issn in record.issns + changed {
       if not numbers.has(issn) { numbers[issn] = records.size + numbers.size }
     }
@@ -179,11 +181,11 @@ fn label_titles(records: [Serial]) -> Labels {
 
     own_numbers.push(own)
     for issn in record.issns { relations.links.push((own, numbers[issn])) }
-    for link in record.earlier { relations.plain_changes.push((numbers[link.issn], own)) }
-    for link in record.later { relations.plain_changes.push((own, numbers[link.issn])) }
+    for link in record.changes.earlier { relations.plain_changes.push((numbers[link.issn], own)) }
+    for link in record.changes.later { relations.plain_changes.push((own, numbers[link.issn])) }
 
-    earlier = record.unfollowed.earlier.map(issn => numbers[issn])
-    later = record.unfollowed.later.map(issn => numbers[issn])
+    earlier = record.changes.unfollowed.earlier.map(issn => numbers[issn])
+    later = record.changes.unfollowed.later.map(issn => numbers[issn])
     relations.other_changes += earlier.map(other => (other, own)) + later.map(other => (own, other))
     relations.siblings += pairs_among(earlier) + pairs_among(later)
   }
@@ -199,7 +201,7 @@ pub fn title_labels(records: [Serial]) -> List<Size> { label_titles(records).of_
 // Returns the ISSNs on the two sides of each of the record's plain changes.
 fn changed_issns(record: Serial) -> List<(Issn, Issn)> {
   own = record.issns.first() else return []
-  (record.earlier + record.later).map(link => (own, link.issn))
+  (record.changes.earlier + record.changes.later).map(link => (own, link.issn))
 }
 
 // Returns those of the titles whose own records differ in name.
@@ -219,7 +221,7 @@ fn with_several_names(titles: Set<Size>, records: [Serial], labels: [Size]) -> S
 pub fn allow_for_restarts(take records: List<Serial>) -> List<Serial> {
   // If a change lies between two formats, records of both names may go by either of their ISSNs.
   between_formats = given_as_formats(records, records.flat_map(record => changed_issns(record)))
-  if between_formats.is_empty() and not records.any(record => record.changed_under_own_issn) {
+  if between_formats.is_empty() and not records.any(record => record.changes.keeps_issn) {
     return records
   }
 
@@ -228,7 +230,7 @@ pub fn allow_for_restarts(take records: List<Serial>) -> List<Serial> {
   for (own, other) in between_formats { suspects.extend([of_issns[own], of_issns[other]]) }
   var changed = with_several_names(suspects, records, labels)
   for index, record in records {
-    if record.changed_under_own_issn { changed.add(labels[index]) }
+    if record.changes.keeps_issn { changed.add(labels[index]) }
   }
 
   for index, edit record in records {
@@ -285,8 +287,8 @@ fn TitleIndex.find_or_add(edit self, link: TitleLink) -> Int {
 fn TitleIndex.resolve_changes(edit self) -> List<(Int, Int)> {
   var changes = List<(Int, Int)>()
   for index in 0..@titles.size {
-    earlier = @titles[index].records.flat_map(record => record.earlier)
-    later = @titles[index].records.flat_map(record => record.later)
+    earlier = @titles[index].records.flat_map(record => record.changes.earlier)
+    later = @titles[index].records.flat_map(record => record.changes.later)
     for link in earlier { changes.push((@find_or_add(link), index)) }
     for link in later { changes.push((index, @find_or_add(link))) }
   }

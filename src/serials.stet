@@ -1,19 +1,11 @@
 // Applies the map of fields to one record.
-import ./field_map { FieldMap, Selector, TitleChangeFields }
+import ./field_map { FieldMap }
 import ./issns { Issn }
 import ./limits { Limits }
 import ./marcxml { Field, Record, link_tag }
 import ./quotes { Quote }
 import ./readings { Context, Reading }
-
-// The title at the other end of a title change. Its name is only for showing and looking up.
-pub data TitleLink { issn: Issn, name: Text? }
-
-// The titles on either side of a record's mergers, splits and absorptions. A partner in a merger is
-// on both.
-pub data Unfollowed { earlier: List<Issn> = [], later: List<Issn> = [] }
-
-pub fn Unfollowed.issns(self) -> List<Issn> { @earlier + @later }
+import ./title_changes { TitleChanges, changes_in, title_name }
 
 // A deleted record has only its source and its name.
 pub data Serial {
@@ -23,10 +15,7 @@ pub data Serial {
   id: Text = "",
   issns: List<Issn> = [],
   borrows_issn: Bool = false,  // Whether its first ISSN is only another format's.
-  earlier: List<TitleLink> = [],
-  later: List<TitleLink> = [],
-  unfollowed: Unfollowed = Unfollowed {},
-  changed_under_own_issn: Bool = false,
+  changes: TitleChanges = TitleChanges {},
   reading: Reading = Reading {},
   if_restarted: Reading? = none,  // This waits for `quote_undated_holdings`.
   limits: Limits? = none,         // These are only kept if the map ties records.
@@ -52,81 +41,6 @@ pub fn Serial.add_holdings(edit self, record: Record, map: FieldMap, parent_limi
   @reading = Reading.of(record, map, context)
   strict = Reading.of(record, map, Context { ..context, may_have_restarted: true })
   if strict != @reading { @if_restarted = strict }
-}
-
-fn issns_in(field: Field, selector: Selector) -> List<Issn> {
-  selector.values(field).filter_map(value => Issn.parse(value.trim_suffix(".")))
-}
-
-// Returns a field's valid ISSNs, and quotes it if it has any others.
-fn valid_issns(field: Field, selector: Selector, edit unused: List<Quote>) -> List<Issn> {
-  issns = issns_in(field, selector)
-  if issns.size < selector.values(field).size {
-    unused.push(Quote { text: "{field}", reason: "an ISSN isn't valid" })
-  }
-
-  issns
-}
-
-const closing_punctuation = ascii_set(" ./:;,=")
-
-fn title_name(parts: [Text]) -> Text? {
-  var name = parts.join(" ")
-  while name.bytes.last() is some(last) and closing_punctuation.has(last) { _ = name.pop() }
-  if name.is_empty() { none } else { name }
-}
-
-fn Serial.read_changes(edit self, record: Record, mapped: TitleChangeFields?) -> List<TitleLink> {
-  fields = mapped else return []
-  var links = List<TitleLink>()
-  for field in fields.issn.fields(record) {
-    if not fields.second_indicators.has(field.second_indicator) {
-      @unused_links.push(Quote { text: "{field}", reason: "it isn't a plain change of title" })
-    } else if fields.issn.values(field).is_empty() {
-      @unused_links.push(Quote { text: "{field}", reason: "it names a title, but no ISSN" })
-    } else {
-      name = if fields.title is some(title) { title_name(title.values(field)) } else { none }
-      for issn in valid_issns(field, fields.issn, edit @unused_links) {
-        if issn == @issns.first() {
-          @changed_under_own_issn = true
-          @unused_links.push(Quote { text: "{field}", reason: "it names the record's own ISSN" })
-        } else {
-          links.push(TitleLink { issn, name })
-        }
-      }
-    }
-  }
-
-  links
-}
-
-fn unfollowed_issns(fields: [Field], mapped: TitleChangeFields?) -> List<Issn> {
-  change = mapped else return []
-  fields.flat_map(field => {
-    if change.second_indicators.has(field.second_indicator) {
-      []
-    } else {
-      issns_in(field, change.issn)
-    }
-  })
-}
-
-// "Merged with ... to form ..." takes several of these, and all but the last name a partner.
-fn is_merger(field: Field) -> Bool { field.tag == "785" and field.second_indicator == "7" }
-
-fn Unfollowed.of(record: Record, map: FieldMap) -> Unfollowed {
-  var partners = record.fields.filter(field => is_merger(field))
-  _ = partners.pop()
-  Unfollowed {
-    earlier: unfollowed_issns(record.fields, map.earlier_title)
-      + unfollowed_issns(partners, map.later_title),
-    later: unfollowed_issns(record.fields, map.later_title),
-  }
-}
-
-// Quotes the title changes that couldn't be followed in any record, and follows none of the others.
-pub fn Serial.quote_unusable_changes(edit self, record: Record, map: FieldMap) {
-  for mapped in [map.earlier_title, map.later_title] { _ = @read_changes(record, mapped) }
 }
 
 // Such a link leads to something about the journal, such as its contents pages.
@@ -160,7 +74,9 @@ pub fn Serial.of(take record: Record, map: FieldMap, position: Str) -> Serial {
   for rank, selector in map.issns {
     had_none = serial.issns.is_empty()
     for field in record.fields {
-      serial.issns += valid_issns(field, selector, edit serial.unused_links)
+      (valid, invalid) = issns.read_field(field, selector)
+      serial.issns += valid
+      if invalid is some(quote) { serial.unused_links.push(quote) }
     }
 
     if rank > 0 and had_none { serial.borrows_issn = not serial.issns.is_empty() }
@@ -173,9 +89,9 @@ pub fn Serial.of(take record: Record, map: FieldMap, position: Str) -> Serial {
     return serial
   }
 
-  serial.earlier = serial.read_changes(record, map.earlier_title)
-  serial.later = serial.read_changes(record, map.later_title)
-  serial.unfollowed = Unfollowed.of(record, map)
+  (changes, unusable) = changes_in(record, map, own: serial.issns.first())
+  serial.changes = changes
+  serial.unused_links += unusable
   serial.add_holdings(record, map, parent_limits: none)
   if map.belongs_to is not none { serial.limits = Limits.of(record, map) }
   serial

@@ -4,6 +4,7 @@ import ./journals
 import ./limits { Limits }
 import ./quotes { Quote }
 import ./serials { Serial }
+import ./title_changes
 
 fn may_be_parent(record: Serial) -> Bool {
   not record.is_deleted and record.waiting is none and not record.id.is_empty()
@@ -81,7 +82,10 @@ pub fn resolve(take records: List<Serial>, map: FieldMap) -> List<Serial> {
     parents = first_of_each_title(matches, titles)
     var inherited: Limits? = none
     match parents {
-      [] => records[index].quote_unusable_changes(record, map)
+      [] => {
+        (_, unusable) = title_changes.changes_in(record, map, own: none)
+        records[index].unused_links += unusable
+      }
       [parent] => {
         records[index].name = records[parent].name
         inherited = records[parent].limits
