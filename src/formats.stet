@@ -78,7 +78,7 @@ fn Grouping.of(count: Size, relations: Relations) -> Grouping {
 }
 
 // Returns a label for each number below `count`, which those of one title share.
-pub fn title_labels(count: Size, relations: Relations) -> List<Size> {
+pub fn group_numbers(count: Size, relations: Relations) -> List<Size> {
   var grouping = Grouping.of(count, relations)
 
   // A shared format goes to the latest title, since an online archive reaches back from there.

@@ -2,6 +2,7 @@
 import time { Date }
 import ./field_map
 import ./journals { Journal }
+import ./linking
 import ./marcxml { Field, Record, Subfield }
 import ./serials { Serial }
 import ./ties
@@ -74,7 +75,7 @@ pub fn read_all(records: [Text], map_text: Str = sample_map) -> List<Serial> {
   )
 }
 
-pub fn catalog(records: [Text]) -> List<Journal> { journals.link_records(read_all(records)) }
+pub fn catalog(records: [Text]) -> List<Journal> { linking.link_records(read_all(records)) }
 
 fn element(text: Str) -> Text {
   if text.trim_start().strip_prefix("LDR ") is some(leader) { return "<leader>{leader}</leader>" }

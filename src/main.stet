@@ -6,7 +6,7 @@ import system
 import time
 import ./coverage
 import ./field_map { FieldMap }
-import ./journals
+import ./linking
 import ./lookup
 import ./marcxml { Marcxml }
 import ./points { Numbering, Period, Point }
@@ -95,12 +95,12 @@ fn run(options: Options) -> u8 {
   today = options.today else time.date(Clock.now())
   match options.command {
     :coverage(files) => {
-      catalog = journals.link_records(read_records(files, map))
+      catalog = linking.link_records(read_records(files, map))
       print_paragraphs(catalog.map(journal => coverage.statement(journal, today)))
       0
     }
     :find(files, cited) => {
-      catalog = journals.link_records(read_records(files, map))
+      catalog = linking.link_records(read_records(files, map))
       answer = lookup.answer(catalog, cited.journal, cited.point(), today)
       print_paragraphs(answer.paragraphs)
       if answer.is_available { 0 } else { 1 }

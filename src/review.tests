@@ -1,6 +1,6 @@
 import ./coverage
 import ./helpers { serial, today }
-import ./journals
+import ./linking
 import ./lookup
 import ./points { Numbering, Point }
 
@@ -59,7 +59,7 @@ test "all three commands quote each holding that can't be interpreted" (
   }
 
   records = texts.map(text => serial(text))
-  catalog = journals.link_records(records)
+  catalog = linking.link_records(records)
   answer = lookup.answer(catalog, "2222-2227", Point { numbering: Numbering { volume: 1 } }, today)
   for paragraphs in [report(records), [coverage.statement(catalog[0], today)], answer.paragraphs] {
     quotes = paragraphs.flat_map(
@@ -107,7 +107,7 @@ test "a title that kept its ISSN has just its undated holdings quoted, in all of
   }
 
   records = texts.map(text => serial(text))
-  catalog = journals.link_records(records)
+  catalog = linking.link_records(records)
   counted = catalog[0].titles.flat_map(title => title.holdings())
   expect counted.size + expected.sum(fields => fields.size) == entries.size
 

@@ -1,6 +1,6 @@
 // Ties each holdings record to its parent, which is the journal's record with the id that it gives.
 import ./field_map { FieldMap }
-import ./journals
+import ./labels { Labels }
 import ./limits { Limits }
 import ./quotes { Quote }
 import ./serials { Serial }
@@ -66,7 +66,7 @@ pub fn resolve(take records: List<Serial>, map: FieldMap) -> List<Serial> {
   selector = map.belongs_to else return records
   if records.all(record => record.waiting is none) { return records }
 
-  (by_id, titles) = (parents_by_id(records), journals.title_labels(records))
+  (by_id, titles) = (parents_by_id(records), Labels.of(records).of_records)
   for index in 0..records.size {
     record = records[index].waiting.take() else continue
     var matches = List<Size>(), unmatched = List<Quote>()

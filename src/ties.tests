@@ -1,5 +1,7 @@
 import ./coverage
 import ./helpers { issns, read_all, sample_map, today }
+import ./journals
+import ./linking
 import ./lookup
 import ./points { Numbering, Point }
 import ./review
@@ -9,7 +11,7 @@ const waves = "001 b2 | 022 $a 2222-2227 | 245 $a Waves"
 
 // Returns the lines of `coverage` that name a title or a holding.
 fn listing(records: [Text], map: Str = sample_map) -> List<Text> {
-  catalog = journals.link_records(read_all(records, map))
+  catalog = linking.link_records(read_all(records, map))
   lines = catalog.flat_map(journal => coverage.statement(journal, today))
   lines.filter(line => not line.ends_with(".")).map(line => "{line.trim()}")
 }
@@ -183,7 +185,7 @@ test "a holdings record counts under just its parent's title, and joins no journ
 ) {
   map = field_map.parse(sample_map)
   all = List.filled_by(sketches.size, index => index)
-  catalog = journals.link_records(resolve(all.map(index => sketches[index].record(index)), map))
+  catalog = linking.link_records(resolve(all.map(index => sketches[index].record(index)), map))
   titles = catalog.flat_map(journal => journal.titles)
   for index in all {
     owners = plain_owners(sketches, index)
@@ -206,7 +208,7 @@ test "a holdings record counts under just its parent's title, and joins no journ
   }
 
   others = all.filter(index => not sketches[index].is_holdings_record())
-  without = journals.link_records(others.map(index => sketches[index].record(index)))
+  without = linking.link_records(others.map(index => sketches[index].record(index)))
   expect issns_by_journal(catalog) == issns_by_journal(without)
 }
 

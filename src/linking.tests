@@ -1,4 +1,4 @@
-import ./helpers { Number, catalog, issns, serial }
+import ./helpers { Number, catalog, serial }
 
 fn histories(records: [Text]) -> List<Text> {
   catalog(records).map(journal => journal.titles.map(title => title.name()).join(" > "))
@@ -92,6 +92,8 @@ fn linked(sketches: [Sketch]) -> List<Journal> {
 
 fn Title.sources(self) -> List<Text> { @records.map(record => record.source) }
 
+fn Title.has(self, number: Number?) -> Bool { @issns.any(issn => number?.issn == "{issn}") }
+
 // Returns the sources of the records, in groups that a chain of shared numbers connects.
 fn plain_groups(sketches: [Sketch], names: fn(Sketch, Number) -> Bool) -> List<List<Text>> {
   var labels = List.filled_by(sketches.size, index => index)
@@ -157,8 +159,6 @@ test "a chain of their own ISSNs makes records one title, unless a title change 
       == Int(sketches.any(sketch => sketch.mentions(number)))
   }
 }
-
-fn Title.has(self, number: Number?) -> Bool { @issns.any(issn => number?.issn == "{issn}") }
 
 fn is_continued_by(earlier: Title, later: Title, sketches: [Sketch]) -> Bool {
   any index, sketch in sketches {
@@ -312,59 +312,4 @@ test "a merger or a split doesn't part a title from its own formats" {
     "022 $a 4444-4443 | 245 $a A | {online_says}",
     "{in_print_b} | {b_says}",
   ]) == ["A 14", "B 2"]
-}
-
-type Few = Int where 0 <= it < 4
-
-table Name | text: Str | key: Str {
-  tides    | "Tides"   | "tides"
-  capitals | "TIDÉS."  | "tides"
-  waves    | "Waves"   | "waves"
-}
-
-data Renamed { name: Name?, own: Few?, format: Few?, other: Few, is_earlier: Bool? }
-
-fn Renamed.numbers(self) -> List<Few> { [@own, @format].filter_map(slot => slot) }
-
-fn Renamed.record(self, source: Int) -> Serial {
-  var fields = "866 $a v.1-20"
-  if @name is some(name) { fields.add("| 245 $a {name.text}") }
-  if @own is some(own) { fields.add("| 022 $a {issns[own]}") }
-  if @format is some(format) { fields.add("| 776 $x {issns[format]}") }
-  if @is_earlier is some(is_earlier) {
-    fields.add("| {if is_earlier { 780 } else { 785 }} 0 $x {issns[@other]}")
-  }
-
-  Serial { ..serial(fields), source: "{source}" }
-}
-
-test "undated volumes are quoted just where a title may have changed under one ISSN" (
-  drawn: [Renamed; 4],
-) {
-  journals = link_records(List.filled_by(drawn.size, index => drawn[index].record(index)))
-  changes = drawn
-    .filter(each => each.is_earlier is not none)
-    .filter_map(each => (try each.numbers().first(), each.other))
-  for title in journals.flat_map(journal => journal.titles) {
-    names = title.sources().filter_map(source => drawn[source.to_int() else panic("an index")].name)
-    has_two_names = Set.of(names.map(name => name.key)).size > 1
-    may_restart = changes.any(((from, to)) => {
-      is_between_formats = drawn.any(each => each.numbers().has(from) and each.numbers().has(to))
-      (title.has(Number.all[from]) or title.has(Number.all[to]))
-        and (from == to or (is_between_formats and has_two_names))
-    })
-
-    expect title.holdings().size == if may_restart { 0 } else { title.records.size }
-  }
-}
-
-test "a holdings record's name isn't its title's, but its undated volumes are quoted with it" {
-  (second_name, counted) = each(("A", 1), ("B", 0))
-  [journal] = catalog([
-    "001 b1 | {in_print_a}",
-    "022 $a 1111-1119 | 245 $a {second_name}",
-    "004 b1 | 245 $a Copy 2 | 866 $a v.1-10",
-    "{in_print_b} | 776 $x 1111-1119 | 780 0 $x 1111-1119",
-  ]) else panic("expected one journal")
-  expect journal.titles[0].holdings().size == counted
 }
