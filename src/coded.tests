@@ -1,6 +1,6 @@
-import ./helpers { record, serial, today }
+import ./helpers { reading_of, record, today }
 import ./points { Numbering, Point }
-import ./serials { Serial }
+import ./readings { Reading }
 
 const monthly = "$a v. $b no. $u 12 $i (year) $j (month)"
 const seasonal = "$a v. $b no. $i (year) $j (season)"
@@ -180,11 +180,11 @@ fn Entry.as_written(self) -> Text {
 }
 
 // Returns, for each issue, the places where its full citation is available.
-fn offers(read: Serial) -> List<Set<Text>> {
+fn offers(read: Reading) -> List<Set<Text>> {
   List.filled_by(36, position => {
     [volume, issue, year, month] = numbers_at(position)
     cited = Point { numbering: Numbering { volume, issue }, period: points.Period.of(year, month) }
-    available = read.reading.holdings.filter(holding => holding.verdict(cited, today) is :available)
+    available = read.holdings.filter(holding => holding.verdict(cited, today) is :available)
     Set.of(available.map(holding => holding.place))
   })
 }
@@ -200,14 +200,9 @@ test "coded holdings offer just the issues that they would if written out" (
     as_written.add("| {entry.as_written()} {entry.extra?.text else ""}")
   }
 
-  var both = [serial(as_coded), serial(as_written)]
-  for edit read in both {
-    if may_restart { read.quote_undated_holdings() }
-  }
-
+  both = [as_coded, as_written].map(fields => reading_of(fields, may_restart))
   expect offers(both[0]) == offers(both[1])
-  quoted = both.map(
-    read => read.reading.unread_holdings.map(holding => (holding.place, holding.quote.reason))
-  )
+  quoted =
+    both.map(read => read.unread_holdings.map(holding => (holding.place, holding.quote.reason)))
   expect quoted[0] == quoted[1]
 }

@@ -1,11 +1,12 @@
 // Setup that the tests share. It lets them write records as catalogers do.
 import time { Date }
 import ./field_map
+import ./intake { Intake }
 import ./journals { Journal }
 import ./linking
 import ./marcxml { Field, Record, Subfield }
+import ./readings { Reading }
 import ./serials { Serial }
-import ./ties
 
 pub const sample_map: Str = embed "../sample/map.json"
 pub const today = Date { year: 2027, month: 1, day: 8 }
@@ -45,34 +46,42 @@ pub fn record(fields: Str) -> Record {
   Record { fields: fields.split('|').map(text => field(text)) }
 }
 
-// Applies the sample's map to such a record.
-pub fn serial(fields: Str) -> Serial {
-  Serial.of(record(fields), field_map.parse(sample_map), "a record")
+// Reads records as the program does, and calls each by its index.
+pub fn take_in(records: [Record], map_text: Str = sample_map) -> List<Serial> {
+  map = field_map.parse(map_text)
+  var intake = Intake(map)
+  for index, each in records { intake.add(each, "{index}") }
+  intake.finish()
+}
+
+pub fn read_all(records: [Text], map_text: Str = sample_map) -> List<Serial> {
+  take_in(records.map(fields => record(fields)), map_text)
+}
+
+// Reads a record that's alone in its catalog.
+pub fn serial(fields: Str, map_text: Str = sample_map) -> Serial {
+  take_in([record(fields)], map_text)[0]
+}
+
+// Reads such a record's holdings. Its title may have restarted if a change keeps its ISSN.
+pub fn reading_of(fields: Str, may_have_restarted: Bool = false) -> Reading {
+  change = if may_have_restarted { "022 $a {issns[0]} | 780 0 $x {issns[0]} |" } else { "" }
+  serial("{change}{fields}").reading
 }
 
 // Returns the record's counted holdings.
-pub fn holding_lines(fields: Str) -> List<Text> {
-  serial(fields).reading.holdings.map(holding => "{holding}")
+pub fn holding_lines(fields: Str, may_have_restarted: Bool = false) -> List<Text> {
+  reading_of(fields, may_have_restarted).holdings.map(holding => "{holding}")
 }
 
 // Returns why each of the record's other holdings is quoted.
-pub fn reasons(fields: Str) -> List<Text> {
-  serial(fields).reading.unread_holdings.map(holding => holding.quote.reason)
+pub fn reasons(fields: Str, may_have_restarted: Bool = false) -> List<Text> {
+  reading_of(fields, may_have_restarted).unread_holdings.map(holding => holding.quote.reason)
 }
 
 // Returns the counted holdings, and then the quoted ones.
-pub fn lines_of(read: Serial) -> List<Text> {
-  read.reading.holdings.map(holding => "{holding}")
-    + read.reading.unread_holdings.map(holding => "{holding}")
-}
-
-// Reads such records as the program does, and calls each by its index.
-pub fn read_all(records: [Text], map_text: Str = sample_map) -> List<Serial> {
-  map = field_map.parse(map_text)
-  ties.resolve(
-    List.filled_by(records.size, index => Serial.of(record(records[index]), map, "{index}")),
-    map,
-  )
+pub fn lines_of(reading: Reading) -> List<Text> {
+  reading.holdings.map(holding => "{holding}") + reading.unread_holdings.map(holding => "{holding}")
 }
 
 pub fn catalog(records: [Text]) -> List<Journal> { linking.link_records(read_all(records)) }

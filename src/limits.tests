@@ -1,4 +1,4 @@
-import ./helpers { holding_lines, monthly, reasons, serial }
+import ./helpers { holding_lines, monthly, reasons }
 
 test "each online holding has its own place and embargo" {
   expect holding_lines("856 $3 1997- $y Recent $e 1 year | 856 $3 1950-1996 $y Archive") == [
@@ -91,11 +91,9 @@ test "a link at an online place doesn't take another link's embargo" {
 }
 
 test "a statement that may be online keeps any other reason that it has" {
-  var read = serial("852 $b Internet | 866 $a v.1- | 866 $a v.2(1951)- | 856 $3 1997- $e 1 year")
-  expect read.reading.unread_holdings.map(holding => holding.quote.reason)
-    == [may_be_online, may_be_online]
-  read.quote_undated_holdings()
-  expect read.reading.unread_holdings.map(holding => holding.quote.reason)
+  fields = "852 $b Internet | 866 $a v.1- | 866 $a v.2(1951)- | 856 $3 1997- $e 1 year"
+  expect reasons(fields) == [may_be_online, may_be_online]
+  expect reasons(fields, may_have_restarted: true)
     == ["it has no year, and its title changed without a new ISSN", may_be_online]
   expect reasons("{online_range} $z Ask | 856 $3 1997- $e 1 year")
     == ["it has a note, which may leave out some issues"]

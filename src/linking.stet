@@ -6,7 +6,6 @@ import ./issns { Issn }
 import ./journals { Journal, Title }
 import ./labels { Labels }
 import ./reachability { graph_of }
-import ./restarts { allow_for_restarts }
 import ./serials { Serial }
 import ./title_changes { TitleLink }
 
@@ -81,7 +80,7 @@ fn journal_of(members: [u32], titles: [Title], predecessors: Graph) -> Journal {
 // Returns the journals in the order of their latest names.
 pub fn link_records(take records: List<Serial>) -> List<Journal> {
   var index = TitleIndex {}
-  for title in group_by_issn(allow_for_restarts(records)) { _ = index.add(title) }
+  for title in group_by_issn(records) { _ = index.add(title) }
   changes = index.resolve_changes()
 
   predecessors = graph_of(index.titles.size, changes).reversed()

@@ -1,4 +1,4 @@
-import ./helpers { Number, catalog, serial }
+import ./helpers { Number, catalog }
 
 fn histories(records: [Text]) -> List<Text> {
   catalog(records).map(journal => journal.titles.map(title => title.name()).join(" > "))
@@ -71,13 +71,13 @@ data Sketch {
   later: Number?,
 }
 
-fn Sketch.record(self, source: Int) -> Serial {
+fn Sketch.fields(self, source: Int) -> Text {
   var fields = "245 $a Tides {if @is_named_alike { 0 } else { source }}"
   if @own is some(number) { fields.add("| 022 $a {number.issn}") }
   if @other_format is some(number) { fields.add("| 776 $x {number.issn}") }
   if @earlier is some(number) { fields.add("| 780 0 $t Tides 0 $x {number.issn}") }
   if @later is some(number) { fields.add("| 785 0 $x {number.issn}") }
-  Serial { ..serial(fields), source: "{source}" }
+  fields
 }
 
 fn Sketch.main_number(self) -> Number? { @own else @other_format }
@@ -87,7 +87,7 @@ fn Sketch.has(self, number: Number) -> Bool { [@own, @other_format].has(number) 
 fn Sketch.mentions(self, number: Number) -> Bool { @has(number) or [@earlier, @later].has(number) }
 
 fn linked(sketches: [Sketch]) -> List<Journal> {
-  link_records(List.filled_by(sketches.size, index => sketches[index].record(index)))
+  catalog(List.filled_by(sketches.size, index => sketches[index].fields(index)))
 }
 
 fn Title.sources(self) -> List<Text> { @records.map(record => record.source) }

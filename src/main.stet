@@ -6,13 +6,13 @@ import system
 import time
 import ./coverage
 import ./field_map { FieldMap }
+import ./intake { Intake }
 import ./linking
 import ./lookup
 import ./marcxml { Marcxml }
 import ./points { Numbering, Period, Point }
 import ./review
 import ./serials { Serial }
-import ./ties
 
 // Combines print and online journal holdings from MARCXML records.
 data Options {
@@ -67,19 +67,17 @@ fn read_map(file: cli.File) -> FieldMap {
 }
 
 fn read_records(files: [cli.File], map: FieldMap) -> List<Serial> {
-  var found = List<Serial>()
+  var intake = Intake(map)
   for file in files {
     document = read_file(file)
     records = Marcxml.read_records(document, map.tags()) catch e {
       fail Failure { message: "{file.text()} isn't MARCXML: {e.reason}" }
     }
 
-    for index, record in take records {
-      found.push(Serial.of(record, map, "{file.text()}, record {index + 1}"))
-    }
+    for index, record in take records { intake.add(record, "{file.text()}, record {index + 1}") }
   }
 
-  ties.resolve(found, map)
+  intake.finish()
 }
 
 // Prints each paragraph's lines, with a blank line between paragraphs.

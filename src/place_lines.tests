@@ -1,7 +1,7 @@
-import ./helpers { serial, today }
+import ./helpers { reading_of, today }
 
 fn printed(fields: Str) -> List<Text> {
-  lines(serial(fields).reading.holdings, today).map(line => "{line}")
+  lines(reading_of(fields).holdings, today).map(line => "{line}")
 }
 
 test "a place's runs are joined on its first holding's line" {

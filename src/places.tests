@@ -1,6 +1,5 @@
-import ./helpers { holding_lines, lines_of, monthly, reasons, serial }
+import ./helpers { holding_lines, lines_of, monthly, reading_of, reasons, serial }
 import ./marcxml { Subfield }
-import ./serials { Serial }
 
 // Which place a statement is at.
 
@@ -32,7 +31,7 @@ test "a place that's listed twice is named once" {
 
 test "a place with no statement is quoted" {
   place = "852 $b Main $h QH1 $z Library has v.1-40"
-  expect serial("{place} | 856 $3 1997-").reading.unread_holdings.map(holding => "{holding}")
+  expect reading_of("{place} | 856 $3 1997-").unread_holdings.map(holding => "{holding}")
     == ["Print (Main, QH1), not interpreted: \"{place}\""]
 }
 
@@ -43,8 +42,7 @@ test "a place isn't quoted if each may have its statement" {
     ("852 $b A | 852 $b B | 866 $a v.1 | 866 $a v.3", ""),
     ("866 $a v.1 | 852 $b A | 866 $a v.3 | 852 $b B", ""),
   )
-  expect serial(fields).reading.unread_holdings.map(holding => holding.quote.text).join(" | ")
-    == quoted
+  expect reading_of(fields).unread_holdings.map(holding => holding.quote.text).join(" | ") == quoted
 }
 
 type StatementCount = Int where 0 <= it <= 2
@@ -56,7 +54,7 @@ test "each copy that a record lists without a statement is quoted" (copies: List
     if count == 0 { expected.push("852 $b Room {number}") }
   }
 
-  expect serial(fields).reading.unread_holdings.map(holding => holding.quote.text) == expected
+  expect reading_of(fields).unread_holdings.map(holding => holding.quote.text) == expected
 }
 
 const map_with_shared_tags = """
@@ -83,9 +81,7 @@ test "every statement, place and note shows in a holding or a quote" (parts: Lis
     })
   }
 
-  read = Serial.of(Record { fields }, field_map.parse(map_with_shared_tags), "a record")
-  lines = read.reading.holdings.map(holding => "{holding}")
-    + read.reading.unread_holdings.map(holding => "{holding}")
+  lines = lines_of(helpers.take_in([Record { fields }], map_with_shared_tags)[0].reading)
   expect fields.all(field => lines.any(line => line.contains(field.subfields[0].value)))
 }
 
@@ -118,8 +114,7 @@ test "a bare place is quoted unless it only says that the record's link is onlin
     if not (place.says_only_online and has_link) { expected.push(place.field) }
   }
 
-  quotes =
-    serial(fields).reading.unread_holdings.map(holding => holding.quote.text.replace("  ", " "))
+  quotes = reading_of(fields).unread_holdings.map(holding => holding.quote.text.replace("  ", " "))
   expect quotes.filter(quote => quote.starts_with("852")) == expected
 }
 
@@ -131,11 +126,11 @@ test "an online place is quoted unless the map names it, and has the link shown"
     (`{"format": "Online", "statement": "956$3", "place": "856$3"}`, `["réseau"]`, "856"),
     (`{"format": "Online", "statement": "956$3", "place": "856$y"}`, `["réseau"]`, "852 856"),
   )
-  map = field_map.parse("""
+  map = """
     \{"title": "245$a", "issns": [], "online_places": {places},
       "holdings": [\{"format": "Print", "statement": "866$a", "place": "852$b"}, {holdings}]}
-    """)
-  read = Serial.of(helpers.record("852 $b RÉSEAU | 856 $3 1997- $y Réseau"), map, "a record")
+    """
+  read = serial("852 $b RÉSEAU | 856 $3 1997- $y Réseau", map)
   expect read.reading.unread_holdings.map(holding => holding.quote.text[..3]).join(" ") == quoted
 }
 
@@ -165,10 +160,10 @@ test "online places are passed over just when a link is counted, and one shelf h
   places = listed.map(site => "{site.field} | ").join("")
   for statements in ["866 $a v.1-20", "863 $8 1.1 $a 1-20", "866 $a v.1-9 | 866 $a v.11-20"] {
     rest = "{monthly} | {statements} | {link.field}"
-    lines = lines_of(serial("{places}{rest} | {after?.field else "500 $a Unmapped"}"))
+    lines = lines_of(reading_of("{places}{rest} | {after?.field else "500 $a Unmapped"}"))
     is_one = not statements.has('|') and shelves.size == 1 and listed.has(shelves[0])
     if is_one and link.is_counted {
-      expect lines == lines_of(serial("{shelves[0].field} | {rest}"))
+      expect lines == lines_of(reading_of("{shelves[0].field} | {rest}"))
     } else {
       // No shelf is lost, and no statement that may be online is said to be on one.
       expect shelves.all(shelf => lines.any(line => line.contains(shelf.field[7..])))
@@ -179,13 +174,13 @@ test "online places are passed over just when a link is counted, and one shelf h
 
 test "an online place's note is still shown when the statement is at the shelf" {
   noted = "852 $b Internet $z Ask"
-  expect lines_of(serial("{noted} | 852 $b Main | 866 $a v.1 | 856 $3 1997-"))
+  expect lines_of(reading_of("{noted} | 852 $b Main | 866 $a v.1 | 856 $3 1997-"))
     == ["Online: 1997 onward", "Print (Main), not interpreted: \"866 $a v.1 | {noted}\""]
 }
 
 test "a link that's quoted for having no year doesn't put a statement at the shelf" {
-  var read = serial("852 $b Internet | 852 $b Main | 866 $a v.1(1950) | 856 $3 v.9-")
-  expect lines_of(read)[0] == "Print (Main): v.1 (1950)"
-  read.quote_undated_holdings()
-  expect lines_of(read)[0] == "Print (Internet or Main): v.1 (1950)"
+  fields = "852 $b Internet | 852 $b Main | 866 $a v.1(1950) | 856 $3 v.9-"
+  expect holding_lines(fields)[0] == "Print (Main): v.1 (1950)"
+  expect holding_lines(fields, may_have_restarted: true)[0]
+    == "Print (Internet or Main): v.1 (1950)"
 }

@@ -1,4 +1,4 @@
-import ./helpers { holding_lines, monthly, reasons, record, sample_map, serial }
+import ./helpers { holding_lines, lines_of, monthly, reading_of, reasons, record, sample_map }
 
 test "a statement in several subfields keeps the gap between them" {
   expect holding_lines("866 $a v.1 $a v.7") == ["Print: v.1; v.7"]
@@ -15,9 +15,9 @@ test "a holding that can't be interpreted is quoted, and not used" {
     "856 $3 v.1-50 $e 1 year",
     "863 $8 1.1 $a 1-10",
   )
-  read = serial(fields)
-  expect read.reading.holdings.is_empty()
-  expect read.reading.unread_holdings.map(holding => holding.quote.text) == [fields]
+  read = reading_of(fields)
+  expect read.holdings.is_empty()
+  expect read.unread_holdings.map(holding => holding.quote.text) == [fields]
 }
 
 table SampleField | text: Str             | is_holding: Bool {
@@ -31,9 +31,9 @@ table SampleField | text: Str             | is_holding: Bool {
 }
 
 test "every holding is either read or quoted" (fields: List<SampleField>) {
-  read = serial("245 $a Annals" + fields.map(field => "|{field.text}").join(""))
-  quoted = read.reading.unread_holdings.count(holding => not holding.quote.text.starts_with("852"))
-  expect read.reading.holdings.size + quoted == fields.count(field => field.is_holding)
+  read = reading_of("245 $a Annals" + fields.map(field => "|{field.text}").join(""))
+  quoted = read.unread_holdings.count(holding => not holding.quote.text.starts_with("852"))
+  expect read.holdings.size + quoted == fields.count(field => field.is_holding)
 }
 
 // Each row mends the fault that the one before it gives as its reason, and keeps all the later
@@ -97,12 +97,9 @@ test "coded holdings that share captions and a place are one, listed where the f
 }
 
 test "where numbering may restart, only the undated fields of a coded holding are quoted" {
-  var read = serial(
-    "{monthly} | 863 $8 1.1 $a 1 $i 1950 | 863 $8 1.2 $a 2 | 863 $8 1.3 $a 3 $i 1952 | 863 $8 1.4 $a 4 $i 1953"
-  )
-  expect read.reading.holdings.map(holding => "{holding}") == ["Print: v.1 (1950) to v.4 (1953)"]
-  read.quote_undated_holdings()
-  expect read.reading.holdings.map(holding => "{holding}")
-    == ["Print: v.1 (1950); v.3 (1952) to v.4 (1953)"]
-  expect read.reading.unread_holdings.map(holding => holding.quote.text) == ["863 $8 1.2 $a 2"]
+  fields = "{monthly} | 863 $8 1.1 $a 1 $i 1950 | 863 $8 1.2 $a 2"
+    + "| 863 $8 1.3 $a 3 $i 1952 | 863 $8 1.4 $a 4 $i 1953"
+  expect holding_lines(fields) == ["Print: v.1 (1950) to v.4 (1953)"]
+  expect lines_of(reading_of(fields, may_have_restarted: true))
+    == ["Print: v.1 (1950); v.3 (1952) to v.4 (1953)", `Print, not interpreted: "863 $8 1.2 $a 2"`]
 }

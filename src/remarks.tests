@@ -1,4 +1,4 @@
-import ./helpers { holding_lines, monthly, record, sample_map, serial }
+import ./helpers { holding_lines, monthly, reading_of, record, sample_map }
 import ./field_map
 
 // The numbers that a remark names.
@@ -38,11 +38,11 @@ test "a field that spells nothing is about both of the numbers at a slash" {
 // The ranges that a written remark stops.
 
 test "a range isn't used if another field takes something out of it" {
-  read = serial(
+  read = reading_of(
     "866 $a v.1-10 | "
       + each("866 $a Lacks v.3", "866 $z v.3 missing", "866 $a v.3 lost", "866 $z v.3 never came")
   )
-  expect read.reading.holdings.is_empty() and read.reading.unread_holdings.size == 2
+  expect read.holdings.is_empty() and read.unread_holdings.size == 2
   expect holding_lines("856 $3 v.1-10 | 856 $3 Incomplete") == ["Online: v.1 to v.10"]
 }
 

@@ -23,12 +23,12 @@ fn with_several_names(titles: Set<Size>, records: [Serial], of_records: [Size]) 
   found
 }
 
-// Returns the records, with such a title's undated holdings quoted.
-pub fn allow_for_restarts(take records: List<Serial>) -> List<Serial> {
+// Returns the indexes of all the records of such titles, including their holdings records.
+pub fn records_that_may_restart(records: [Serial]) -> Set<Size> {
   // If a change lies between two formats, records of both names may go by either of their ISSNs.
   between_formats = given_as_formats(records, records.flat_map(record => changed_issns(record)))
   if between_formats.is_empty() and not records.any(record => record.changes.keeps_issn) {
-    return records
+    return Set()
   }
 
   Labels { of_records, of_issns } = Labels.of(records)
@@ -39,11 +39,10 @@ pub fn allow_for_restarts(take records: List<Serial>) -> List<Serial> {
     if record.changes.keeps_issn { changed.add(of_records[index]) }
   }
 
-  for index, edit record in records {
-    if changed.has(of_records[record.parents.first() else index]) {
-      record.quote_undated_holdings()
-    }
+  var found = Set<Size>()
+  for index, record in records {
+    if changed.has(of_records[record.parents.first() else index]) { found.add(index) }
   }
 
-  records
+  found
 }

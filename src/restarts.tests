@@ -1,5 +1,4 @@
-import ./helpers { catalog, issns, serial }
-import ./linking { link_records }
+import ./helpers { catalog, issns }
 
 type Few = Int where 0 <= it < 4
 
@@ -13,7 +12,7 @@ data Renamed { name: Name?, own: Few?, format: Few?, other: Few, is_earlier: Boo
 
 fn Renamed.numbers(self) -> List<Few> { [@own, @format].filter_map(slot => slot) }
 
-fn Renamed.record(self, source: Int) -> Serial {
+fn Renamed.fields(self) -> Text {
   var fields = "866 $a v.1-20"
   if @name is some(name) { fields.add("| 245 $a {name.text}") }
   if @own is some(own) { fields.add("| 022 $a {issns[own]}") }
@@ -22,13 +21,13 @@ fn Renamed.record(self, source: Int) -> Serial {
     fields.add("| {if is_earlier { 780 } else { 785 }} 0 $x {issns[@other]}")
   }
 
-  Serial { ..serial(fields), source: "{source}" }
+  fields
 }
 
 test "undated volumes are quoted just where a title may have changed under one ISSN" (
   drawn: [Renamed; 4],
 ) {
-  journals = link_records(List.filled_by(drawn.size, index => drawn[index].record(index)))
+  journals = catalog(drawn.map(each => each.fields()))
   changes = drawn
     .filter(each => each.is_earlier is not none)
     .filter_map(each => (try each.numbers().first(), each.other))

@@ -1,5 +1,4 @@
 // Lists what a librarian should look at, record by record.
-import ./restarts
 import ./serials { Serial }
 
 fn problems(record: Serial) -> List<Text> {
@@ -32,9 +31,9 @@ fn problems(record: Serial) -> List<Text> {
 }
 
 // Returns a paragraph for each record that has a problem.
-pub fn report(take records: List<Serial>) -> List<List<Text>> {
+pub fn report(records: [Serial]) -> List<List<Text>> {
   var paragraphs = List<List<Text>>()
-  for record in restarts.allow_for_restarts(records) {
+  for record in records {
     lines = problems(record).map(line => "  {line}")
     heading = if record.name is some(name) { "{record.source}: {name}" } else { record.source }
     if not lines.is_empty() { paragraphs.push([heading] + lines) }

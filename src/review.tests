@@ -1,5 +1,5 @@
 import ./coverage
-import ./helpers { serial, today }
+import ./helpers { read_all, serial, today }
 import ./linking
 import ./lookup
 import ./points { Numbering, Point }
@@ -9,7 +9,7 @@ test "a record that can't be linked is listed, and a sound one isn't" {
   expect report([sound]) == [["Nothing needs review."]]
   expect report([sound, serial("022 $a 1111-1111 | 245 $a Waves | 780 0 $t Tides")]) == [
     [
-      "a record: Waves",
+      "0: Waves",
       `  Not linked, since an ISSN isn't valid: "022 $a 1111-1111"`,
       `  Not linked, since it names a title, but no ISSN: "780 $t Tides"`,
       "  It has no valid ISSN of its own.",
@@ -21,7 +21,7 @@ test "a record that can't be linked is listed, and a sound one isn't" {
 test "a title change that keeps its ISSN is listed, since it can't be followed" {
   expect report([serial("022 $a 1111-1119 | 785 0 $x 1111-1119 | 866 $a v.1")]) == [
     [
-      "a record",
+      "0",
       `  Not interpreted, since it has no year, and its title changed without a new ISSN: "866 $a v.1"`,
       `  Not linked, since it names the record's own ISSN: "785 $x 1111-1119"`,
     ],
@@ -58,7 +58,7 @@ test "all three commands quote each holding that can't be interpreted" (
     if entry.is_quoted { expected.push(field) }
   }
 
-  records = texts.map(text => serial(text))
+  records = read_all(texts)
   catalog = linking.link_records(records)
   answer = lookup.answer(catalog, "2222-2227", Point { numbering: Numbering { volume: 1 } }, today)
   for paragraphs in [report(records), [coverage.statement(catalog[0], today)], answer.paragraphs] {
@@ -106,7 +106,7 @@ test "a title that kept its ISSN has just its undated holdings quoted, in all of
     if dating is :supplement or (dating.lacks_year and may_restart) { expected[index].push(field) }
   }
 
-  records = texts.map(text => serial(text))
+  records = read_all(texts)
   catalog = linking.link_records(records)
   counted = catalog[0].titles.flat_map(title => title.holdings())
   expect counted.size + expected.sum(fields => fields.size) == entries.size

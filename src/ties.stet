@@ -1,13 +1,13 @@
 // Ties each holdings record to its parent, which is the journal's record with the id that it gives.
 import ./field_map { FieldMap }
 import ./labels { Labels }
-import ./limits { Limits }
+import ./marcxml { Record }
 import ./quotes { Quote }
 import ./serials { Serial }
 import ./title_changes
 
 fn may_be_parent(record: Serial) -> Bool {
-  not record.is_deleted and record.waiting is none and not record.id.is_empty()
+  not record.is_deleted and not record.is_holdings_record and not record.id.is_empty()
 }
 
 fn parents_by_id(records: [Serial]) -> Map<Text, List<Size>> {
@@ -18,13 +18,13 @@ fn parents_by_id(records: [Serial]) -> Map<Text, List<Size>> {
         and record.id == id
         and id != ""
         and not record.is_deleted
-        and record.waiting is none
+        and not record.is_holdings_record
     }
   }
 
   // It finds all the others, so a second title with the same id is never missed.
   claim every index, record in records {
-    if record.id != "" and not record.is_deleted and record.waiting is none {
+    if record.id != "" and not record.is_deleted and not record.is_holdings_record {
       result.get(record.id) is some(found) and found.has(index)
     }
   }
@@ -61,14 +61,14 @@ fn first_of_each_title(indexes: [Size], titles: [Size]) -> List<Size> {
   firsts.values()
 }
 
-// Takes the records of all the files, and returns them with each holdings record read.
-pub fn resolve(take records: List<Serial>, map: FieldMap) -> List<Serial> {
-  selector = map.belongs_to else return records
-  if records.all(record => record.waiting is none) { return records }
+// Gives each holdings record its parents. Each of the serials has its record at the same index.
+pub fn resolve(edit serials: [Serial], records: [Record], map: FieldMap) {
+  selector = map.belongs_to else return
+  if not serials.any(serial => serial.is_holdings_record) { return }
 
-  (by_id, titles) = (parents_by_id(records), Labels.of(records).of_records)
-  for index in 0..records.size {
-    record = records[index].waiting.take() else continue
+  (by_id, titles) = (parents_by_id(serials), Labels.of(serials).of_records)
+  for index, record in records {
+    if not serials[index].is_holdings_record { continue }
     var matches = List<Size>(), unmatched = List<Quote>()
     for field in map.parent_fields(record) {
       if by_id.get(selector.values(field).join(" ")) is some(found) {
@@ -78,25 +78,18 @@ pub fn resolve(take records: List<Serial>, map: FieldMap) -> List<Serial> {
       }
     }
 
-    for other in matches { records[other].is_matched = true }
+    for other in matches { serials[other].is_matched = true }
     parents = first_of_each_title(matches, titles)
-    var inherited: Limits? = none
     match parents {
       [] => {
         (_, unusable) = title_changes.changes_in(record, map, own: none)
-        records[index].unused_links += unusable
+        serials[index].unused_links += unusable
       }
-      [parent] => {
-        records[index].name = records[parent].name
-        inherited = records[parent].limits
-      }
-      else => records[index].name = none
+      [parent] => serials[index].name = serials[parent].name
+      else => serials[index].name = none
     }
 
-    records[index].unused_links += unmatched
-    records[index].parents = parents
-    records[index].add_holdings(record, map, inherited)
+    serials[index].unused_links += unmatched
+    serials[index].parents = parents
   }
-
-  records
 }

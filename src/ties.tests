@@ -1,5 +1,5 @@
 import ./coverage
-import ./helpers { issns, read_all, sample_map, today }
+import ./helpers { issns, read_all, sample_map, take_in, today }
 import ./journals
 import ./linking
 import ./lookup
@@ -148,7 +148,7 @@ fn Sketch.is_holdings_record(self) -> Bool { @parent is not none and @own is non
 // Each record holds the volume with its index. Its middle year can be found under another title.
 fn volume_field(index: Int) -> Text { "866 $a v.{index} (1950-1952)" }
 
-fn Sketch.record(self, index: Int) -> Serial {
+fn Sketch.record(self, index: Int) -> Record {
   var fields = volume_field(index)
   if @id is some(id) { fields.add("| 001 {id.name}") }
   if @parent is some(id) { fields.add("| 004 {id.name}") }
@@ -159,7 +159,7 @@ fn Sketch.record(self, index: Int) -> Serial {
 
   var record = helpers.record(fields)
   record.leader = "00000{@status.name}"
-  Serial.of(record, field_map.parse(sample_map), "{index}")
+  record
 }
 
 // Returns the records whose titles the one at `index` should be listed under.
@@ -183,9 +183,8 @@ fn lists(title: journals.Title, index: Int) -> Bool {
 test "a holdings record counts under just its parent's title, and joins no journals" (
   sketches: [Sketch; 7],
 ) {
-  map = field_map.parse(sample_map)
   all = List.filled_by(sketches.size, index => index)
-  catalog = linking.link_records(resolve(all.map(index => sketches[index].record(index)), map))
+  catalog = linking.link_records(take_in(all.map(index => sketches[index].record(index))))
   titles = catalog.flat_map(journal => journal.titles)
   for index in all {
     owners = plain_owners(sketches, index)
@@ -208,7 +207,7 @@ test "a holdings record counts under just its parent's title, and joins no journ
   }
 
   others = all.filter(index => not sketches[index].is_holdings_record())
-  without = linking.link_records(others.map(index => sketches[index].record(index)))
+  without = linking.link_records(take_in(others.map(index => sketches[index].record(index))))
   expect issns_by_journal(catalog) == issns_by_journal(without)
 }
 
