@@ -110,7 +110,7 @@ fn run(options: Options) -> u8 {
   }
 }
 
-fn main() -> u8 {
+pub fn main() -> u8 {
   options = cli.read<Options>("holdings") catch e { return cli.report(e) }
   run(options) catch failure {
     io.report(2, "holdings: {system.unquoted_line(failure.message)}")
