@@ -1,7 +1,7 @@
 // These tests run each command on the files in sample/. Those in scenes/ run them on other records.
 import server/scenarios { CommandResult, run_command, write_file }
-import ./helpers { sample_map }
-import ./scenes/setup { ask, printed, with_sample }
+import ./helpers { marcxml_file, sample_map }
+import ./scenes/setup { ask, printed, tides, with_sample }
 
 test "five records become two statements" with scenarios {
   stdout = """
@@ -99,6 +99,14 @@ test "nothing is stated if any input can't be read" with scenarios {
     write_file("map.json", sample_map.replace("245$anp", "title"))
     expect ask("coverage")
       == refusal(`map.json: "title": must be a tag and its subfields, such as 245$anp`)
+  })
+}
+
+test "nothing is stated if a file is cut short after a whole record" with scenarios {
+  with_sample(() => {
+    write_file("online.xml", marcxml_file(["{tides} | 866 $a v.1-9"]).trim_suffix("</collection>"))
+    result = ask("coverage")
+    expect result.exit_code == 2 and result.stdout == "" and result.stderr.contains("isn't MARCXML")
   })
 }
 

@@ -103,3 +103,18 @@ test "places that only differ in what can't be printed share a line" with scenar
       == ["  Online (Press\u{FFFD}): v.1 to v.2"]
   })
 }
+
+test "a run under embargo stays in the summary if another only dates a later issue" with scenarios {
+  records: List<Text> = [
+    "{tides} | 856 $3 v.5:no.7(2026:July)- $y Press | 856 $3 v.5- $e 6 months $y Archive",
+  ]
+  with_sample(() => {
+    expect ask_about(records, "coverage") == printed(0, [
+      "Tides (ISSN 1111-1119)",
+      "  The library has any issues from v.5 on that came out by June 2026; v.5 no.7 (July 2026) onward.",
+      "  Possible gap between June 2026 and v.5 no.7 (July 2026).",
+      "  Online (Press): v.5 no.7 (July 2026) onward",
+      "  Online (Archive): v.5 onward, except the most recent 6 months",
+    ])
+  })
+}

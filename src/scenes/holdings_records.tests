@@ -97,3 +97,20 @@ test "a map without the newer settings ties nothing, and quotes coded holdings a
     ])
   })
 }
+
+test "a holdings record with no parent has just its unusable title changes reviewed"
+    with scenarios {
+  records: List<Text> = [
+    "001 h1 | 004 b9 | 245 $a Shoals | 780 0 $t Reefs | 785 0 $x 1111-1119"
+      + "| 785 4 $x 2222-2227 | 866 $a v.1",
+  ]
+  with_sample(() => {
+    expect ask_about(records, "review") == printed(0, [
+      "r.xml, record 1 (h1): Shoals",
+      `  Not linked, since it names a title, but no ISSN: "780 $t Reefs"`,
+      `  Not linked, since it isn't a plain change of title: "785 $x 2222-2227"`,
+      `  Not linked, since no journal's record has this id: "004 b9"`,
+      "  It has no valid ISSN of its own.",
+    ])
+  })
+}

@@ -72,3 +72,49 @@ test "print is at its shelf, though an online place is listed with it" with scen
       == printed(0, ["Tides (ISSN 1111-1119)", lines, "", "Waves (ISSN 2222-2227)", lines])
   })
 }
+
+test "a link that a restart has quoted doesn't put the print at its shelf" with scenarios {
+  records: List<Text> = [
+    "{tides} | 780 0 $x 1111-1119 | 852 $b Internet | 852 $b Main | 866 $a v.1(1950)-v.5(1954)"
+      + "| 856 $3 v.9- $y Press",
+    "{waves} | 852 $b Internet | 852 $b Main | 866 $a v.1(1950)-v.5(1954)"
+      + "| 856 $3 v.9- $y Press",
+  ]
+  with_sample(() => {
+    expect ask_about(records, "coverage") == printed(0, [
+      "Tides (ISSN 1111-1119)",
+      "  The library has v.1 (1950) to v.5 (1954).",
+      "  A librarian can check the holdings that are quoted below, which aren't counted.",
+      "  Print (Internet or Main): v.1 (1950) to v.5 (1954)",
+      `  Online (Press), not interpreted: "856 $3 v.9- $y Press"`,
+      "",
+      "Waves (ISSN 2222-2227)",
+      "  The library has v.1 (1950) to v.5 (1954); v.9 onward.",
+      "  Gap between v.5 (1954) and v.9.",
+      "  Print (Main): v.1 (1950) to v.5 (1954)",
+      "  Online (Press): v.9 onward",
+    ])
+  })
+}
+
+test "an online place is the last reason that's given, and a parent's embargo counts for it"
+    with scenarios {
+  records: List<Text> = [
+    "{tides} | 780 0 $x 1111-1119 | 852 $b Internet | 866 $a v.1- | 866 $a v.2(1951)-"
+      + "| 856 $3 1997- $e 1 year $y Press",
+    "001 b2 | {waves} | 856 $3 1997- $e 12 months $y Press",
+    "001 h1 | 004 b2 | 852 $b Internet | 866 $a v.1(1950)-",
+    "001 h2 | 004 b2 | 852 $b Main | 866 $a v.1(1950)-",
+  ]
+  with_sample(() => {
+    expect ask_about(records, "review") == printed(0, [
+      "r.xml, record 1: Tides",
+      `  Not interpreted, since it has no year, and its title changed without a new ISSN: "866 $a v.1-"`,
+      `  Not interpreted, since it may be online, and under an embargo: "866 $a v.2(1951)-"`,
+      `  Not linked, since it names the record's own ISSN: "780 $x 1111-1119"`,
+      "",
+      "r.xml, record 3 (h1): Waves",
+      `  Not interpreted, since it may be online, and under an embargo: "866 $a v.1(1950)-"`,
+    ])
+  })
+}

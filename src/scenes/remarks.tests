@@ -71,3 +71,30 @@ test "a remark only stops the coded holdings in its own record" with scenarios {
     ])
   })
 }
+
+test "a year after \"No\", an unpublished open value and an unspelled slash each stop a range"
+    with scenarios {
+  records: List<Text> = [
+    "{tides} | 852 $b Main | 866 $a v.1(1950)-v.10(1959) | 866 $a v.11(1960)-v.20(1969)"
+      + "| 866 $a No 1964 issues came",
+    "{waves} | 852 $b Main | 853 $8 1 $a v. $i (year) | 863 $8 1.1 $a 1-5 $i 1950-1954"
+      + "| 863 $8 1.2 $a 11-15 $i 1960-1964 | 863 4 $8 1.3 $a 6-",
+    "{winds} | 852 $b Main | 853 $8 1 $a v. $i (year) | 863 $8 1.1 $a 1-5 $i 1950-1954"
+      + "| 863 $8 1.2 $a 11-15 $i 1960-1964 | 863 $8 9.1 $i 1959/60",
+  ]
+  with_sample(() => {
+    expect ask_about(records, "review") == printed(0, [
+      "r.xml, record 1: Tides",
+      `  Not interpreted, since another field may say that some issues are missing: "866 $a v.11(1960)-v.20(1969)"`,
+      `  Not interpreted, since its wording isn't understood: "866 $a No 1964 issues came"`,
+      "",
+      "r.xml, record 2: Waves",
+      `  Not interpreted, since another field may say that some issues are missing: "863 $8 1.2 $a 11-15 $i 1960-1964"`,
+      `  Not interpreted, since it lists issues that weren't published: "863 $8 1.3 $a 6-"`,
+      "",
+      "r.xml, record 3: Winds",
+      `  Not interpreted, since another field may say that some issues are missing: "863 $8 1.2 $a 11-15 $i 1960-1964"`,
+      `  Not interpreted, since its coding isn't understood: "863 $8 9.1 $i 1959/60"`,
+    ])
+  })
+}

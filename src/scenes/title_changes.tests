@@ -1,6 +1,6 @@
-// Title changes, restarts and absorptions.
+// Title changes, restarts, mergers and journals that share a name.
 import server/scenarios
-import ./setup { ask_about, printed, tides, waves, with_sample }
+import ./setup { ask_about, printed, tides, waves, winds, with_sample }
 
 test "print that's continued online under the same name gets one answer" with scenarios {
   records: List<Text> = [
@@ -107,6 +107,52 @@ test "a journal doesn't fill the gap of one that absorbed it" with scenarios {
       "  The library has v.1 (1950) to v.4 (1953); v.15 (1964) onward.",
       "  Gap between v.4 (1953) and v.15 (1964).",
       "  Print (Main): v.1 (1950) to v.4 (1953); v.15 (1964) onward",
+    ])
+  })
+}
+
+test "the partners in a merger stay apart, and their shared format goes with its result"
+    with scenarios {
+  records: List<Text> = [
+    "{tides} | 776 $x 4444-4443 | 785 7 $x 2222-2227 | 785 7 $x 3333-3335 | 852 $b Main"
+      + "| 866 $a v.1(1950)-v.20(1969)",
+    "{waves} | 776 $x 4444-4443 | 785 7 $x 1111-1119 | 785 7 $x 3333-3335 | 852 $b Main"
+      + "| 866 $a v.1(1955)-v.15(1969)",
+    "{winds} | 776 $x 4444-4443 | 852 $b Main | 866 $a v.1(1970)-v.4(1973)",
+    "022 $a 4444-4443 | 245 $a Winds (Online) | 856 $3 v.9(1978)- $y Press",
+  ]
+  with_sample(() => {
+    expect ask_about(records, "coverage") == printed(0, [
+      "Tides (ISSN 1111-1119)",
+      "  The library has v.1 (1950) to v.20 (1969).",
+      "  Print (Main): v.1 (1950) to v.20 (1969)",
+      "",
+      "Waves (ISSN 2222-2227)",
+      "  The library has v.1 (1955) to v.15 (1969).",
+      "  Print (Main): v.1 (1955) to v.15 (1969)",
+      "",
+      "Winds (ISSN 3333-3335, 4444-4443)",
+      "  The library has v.1 (1970) to v.4 (1973); v.9 (1978) onward.",
+      "  Gap between v.4 (1973) and v.9 (1978).",
+      "  Print (Main): v.1 (1970) to v.4 (1973)",
+      "  Online (Press): v.9 (1978) onward",
+    ])
+  })
+}
+
+test "two journals with one name are answered separately" with scenarios {
+  records: List<Text> = [
+    "022 $a 1111-1119 | 245 $a Bulletin | 852 $b Main | 866 $a v.1-9",
+    "022 $a 2222-2227 | 245 $a Bulletin. | 852 $b Main | 866 $a v.20-29",
+  ]
+  with_sample(() => {
+    expect ask_about(records, "find --journal bulletin --volume 5") == printed(1, [
+      "2 separate titles have this name. Check the ISSN of the one you want.",
+      "",
+      "Available: Bulletin (ISSN 1111-1119), v.5",
+      "  Available: Print (Main): v.1 to v.9",
+      "",
+      "Not held: Bulletin (ISSN 2222-2227), v.5",
     ])
   })
 }
