@@ -33,30 +33,13 @@ test "print and online are combined, and a quoted holding fills no gap" {
     ]
 }
 
-test "one statement covers a title change if the numbering goes on" {
-  expect after_title_change("v.1-10 (1950-1959)", "v.11(1960)-") == [
-    "Waves",
-    "  The library has v.1 (1950) onward.",
-    "  As Tides (ISSN 1111-1119):",
-    "    Print: v.1 (1950) to v.10 (1959)",
-    "  As Waves (ISSN 2222-2227):",
-    "    Print: v.11 (1960) onward",
-  ]
+test "a journal with nothing to read says why" {
+  expect described(["245 $a Tides"]) == ["Tides (no ISSN)", "  No holdings are recorded."]
+  expect described(["856 $3 2026- $e 5 years"])[1]
+    == "  Nothing is known to be past its embargo yet."
 }
 
-test "a gap at a title change is kept" {
-  expect after_title_change("v.1-10 (1950-1959)", "v.12(1961)-")
-    .has("  Gap between v.10 (1959) and v.12 (1961).")
-}
-
-test "an online ISSN that outlasts a title change doesn't close the new title's gap" {
-  lines = described([
-    "022 $a 1111-1119 | 245 $a Tides | 776 $x 3333-3335 | 785 0 $x 2222-2227 | 866 $a v.1-10",
-    "022 $a 2222-2227 | 245 $a Waves | 776 $x 3333-3335 | 866 $a v.1-3, v.6-20",
-  ])
-  expect lines.has("    Possible gap between v.3 and v.6.")
-  expect lines.has("  As Waves (ISSN 2222-2227, 3333-3335):")
-}
+// Summaries of runs that are under embargo.
 
 test "the allowed months of a volume that's partly under embargo aren't called a gap" {
   expect described(["856 $3 v.48(1997)-v.77(2026) $e 6 months | 866 $a 2027-"])[1..3] == [
@@ -72,6 +55,58 @@ test "a first volume that may be under embargo isn't said to be held" {
     ("v.19(2025)", "v.19 (2025) to June 2026"),
   )
   expect described(["856 $3 {first}- $e 6 months"])[1] == "  The library has {summary}."
+}
+
+type Recent = Int where 2017 <= it <= 2026
+
+// The wall allows the issues up to December 2021. A volume may have begun the year before the
+// date of a later issue.
+table Start   | other: Str    | walled: Str | years_before: Int? {
+  volume      | "v.5(Y)"      | "v.5"       | 0
+  first_issue | "v.5:no.1(Y)" | "v.5"       | 0
+  same_issue  | "v.5:no.3(Y)" | "v.5:no.3"  | 0
+  later_start | "v.5(Y)"      | "v.5:no.3"  | 0
+  later_issue | "v.5:no.3(Y)" | "v.5"       | 1
+  next_volume | "v.6(Y)"      | "v.5"       | none
+  only_a_year | "Y"           | "v.5"       | none
+}
+
+test "a walled run is left out of a summary just when another dates its first volume too late" (
+  start: Start,
+  year: Recent,
+  has_early_volumes: Bool,
+) {
+  early = if has_early_volumes { "866 $a v.1(2010)-v.2(2011)" } else { "500" }
+  others = "{early} | 856 $3 {start.other.replace("Y", "{year}")} $y Press"
+  [with_run, without] = [" | 856 $3 {start.walled}- $e 5-year moving wall", ""].map(
+    walled => described(["{others}{walled}"]).filter(line => line.ends_with("."))
+  ) else panic("there are two")
+
+  is_too_late = start.years_before is some(years) and year - years > 2021
+  expect (with_run == without) == is_too_late
+}
+
+test "a walled run is kept if its own dates show an offered issue" {
+  walled = each("v.5(1990)-", "v.5-v.9(1994)")
+  expect described(["856 $3 v.5(2025)- | 856 $3 {walled} $e 5-year moving wall"])[1].contains("199")
+}
+
+test "a run that's under embargo itself may date another's first volume" {
+  expect described(["856 $3 v.5(2025)- $e 5 years | 856 $3 v.5- $e 5-year moving wall"])[1]
+    == "  Nothing is known to be past its embargo yet."
+}
+
+// Which titles share a summary.
+
+test "one statement covers a title change if the numbering goes on" {
+  expect after_title_change("v.1-10 (1950-1959)", "v.11(1960)-") == [
+    "Waves",
+    "  The library has v.1 (1950) onward.",
+    "  As Tides (ISSN 1111-1119):",
+    "    Print: v.1 (1950) to v.10 (1959)",
+    "  As Waves (ISSN 2222-2227):",
+    "    Print: v.11 (1960) onward",
+  ]
 }
 
 test "years under a new title aren't assumed to follow the old title's last volume" {
@@ -128,11 +163,132 @@ test "titles that ran side by side are stated apart" {
   expect summaries(lines).size == 2
 }
 
-test "a journal with nothing to read says why" {
-  expect described(["245 $a Tides"]) == ["Tides (no ISSN)", "  No holdings are recorded."]
-  expect described(["856 $3 2026- $e 5 years"])[1]
-    == "  Nothing is known to be past its embargo yet."
+// Gaps in a journal with several titles.
+
+test "a gap at a title change is kept" {
+  expect after_title_change("v.1-10 (1950-1959)", "v.12(1961)-")
+    .has("  Gap between v.10 (1959) and v.12 (1961).")
 }
+
+test "an online ISSN that outlasts a title change doesn't close the new title's gap" {
+  lines = described([
+    "022 $a 1111-1119 | 245 $a Tides | 776 $x 3333-3335 | 785 0 $x 2222-2227 | 866 $a v.1-10",
+    "022 $a 2222-2227 | 245 $a Waves | 776 $x 3333-3335 | 866 $a v.1-3, v.6-20",
+  ])
+  expect lines.has("    Possible gap between v.3 and v.6.")
+  expect lines.has("  As Waves (ISSN 2222-2227, 3333-3335):")
+}
+
+test "the years under another name aren't called a gap in a title that changed back" {
+  expect described([
+    "022 $a 1111-1119 | 245 $a Tides | 785 0 $x 2222-2227 | 852 $b Main | 866 $a 1950-1959, 1970-",
+    "022 $a 2222-2227 | 245 $a Waves | 780 0 $x 1111-1119 | 785 8 $x 1111-1119 | 852 $b Main | 866 $a 1960-1969",
+  ])
+    == [
+      "Tides",
+      "  As Waves (ISSN 2222-2227):",
+      "    The library has 1960 to 1969.",
+      "    Print (Main): 1960 to 1969",
+      "  As Tides (ISSN 1111-1119):",
+      "    The library has 1950 to 1959; 1970 onward.",
+      "    Possible gap between 1959 and 1970.",
+      "    Print (Main): 1950 to 1959; 1970 onward",
+    ]
+}
+
+type TitleNumber = Int where 0 <= it < 3
+
+// From 1950 on, the journal has one title in each decade, whose middle year may be missing.
+test "a gap is certain just when it's missing, in a title outside any change and change back" (
+  titles: [TitleNumber; 5],
+  lacks_a_year: [Bool; 5],
+) {
+  var records = List<Text>(), certain = List<Text>(), possible = List<Text>()
+  for decade, title in titles {
+    start = 1950 + 10 * decade
+    held = if lacks_a_year[decade] { "{start}-{start + 4}, {start + 6}" } else { "{start}" }
+    records.push("022 $a {issns[title]} | 866 $a {held}-{start + 9}")
+    if decade > 0 and titles[decade - 1] != title {
+      records[decade].add("| 780 0 $x {issns[titles[decade - 1]]}")
+    }
+
+    is_in_a_loop = any left in 0..5 {
+      any back in left..5 {
+        between = titles[left..=back]
+        titles[left] == titles[back] and between.has(title) and between.any(other => other != title)
+      }
+    }
+
+    edit named = if is_in_a_loop { possible } else { certain }
+    if lacks_a_year[decade] { named.push("{start + 4} and {start + 6}.") }
+    if titles[..decade].find_last_where(other => other == title) is some(last)
+        and last < decade - 1 {
+      possible.push("{1959 + 10 * last} and {start}.")
+    }
+  }
+
+  lines = described(records).map(line => "{line.trim()}")
+  for (kind, ends) in [("Gap between ", certain), ("Possible gap between ", possible)] {
+    expect lines.filter(line => line.starts_with(kind)).sorted()
+      == ends.map(pair => "{kind}{pair}").sorted()
+  }
+}
+
+// A volume came out each year from 1951. In each form, V is its number and Y is its year.
+table Form | end: Str {
+  both     | "v.V(Y)"
+  volumes  | "v.V"
+  years    | "Y"
+}
+
+fn Form.range(self, first: Int, last: Int, years_later: Int = 0) -> Text {
+  ends = [first, last].map(
+    volume => @end.replace("V", "{volume}").replace("Y", "{1950 + years_later + volume}")
+  )
+  ends.join("-")
+}
+
+// How the title with the gap and the other are linked. The third title has no holdings.
+table Kinship | own: Str             | other: Str           | is_in_line: Bool {
+  later       | "785 0 $x 3333-3335" | "780 0 $x 3333-3335" | true
+  earlier     | "780 0 $x 3333-3335" | "785 0 $x 3333-3335" | true
+  alongside   | "785 0 $x 3333-3335" | "785 0 $x 3333-3335" | false
+}
+
+type Other = offered | embargoed | quoted | renumbered
+type Early = Int where 1 <= it <= 12
+
+test "a gap is certain only if no earlier or later title offers any of it" (
+  ends: [Early; 2],
+  kinship: Kinship,
+  other: Other,
+) {
+  (first, last) = (min(ends[0], ends[1]), max(ends[0], ends[1]))
+  for own_form in Form.all {
+    for form in Form.all {
+      range = match other {
+        :offered => form.range(first, last)
+        :embargoed => "{form.range(first, last)} $e 75 years"
+        :quoted => "{form.range(first, last)} $z Ask"
+        :renumbered => form.range(first, last, years_later: 30)
+      }
+
+      lines = described([
+        "022 $a 1111-1119 | {kinship.own} | 866 $a {own_form.range(1, 4)}, {own_form.range(8, 12)}",
+        "022 $a 2222-2227 | {kinship.other} | 856 $3 {range}",
+      ])
+      [gap] = lines.filter(line => line.contains("ap between")) else panic("one gap is named")
+      is_filled = kinship.is_in_line and other is :offered and first <= 7 and last >= 5
+      if is_filled { expect gap.contains("Possible gap") }
+
+      // Runs in different forms can't always be compared, nor two numberings without their years.
+      is_clear = own_form == form and (other is not :renumbered or form is not :volumes)
+      if is_clear or not kinship.is_in_line { expect gap.contains("Possible gap") == is_filled }
+    }
+  }
+}
+
+// What's printed, against a journal whose true history is known.
 
 // What a reader takes from one summary, and the issues of the title or titles that it speaks for.
 data Reading { scope: List<Int>, listed: List<Int> = [], in_gaps: List<Int> = [] }
@@ -292,152 +448,4 @@ test "each place's lines match what it really has of each title" (history: Histo
       expect lines.all(line => shelves.any(shelf => shelf.access == line.access))
     }
   }
-}
-
-test "the years under another name aren't called a gap in a title that changed back" {
-  expect described([
-    "022 $a 1111-1119 | 245 $a Tides | 785 0 $x 2222-2227 | 852 $b Main | 866 $a 1950-1959, 1970-",
-    "022 $a 2222-2227 | 245 $a Waves | 780 0 $x 1111-1119 | 785 8 $x 1111-1119 | 852 $b Main | 866 $a 1960-1969",
-  ])
-    == [
-      "Tides",
-      "  As Waves (ISSN 2222-2227):",
-      "    The library has 1960 to 1969.",
-      "    Print (Main): 1960 to 1969",
-      "  As Tides (ISSN 1111-1119):",
-      "    The library has 1950 to 1959; 1970 onward.",
-      "    Possible gap between 1959 and 1970.",
-      "    Print (Main): 1950 to 1959; 1970 onward",
-    ]
-}
-
-type TitleNumber = Int where 0 <= it < 3
-
-// From 1950 on, the journal has one title in each decade, whose middle year may be missing.
-test "a gap is certain just when it's missing, in a title outside any change and change back" (
-  titles: [TitleNumber; 5],
-  lacks_a_year: [Bool; 5],
-) {
-  var records = List<Text>(), certain = List<Text>(), possible = List<Text>()
-  for decade, title in titles {
-    start = 1950 + 10 * decade
-    held = if lacks_a_year[decade] { "{start}-{start + 4}, {start + 6}" } else { "{start}" }
-    records.push("022 $a {issns[title]} | 866 $a {held}-{start + 9}")
-    if decade > 0 and titles[decade - 1] != title {
-      records[decade].add("| 780 0 $x {issns[titles[decade - 1]]}")
-    }
-
-    is_in_a_loop = any left in 0..5 {
-      any back in left..5 {
-        between = titles[left..=back]
-        titles[left] == titles[back] and between.has(title) and between.any(other => other != title)
-      }
-    }
-
-    edit named = if is_in_a_loop { possible } else { certain }
-    if lacks_a_year[decade] { named.push("{start + 4} and {start + 6}.") }
-    if titles[..decade].find_last_where(other => other == title) is some(last)
-        and last < decade - 1 {
-      possible.push("{1959 + 10 * last} and {start}.")
-    }
-  }
-
-  lines = described(records).map(line => "{line.trim()}")
-  for (kind, ends) in [("Gap between ", certain), ("Possible gap between ", possible)] {
-    expect lines.filter(line => line.starts_with(kind)).sorted()
-      == ends.map(pair => "{kind}{pair}").sorted()
-  }
-}
-
-// A volume came out each year from 1951. In each form, V is its number and Y is its year.
-table Form | end: Str {
-  both     | "v.V(Y)"
-  volumes  | "v.V"
-  years    | "Y"
-}
-
-fn Form.range(self, first: Int, last: Int, years_later: Int = 0) -> Text {
-  ends = [first, last].map(
-    volume => @end.replace("V", "{volume}").replace("Y", "{1950 + years_later + volume}")
-  )
-  ends.join("-")
-}
-
-// How the title with the gap and the other are linked. The third title has no holdings.
-table Kinship | own: Str             | other: Str           | is_in_line: Bool {
-  later       | "785 0 $x 3333-3335" | "780 0 $x 3333-3335" | true
-  earlier     | "780 0 $x 3333-3335" | "785 0 $x 3333-3335" | true
-  alongside   | "785 0 $x 3333-3335" | "785 0 $x 3333-3335" | false
-}
-
-type Other = offered | embargoed | quoted | renumbered
-type Early = Int where 1 <= it <= 12
-
-test "a gap is certain only if no earlier or later title offers any of it" (
-  ends: [Early; 2],
-  kinship: Kinship,
-  other: Other,
-) {
-  (first, last) = (min(ends[0], ends[1]), max(ends[0], ends[1]))
-  for own_form in Form.all {
-    for form in Form.all {
-      range = match other {
-        :offered => form.range(first, last)
-        :embargoed => "{form.range(first, last)} $e 75 years"
-        :quoted => "{form.range(first, last)} $z Ask"
-        :renumbered => form.range(first, last, years_later: 30)
-      }
-
-      lines = described([
-        "022 $a 1111-1119 | {kinship.own} | 866 $a {own_form.range(1, 4)}, {own_form.range(8, 12)}",
-        "022 $a 2222-2227 | {kinship.other} | 856 $3 {range}",
-      ])
-      [gap] = lines.filter(line => line.contains("ap between")) else panic("one gap is named")
-      is_filled = kinship.is_in_line and other is :offered and first <= 7 and last >= 5
-      if is_filled { expect gap.contains("Possible gap") }
-
-      // Runs in different forms can't always be compared, nor two numberings without their years.
-      is_clear = own_form == form and (other is not :renumbered or form is not :volumes)
-      if is_clear or not kinship.is_in_line { expect gap.contains("Possible gap") == is_filled }
-    }
-  }
-}
-
-type Recent = Int where 2017 <= it <= 2026
-
-// The wall allows the issues up to December 2021. A volume may have begun the year before the
-// date of a later issue.
-table Start   | other: Str    | walled: Str | years_before: Int? {
-  volume      | "v.5(Y)"      | "v.5"       | 0
-  first_issue | "v.5:no.1(Y)" | "v.5"       | 0
-  same_issue  | "v.5:no.3(Y)" | "v.5:no.3"  | 0
-  later_start | "v.5(Y)"      | "v.5:no.3"  | 0
-  later_issue | "v.5:no.3(Y)" | "v.5"       | 1
-  next_volume | "v.6(Y)"      | "v.5"       | none
-  only_a_year | "Y"           | "v.5"       | none
-}
-
-test "a walled run is left out of a summary just when another dates its first volume too late" (
-  start: Start,
-  year: Recent,
-  has_early_volumes: Bool,
-) {
-  early = if has_early_volumes { "866 $a v.1(2010)-v.2(2011)" } else { "500" }
-  others = "{early} | 856 $3 {start.other.replace("Y", "{year}")} $y Press"
-  [with_run, without] = [" | 856 $3 {start.walled}- $e 5-year moving wall", ""].map(
-    walled => described(["{others}{walled}"]).filter(line => line.ends_with("."))
-  ) else panic("there are two")
-
-  is_too_late = start.years_before is some(years) and year - years > 2021
-  expect (with_run == without) == is_too_late
-}
-
-test "a walled run is kept if its own dates show an offered issue" {
-  walled = each("v.5(1990)-", "v.5-v.9(1994)")
-  expect described(["856 $3 v.5(2025)- | 856 $3 {walled} $e 5-year moving wall"])[1].contains("199")
-}
-
-test "a run that's under embargo itself may date another's first volume" {
-  expect described(["856 $3 v.5(2025)- $e 5 years | 856 $3 v.5- $e 5-year moving wall"])[1]
-    == "  Nothing is known to be past its embargo yet."
 }
