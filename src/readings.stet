@@ -29,7 +29,7 @@ type Judge {
 
 // Returns the entry's holding, or fails with the reason to quote it. `review` prints just the first
 // reason that applies, so the order of these checks is a rule (NOTES.md, under Statements).
-fn Judge.count(self, entry: Entry, place: Place) -> Holding {
+fn Judge.count(self, entry: Entry, place: Place) -> Counted {
   if entry.problem is some(reason) { fail Unread { reason } }
   if @fields.has_note(entry.field) or @qualifiers.any(other => @fields.has_note(other)) {
     fail Unread { reason: "it has a note, which may leave out some issues" }
@@ -57,12 +57,11 @@ fn Judge.count(self, entry: Entry, place: Place) -> Holding {
     fail Unread { reason: "it may be online, and under an embargo" }
   }
 
-  Holding { place: place.name, runs: entry.runs, embargo }
-}
-
-fn Judge.is_counted(self, entry: Entry, place: Place) -> Bool {
-  _ = @count(entry, place) catch _ { return false }
-  true
+  number = if @fields.is_coded(entry.field.tag) { coded.link_number(entry.field) } else { none }
+  Counted {
+    holding: Holding { place: place.name, runs: entry.runs, embargo },
+    link: number.map(text => (entry.kind, text)),
+  }
 }
 
 // Quotes an entry's field, with any others that have its embargo or notes.
@@ -79,64 +78,66 @@ fn Judge.quote(self, entry: Entry, place: Place, reason: Str) -> UnreadHolding {
   UnreadHolding { place: place.name, quote, runs: entry.runs }
 }
 
-fn quote_field(field: Field, place: Str, reason: Str) -> UnreadHolding {
-  UnreadHolding { place, quote: Quote { text: "{field}", reason } }
+// There's a judge for each kind of holding.
+fn has_counted_link(entries: [Entry], judges: [Judge], places: Places) -> Bool {
+  entries.any(entry => {
+    if entry.field.tag != link_tag { return false }
+    place = places.of_statement(entry.index, entry.kind)
+    _ = judges[entry.kind].count(entry, place) catch _ { return false }
+    true
+  })
+}
+
+// Each quoted holding has its field's index, to list them in the record's order.
+type Quoted { index: Size, holding: UnreadHolding }
+
+fn Quoted.field(field: Field, index: Size, place: Str, reason: Str) -> Quoted {
+  Quoted { index, holding: UnreadHolding { place, quote: Quote { text: "{field}", reason } } }
+}
+
+// Quotes the places and notes that have no statement, and the map's other holdings.
+fn quote_other_fields(record: Record, map: FieldMap, places: Places) -> List<Quoted> {
+  var quoted = List<Quoted>()
+  for index, field in record.fields {
+    if places.of_bare_field(index) is some(place) {
+      quoted.push(Quoted.field(field, index, place.name, no_statement))
+    }
+
+    if map.other_holdings.any(tag => tag == field.tag) {
+      quoted.push(Quoted.field(field, index, "Other", "this kind of field isn't interpreted"))
+    }
+  }
+
+  quoted
 }
 
 pub fn Reading.of(record: Record, map: FieldMap, context: Context) -> Reading {
   (entries, limits) = (entries_in(record, map), Limits.of(record, map, context.parent_limits))
   var places = Places.of(record, map), judges = List<Judge>()
   for kind, fields in map.holdings {
+    qualifiers = limits.qualifiers_of(fields)
     remarks = remarks_in(record, entries, kind, fields, places)
-    judges.push(Judge {
-      fields,
-      context,
-      limits,
-      qualifiers: limits.qualifiers_of(fields),
-      remarks,
-    })
+    judges.push(Judge { fields, context, limits, qualifiers, remarks })
   }
 
   // A counted link says what the online places have, so the other statement is the shelf's.
-  if places.shelf_among_online_places() is some(shelf) {
-    has_counted_link = entries.any(entry => {
-      entry.field.tag == link_tag
-        and judges[entry.kind].is_counted(entry, places.of_statement(entry.index, entry.kind))
-    })
-
-    if has_counted_link { places.choose_shelf(shelf) }
+  if places.shelf_among_online_places() is some(shelf)
+      and has_counted_link(entries, judges, places) {
+    places.choose_shelf(shelf)
   }
 
-  // Each quote has its field's index, to list them in the record's order.
-  var counted = List<Counted>(), quoted = List<(Size, UnreadHolding)>()
+  var counted = List<Counted>(), quoted = List<Quoted>()
   for entry in entries {
     (judge, place) = (judges[entry.kind], places.of_statement(entry.index, entry.kind))
-    holding = judge.count(entry, place) catch e {
-      quoted.push((entry.index, judge.quote(entry, place, e.reason)))
+    counted.push(judge.count(entry, place) catch e {
+      quoted.push(Quoted { index: entry.index, holding: judge.quote(entry, place, e.reason) })
       continue
-    }
-
-    number = if judge.fields.is_coded(entry.field.tag) {
-      coded.link_number(entry.field)
-    } else {
-      none
-    }
-
-    counted.push(Counted { holding, link: number.map(text => (entry.kind, text)) })
+    })
   }
 
-  for index, field in record.fields {
-    if places.of_bare_field(index) is some(place) {
-      quoted.push((index, quote_field(field, place.name, no_statement)))
-    }
-
-    if map.other_holdings.any(tag => tag == field.tag) {
-      quoted.push((index, quote_field(field, "Other", "this kind of field isn't interpreted")))
-    }
-  }
-
-  quoted.sort_by(each => each.0)
-  var unread_holdings = List<UnreadHolding>()
-  for (_, holding) in take quoted { unread_holdings.push(holding) }
-  Reading { holdings: coded.join(counted), unread_holdings }
+  quoted += quote_other_fields(record, map, places)
+  quoted.sort_by(each => each.index)
+  var reading = Reading { holdings: coded.join(counted) }
+  for each in take quoted { reading.unread_holdings.push(each.holding) }
+  reading
 }
