@@ -32,7 +32,7 @@ These are the rules that SPEC.md and README.md don't give. No question about the
 - Two ISSNs with a plain title change between them are never one title, even if only the format changed, and a format that they share goes with the later one.
 - A title change with any indicator that the map doesn't list is taken for a merger, split or absorption, and `review` quotes it. Two ISSNs that one record names on the same side of such changes are never one title, unless one's record gives the other as its format. If neither is later, a format that they share goes with the first record that names it.
 - A title goes by the shortest name in its records, and a journal by its latest title's. If a title changed back to its old ISSN, either may be taken for the latest.
-- A title may have started again at v.1 in two cases, and then each holding in its records is quoted if one of its runs starts or ends at a volume with no year. In the first, a record has a plain change that names its own (first) ISSN, so the old and new titles are one title, and `review` lists the change. In the second, a plain change links two ISSNs that any one record gives as formats of one title, and it applies to each of the two titles whose own records differ in name. Names are compared as `find` compares them, so "TIDES." is "Tides" but "Tides (Online)" isn't. Holdings records and records with no name don't count.
+- A title keeps its ISSN through a change if a record's plain change names its own first ISSN. The old and new titles are then one title, and `review` lists the change. Whether a title's records differ in name is judged as `find` compares names, so "TIDES." is "Tides" but "Tides (Online)" isn't. Holdings records and records with no name don't count.
 
 ### Holdings records
 - An id has to match exactly, once its spaces are tidied as every field's are. A blank one matches nothing. A record with several 004s matches by any of them, and `review` lists each that matches nothing.
@@ -43,7 +43,7 @@ These are the rules that SPEC.md and README.md don't give. No question about the
 - `review` doesn't say that a holdings record with a match has no ISSN, or that any record that it matches has no holdings.
 
 ### Statements
-- A number from 1600 to 2999 with no caption is a year. Issues count from 1. A semicolon breaks a run, as a comma does. A closing one isn't ignored after "to", which is read as a dash.
+- A number from 1600 to 2999 with no caption is a year. A semicolon breaks a run, as a comma does. A closing one isn't ignored after "to", which is read as a dash.
 - A statement is quoted if it has a one-digit number, a comma and a three-digit number with no space between, as in "v.1-1,200". "v.98,100-105" and "v.1, 200" are lists.
 - Seasons, new series, issues with no volume, and a volume with a month but no issue are all quoted. So is "v.1:no.2-20" if its dates span three years or more, since the 20 may be a volume.
 - If there are several reasons to quote a holding, `review` gives the first of these: an unpublished 863, its coding or wording, a note, another field's remark, its embargo, several matching titles, no year after a restart, and an online place.
@@ -54,8 +54,11 @@ These are the rules that SPEC.md and README.md don't give. No question about the
 - Counted 863s that share a record, an 853 and a place's name are one holding, listed where the first is, with their runs joined as in a summary. Each is counted or quoted by itself first.
 
 ### Places
-- A holding is at the place field before it. If a record lists its places together, it's at "A or B". A place or a note with no statement is quoted, like a link with none.
-- A place is online if its first mapped value is one of the map's `online_places`. For the rules in README.md on such places, an 856 is a holding whether it's counted or quoted, and each 863 is a statement. An embargo that isn't understood has a statement there quoted, but one of no length doesn't, nor does one that equals the statement's own, and an 856 is never quoted for being there. A statement that's put at the one shelf is at that shelf alone, and no place is then quoted for lacking one. It isn't put there if the record has a second shelf, even after the statement.
+- A holding is at the place field before it. If a record lists its places together, it's at "A or B". A note with no statement is quoted, and so is a link with none.
+- A place is online if its first mapped value is one of the map's `online_places`. README.md's three rules for such places have these details.
+  - It needs no statement whether the 856 is counted or quoted.
+  - An embargo that isn't understood has a statement there quoted, but one of no length doesn't, nor does one that equals the statement's own. An 856 is never quoted for being there.
+  - A statement that's put at the shelf is there alone, and no place is then quoted for lacking one. It isn't put there if the record has a second shelf, even after the statement. Each 863 is a statement.
 
 ### Remarks
 - No note is harmless, since "Shelved downstairs" can't be told from "v.3 lost". How far a remark reaches among its record's ranges of that kind depends on its field, and it reaches none if each field names its own place, as links do.
