@@ -115,7 +115,8 @@ test "an issue between a change and a change back is available only if it can be
   }
 }
 
-// README.md's limits list what's left out here: open runs, undated citations and the year of a change.
+// README.md's limits list what's left out here: open runs, undated citations and the year of a
+// change.
 test "under one ISSN, an issue is available only if it can be read" (drawn: History) {
   var history = drawn
   for edit shelf in history.shelves { shelf.is_open = false }

@@ -47,9 +47,8 @@ test "a range isn't used if another field takes something out of it" {
 }
 
 test "a range isn't used if a quoted field at its place names one of its volumes" {
-  correction =
-    each("v.3 $z missing", "v.3 never received", "v.11-20 $z v.3 missing", "1952 discarded")
-  expect holding_lines("866 $a v.1-10 (1950-1959) | 866 $a {correction}") == []
+  remark = each("v.3 $z missing", "v.3 never received", "v.11-20 $z v.3 missing", "1952 discarded")
+  expect holding_lines("866 $a v.1-10 (1950-1959) | 866 $a {remark}") == []
 }
 
 test "a remark about v.1,200 may be about v.1200" {
